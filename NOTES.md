@@ -1,0 +1,16 @@
+# Notes
+
+## Open questions for the owner
+- **Is the water fresh?** SPEC.md ties saturation to temperature alone, so it's that of fresh water
+  at sea level. Sea water holds about a fifth less, and there the forecast would overrate aerators.
+- **Are the model's numbers right for this farm?** SPEC.md gives no formula. The one in README.md is
+  from the textbooks, and hasn't been compared with a real night's readings.
+
+## Rules that must always hold
+1. Projected oxygen is never negative, and never above saturation for the pen's temperature.
+2. A pen is warned about exactly when some projected hour before dawn falls below its stress line,
+   and the reported crossing is the first such hour.
+3. Switching an aerator on never lowers the projection at any hour.
+4. Nobody is shown a forecast from before a reading or setting that has been saved for that pen.
+5. The night crew is mailed about a warning in time to act, even across a crash or a mail outage.
+6. Only a pen's own gateway can post its readings, and only staff can see or change anything else.
