@@ -1,14 +1,8 @@
 // What is known about one pen.
 import json { Json }
+import ./water { CubicMeters, MgPerLiter, RespirationRate }
 
-// A concentration of dissolved oxygen.
-pub type MgPerLiter = Decimal(2)
-
-pub type CubicMeters = Int where 1 <= it <= 10_000_000
 pub type StressLine = MgPerLiter where 0 < it <= 20
-
-// The milligrams of oxygen that a kilogram of fish uses in an hour at 20 °C.
-pub type RespirationRate = Int where 1 <= it <= 5_000
 
 // Names a pen, an aerator or a probe. It has one spelling, and is safe in a path and a subject
 // line.
