@@ -1,0 +1,124 @@
+// Projects a pen's oxygen from one reading until dawn, and finds where it crosses the stress line.
+import json { Json }
+import ./minutes { Minute }
+import ./water {
+  Celsius, CubicMeters, GramsPerHour, Inertia, Kilograms, MgPerLiter, NgPerLiter, RespirationRate,
+  UsePerMinute, ng_per_hundredth,
+}
+
+pub type Measured = MgPerLiter where 0 <= it <= 50
+pub type StressLine = MgPerLiter where 0 < it <= 20
+
+// An aerator only counts from when it was switched on. Otherwise one that was started late would
+// seem to undo the hours before.
+pub data Aerator { name: Text, rating: GramsPerHour, on_since: Minute? }
+
+pub const max_aerators = 32
+pub type Aerators = List<Aerator> where it.size <= max_aerators
+
+// All that a forecast depends on.
+pub data Night {
+  start: Minute,
+  dawn: Minute,
+  reading: Measured,
+  temperature: Celsius,
+  biomass: Kilograms,
+  respiration: RespirationRate,
+  volume: CubicMeters,
+  stress_line: StressLine,
+  aerators: Aerators,
+} where start < dawn
+
+// An hour on the clock, or the part of one that's after the reading and before dawn. `oxygen` is
+// the lowest level in it, rounded down.
+pub data Hour { from: Minute, until: Minute, oxygen: MgPerLiter }
+
+pub data Forecast { hours: List<Hour>, crossing: Hour? }
+
+pub Night is Json
+pub Forecast is Json
+
+pub fn project(night: Night) -> Forecast {
+  // The hours run from the reading to dawn, with no gap.
+  claim result.hours.size > 0 and result.hours[0].from == night.start
+  claim result.hours[result.hours.size - 1].until == night.dawn
+  claim every i in 1..result.hours.size { result.hours[i].from == result.hours[i - 1].until }
+  claim every hour in result.hours { hour.from < hour.until <= min(hour.from + 60, night.dawn) }
+
+  claim every hour in result.hours { 0 <= hour.oxygen <= water.saturation(night.temperature) }
+
+  // There's a crossing exactly when some hour is below the line, and it's the first such hour.
+  claim (result.crossing is not none) == result.hours.any(hour => hour.oxygen < night.stress_line)
+  claim if result.crossing is some(crossing) {
+    result.hours.has(crossing)
+      and crossing.oxygen < night.stress_line
+      and every hour in result.hours {
+        if hour.from < crossing.from { hour.oxygen >= night.stress_line }
+      }
+  }
+
+  hours = project_hours(rates_of(night), night.aerators, night.start, night.dawn)
+  crossing = hours.first_where(hour => hour.oxygen < night.stress_line)
+  Forecast { crossing, hours }
+}
+
+// A night's inputs in the projection's own units.
+data Rates { first: NgPerLiter, saturation: NgPerLiter, used: UsePerMinute, inertia: Inertia }
+  where first <= saturation
+
+fn rates_of(night: Night) -> Rates {
+  saturation = water.saturation(night.temperature).units * ng_per_hundredth
+  Rates {
+    // Algae can leave the water above saturation by day, but that isn't counted on.
+    first: min(night.reading.units * ng_per_hundredth, saturation),
+    saturation,
+    used: water.use_per_minute(night.biomass, night.respiration, night.volume, night.temperature),
+    inertia: water.inertia(night.volume, night.temperature),
+  }
+}
+
+fn project_hours(rates: Rates, aerators: Aerators, start: Minute, dawn: Minute) -> List<Hour> {
+  require start < dawn
+  claim result.size == dawn.ceil_div(60) - start / 60
+  claim every i, hour in result { is_hour(hour, start / 60 + i, start, dawn) }
+  claim every hour in result {
+    0 <= hour.oxygen.units * ng_per_hundredth <= rates.saturation
+  }
+
+  var hours = List<Hour>(), level = rates.first
+  for clock_hour in start / 60..dawn.ceil_div(60) {
+    invariant hours.size == clock_hour - start / 60 and level <= rates.saturation
+    invariant every i, hour in hours { is_hour(hour, start / 60 + i, start, dawn) }
+
+    (from, until) = (max(clock_hour * 60, start), min(clock_hour * 60 + 60, dawn))
+    var lowest = level
+    for minute in from..until {
+      level = after_a_minute(rates, level, aeration(aerators, minute))
+      lowest = min(lowest, level)
+    }
+
+    hours.push(Hour { from, until, oxygen: MgPerLiter.units(lowest / ng_per_hundredth) })
+  }
+
+  hours
+}
+
+spec fn is_hour(hour: Hour, clock_hour: Int, start: Int, dawn: Int) -> Bool {
+  hour.from == max(clock_hour * 60, start) and hour.until == min(clock_hour * 60 + 60, dawn)
+}
+
+fn aeration(aerators: Aerators, minute: Minute) -> Int {
+  aerators.sum(aerator => aerator.output(minute))
+}
+
+fn Aerator.output(self, minute: Minute) -> Int {
+  if @on_since is some(since) and since <= minute { @rating } else { 0 }
+}
+
+// The aerators close a share of the gap to saturation, and then the fish use what they can get.
+fn after_a_minute(rates: Rates, level: NgPerLiter, grams_per_hour: Int) -> NgPerLiter {
+  require level <= rates.saturation, 0 <= grams_per_hour <= max_aerators * 1_000_000
+
+  gap = (rates.saturation - level) * rates.inertia / (rates.inertia + grams_per_hour)
+  max(rates.saturation - gap - rates.used, 0)
+}

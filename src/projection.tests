@@ -1,0 +1,94 @@
+const at_20_00 = 20 * 60
+const at_06_30 = 30 * 60 + 30
+
+// Its fish use 0.3 mg/L an hour.
+const calm = Night {
+  start: at_20_00,
+  dawn: at_06_30,
+  reading: 8,
+  temperature: 20,
+  biomass: 1000,
+  respiration: 300,
+  volume: 1000,
+  stress_line: 5,
+  aerators: [],
+}
+
+fn paddle(on_since: Minute?) -> Aerator { Aerator { name: "paddle", rating: 2000, on_since } }
+
+fn levels(night: Night) -> List<MgPerLiter> { project(night).hours.map(hour => hour.oxygen) }
+
+test "with no aerator, the oxygen falls by what the fish use" {
+  expect levels(calm) == [7.7, 7.4, 7.1, 6.8, 6.5, 6.2, 5.9, 5.6, 5.3, 5, 4.85]
+}
+
+test "touching the line isn't crossing it, and the last part of an hour before dawn counts" {
+  expect project(calm).crossing == Hour { from: 30 * 60, until: at_06_30, oxygen: 4.85 }
+  expect project(Night { ..calm, dawn: 30 * 60 }).crossing is none
+}
+
+test "the first hour ends on the clock" {
+  expect project(Night { ..calm, start: at_20_00 + 40 }).hours[0]
+    == Hour { from: at_20_00 + 40, until: 21 * 60, oxygen: 7.9 }
+}
+
+test "a pen that's already below the line is warned about, however fast it recovers" {
+  night = Night { ..calm, reading: 4.99, aerators: [paddle(0)] }
+  expect project(night).crossing == Hour { from: at_20_00, until: 21 * 60, oxygen: 4.99 }
+}
+
+test "the oxygen starts at saturation at most, and stops at zero" {
+  expect levels(Night { ..calm, reading: 14, biomass: 0 }).all(level => level == 9.09)
+  expect levels(Night { ..calm, biomass: 10_000 })[..4] == [5, 2, 0, 0]
+}
+
+test "an aerator counts from when it's switched on" {
+  expect levels(Night { ..calm, aerators: [paddle(none)] }) == levels(calm)
+  late = levels(Night { ..calm, aerators: [paddle(23 * 60)] })
+  expect late[..4] == [7.7, 7.4, 7.1, 7.1]
+  expect late[10] > 7.5
+}
+
+// The model's equation, dC/dt = k (saturation - C) - r, has an exact solution to compare with.
+type Small = Int where 1 <= it <= 4000
+
+test "the projection follows the exact solution" (
+  biomass: Small,
+  rating: Small,
+  temperature: Celsius,
+  reading: Measured,
+) {
+  aerators = [Aerator { name: "a", rating, on_since: 0 }]
+  warmth = F64(temperature) - 20.0
+  saturation = F64(water.saturation(temperature))
+  used = F64(biomass) * 300.0 * (warmth * 0.069314718).exp() / 1e6
+  transfer = F64(rating) / 1000.0 / 9.09 * 1.024.pow(warmth)
+  (first, steady) = (min(F64(reading), saturation), saturation - used / transfer)
+  for hour in project(Night { ..calm, biomass, temperature, reading, aerators }).hours {
+    ends = [hour.from, hour.until].map(minute => {
+      steady + (first - steady) * (-transfer * F64(minute - at_20_00) / 60.0).exp()
+    })
+
+    // It may be low by its rounding, and by the lag of moving in steps: a minute of respiration,
+    // and a fifth of a minute of aeration. It's never high by more than its own small units add up
+    // to.
+    exact = max(min(ends[0], ends[1]), 0.0)
+    lag = (used + 0.2 * transfer * (steady - first).abs()) / 60.0
+    expect exact - 0.011 - lag <= F64(hour.oxygen) <= exact + 0.002
+  }
+}
+
+test "the largest night doesn't overflow" {
+  aerators = List.filled(max_aerators, Aerator { name: "a", rating: 1_000_000, on_since: 0 })
+  night = Night {
+    ..calm,
+    reading: 0,
+    temperature: each(-2, 40),
+    biomass: each(0, 100_000_000),
+    respiration: 5_000,
+    volume: each(1, 10_000_000),
+    aerators,
+  }
+
+  expect project(night).hours.size == 11
+}
