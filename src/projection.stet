@@ -1,4 +1,6 @@
 // Projects a pen's oxygen from one reading until dawn, and finds where it crosses the stress line.
+part projection_proofs
+
 import json { Json }
 import ./minutes { Minute }
 import ./water {
@@ -43,7 +45,10 @@ pub fn project(night: Night) -> Forecast {
   claim result.hours.size > 0 and result.hours[0].from == night.start
   claim result.hours[result.hours.size - 1].until == night.dawn
   claim every i in 1..result.hours.size { result.hours[i].from == result.hours[i - 1].until }
-  claim every hour in result.hours { hour.from < hour.until <= min(hour.from + 60, night.dawn) }
+  claim result.hours.size == night.dawn.ceil_div(60) - night.start / 60
+  claim every i, hour in result.hours {
+    is_hour(hour, night.start / 60 + i, night.start, night.dawn)
+  }
 
   claim every hour in result.hours { 0 <= hour.oxygen <= water.saturation(night.temperature) }
 
@@ -57,7 +62,28 @@ pub fn project(night: Night) -> Forecast {
       }
   }
 
-  hours = project_hours(rates_of(night), night.aerators, night.start, night.dawn)
+  // Reporting by the hour hides nothing. If the oxygen is below the line at any minute up to dawn,
+  // there's a warning, and its crossing is no later than that minute.
+  claim every minute in night.start..=night.dawn {
+    if level_at(rates_of(night), night.aerators, night.start, minute)
+        < night.stress_line.units * ng_per_hundredth {
+      result.crossing is some(crossing) and crossing.from <= minute
+    }
+  }
+
+  claim every hour in result.hours {
+    has_lowest_level(hour, rates_of(night), night.aerators, night.start)
+  }
+
+  rates = rates_of(night)
+  hours = project_hours(rates, night.aerators, night.start, night.dawn)
+  prove every minute in night.start..=night.dawn {
+    hours.get(hour_with(minute, night.start, night.dawn)) is some(hour)
+      and hour.from <= minute <= hour.until
+      and hour.oxygen.units * ng_per_hundredth
+        <= level_at(rates, night.aerators, night.start, minute)
+  }
+
   crossing = hours.first_where(hour => hour.oxygen < night.stress_line)
   Forecast { crossing, hours }
 }
@@ -67,6 +93,8 @@ data Rates { first: NgPerLiter, saturation: NgPerLiter, used: UsePerMinute, iner
   where first <= saturation
 
 fn rates_of(night: Night) -> Rates {
+  claim result.saturation == water.saturation(night.temperature).units * ng_per_hundredth
+
   saturation = water.saturation(night.temperature).units * ng_per_hundredth
   Rates {
     // Algae can leave the water above saturation by day, but that isn't counted on.
@@ -85,14 +113,22 @@ fn project_hours(rates: Rates, aerators: Aerators, start: Minute, dawn: Minute) 
     0 <= hour.oxygen.units * ng_per_hundredth <= rates.saturation
   }
 
+  claim every hour in result { has_lowest_level(hour, rates, aerators, start) }
+
   var hours = List<Hour>(), level = rates.first
   for clock_hour in start / 60..dawn.ceil_div(60) {
     invariant hours.size == clock_hour - start / 60 and level <= rates.saturation
     invariant every i, hour in hours { is_hour(hour, start / 60 + i, start, dawn) }
 
+    invariant every hour in hours { has_lowest_level(hour, rates, aerators, start) }
+    invariant level == level_at(rates, aerators, start, min(max(clock_hour * 60, start), dawn))
+
     (from, until) = (max(clock_hour * 60, start), min(clock_hour * 60 + 60, dawn))
     var lowest = level
     for minute in from..until {
+      invariant level == level_at(rates, aerators, start, minute)
+      invariant lowest == lowest_between(rates, aerators, start, from, minute)
+
       level = after_a_minute(rates, level, aeration(aerators, minute))
       lowest = min(lowest, level)
     }
@@ -108,6 +144,8 @@ spec fn is_hour(hour: Hour, clock_hour: Int, start: Int, dawn: Int) -> Bool {
 }
 
 fn aeration(aerators: Aerators, minute: Minute) -> Int {
+  claim result == aeration_at(aerators, minute)
+
   aerators.sum(aerator => aerator.output(minute))
 }
 
@@ -118,6 +156,7 @@ fn Aerator.output(self, minute: Minute) -> Int {
 // The aerators close a share of the gap to saturation, and then the fish use what they can get.
 fn after_a_minute(rates: Rates, level: NgPerLiter, grams_per_hour: Int) -> NgPerLiter {
   require level <= rates.saturation, 0 <= grams_per_hour <= max_aerators * 1_000_000
+  claim result == next_level(rates, level, grams_per_hour)
 
   gap = (rates.saturation - level) * rates.inertia / (rates.inertia + grams_per_hour)
   max(rates.saturation - gap - rates.used, 0)

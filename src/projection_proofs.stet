@@ -1,0 +1,143 @@
+// The level at each minute, as the claims speak of it, and the proof that aeration never lowers it.
+part of projection
+
+// Whether the same aerators are listed, and each is on in `more` whenever it's on in `fewer`.
+pub spec fn runs_at_least(more: [Aerator], fewer: [Aerator]) -> Bool {
+  more.size == fewer.size and every i in 0..fewer.size {
+    more[i].rating == fewer[i].rating
+      and if fewer[i].on_since is some(since) {
+        more[i].on_since is some(sooner) and sooner <= since
+      }
+  }
+}
+
+pub proof fn aeration_never_lowers_an_hour(night: Night, more: Aerators) {
+  require runs_at_least(more, night.aerators)
+
+  claim if project(night) returns before {
+    if project(Night { ..night, aerators: more }) returns after { is_no_lower(after, before) }
+  }
+
+  prove every rates: Rates, from: Int, until: Int {
+    lowest_between(rates, more, night.start, from, until)
+      >= lowest_between(rates, night.aerators, night.start, from, until)
+  } by {
+    lowest_is_no_lower(rates, more, night.aerators, night.start, from, until)
+  }
+}
+
+// Whether the forecasts have the same hours, and none is lower `after` than `before`.
+pub spec fn is_no_lower(after: Forecast, before: Forecast) -> Bool {
+  after.hours.size == before.hours.size and every i, hour in before.hours {
+    after.hours[i].from == hour.from and after.hours[i].oxygen >= hour.oxygen
+  }
+}
+
+spec fn output_at(aerator: Aerator, minute: Int) -> Int {
+  if aerator.on_since is some(since) and since <= minute { aerator.rating } else { 0 }
+}
+
+spec fn aeration_at(aerators: [Aerator], minute: Int) -> Int {
+  claim result >= 0
+
+  aerators.sum(aerator => output_at(aerator, minute))
+}
+
+spec fn next_level(rates: Rates, level: Int, aeration: Int) -> Int {
+  gap = (rates.saturation - level) * rates.inertia / (rates.inertia + max(aeration, 0))
+  max(rates.saturation - gap - rates.used, 0)
+}
+
+spec fn level_at(rates: Rates, aerators: [Aerator], start: Int, minute: Int) -> Int {
+  claim 0 <= result <= rates.saturation
+  decreases max(minute - start, 0)
+
+  if minute <= start { return rates.first }
+  next_level(rates, level_at(rates, aerators, start, minute - 1), aeration_at(aerators, minute - 1))
+}
+
+spec fn lowest_between(
+  rates: Rates,
+  aerators: [Aerator],
+  start: Int,
+  from: Int,
+  until: Int,
+) -> Int {
+  claim result >= 0
+  claim every minute in from..=until { result <= level_at(rates, aerators, start, minute) }
+  decreases max(until - from, 0)
+
+  level = level_at(rates, aerators, start, until)
+  if until <= from {
+    level
+  } else {
+    min(lowest_between(rates, aerators, start, from, until - 1), level)
+  }
+}
+
+spec fn has_lowest_level(hour: Hour, rates: Rates, aerators: [Aerator], start: Int) -> Bool {
+  hour.oxygen.units
+    == lowest_between(rates, aerators, start, hour.from, hour.until) / ng_per_hundredth
+}
+
+// The place in a night's hours of the one that has this minute. Dawn belongs to the last.
+spec fn hour_with(minute: Int, start: Int, dawn: Int) -> Int {
+  min(minute, dawn - 1) / 60 - start / 60
+}
+
+proof fn aeration_is_no_lower(more: [Aerator], fewer: [Aerator], minute: Int) {
+  require runs_at_least(more, fewer)
+  claim aeration_at(more, minute) >= aeration_at(fewer, minute)
+
+  if more.size > 0 {
+    aeration_is_no_lower(more[..more.size - 1], fewer[..fewer.size - 1], minute)
+  }
+}
+
+proof fn next_level_is_no_lower(rates: Rates, high: Int, low: Int, more: Int, less: Int) {
+  require low <= high <= rates.saturation, 0 <= less <= more
+  claim next_level(rates, high, more) >= next_level(rates, low, less)
+}
+
+proof fn level_is_no_lower(
+  rates: Rates,
+  more: [Aerator],
+  fewer: [Aerator],
+  start: Int,
+  minute: Int,
+) {
+  require runs_at_least(more, fewer)
+  claim level_at(rates, more, start, minute) >= level_at(rates, fewer, start, minute)
+  decreases max(minute - start, 0)
+
+  if minute > start {
+    level_is_no_lower(rates, more, fewer, start, minute - 1)
+    aeration_is_no_lower(more, fewer, minute - 1)
+    next_level_is_no_lower(
+      rates,
+      level_at(rates, more, start, minute - 1),
+      level_at(rates, fewer, start, minute - 1),
+      aeration_at(more, minute - 1),
+      aeration_at(fewer, minute - 1),
+    )
+  }
+}
+
+proof fn lowest_is_no_lower(
+  rates: Rates,
+  more: [Aerator],
+  fewer: [Aerator],
+  start: Int,
+  from: Int,
+  until: Int,
+) {
+  require runs_at_least(more, fewer)
+  claim lowest_between(rates, more, start, from, until)
+    >= lowest_between(rates, fewer, start, from, until)
+  decreases max(until - from, 0)
+
+  level_is_no_lower(rates, more, fewer, start, until)
+  if until > from {
+    lowest_is_no_lower(rates, more, fewer, start, from, until - 1)
+  }
+}
