@@ -14,3 +14,7 @@
 4. Nobody is shown a forecast from before a reading or setting that has been saved for that pen.
 5. The night crew is mailed about a warning in time to act, even across a crash or a mail outage.
 6. Only a pen's own gateway can post its readings, and only staff can see or change anything else.
+
+## Other rules
+- Setting a pen up again keeps its evening and readings, and each aerator that keeps its name stays
+  on or off.

@@ -1,8 +1,8 @@
-// What is known about one pen.
+// What is known about one pen, and the ways in which that changes.
 import json { Json }
-import ./water { CubicMeters, MgPerLiter, RespirationRate }
-
-pub type StressLine = MgPerLiter where 0 < it <= 20
+import ./minutes { Minute }
+import ./projection { Aerator, Aerators, StressLine }
+import ./water { Celsius, CubicMeters, GramsPerHour, Kilograms, RespirationRate }
 
 // Names a pen, an aerator or a probe. It has one spelling, and is safe in a path and a subject
 // line.
@@ -12,11 +12,77 @@ fn is_name(text: Str) -> Bool {
   1 <= text.size <= 40 and text.bytes.all(byte => byte is 'a'..='z' | '0'..='9' | '-' | '_')
 }
 
-// The facts that seldom change.
+pub data Pen {
+  volume: CubicMeters,
+  stress_line: StressLine,
+  respiration: RespirationRate,
+  aerators: Aerators,
+  evening: Evening? = none,
+}
+
+// It stands until staff record another.
+pub data Evening { biomass: Kilograms, temperature: Celsius, recorded_at: Moment }
+
+// The facts that seldom change, as the manager sends them.
 pub data Setup is Json {
   volume_m3: CubicMeters,
   stress_line_mg_l: StressLine,
   respiration_mg_kg_h: RespirationRate = 300,
+  aerators: AeratorSetups = [],
 }
 
-pub data Pen { setup: Setup }
+pub data AeratorSetup { name: Name, oxygen_g_h: GramsPerHour }
+
+pub type AeratorSetups = List<AeratorSetup>
+  where it.size <= projection.max_aerators and Set.of(it.map(each => each.name)).size == it.size,
+    "must be at most 32, with different names"
+
+pub fn Pen.new(setup: Setup) -> Pen {
+  Pen {
+    volume: setup.volume_m3,
+    stress_line: setup.stress_line_mg_l,
+    respiration: setup.respiration_mg_kg_h,
+    aerators: setup.aerators.map(each => Aerator {
+      name: each.name,
+      rating: each.oxygen_g_h,
+      on_since: none,
+    }),
+  }
+}
+
+// An aerator that keeps its name stays on if it was on.
+pub fn Pen.set_up(edit self, setup: Setup) {
+  var new = Pen(setup)
+  for edit aerator in new.aerators {
+    aerator.on_since =
+      (@aerators.first_where(each => each.name == aerator.name) else continue).on_since
+  }
+
+  self = Pen { ..new, evening: @evening }
+}
+
+pub fn Pen.has_aerator(self, name: Str) -> Bool { @aerators.any(each => each.name == name) }
+
+// Returns the pen with this aerator on or off. One that's on already keeps the time that it
+// started.
+pub fn Pen.switched(self, name: Str, on: Bool, now: Minute) -> Pen {
+  claim result == Pen { ..self, aerators: result.aerators }
+  claim if on { projection.runs_at_least(result.aerators, @aerators) }
+  claim every aerator in result.aerators {
+    if aerator.name == name { (aerator.on_since is not none) == on } else { @aerators.has(aerator) }
+  }
+
+  aerators = @aerators.map(each => if each.name == name { switch(each, on, now) } else { each })
+  Pen { ..self, aerators }
+}
+
+// Records the evening, with just the aerators in `running` on.
+pub fn Pen.record_evening(edit self, evening: Evening, running: [Name]) {
+  now = minutes.minute_of(evening.recorded_at)
+  @aerators = @aerators.map(each => switch(each, running.any(name => name == each.name), now))
+  @evening = evening
+}
+
+fn switch(aerator: Aerator, on: Bool, now: Minute) -> Aerator {
+  Aerator { ..aerator, on_since: if on { aerator.on_since else now } else { none } }
+}

@@ -1,15 +1,118 @@
-// The routes by which staff describe the pens.
-import server/http { Request, Response, Staff }
+// The routes by which the manager sets up the pens, and staff record each evening.
+import error
+import json { Json }
+import server/http { Request, Response, SignedIn, Staff }
 import server/verbs { Verbs }
-import ./pen { Name, Pen, Setup }
-import ./state { database }
+import ./minutes
+import ./pen { Evening, Name, Pen, Setup }
+import ./state { State, database }
+import ./water { Celsius, Kilograms, MgPerLiter }
 
-pub fn add_routes(edit router: http.Router<Text>) { router.write("PUT /pens/:id", set_up) }
+pub fn add_routes(edit router: http.Router<Text>) {
+  router.read("GET /pens", list)
+  router.read("GET /pens/:id", show)
+  router.write("PUT /pens/:id", set_up)
+  router.write("DELETE /pens/:id", remove)
+  router.write("PUT /pens/:id/evening", record_evening)
+  router.write("PUT /pens/:id/aerators/:name", switch_aerator)
+}
+
+data PenView {
+  id: Text,
+  volume_m3: Int,
+  stress_line_mg_l: MgPerLiter,
+  respiration_mg_kg_h: Int,
+  aerators: List<AeratorView>,
+  evening: EveningView?,
+}
+
+PenView is Json { writes_null = true }
+
+data AeratorView { name: Text, oxygen_g_h: Int, on_since: Moment? }
+AeratorView is Json { writes_null = true }
+
+data EveningView { biomass_kg: Int, temperature_c: Celsius, recorded_at: Moment }
+data PenList is Json { pens: List<PenView> }
+
+fn view(id: Str, pen: Pen) -> PenView {
+  PenView {
+    id,
+    volume_m3: pen.volume,
+    stress_line_mg_l: pen.stress_line,
+    respiration_mg_kg_h: pen.respiration,
+    aerators: pen.aerators.map(each => AeratorView {
+      name: each.name,
+      oxygen_g_h: each.rating,
+      on_since: each.on_since.map(since => minutes.moment_of(since)),
+    }),
+    evening: pen.evening.map(evening => EveningView {
+      biomass_kg: evening.biomass,
+      temperature_c: evening.temperature,
+      recorded_at: evening.recorded_at,
+    }),
+  }
+}
+
+fn list(_: SignedIn<Text>, request: Request) -> PenList {
+  database.read(request, state => {
+    PenList { pens: state.pens.all().to_list().map(((id, pen)) => view(id, pen)) }
+  })
+}
+
+fn show(_: SignedIn<Text>, id: Name) -> PenView { view(id, database.state().pen(id)) }
 
 fn set_up(manager: Staff<Text>, request: Request, id: Name, setup: Setup) -> Response {
   database.write(request, manager, (state, _) => {
     status: u16 = if state.pens.has(id) { 200 } else { 201 }
-    state.pens.put(id, Pen { setup })
-    http.json_of(status, setup)
+    var pen = state.pens.get(id) else Pen(setup)
+    pen.set_up(setup)
+    state.save_pen(id, pen)
+    http.json_of(status, view(id, pen))
+  })
+}
+
+fn remove(manager: Staff<Text>, request: Request, id: Name) -> Response {
+  database.write(request, manager, (state, _) => {
+    _ = state.pen(id)
+    state.remove_pen(id)
+    http.empty(204)
+  })
+}
+
+// The aerators have no default, since leaving them out could mean either "none" or "as before".
+data NewEvening is Json { biomass_kg: Kilograms, temperature_c: Celsius, aerators_on: List<Name> }
+
+fn record_evening(caller: SignedIn<Text>, request: Request, id: Name, new: NewEvening) -> Response {
+  database.write(request, caller, (state, tx) => {
+    var pen = state.pen(id)
+    are_known = new.aerators_on.all(name => pen.has_aerator(name))
+    error.check(are_known, "the pen has no such aerator", code: "unknown_aerator")
+    evening = Evening {
+      biomass: new.biomass_kg,
+      temperature: new.temperature_c,
+      recorded_at: tx.now,
+    }
+
+    pen.record_evening(evening, new.aerators_on)
+    state.save_pen(id, pen)
+    http.json_of(200, view(id, pen))
+  })
+}
+
+data Switch is Json { on: Bool }
+
+fn switch_aerator(
+  caller: SignedIn<Text>,
+  request: Request,
+  id: Name,
+  name: Name,
+  switch: Switch,
+) -> Response {
+  database.write(request, caller, (state, tx) => {
+    before = state.pen(id)
+    if not before.has_aerator(name) { fail error.not_found() }
+    pen = before.switched(name, switch.on, minutes.minute_of(tx.now))
+    state.save_pen(id, pen)
+    http.json_of(200, view(id, pen))
   })
 }

@@ -1,5 +1,6 @@
-import server/scenarios { anonymous, kill, start }
-import ./scenes { manager, with_server }
+import tasks
+import server/scenarios { anonymous, kill, start, wait }
+import ./scenes { manager, set_up_pen, with_server }
 
 with scenarios
 
@@ -24,5 +25,64 @@ test "a setup that's out of range is refused" {
     expect mara.put("/pens/north", setup.replace("1000", "0")).status() == 400
     expect mara.put("/pens/north", setup.replace("5", "0")).status() == 400
     expect mara.put("/pens/north", `{"volume_m3":1000}`).status() == 400
+    twice = `,"aerators":[{"name":"a","oxygen_g_h":1},{"name":"a","oxygen_g_h":1}]}`
+    expect mara.put("/pens/north", setup.replace("}", twice)).status() == 400
+  })
+}
+
+test "an evening turns on just the aerators that it names" {
+  with_server(() => {
+    mara = manager()
+    expect scenes.record_evening(mara, "north", 1000).status() == 404
+    set_up_pen(mara, "north")
+    expect scenes.record_evening(mara, "north", 1000, ["padle"]).status() == 400
+    expect scenes.record_evening(mara, "north", -1).status() == 400
+    expect mara.get("/pens/north").json_at("evening") == "null"
+
+    _ = scenes.record_evening(mara, "north", 1000, ["paddle", "spare"])
+    wait(5m)
+    _ = scenes.record_evening(mara, "north", 1200, ["paddle"])
+    pen = mara.get("/pens/north")
+    expect pen.int_at("evening.biomass_kg") == 1200
+    expect pen.text_at("aerators.0.on_since") == "2027-03-01T09:00:00.000Z"
+    expect pen.json_at("aerators.1.on_since") == "null"
+  })
+}
+
+test "a new setup keeps the evening, and the state of each aerator that keeps its name" {
+  with_server(() => {
+    mara = manager()
+    set_up_pen(mara, "north")
+    _ = scenes.record_evening(mara, "north", 1000, ["paddle", "spare"])
+    aerators = `,"aerators":[{"name":"new","oxygen_g_h":1},{"name":"paddle","oxygen_g_h":9}]}`
+    pen = mara.put("/pens/north", setup.replace("}", aerators))
+    expect pen.int_at("evening.biomass_kg") == 1000 and pen.int_at("aerators.size") == 2
+    expect pen.json_at("aerators.0.on_since") == "null"
+    expect pen.text_at("aerators.1.on_since") == "2027-03-01T09:00:00.000Z"
+  })
+}
+
+test "when two aerators are switched on at once, both are on" {
+  with_server(() => {
+    mara = manager()
+    set_up_pen(mara, "north")
+    expect scenes.switch(mara, "north", "missing", true).status() == 404
+    names = ["paddle", "spare"]
+    _ = simulate(
+      only: [],
+      () => tasks.map_index(2, i => scenes.switch(mara, "north", names[i], true)),
+    )
+    expect not mara.get("/pens/north").contains(`"on_since":null`)
+  })
+}
+
+test "a removed pen is gone" {
+  with_server(() => {
+    mara = manager()
+    for id in ["south", "north"] { set_up_pen(mara, id) }
+    expect mara.get("/pens").text_at("pens.0.id") == "north"
+    expect mara.delete("/pens/north").status() == 204
+    expect mara.delete("/pens/north").status() == 404
+    expect mara.get("/pens").int_at("pens.size") == 1
   })
 }

@@ -1,5 +1,6 @@
 // Helpers for the tests that run the real server on a simulated network, disk and clock.
-import server/scenarios { TestClient, anonymous, as_user }
+import json
+import server/scenarios { Reply, TestClient, anonymous, as_user }
 import ./main
 
 pub fn with_server(scene: fn()) {
@@ -12,3 +13,25 @@ pub fn log_in(name: Str) -> TestClient {
 }
 
 pub fn manager() -> TestClient { log_in("mara") }
+
+// Sets up a pen of 1,000 m³ with a stress line of 5 mg/L and two aerators, which are off.
+pub fn set_up_pen(manager: TestClient, id: Str) {
+  reply = manager.put(
+    "/pens/{id}",
+    """
+      \{"volume_m3":1000,"stress_line_mg_l":5,
+        "aerators":[\{"name":"paddle","oxygen_g_h":2000},\{"name":"spare","oxygen_g_h":500}]}
+      """,
+  )
+  expect reply.status() == 201
+}
+
+// At 20 °C, each tonne of fish in such a pen uses 0.3 mg/L an hour.
+pub fn record_evening(staff: TestClient, id: Str, biomass_kg: Int, on: List<Text> = []) -> Reply {
+  body = json.object().put("biomass_kg", biomass_kg).put("temperature_c", 20).put("aerators_on", on)
+  staff.put("/pens/{id}/evening", body.finish())
+}
+
+pub fn switch(staff: TestClient, id: Str, aerator: Str, on: Bool) -> Reply {
+  staff.put("/pens/{id}/aerators/{aerator}", json.object().put("on", on).finish())
+}

@@ -1,14 +1,22 @@
 // The stored data, and the rules that every change to it has to pass.
+import error
 import server/saved_state { Tx }
 import server/store
 import ./pen { Pen }
 
 const max_pens = 500
 
-pub type State { pub pens: store.Table<Text, Pen> = store.Table() }
+pub type State { pub readonly pens: store.Table<Text, Pen> = store.Table() }
 pub State is store.Tables
 
 pub const database = saved_state.Database<State>.new()
+
+// Fails with 404 if there's no such pen.
+pub fn State.pen(self, id: Str) -> Pen { error.found(@pens.get(id)) }
+
+pub fn State.save_pen(edit self, id: Str, take pen: Pen) { @pens.put(id, pen) }
+
+pub fn State.remove_pen(edit self, id: Str) { @pens.remove(id) }
 
 pub State is saved_state.Stored {
   keeps_members = true
