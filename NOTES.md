@@ -18,3 +18,8 @@
 ## Other rules
 - Setting a pen up again keeps its evening and readings, and each aerator that keeps its name stays
   on or off.
+- Only each probe's latest reading is kept, by `taken_at`, so there's no history. An older one that
+  arrives late gets 204 and changes nothing. Of two with the same time, the lower is kept.
+- A reading is rounded to 0.01 mg/L. It's refused if it's dated over two days ago or over five
+  minutes ahead. One that's less far ahead counts as taken on arrival.
+- Removing a pen revokes its keys.

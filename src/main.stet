@@ -10,12 +10,14 @@ import server/http
 import server/members
 import server/saved_state
 import ./accounts
+import ./gateways
 import ./pens
 import ./state { database }
 
 fn add_routes(edit router: http.Router<Text>) {
   accounts.add_routes(edit router)
   pens.add_routes(edit router)
+  gateways.add_routes(edit router)
   router.health("/healthz", () => true)
 }
 

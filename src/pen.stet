@@ -1,7 +1,7 @@
 // What is known about one pen, and the ways in which that changes.
 import json { Json }
 import ./minutes { Minute }
-import ./projection { Aerator, Aerators, StressLine }
+import ./projection { Aerator, Aerators, Measured, StressLine }
 import ./water { Celsius, CubicMeters, GramsPerHour, Kilograms, RespirationRate }
 
 // Names a pen, an aerator or a probe. It has one spelling, and is safe in a path and a subject
@@ -18,7 +18,10 @@ pub data Pen {
   respiration: RespirationRate,
   aerators: Aerators,
   evening: Evening? = none,
+  readings: List<Reading> = [],  // the latest from each probe that's still reporting
 }
+
+pub data Reading { probe: Text, taken_at: Moment, oxygen: Measured }
 
 // It stands until staff record another.
 pub data Evening { biomass: Kilograms, temperature: Celsius, recorded_at: Moment }
@@ -58,7 +61,7 @@ pub fn Pen.set_up(edit self, setup: Setup) {
       (@aerators.first_where(each => each.name == aerator.name) else continue).on_since
   }
 
-  self = Pen { ..new, evening: @evening }
+  self = Pen { ..new, evening: @evening, readings: @readings }
 }
 
 pub fn Pen.has_aerator(self, name: Str) -> Bool { @aerators.any(each => each.name == name) }
@@ -85,4 +88,23 @@ pub fn Pen.record_evening(edit self, evening: Evening, running: [Name]) {
 
 fn switch(aerator: Aerator, on: Bool, now: Minute) -> Aerator {
   Aerator { ..aerator, on_since: if on { aerator.on_since else now } else { none } }
+}
+
+// A probe stops counting once another has reported this much later, so that a broken or removed one
+// doesn't hold the forecast at its last reading.
+const probe_silence = 1h
+
+// Readings may arrive twice or out of order. Of two that a probe took at once, the lower is kept.
+pub fn Pen.record_reading(edit self, reading: Reading, now: Moment) {
+  // After the clock is set back, a reading from the future would hide every new one.
+  @readings.retain(each => each.taken_at <= now)
+
+  if @readings.any(each => each.supersedes(reading)) { return }
+  @readings.retain(each => not reading.supersedes(each))
+  @readings.push(reading)
+}
+
+fn Reading.supersedes(self, other: Reading) -> Bool {
+  if @probe != other.probe { return @taken_at - other.taken_at > probe_silence }
+  @taken_at > other.taken_at or (@taken_at == other.taken_at and @oxygen <= other.oxygen)
 }

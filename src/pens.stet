@@ -1,6 +1,7 @@
 // The routes by which the manager sets up the pens, and staff record each evening.
 import error
 import json { Json }
+import server/api_keys
 import server/http { Request, Response, SignedIn, Staff }
 import server/verbs { Verbs }
 import ./minutes
@@ -24,6 +25,7 @@ data PenView {
   respiration_mg_kg_h: Int,
   aerators: List<AeratorView>,
   evening: EveningView?,
+  readings: List<ReadingView>,
 }
 
 PenView is Json { writes_null = true }
@@ -32,6 +34,7 @@ data AeratorView { name: Text, oxygen_g_h: Int, on_since: Moment? }
 AeratorView is Json { writes_null = true }
 
 data EveningView { biomass_kg: Int, temperature_c: Celsius, recorded_at: Moment }
+data ReadingView { probe: Text, taken_at: Moment, oxygen_mg_l: MgPerLiter }
 data PenList is Json { pens: List<PenView> }
 
 fn view(id: Str, pen: Pen) -> PenView {
@@ -49,6 +52,11 @@ fn view(id: Str, pen: Pen) -> PenView {
       biomass_kg: evening.biomass,
       temperature_c: evening.temperature,
       recorded_at: evening.recorded_at,
+    }),
+    readings: pen.readings.map(each => ReadingView {
+      probe: each.probe,
+      taken_at: each.taken_at,
+      oxygen_mg_l: each.oxygen,
     }),
   }
 }
@@ -72,9 +80,10 @@ fn set_up(manager: Staff<Text>, request: Request, id: Name, setup: Setup) -> Res
 }
 
 fn remove(manager: Staff<Text>, request: Request, id: Name) -> Response {
-  database.write(request, manager, (state, _) => {
+  database.write(request, manager, (state, tx) => {
     _ = state.pen(id)
     state.remove_pen(id)
+    api_keys.revoke_team_keys(edit tx, id)  // or they'd work for a new pen with the same id
     http.empty(204)
   })
 }

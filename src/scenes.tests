@@ -35,3 +35,15 @@ pub fn record_evening(staff: TestClient, id: Str, biomass_kg: Int, on: List<Text
 pub fn switch(staff: TestClient, id: Str, aerator: Str, on: Bool) -> Reply {
   staff.put("/pens/{id}/aerators/{aerator}", json.object().put("on", on).finish())
 }
+
+pub fn new_key(manager: TestClient, id: Str) -> Reply {
+  manager.post("/pens/{id}/keys", `{"label":"buoy","password":"mara password"}`)
+}
+
+pub fn with_key(key: Reply) -> TestClient {
+  as_user("gateway").with_header("authorization", "Bearer {key.text_at("key")}")
+}
+
+pub fn post_reading(gateway: TestClient, id: Str, oxygen: F64) -> Reply {
+  gateway.post("/pens/{id}/readings", json.object().put("oxygen_mg_l", oxygen).finish())
+}

@@ -5,6 +5,7 @@ import server/store
 import ./pen { Pen }
 
 const max_pens = 500
+const max_probes = 32
 
 pub type State { pub readonly pens: store.Table<Text, Pen> = store.Table() }
 pub State is store.Tables
@@ -21,7 +22,7 @@ pub fn State.remove_pen(edit self, id: Str) { @pens.remove(id) }
 pub State is saved_state.Stored {
   keeps_members = true
 
-  fn rules(_before: State, after: State, edit tx: Tx) {
+  fn rules(before: State, after: State, edit tx: Tx) {
     // A new table won't compile until it's listed here.
     State { pens } = after
 
@@ -29,6 +30,11 @@ pub State is saved_state.Stored {
       "a farm has at most 500 pens",
       pens.size() <= max_pens,
       message: "The farm has too many pens.",
+    )
+    tx.guard_rule(
+      "a pen has at most 32 probes",
+      pens.all_new_values(before.pens, pen => pen.readings.size, size => size <= max_probes),
+      message: "The pen has too many probes.",
     )
   }
 }

@@ -1,0 +1,91 @@
+// The keys that probe gateways use, and the route by which they post readings. Each key belongs to
+// one pen, whose id is the key's "team".
+import error
+import json { Json }
+import server/account
+import server/api_keys
+import server/http { Request, Response, SignedIn, Staff }
+import server/members
+import server/verbs { Verbs }
+import ./accounts
+import ./pen { Name, Reading }
+import ./state { database }
+import ./water { MgPerLiter }
+
+pub fn add_routes(edit router: http.Router<Text>) {
+  router.read("GET /pens/:id/keys", list_keys)
+  router.write("DELETE /pens/:id/keys/:key_id", revoke_key)
+  router.with(members.slow, group => group.write("POST /pens/:id/keys", create_key))
+
+  // A gateway may not try again, so a busy server mustn't drop its reading.
+  router.with(http.Options { caller_kinds: ["team_key"], slow: :finish }, group => {
+    group.write("POST /pens/:id/readings", add_reading)
+  })
+}
+
+data KeyList is Json { keys: List<api_keys.Key> }
+
+fn list_keys(_: Staff<Text>, id: Name) -> KeyList {
+  _ = database.state().pen(id)
+  KeyList { keys: api_keys.list(database.members(), :team(id)) }
+}
+
+// It takes the password, so that a browser left logged in can't make a key that outlasts it.
+data NewKey is Json { label: Text, password: account.Password }
+
+fn create_key(
+  manager: verbs.HasRole<Text, accounts.manager_role>,
+  request: Request,
+  id: Name,
+  new: NewKey,
+) -> Response {
+  api_keys.create(
+    request,
+    manager.caller,
+    new.password,
+    new.label,
+    database,
+    password_grace: 0s,
+    (state, _, key) => {
+      _ = state.pen(id)
+      http.json_of(201, key)
+    },
+    rights: :team(id),
+  )
+}
+
+fn revoke_key(manager: Staff<Text>, request: Request, id: Name, key_id: Str) -> Response {
+  database.write(request, manager, (_, tx) => {
+    api_keys.revoke(edit tx, :team(id), key_id)
+    http.empty(204)
+  })
+}
+
+// A float, since a probe may send any number of places.
+type ProbeValue = F64 where 0.0 <= it <= 50.0, "must be 0 to 50"
+
+data NewReading is Json { oxygen_mg_l: ProbeValue, probe: Name = "main", taken_at: Moment? = none }
+
+// How far ahead a gateway's clock may be. Such a reading counts as taken when it arrives.
+const max_clock_lead = 5m
+
+fn add_reading(gateway: SignedIn<Text>, request: Request, id: Name, new: NewReading) -> Response {
+  oxygen = MgPerLiter.from_float(new.oxygen_mg_l, :half_even) else panic("it's 0 to 50")
+  database.write(request, gateway, (state, tx) => {
+    if api_keys.team_of(tx.members, gateway) != some(Text(id)) {
+      fail error.forbidden("the key is for another pen", code: "wrong_pen")
+    }
+
+    taken_at = new.taken_at else tx.now
+    error.check(taken_at <= tx.now + max_clock_lead, "taken_at is in the future", code: "in_future")
+    error.check(taken_at >= tx.now - 48h, "taken_at is over two days ago", code: "too_old")
+
+    var pen = state.pen(id)
+    pen.record_reading(
+      Reading { probe: new.probe, taken_at: min(taken_at, tx.now), oxygen },
+      tx.now,
+    )
+    state.save_pen(id, pen)
+    http.empty(204)
+  })
+}

@@ -1,0 +1,94 @@
+import tasks
+import server/scenarios { TestClient, anonymous, move_clock, power_loss, start }
+import ./scenes { manager, new_key, post_reading, set_up_pen, with_key, with_server }
+
+with scenarios
+
+fn with_gateway(scene: fn(TestClient, TestClient)) {
+  with_server(() => {
+    mara = manager()
+    set_up_pen(mara, "north")
+    scene(mara, with_key(new_key(mara, "north")))
+  })
+}
+
+fn post(gateway: TestClient, body: Str) -> Int {
+  gateway.post("/pens/north/readings", body).status()
+}
+
+fn post_at(gateway: TestClient, time: Str) -> Int {
+  post(gateway, json.object().put("oxygen_mg_l", 7).put("taken_at", time).finish())
+}
+
+test "a key posts its own pen's readings, and does nothing else" {
+  with_gateway((mara, gateway) => {
+    set_up_pen(mara, "south")
+    expect post_reading(gateway, "north", 7.8349999).status() == 204
+    expect mara.get("/pens/north").json_at("readings.0.oxygen_mg_l") == "7.83"
+
+    expect post_reading(gateway, "south", 7.0).status() == 403
+    expect gateway.get("/pens/north").status() == 401
+    expect scenes.switch(gateway, "north", "paddle", true).status() == 401
+    expect post_reading(mara, "north", 7.0).status() == 401
+    expect post_reading(anonymous(), "north", 7.0).status() == 401
+    expect mara.get("/pens/south").int_at("readings.size") == 0
+  })
+}
+
+test "a key needs a pen and the password, and ends when it's revoked or its pen is removed" {
+  with_gateway((mara, gateway) => {
+    expect new_key(mara, "south").status() == 404
+    expect mara.post("/pens/north/keys", `{"label":"a","password":"a guess"}`).status() == 403
+
+    second = new_key(mara, "north")
+    expect mara.get("/pens/north/keys").int_at("keys.size") == 2
+    expect not mara.get("/pens/north/keys").contains(second.text_at("key"))
+    expect mara.delete("/pens/north/keys/{second.text_at("id")}").status() == 204
+    expect post_reading(with_key(second), "north", 7.0).status() == 401
+    expect post_reading(gateway, "north", 7.0).status() == 204
+
+    _ = mara.delete("/pens/north")
+    set_up_pen(mara, "north")
+    expect post_reading(gateway, "north", 7.0).status() == 401
+  })
+}
+
+test "an impossible reading is refused, and one from a clock that's a little fast counts as now" {
+  with_gateway((mara, gateway) => {
+    for oxygen in [-0.01, 50.01, 1e300] {
+      expect post_reading(gateway, "north", oxygen).status() == 400
+    }
+
+    for time in ["2027-03-01T09:06:00Z", "9999-01-01T00:00:00Z", "1969-01-01T00:00:00Z"] {
+      expect post_at(gateway, time) == 400
+    }
+
+    expect post_at(gateway, "2027-03-01T09:04:00Z") == 204
+    expect mara.get("/pens/north").text_at("readings.0.taken_at").starts_with("2027-03-01T09:00")
+  })
+}
+
+test "readings still count after the server's clock is set back" {
+  with_gateway((mara, gateway) => {
+    move_clock(3h)
+    _ = post_reading(gateway, "north", 8.0)
+    move_clock(-3h)
+    _ = post_reading(gateway, "north", 4.0)
+    expect mara.get("/pens/north").json_at("readings.0.oxygen_mg_l") == "4.00"
+  })
+}
+
+fn post_from(gateway: TestClient, probe: Int) -> Int {
+  post(gateway, json.object().put("oxygen_mg_l", 7).put("probe", "p{probe}").finish())
+}
+
+test "probes that post at once are all saved, up to the limit" {
+  with_gateway((mara, gateway) => {
+    statuses = tasks.map_index(33, i => post_from(gateway, i))
+    expect statuses.count(status => status == 204) == 32 and statuses.has(409)
+
+    power_loss()
+    start([])
+    expect mara.get("/pens/north").int_at("readings.size") == 32
+  })
+}
