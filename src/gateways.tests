@@ -1,16 +1,8 @@
 import tasks
 import server/scenarios { TestClient, anonymous, move_clock, power_loss, start }
-import ./scenes { manager, new_key, post_reading, set_up_pen, with_key, with_server }
+import ./scenes { new_key, post_reading, set_up_pen, with_gateway, with_key }
 
 with scenarios
-
-fn with_gateway(scene: fn(TestClient, TestClient)) {
-  with_server(() => {
-    mara = manager()
-    set_up_pen(mara, "north")
-    scene(mara, with_key(new_key(mara, "north")))
-  })
-}
 
 fn post(gateway: TestClient, body: Str) -> Int {
   gateway.post("/pens/north/readings", body).status()

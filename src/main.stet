@@ -10,6 +10,8 @@ import server/http
 import server/members
 import server/saved_state
 import ./accounts
+import ./farm
+import ./forecasts
 import ./gateways
 import ./pens
 import ./state { database }
@@ -18,6 +20,7 @@ fn add_routes(edit router: http.Router<Text>) {
   accounts.add_routes(edit router)
   pens.add_routes(edit router)
   gateways.add_routes(edit router)
+  forecasts.add_routes(edit router)
   router.health("/healthz", () => true)
 }
 
@@ -37,7 +40,8 @@ fn main() {
 
   // Check the settings first, since opening the data may upgrade it, and that can't be undone.
   http_config.validate(host)
-  with saved_state.Store = database.open(saved_state.Options { members: accounts.options }) {
+  with settings.Given = settings.give(farm.from_settings()),
+      saved_state.Store = database.open(saved_state.Options { members: accounts.options }) {
     members.add_admin_from_env("MANAGER_NAME", "MANAGER_PASSWORD", database, accounts.manager_role)
     cores.each(config.core_count(port), _ => {
       http.serve(

@@ -1,7 +1,8 @@
 // What is known about one pen, and the ways in which that changes.
 import json { Json }
 import ./minutes { Minute }
-import ./projection { Aerator, Aerators, Measured, StressLine }
+import ./projection { Aerator, Aerators, Measured, Night, StressLine }
+import ./sun { Day }
 import ./water { Celsius, CubicMeters, GramsPerHour, Kilograms, RespirationRate }
 
 // Names a pen, an aerator or a probe. It has one spelling, and is safe in a path and a subject
@@ -107,4 +108,65 @@ pub fn Pen.record_reading(edit self, reading: Reading, now: Moment) {
 fn Reading.supersedes(self, other: Reading) -> Bool {
   if @probe != other.probe { return @taken_at - other.taken_at > probe_silence }
   @taken_at > other.taken_at or (@taken_at == other.taken_at and @oxygen <= other.oxygen)
+}
+
+// Returns what the forecast for the end of `day` depends on. That takes an evening, and a reading
+// since the last sunrise. If the probes differ, it starts from the lowest.
+pub fn Pen.night(self, day: Day) -> Night? {
+  claim (result is not none) == (@evening is not none and @readings.any(each => each.is_in(day)))
+  claim if result is some(night) {
+    night.dawn == day.dawn
+      and night.stress_line == @stress_line
+      and night.aerators == @aerators
+      and night.volume == @volume
+      and night.respiration == @respiration
+      and @evening is some(evening)
+      and night.temperature == evening.temperature
+      and night.biomass == evening.biomass
+  }
+
+  claim if result is some(night) {
+    @readings.any(
+      each => each.is_in(day)
+        and each.oxygen == night.reading
+        and minutes.minute_of(each.taken_at) == night.start
+    ) and @readings.all(each => not each.is_in(day) or each.oxygen >= night.reading)
+  }
+
+  evening = try @evening
+  reading = try @lowest_reading(day)
+  Night {
+    start: minutes.minute_of(reading.taken_at),
+    dawn: day.dawn,
+    reading: reading.oxygen,
+    temperature: evening.temperature,
+    biomass: evening.biomass,
+    respiration: @respiration,
+    volume: @volume,
+    stress_line: @stress_line,
+    aerators: @aerators,
+  }
+}
+
+fn Pen.lowest_reading(self, day: Day) -> Reading? {
+  @readings.filter(each => each.is_in(day)).min_by(each => (each.oxygen, each.taken_at))
+}
+
+fn Reading.is_in(self, day: Day) -> Bool {
+  minutes.moment_of(day.began) <= @taken_at < minutes.moment_of(day.dawn)
+}
+
+pub proof fn switching_on_never_lowers_an_hour(pen: Pen, name: Str, now: Minute, day: Day) {
+  claim if pen.night(day) returns some(without) {
+    if pen.switched(name, true, now).night(day) returns found {
+      found is some(with_it)
+        and if projection.project(without) returns before {
+          if projection.project(with_it) returns after { projection.is_no_lower(after, before) }
+        }
+    }
+  }
+
+  if pen.night(day) returns some(without) {
+    projection.aeration_never_lowers_an_hour(without, pen.switched(name, true, now).aerators)
+  }
 }

@@ -37,6 +37,10 @@ pub data Hour { from: Minute, until: Minute, oxygen: MgPerLiter }
 
 pub data Forecast { hours: List<Hour>, crossing: Hour? }
 
+pub fn Forecast.minimum(self) -> MgPerLiter {
+  @hours.map(hour => hour.oxygen).min() else panic("a forecast has at least one hour")
+}
+
 pub Night is Json
 pub Forecast is Json
 

@@ -3,8 +3,25 @@ import json
 import server/scenarios { Reply, TestClient, anonymous, as_user }
 import ./main
 
+// A scene begins at 09:00 UTC on 1 March 2027. At this farm in Tasmania that's 20:00, and the sun
+// next rises at 19:51 UTC.
 pub fn with_server(scene: fn()) {
-  scenarios.run(main.main, settings: ["MANAGER_NAME=mara", "MANAGER_PASSWORD=mara password"], scene)
+  settings: List<Text> = [
+    "MANAGER_NAME=mara",
+    "MANAGER_PASSWORD=mara password",
+    "LATITUDE=-42.88",
+    "LONGITUDE=147.33",
+  ]
+  scenarios.run(main.main, settings: settings, scene)
+}
+
+// Runs a scene with the manager and a gateway, at a pen called north.
+pub fn with_gateway(scene: fn(TestClient, TestClient)) {
+  with_server(() => {
+    mara = manager()
+    set_up_pen(mara, "north")
+    scene(mara, with_key(new_key(mara, "north")))
+  })
 }
 
 pub fn log_in(name: Str) -> TestClient {

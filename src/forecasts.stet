@@ -1,0 +1,88 @@
+// Each pen's forecast for the coming dawn, and the routes that show it.
+import json { Json }
+import server/http { SignedIn }
+import server/verbs { Verbs }
+import ./farm
+import ./minutes { moment_of }
+import ./pen { Name, Pen }
+import ./projection { Forecast, Hour, Night }
+import ./state { database }
+import ./sun { Day }
+import ./water { MgPerLiter }
+
+pub fn add_routes(edit router: http.Router<Text>) {
+  router.read("GET /pens/:id/forecast", show)
+  router.with(whole_farm, group => group.read("GET /forecasts", list))
+}
+
+// For a route that may project every pen.
+pub const whole_farm = http.Options { cpu: 5s }
+
+// A pen with no forecast has a status of its own, so that it's never taken for a safe one.
+pub type Status = warning | no_evening | no_reading | ok
+
+pub data Outlook { id: Text, pen: Pen, day: Day, projected: Projected? }
+pub data Projected { night: Night, forecast: Forecast }
+
+pub fn Outlook.status(self) -> Status {
+  claim (result is :warning) == (@projected?.forecast.crossing is not none)
+  claim (result is :ok) == (@projected is some(found) and found.forecast.crossing is none)
+
+  projected = @projected else return if @pen.evening is none { :no_evening } else { :no_reading }
+  if projected.forecast.crossing is none { :ok } else { :warning }
+}
+
+fn outlook(id: Str, pen: Pen, day: Day) -> Outlook {
+  night = pen.night(day) else return Outlook { id, pen, day, projected: none }
+  Outlook { id, pen, day, projected: Projected { night, forecast: projection.project(night) } }
+}
+
+// Returns every pen's outlook, in order of id.
+pub fn all_outlooks() -> List<Outlook> {
+  pens = database.state().pens.all().to_list()
+  day = farm.day_around(Clock.now())
+  pens.map(((id, pen)) => outlook(id, pen, day))
+}
+
+data ForecastView {
+  pen: Text,
+  status: Status,
+  sunrise: Moment,
+  stress_line_mg_l: MgPerLiter,
+  saturation_mg_l: MgPerLiter?,
+  minimum_mg_l: MgPerLiter?,
+  crossing: HourView?,
+  hours: List<HourView>,
+}
+
+ForecastView is Json { writes_null = true }
+
+data HourView { from: Moment, until: Moment, oxygen_mg_l: MgPerLiter }
+data ForecastList is Json { forecasts: List<ForecastView> }
+
+fn view(outlook: Outlook) -> ForecastView {
+  forecast = outlook.projected?.forecast
+  ForecastView {
+    pen: outlook.id,
+    status: outlook.status(),
+    sunrise: moment_of(outlook.day.dawn),
+    stress_line_mg_l: outlook.pen.stress_line,
+    saturation_mg_l: outlook.pen.evening.map(evening => water.saturation(evening.temperature)),
+    minimum_mg_l: forecast.map(found => found.minimum()),
+    crossing: forecast?.crossing.map(hour => hour_view(hour)),
+    hours: forecast.map(found => found.hours.map(hour => hour_view(hour))) else [],
+  }
+}
+
+fn hour_view(hour: Hour) -> HourView {
+  HourView { from: moment_of(hour.from), until: moment_of(hour.until), oxygen_mg_l: hour.oxygen }
+}
+
+fn show(_: SignedIn<Text>, id: Name) -> ForecastView {
+  pen = database.state().pen(id)
+  view(outlook(id, pen, farm.day_around(Clock.now())))
+}
+
+fn list(_: SignedIn<Text>) -> ForecastList {
+  ForecastList { forecasts: all_outlooks().map(outlook => view(outlook)) }
+}

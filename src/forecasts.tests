@@ -1,0 +1,69 @@
+import server/scenarios { Reply, TestClient, move_clock }
+import ./scenes { post_reading, record_evening, switch, with_gateway }
+
+with scenarios
+
+fn north(staff: TestClient) -> Reply { staff.get("/pens/north/forecast") }
+
+test "a pen has no forecast until it has an evening and a reading since the last sunrise" {
+  with_gateway((mara, gateway) => {
+    expect mara.get("/pens/south/forecast").status() == 404
+    expect north(mara).text_at("status") == "no_evening"
+    _ = record_evening(mara, "north", 100)
+    expect north(mara).text_at("status") == "no_reading"
+    expect north(mara).int_at("hours.size") == 0
+
+    _ = post_reading(gateway, "north", 8.0)
+    expect north(mara).text_at("status") == "ok" and north(mara).json_at("crossing") == "null"
+    move_clock(10h + 50m)
+    expect north(mara).text_at("status") == "ok"
+    move_clock(1m)
+    expect north(mara).text_at("status") == "no_reading"
+  })
+}
+
+test "a forecast runs to sunrise, and reports the first hour below the line" {
+  with_gateway((mara, gateway) => {
+    _ = record_evening(mara, "north", 2000)
+    _ = post_reading(gateway, "north", 8.0)
+    forecast = north(mara)
+    expect forecast.text_at("status") == "warning"
+    expect forecast.text_at("sunrise") == "2027-03-01T19:51:00.000Z"
+    expect forecast.json_at("saturation_mg_l") == "9.09"
+      and forecast.json_at("minimum_mg_l") == "1.49"
+    expect forecast.int_at("hours.size") == 11
+    expect forecast.text_at("hours.10.until") == forecast.text_at("sunrise")
+    expect forecast.json_at("crossing")
+      == `{"from":"2027-03-01T14:00:00.000Z","until":"2027-03-01T15:00:00.000Z","oxygen_mg_l":4.40}`
+    expect mara.get("/forecasts").json_at("forecasts.0") == forecast.body
+  })
+}
+
+test "an aerator clears a warning if it's started in time, and not if it's started too late" {
+  with_gateway((mara, gateway) => {
+    _ = record_evening(mara, "north", 2000)
+    _ = post_reading(gateway, "north", 8.0)
+    _ = switch(mara, "north", "paddle", true)
+    expect north(mara).text_at("status") == "ok"
+
+    _ = switch(mara, "north", "paddle", false)
+    move_clock(6h)
+    _ = switch(mara, "north", "paddle", true)
+    expect north(mara).text_at("status") == "warning"
+    expect north(mara).json_at("minimum_mg_l") == "4.40"
+  })
+}
+
+test "a probe in good water doesn't hide one in bad water, until that one falls silent" {
+  with_gateway((mara, gateway) => {
+    _ = record_evening(mara, "north", 0)
+    _ = gateway.post("/pens/north/readings", `{"probe":"bottom","oxygen_mg_l":4.5}`)
+    move_clock(59m)
+    _ = post_reading(gateway, "north", 8.0)
+    expect north(mara).json_at("minimum_mg_l") == "4.50"
+
+    move_clock(2m)
+    _ = post_reading(gateway, "north", 8.0)
+    expect north(mara).json_at("minimum_mg_l") == "8.00"
+  })
+}
