@@ -1,5 +1,7 @@
 // Each pen's forecast for the coming dawn, and the routes that show it.
 import json { Json }
+import settings
+import server/cached
 import server/http { SignedIn }
 import server/verbs { Verbs }
 import ./farm
@@ -32,9 +34,26 @@ pub fn Outlook.status(self) -> Status {
   if projected.forecast.crossing is none { :ok } else { :warning }
 }
 
+// An entry is only found by the revision that it was made for, so saving anything about the pen
+// discards it. It's also worked out from its key alone, so one that's filled while a change is
+// being saved can't be mistaken for the new forecast.
+pub data CacheKey is Json { revision: Int, night: Night }
+
+pub data Projector {}
+
+pub Projector is cached.Source {
+  name = "forecasts"
+  ttl = 12h
+  fn answer(self, key: CacheKey) -> Forecast { projection.project(key.night) }
+}
+
+pub fn new_cache() -> cached.Cache<Projector> { cached.new(Projector {}) }
+
 fn outlook(id: Str, pen: Pen, day: Day) -> Outlook {
   night = pen.night(day) else return Outlook { id, pen, day, projected: none }
-  Outlook { id, pen, day, projected: Projected { night, forecast: projection.project(night) } }
+  cache = settings.Given<cached.Cache<Projector>>.get()
+  forecast = cache.ask(CacheKey { revision: pen.revision, night })
+  Outlook { id, pen, day, projected: Projected { night, forecast } }
 }
 
 // Returns every pen's outlook, in order of id.

@@ -1,3 +1,4 @@
+import tasks
 import server/scenarios { Reply, TestClient, move_clock }
 import ./scenes { post_reading, record_evening, switch, with_gateway }
 
@@ -65,5 +66,41 @@ test "a probe in good water doesn't hide one in bad water, until that one falls 
     move_clock(2m)
     _ = post_reading(gateway, "north", 8.0)
     expect north(mara).json_at("minimum_mg_l") == "8.00"
+  })
+}
+
+fn minimum(staff: TestClient) -> Text { north(staff).json_at("minimum_mg_l") }
+
+test "each kind of change shows at once in a forecast that has been cached" {
+  with_gateway((mara, gateway) => {
+    _ = record_evening(mara, "north", 2000)
+    _ = post_reading(gateway, "north", 8.0)
+    expect minimum(mara) == "1.49" and minimum(mara) == "1.49"
+
+    _ = post_reading(gateway, "north", 7.0)
+    expect minimum(mara) == "0.49"
+    _ = record_evening(mara, "north", 1000)
+    expect minimum(mara) == "3.74"
+    _ = switch(mara, "north", "paddle", true)
+    expect minimum(mara) == "7.00"
+    _ = mara.put("/pens/north", `{"volume_m3":2000,"stress_line_mg_l":5}`)
+    expect minimum(mara) == "5.37"
+  })
+}
+
+test "a forecast that's worked out while a reading is saved doesn't outlast it" {
+  with_gateway((mara, gateway) => {
+    _ = record_evening(mara, "north", 0)
+    _ = post_reading(gateway, "north", 8.0)
+    simulate(only: [], () => {
+      _ = tasks.map_index(4, i => {
+        if i > 0 { return north(mara).status() }
+        status = post_reading(gateway, "north", 4.0).status()
+        expect minimum(mara) == "4.00"
+        status
+      })
+    })
+
+    expect minimum(mara) == "4.00"
   })
 }

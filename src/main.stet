@@ -41,6 +41,7 @@ fn main() {
   // Check the settings first, since opening the data may upgrade it, and that can't be undone.
   http_config.validate(host)
   with settings.Given = settings.give(farm.from_settings()),
+      settings.Given = settings.give(forecasts.new_cache()),
       saved_state.Store = database.open(saved_state.Options { members: accounts.options }) {
     members.add_admin_from_env("MANAGER_NAME", "MANAGER_PASSWORD", database, accounts.manager_role)
     cores.each(config.core_count(port), _ => {

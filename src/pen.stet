@@ -20,6 +20,7 @@ pub data Pen {
   aerators: Aerators,
   evening: Evening? = none,
   readings: List<Reading> = [],  // the latest from each probe that's still reporting
+  revision: Int = 0,             // the State's revision when this was last saved
 }
 
 pub data Reading { probe: Text, taken_at: Moment, oxygen: Measured }

@@ -7,7 +7,14 @@ import ./pen { Pen }
 const max_pens = 500
 const max_probes = 32
 
-pub type State { pub readonly pens: store.Table<Text, Pen> = store.Table() }
+pub type State {
+  pub readonly pens: store.Table<Text, Pen> = store.Table(),
+
+  // Counts the changes to all pens, so that one that's removed and set up again repeats no
+  // revision.
+  pub readonly revision: Int = 0,
+}
+
 pub State is store.Tables
 
 pub const database = saved_state.Database<State>.new()
@@ -15,16 +22,31 @@ pub const database = saved_state.Database<State>.new()
 // Fails with 404 if there's no such pen.
 pub fn State.pen(self, id: Str) -> Pen { error.found(@pens.get(id)) }
 
-pub fn State.save_pen(edit self, id: Str, take pen: Pen) { @pens.put(id, pen) }
+pub fn State.save_pen(edit self, id: Str, take pen: Pen) {
+  @revision += 1
+  @pens.put(id, Pen { ..pen, revision: @revision })
+}
 
-pub fn State.remove_pen(edit self, id: Str) { @pens.remove(id) }
+pub fn State.remove_pen(edit self, id: Str) {
+  @revision += 1
+  @pens.remove(id)
+}
 
 pub State is saved_state.Stored {
   keeps_members = true
 
   fn rules(before: State, after: State, edit tx: Tx) {
     // A new table won't compile until it's listed here.
-    State { pens } = after
+    State { pens, revision } = after
+
+    // A cached forecast is found by its pen's revision, so this is what discards it.
+    are_revised = revision >= before.revision and pens.all_changes(before.pens, (_, _, pen) => {
+      revision > before.revision
+        and (pen is none or (pen is some(saved) and before.revision < saved.revision <= revision))
+    })
+
+    kept_revised = tx.keeps_rule("every change to a pen gives it a new revision", are_revised)
+    proved require kept_revised
 
     tx.guard_rule(
       "a farm has at most 500 pens",
