@@ -1,0 +1,48 @@
+// Decides when the night crew is mailed about a pen. Probes post every few minutes, and a crew that
+// got a mail for each reading would stop reading them.
+import ./minutes { Minute }
+
+// `crossing` is when the first hour below the line begins.
+pub data Warning { dawn: Minute, crossing: Minute }
+
+// The last mail about a pen. `has_cleared` is whether the pen has been without a warning since.
+pub data Told { warning: Warning, at: Minute, has_cleared: Bool = false }
+
+pub type Plan = mail_now | wait_until(Minute) | nothing_new
+
+const reminder_lead = 60
+const least_gap = 15
+
+pub fn plan(warning: Warning, told: Told?, now: Minute) -> Plan {
+  // The crew is never left unaware of tonight's warning, or thinking they have longer than they do.
+  claim result is :mail_now
+    or (told is some(last)
+      and last.warning.dawn == warning.dawn
+      and last.warning.crossing <= warning.crossing)
+
+  // Nor does an old mail stand in for one near the crossing, or for a warning that has come back.
+  claim if result is :nothing_new {
+    told is some(last) and not last.has_cleared and last.at >= warning.crossing - 60
+  }
+
+  claim if result is :wait_until(due) {
+    now < due <= max(now + 15, warning.crossing - 60)
+      and if told?.has_cleared == true { due <= now + 15 }
+  }
+
+  // Unless the crossing has come nearer, a night's mails are a quarter of an hour apart.
+  claim if result is :mail_now and told is some(last) and last.warning.dawn == warning.dawn {
+    warning.crossing < last.warning.crossing or now >= last.at + 15 or now < last.at
+  }
+
+  last = told else return :mail_now
+  is_news = last.warning.dawn != warning.dawn or warning.crossing < last.warning.crossing
+  was_clock_set_back = now < last.at
+  if is_news or was_clock_set_back { return :mail_now }
+
+  remind_at = warning.crossing - reminder_lead
+  if not last.has_cleared and last.at >= remind_at { return :nothing_new }
+
+  due = if last.has_cleared { last.at + least_gap } else { max(last.at + least_gap, remind_at) }
+  if due <= now { :mail_now } else { :wait_until(due) }
+}
