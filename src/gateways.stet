@@ -85,7 +85,7 @@ fn add_reading(gateway: SignedIn<Text>, request: Request, id: Name, new: NewRead
       Reading { probe: new.probe, taken_at: min(taken_at, tx.now), oxygen },
       tx.now,
     )
-    state.save_pen(id, pen)
+    state.save_pen(id, pen, tx.now)
     http.empty(204)
   })
 }

@@ -7,12 +7,14 @@ import system
 import server/auth
 import server/config
 import server/http
+import server/mail
 import server/members
 import server/saved_state
 import ./accounts
 import ./farm
 import ./forecasts
 import ./gateways
+import ./night_mail
 import ./pens
 import ./state { database }
 
@@ -21,6 +23,7 @@ fn add_routes(edit router: http.Router<Text>) {
   pens.add_routes(edit router)
   gateways.add_routes(edit router)
   forecasts.add_routes(edit router)
+  night_mail.add_jobs(edit router)
   router.health("/healthz", () => true)
 }
 
@@ -45,15 +48,17 @@ fn main() {
       saved_state.Store = database.open(saved_state.Options { members: accounts.options }) {
     members.add_admin_from_env("MANAGER_NAME", "MANAGER_PASSWORD", database, accounts.manager_role)
     cores.each(config.core_count(port), _ => {
-      http.serve(
-        host,
-        port,
-        http_config,
-        sign_in,
-        http.coded_errors,
-        add_routes,
-        store: database.upkeep(),
-      )
+      with mail.Transport = mail.relay("SMTP") {
+        http.serve(
+          host,
+          port,
+          http_config,
+          sign_in,
+          http.coded_errors,
+          add_routes,
+          store: database.upkeep(),
+        )
+      }
     })
   }
 }

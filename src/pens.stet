@@ -5,6 +5,7 @@ import server/api_keys
 import server/http { Request, Response, SignedIn, Staff }
 import server/verbs { Verbs }
 import ./minutes
+import ./night_mail
 import ./pen { Evening, Name, Pen, Setup }
 import ./state { State, database }
 import ./water { Celsius, Kilograms, MgPerLiter }
@@ -70,11 +71,11 @@ fn list(_: SignedIn<Text>, request: Request) -> PenList {
 fn show(_: SignedIn<Text>, id: Name) -> PenView { view(id, database.state().pen(id)) }
 
 fn set_up(manager: Staff<Text>, request: Request, id: Name, setup: Setup) -> Response {
-  database.write(request, manager, (state, _) => {
+  database.write(request, manager, (state, tx) => {
     status: u16 = if state.pens.has(id) { 200 } else { 201 }
     var pen = state.pens.get(id) else Pen(setup)
     pen.set_up(setup)
-    state.save_pen(id, pen)
+    state.save_pen(id, pen, tx.now)
     http.json_of(status, view(id, pen))
   })
 }
@@ -83,6 +84,7 @@ fn remove(manager: Staff<Text>, request: Request, id: Name) -> Response {
   database.write(request, manager, (state, tx) => {
     _ = state.pen(id)
     state.remove_pen(id)
+    night_mail.cancel(edit tx, id)
     api_keys.revoke_team_keys(edit tx, id)  // or they'd work for a new pen with the same id
     http.empty(204)
   })
@@ -103,7 +105,7 @@ fn record_evening(caller: SignedIn<Text>, request: Request, id: Name, new: NewEv
     }
 
     pen.record_evening(evening, new.aerators_on)
-    state.save_pen(id, pen)
+    state.save_pen(id, pen, tx.now)
     http.json_of(200, view(id, pen))
   })
 }
@@ -121,7 +123,7 @@ fn switch_aerator(
     before = state.pen(id)
     if not before.has_aerator(name) { fail error.not_found() }
     pen = before.switched(name, switch.on, minutes.minute_of(tx.now))
-    state.save_pen(id, pen)
+    state.save_pen(id, pen, tx.now)
     http.json_of(200, view(id, pen))
   })
 }

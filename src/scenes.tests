@@ -11,6 +11,10 @@ pub fn with_server(scene: fn()) {
     "MANAGER_PASSWORD=mara password",
     "LATITUDE=-42.88",
     "LONGITUDE=147.33",
+    "TIME_ZONE=Australia/Hobart",
+    "SMTP={scenarios.mail_relay_address("smtp")}",
+    "MAIL_FROM=oxygen@farm.example",
+    "NIGHT_CREW=ann@farm.example,bo@farm.example",
   ]
   scenarios.run(main.main, settings: settings, scene)
 }

@@ -2,13 +2,24 @@
 import error
 import server/saved_state { Tx }
 import server/store
+import ./alarm { Told }
 import ./pen { Pen }
 
 const max_pens = 500
 const max_probes = 32
 
+// What the night crew has been told about a pen, and when to look at it again.
+pub data Alarm { told: Told?, review_at: Moment? = none }
+
+pub data AlarmIndexes { reviews: store.Due }
+
+pub AlarmIndexes is store.Indexes<Text, Alarm> {
+  fn add_keys(edit self, _id: Text, alarm: Alarm) { @reviews.add(alarm.review_at) }
+}
+
 pub type State {
   pub readonly pens: store.Table<Text, Pen> = store.Table(),
+  pub alarms: store.Table<Text, Alarm, store.InMemory, AlarmIndexes> = store.Table(),
 
   // Counts the changes to all pens, so that one that's removed and set up again repeats no
   // revision.
@@ -22,22 +33,25 @@ pub const database = saved_state.Database<State>.new()
 // Fails with 404 if there's no such pen.
 pub fn State.pen(self, id: Str) -> Pen { error.found(@pens.get(id)) }
 
-pub fn State.save_pen(edit self, id: Str, take pen: Pen) {
+pub fn State.save_pen(edit self, id: Str, take pen: Pen, now: Moment) {
   @revision += 1
   @pens.put(id, Pen { ..pen, revision: @revision })
+  @alarms.put(id, Alarm { told: @alarms.get(id)?.told, review_at: now })
 }
 
 pub fn State.remove_pen(edit self, id: Str) {
   @revision += 1
   @pens.remove(id)
+  @alarms.remove(id)
 }
 
 pub State is saved_state.Stored {
   keeps_members = true
+  keeps_jobs = true
 
   fn rules(before: State, after: State, edit tx: Tx) {
     // A new table won't compile until it's listed here.
-    State { pens, revision } = after
+    State { pens, alarms, revision } = after
 
     // A cached forecast is found by its pen's revision, so this is what discards it.
     are_revised = revision >= before.revision and pens.all_changes(before.pens, (_, _, pen) => {
@@ -47,6 +61,13 @@ pub State is saved_state.Stored {
 
     kept_revised = tx.keeps_rule("every change to a pen gives it a new revision", are_revised)
     proved require kept_revised
+
+    are_due = pens.all_changes(before.pens, (id, _, pen) => {
+      if pen is none { not alarms.has(id) } else { alarms.get(id)?.review_at == tx.now }
+    })
+
+    kept_due = tx.keeps_rule("every change to a pen makes its alarm due for review", are_due)
+    proved require kept_due
 
     tx.guard_rule(
       "a farm has at most 500 pens",

@@ -1,0 +1,115 @@
+// Mails the night crew. Saving a pen makes its alarm due for review. The review queues any mail in
+// the change that records it as sent, so a crash can neither lose a warning nor forget one was
+// sent.
+import error
+import json { Json }
+import smtp
+import server/http
+import server/jobs
+import server/mail
+import server/saved_state { Tx }
+import ./alarm { Told, Warning }
+import ./farm
+import ./minutes { Minute }
+import ./projection { Forecast, Hour, Night }
+import ./state { Alarm, State, database }
+
+// One mail to one person, so that a bad address holds up nobody else's. Its owner is the pen's id.
+data Letter { to: Text, subject: Text, text: Text, dawn: Minute }
+Letter is Json { is_saved = true }
+
+data Letters {}
+
+Letters is jobs.Queue {
+  name = "night_mail"
+  Value = Letter
+}
+
+// A warning goes stale in hours, so tries are never far apart.
+const sending = jobs.Options { waits: [1s, 5s, 15s, 1m], keep_given_up_for: 12h }
+
+pub fn add_jobs(edit router: http.Router<Text>) {
+  router.background(() => jobs.when_due(database, s => s.alarms.times(it => it.reviews), review))
+  router.background(() => Letters {}.run_calls(database, :one_peer, send, sending))
+}
+
+// Drops any mail about this pen that hasn't gone yet.
+pub fn cancel(edit tx: Tx, id: Str) { Letters {}.remove_for(edit tx, id) }
+
+fn review(edit state: State, edit tx: Tx, id: Str) {
+  tx.allow_when_full()
+  told = (state.alarms.get(id) else panic("a row that's due is there")).told
+  found = state.pen(id).night(farm.day_around(tx.now))
+
+  // The cache can't be used in a change, so this projects the night itself.
+  next = if found is some(night) {
+    raise_if_due(edit tx, id, night, projection.project(night), told)
+  } else {
+    cleared(told)
+  }
+
+  state.alarms.put(id, next)
+}
+
+fn cleared(told: Told?) -> Alarm {
+  Alarm { told: told.map(last => Told { ..last, has_cleared: true }) }
+}
+
+fn raise_if_due(edit tx: Tx, id: Str, night: Night, forecast: Forecast, told: Told?) -> Alarm {
+  crossing = forecast.crossing else return cleared(told)
+  (warning, now) =
+    (Warning { dawn: night.dawn, crossing: crossing.from }, minutes.minute_of(tx.now))
+  var last = told
+  if alarm.plan(warning, last, now) is :mail_now {
+    cancel(edit tx, id)  // or an older warning could arrive after this one
+    subject = "Pen {id}: oxygen below the stress line from {farm.clock_time(crossing.from)}"
+    text = describe(id, night, forecast, crossing)
+    for address in farm.get().night_crew {
+      Letters {}.add(edit tx, id, Letter { to: address.as_str(), subject, text, dawn: night.dawn })
+    }
+
+    last = Told { warning, at: now }
+  }
+
+  if alarm.plan(warning, last, now) is :wait_until(due) {
+    Alarm { told: last, review_at: minutes.moment_of(due) }
+  } else {
+    Alarm { told: last }
+  }
+}
+
+fn describe(id: Str, night: Night, forecast: Forecast, crossing: Hour) -> Text {
+  idle = night.aerators.filter(each => each.on_since is none).map(each => each.name)
+  advice = if idle.is_empty() {
+    "The pen has no more aerators to start."
+  } else {
+    "Aerators that are off: {idle.join(", ")}"
+  }
+
+  """
+    Pen {id} is projected to be below its stress line of {night.stress_line} mg/L
+    between {farm.clock_time(crossing.from)} and {farm.clock_time(crossing.until)}.
+
+    Reading: {night.reading} mg/L at {farm.clock_time(night.start)}
+    Lowest before sunrise: {forecast.minimum()} mg/L
+    Sunrise: {farm.clock_time(night.dawn)}
+
+    {advice}
+    """
+}
+
+fn send(job: jobs.Job<Letter>) {
+  if Clock.now() >= minutes.moment_of(job.value.dawn) {
+    fail jobs.give_up(error.other("the sun rose before a warning could be mailed"))
+  }
+
+  address = smtp.Address.parse(job.value.to) else panic("it was an address when it was queued")
+  message = smtp.Mail {
+    sender: smtp.Mailbox { name: "Oxygen forecast", address: farm.get().mail_from },
+    to: [smtp.Mailbox { name: "", address }],
+    subject: job.value.subject,
+    text: job.value.text,
+  }
+
+  jobs.require_sent(mail.try_send(job.idempotency_key, message))
+}

@@ -1,0 +1,150 @@
+import server/scenarios {
+  Checkpoint, TestClient, becomes_true, checkpoint, kill, last_as_reply, move_clock, power_loss,
+  set_peer, start, wait,
+}
+import ./scenes { post_reading, record_evening, switch, with_gateway }
+
+with scenarios
+
+// Counts the mails that have reached Ann, once the server has had time to send them.
+fn mails(since: Checkpoint) -> Int {
+  wait(5s)
+  since.outgoing_calls("MAIL ann@farm.example").size
+}
+
+fn last_subject(since: Checkpoint) -> Text {
+  last_as_reply(since.outgoing_calls("MAIL")).header("subject")
+}
+
+test "each of the crew is mailed when the forecast crosses the line, and reminded an hour before" {
+  with_gateway((mara, gateway) => {
+    since = checkpoint()
+    _ = record_evening(mara, "north", 500)
+    _ = post_reading(gateway, "north", 8.0)
+    expect mails(since) == 0
+
+    _ = record_evening(mara, "north", 2000)
+    expect mails(since) == 1 and since.outgoing_calls("MAIL bo@farm.example").size == 1
+    expect last_subject(since) == "Pen north: oxygen below the stress line from 01:00 AEDT"
+    letter = last_as_reply(since.outgoing_calls("MAIL"))
+    expect letter.contains("Lowest before sunrise: 1.49 mg/L")
+    expect letter.contains("Aerators that are off: paddle, spare")
+
+    // Neither a reading that says the same nor a restart repeats it.
+    _ = post_reading(gateway, "north", 8.1)
+    expect mails(since) == 1
+    move_clock(3h + 58m)
+    kill()
+    start([])
+    expect mails(since) == 1
+
+    move_clock(2m)
+    expect mails(since) == 2
+    move_clock(5h)
+    expect mails(since) == 2
+  })
+}
+
+// Leaves the pen with a crossing five hours away.
+fn warn(staff: TestClient, gateway: TestClient) {
+  _ = record_evening(staff, "north", 2000)
+  _ = post_reading(gateway, "north", 8.0)
+}
+
+test "an earlier crossing is mailed at once, and so is the next night's" {
+  with_gateway((mara, gateway) => {
+    since = checkpoint()
+    warn(mara, gateway)
+    expect mails(since) == 1
+    _ = post_reading(gateway, "north", 5.3)
+    expect mails(since) == 2 and last_subject(since).ends_with("20:00 AEDT")
+
+    move_clock(24h)
+    expect mails(since) == 2
+    _ = post_reading(gateway, "north", 8.0)
+    expect mails(since) == 3
+  })
+}
+
+test "an aerator calls off the reminder, and stopping it brings the warning back" {
+  with_gateway((mara, gateway) => {
+    since = checkpoint()
+    warn(mara, gateway)
+    expect mails(since) == 1
+    _ = switch(mara, "north", "paddle", true)
+    wait(1s)
+    move_clock(4h + 30m)
+    expect mails(since) == 1
+
+    _ = switch(mara, "north", "paddle", false)
+    expect mails(since) == 2
+  })
+}
+
+test "a forecast that hovers at the line doesn't flood the crew" {
+  with_gateway((mara, gateway) => {
+    since = checkpoint()
+    _ = record_evening(mara, "north", 100)
+    for oxygen in [5.3, 5.4, 5.3, 5.4, 5.3] {
+      _ = post_reading(gateway, "north", oxygen)
+      expect mails(since) == 1
+    }
+
+    move_clock(15m)
+    expect mails(since) == 2
+  })
+}
+
+test "after an outage and a power failure, just the latest warning arrives" {
+  with_gateway((mara, gateway) => {
+    set_peer("smtp", :down)
+    warn(mara, gateway)
+    wait(1m)
+    _ = post_reading(gateway, "north", 5.3)
+    wait(5m)
+    power_loss()
+    start([])
+
+    since = checkpoint()
+    set_peer("smtp", :ok)
+    wait(3m)
+    expect mails(since) == 1 and last_subject(since).ends_with("20:01 AEDT")
+  })
+}
+
+test "no mail goes out after its sunrise, or for a pen that has been removed" {
+  with_gateway((mara, gateway) => {
+    set_peer("smtp", :down)
+    warn(mara, gateway)
+    wait(2s)
+    if each(true, false) { move_clock(11h) } else { _ = mara.delete("/pens/north") }
+
+    since = checkpoint()
+    set_peer("smtp", :ok)
+    wait(2m)
+    expect mails(since) == 0
+  })
+}
+
+test "whatever fails, a low reading that was saved reaches each of the crew" {
+  with_gateway((mara, gateway) => {
+    _ = record_evening(mara, "north", 2000)
+    since = checkpoint()
+    reply = simulate(() => {
+      sent = post_reading(gateway, "north", 5.3)
+      wait(2s)
+      sent
+    })
+
+    is_saved = mara.get("/pens/north").int_at("readings.size") == 1
+    if reply.end is :status(204) { expect is_saved }
+    if not is_saved { return }
+
+    for person in ["ann", "bo"] {
+      expect becomes_true(
+        20m,
+        () => not since.outgoing_calls("MAIL {person}@farm.example").is_empty(),
+      )
+    }
+  })
+}
