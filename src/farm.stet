@@ -47,3 +47,5 @@ pub fn day_around(now: Moment) -> Day { get().place.day_around(minutes.minute_of
 pub fn clock_time(minute: Minute) -> Text {
   get().time_zone.format("%H:%M %Z", minutes.moment_of(minute))
 }
+
+pub fn date_and_time(moment: Moment) -> Text { get().time_zone.format("%-d %b %H:%M", moment) }

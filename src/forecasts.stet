@@ -20,7 +20,8 @@ pub fn add_routes(edit router: http.Router<Text>) {
 // For a route that may project every pen.
 pub const whole_farm = http.Options { cpu: 5s }
 
-// A pen with no forecast has a status of its own, so that it's never taken for a safe one.
+// A pen with no forecast has a status of its own, so that it's never taken for a safe one. The
+// board lists pens in this order.
 pub type Status = warning | no_evening | no_reading | ok
 
 pub data Outlook { id: Text, pen: Pen, day: Day, projected: Projected? }

@@ -11,6 +11,7 @@ import server/mail
 import server/members
 import server/saved_state
 import ./accounts
+import ./board
 import ./farm
 import ./forecasts
 import ./gateways
@@ -23,6 +24,7 @@ fn add_routes(edit router: http.Router<Text>) {
   pens.add_routes(edit router)
   gateways.add_routes(edit router)
   forecasts.add_routes(edit router)
+  board.add_routes(edit router)
   night_mail.add_jobs(edit router)
   router.health("/healthz", () => true)
 }

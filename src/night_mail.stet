@@ -36,6 +36,12 @@ pub fn add_jobs(edit router: http.Router<Text>) {
 // Drops any mail about this pen that hasn't gone yet.
 pub fn cancel(edit tx: Tx, id: Str) { Letters {}.remove_for(edit tx, id) }
 
+// Whether a mail is being retried, or was given up in the last 12 hours.
+pub fn is_failing(request: http.Request) -> Bool {
+  all = database.jobs()
+  database.read(request, _ => not all.stuck(Letters {}, 1).is_empty())
+}
+
 fn review(edit state: State, edit tx: Tx, id: Str) {
   tx.allow_when_full()
   told = (state.alarms.get(id) else panic("a row that's due is there")).told
