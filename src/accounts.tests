@@ -1,0 +1,69 @@
+import server/access_test { Customer }
+import server/request_search
+import server/scenarios { Reply, TestClient, anonymous }
+import ./scenes { manager, with_server }
+
+with scenarios
+
+fn hire(by: TestClient, name: Str) -> Reply {
+  by.post("/staff", json.object().put("name", name).put("password", "{name} password").finish())
+}
+
+test "staff record evenings and switch aerators until they're removed, and manage nothing" {
+  scenes.with_gateway((mara, _) => {
+    id = hire(mara, "ann").text_at("id")
+    expect hire(mara, "ann").status() == 409 and hire(anonymous(), "bo").status() == 401
+    ann = scenes.log_in("ann")
+    expect scenes.record_evening(ann, "north", 1000).status() == 200
+    expect scenes.switch(ann, "north", "paddle", true).status() == 200
+    expect hire(ann, "bo").status() == 403 and ann.delete("/pens/north").status() == 403
+    expect ann.post("/pens/north/keys", `{"label":"a","password":"ann password"}`).status() == 403
+
+    expect mara.get("/staff").int_at("staff.size") == 2
+    expect mara.delete("/staff/{id}").status() == 204
+    expect ann.get("/pens").status() == 401
+  })
+}
+
+test "a new password replaces the old one" {
+  with_server(() => {
+    change = `{"old_password":"mara password","new_password":"another password"}`
+    expect manager().put("/password", change).status() == 200
+    expect anonymous().post("/login", `{"name":"mara","password":"mara password"}`).status() == 401
+    expect anonymous().post("/login", `{"name":"mara","password":"another password"}`).status()
+      == 200
+  })
+}
+
+// The next two tests find every route by themselves, from the requests that this sends.
+fn set_up_farm(name: Str) -> Customer {
+  mara = manager()
+  _ = hire(mara, name)
+  crew = scenes.log_in(name)
+  scenes.set_up_pen(mara, name)
+  gateway = scenes.with_key(scenes.new_key(mara, name))
+  _ = scenes.record_evening(crew, name, 2000, ["spare"])
+  _ = scenes.switch(crew, name, "spare", false)
+  _ = scenes.post_reading(gateway, name, 8.0)
+  Customer {
+    people: [mara, crew, gateway],
+    refused: [
+      (crew, "/staff/*"),
+      (crew, "/pens/:id/keys/*"),
+      (crew, "PUT DELETE /pens/:id"),
+      (crew, "/pens/:id/readings"),
+      (gateway, "/* except /pens/:id/readings / /board /board.js /healthz /login"),
+    ],
+  }
+}
+
+test "each route lets in only those it's for" {
+  set_time_limit(5m)
+
+  // A new password would end the set-up's sessions, so that route has its own test above.
+  access_test.run(with_server, set_up_farm, [:shared("/*"), :untested("PUT /password")])
+}
+
+test "no sequence of requests breaks a rule or gets a 500" (seed: request_search.Seed) {
+  request_search.run(with_server, seed, set_up_farm)
+}
