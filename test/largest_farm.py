@@ -1,0 +1,108 @@
+#!/usr/bin/env python3
+"""Runs the built server with the largest farm and the longest night that it allows."""
+import http.client
+import json
+import os
+import subprocess
+import time
+from concurrent.futures import ThreadPoolExecutor
+
+PENS, AERATORS, PROBES = 500, 32, 32
+PASSWORD = "a long password"
+
+# On the equator the sun rises near 06:00, so this puts the farm where it rose an hour ago.
+longitude = ((7 - time.time() / 3600 % 24) * 15 + 180) % 360 - 180
+settings = {
+    **os.environ,
+    "LATITUDE": "0",
+    "LONGITUDE": f"{longitude:.2f}",
+    "SMTP": "log",
+    "MAIL_FROM": "oxygen@farm.example",
+    "NIGHT_CREW": "ann@farm.example",
+    "MANAGER_NAME": "mara",
+    "MANAGER_PASSWORD": PASSWORD,
+}
+
+
+def start():
+    with open("server.log", "a") as log:
+        server = subprocess.Popen(
+            [os.environ["PROGRAM"]], env=settings, stdout=subprocess.PIPE, stderr=log
+        )
+    assert server.stdout.readline().startswith(b"ready"), open("server.log").read()
+    return server
+
+
+def send(method, path, headers, body=None, status=200):
+    connection = http.client.HTTPConnection("127.0.0.1", int(os.environ["PORT"]), timeout=60)
+    text = None if body is None else json.dumps(body)
+    connection.request(method, path, text, {"content-type": "application/json", **headers})
+    reply = connection.getresponse()
+    assert reply.status == status, (method, path, reply.status, reply.read())
+    return reply
+
+
+def name(number):
+    return f"{number:040}"
+
+
+def fill(number, manager):
+    pen = f"/pens/{name(number)}"
+    names = [name(i) for i in range(AERATORS)]
+    aerators = [{"name": each, "oxygen_g_h": 1_000_000} for each in names]
+    setup = {"volume_m3": 10_000_000, "stress_line_mg_l": 5, "aerators": aerators}
+    send("PUT", pen, manager, setup, 201)
+    evening = {"biomass_kg": 100_000_000, "temperature_c": 40, "aerators_on": names}
+    send("PUT", f"{pen}/evening", manager, evening)
+    key = json.load(send("POST", f"{pen}/keys", manager, {"label": "a", "password": PASSWORD}, 201))
+    gateway = {"authorization": f"Bearer {key['key']}"}
+
+    # A forecast uses one reading, so only the first pen has every probe.
+    for probe in range(PROBES if number == 0 else 1):
+        send("POST", f"{pen}/readings", gateway, {"oxygen_mg_l": 8, "probe": name(probe)}, 204)
+
+
+def timed(path, headers):
+    began = time.time()
+    body = send("GET", path, headers).read()
+    print(f"{path}: {len(body):,} bytes in {time.time() - began:.3f} s")
+    return body
+
+
+def mailed_pens():
+    log = open("server.log").read()
+    return sum(f"Pen {name(number)}: oxygen below" in log for number in range(PENS))
+
+
+server = start()
+try:
+    login = send("POST", "/login", {}, {"name": "mara", "password": PASSWORD})
+    manager = {"cookie": login.getheader("set-cookie").split(";")[0]}
+    events = send("GET", "/board/events", manager)
+    with ThreadPoolExecutor(2) as pool:
+        list(pool.map(lambda number: fill(number, manager), range(PENS)))
+    assert b"event: changed\n" in [events.readline() for _ in range(4)]
+    send("PUT", "/pens/extra", manager, {"volume_m3": 1, "stress_line_mg_l": 5}, 409)
+
+    deadline = time.time() + 60
+    while mailed_pens() < PENS:
+        assert time.time() < deadline, f"only {mailed_pens()} pens were mailed about"
+        time.sleep(0.2)
+
+    before = timed("/forecasts", manager)
+    assert timed("/forecasts", manager) == before
+    forecasts = json.loads(before)["forecasts"]
+    assert len(forecasts) == PENS
+    assert all(each["status"] == "warning" and len(each["hours"]) >= 23 for each in forecasts)
+
+    server.kill()
+    server.wait()
+    server = start()
+    assert timed("/board", manager).count(b"<article") == PENS
+    assert len(json.loads(timed("/pens", manager))["pens"]) == PENS
+    assert timed("/forecasts", manager) == before
+
+    server.terminate()
+    assert server.wait(30) == 0
+finally:
+    server.kill()
