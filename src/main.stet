@@ -50,7 +50,7 @@ fn main() {
       saved_state.Store = database.open(saved_state.Options { members: accounts.options }) {
     members.add_admin_from_env("MANAGER_NAME", "MANAGER_PASSWORD", database, accounts.manager_role)
     cores.each(config.core_count(port), _ => {
-      with mail.Transport = mail.relay("SMTP") {
+      with mail.Transport = night_mail.relay_from_settings() {
         http.serve(
           host,
           port,

@@ -3,6 +3,7 @@
 // sent.
 import error
 import json { Json }
+import settings
 import smtp
 import server/http
 import server/jobs
@@ -27,6 +28,11 @@ Letters is jobs.Queue {
 
 // A warning goes stale in hours, so tries are never far apart.
 const sending = jobs.Options { waits: [1s, 5s, 15s, 1m], keep_given_up_for: 12h }
+
+pub fn relay_from_settings() -> mail.Relay {
+  relay = mail.relay("SMTP")
+  if settings.has("SMTP_LOGIN") { relay.with_login_from_env("SMTP_LOGIN") } else { relay }
+}
 
 pub fn add_jobs(edit router: http.Router<Text>) {
   router.background(() => jobs.when_due(database, s => s.alarms.times(it => it.reviews), review))

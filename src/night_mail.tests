@@ -51,6 +51,16 @@ fn warn(staff: TestClient, gateway: TestClient) {
   _ = post_reading(gateway, "north", 8.0)
 }
 
+test "mail goes through a relay that needs a login" {
+  with_gateway((mara, gateway) => {
+    kill()
+    start(["SMTP_LOGIN=farm:secret@{scenarios.mail_relay_address("smtp").cut(':').0}"])
+    since = checkpoint()
+    warn(mara, gateway)
+    expect mails(since) == 1
+  })
+}
+
 test "an earlier crossing is mailed at once, and so is the next night's" {
   with_gateway((mara, gateway) => {
     since = checkpoint()
