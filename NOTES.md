@@ -5,6 +5,13 @@
   at sea level. Sea water holds about a fifth less, and there the forecast would overrate aerators.
 - **Are the model's numbers right for this farm?** SPEC.md gives no formula. The one in README.md is
   from the textbooks, and hasn't been compared with a real night's readings.
+- **Do probes post by day too?** A daytime reading is projected to the next sunrise as if it were dark
+  throughout, which errs low, and so can cause a warning and a mail in the morning. Such a mail never
+  stands in for the one near the crossing.
+- **Should a silent probe be mailed about?** A pen with no evening, or no reading since sunrise, has no
+  forecast. The board shows that, but nobody is mailed.
+- **Should an evening lapse?** Biomass, temperature and aerators stand until staff change them, and the
+  board shows when the evening was recorded. So an aerator that's stopped has to be recorded as off.
 
 ## Rules that must always hold
 1. Projected oxygen is never negative, and never above saturation for the pen's temperature.
@@ -26,3 +33,9 @@
 - A warning's mail that can't be sent is tried about once a minute until sunrise, even if the warning
   clears meanwhile. A newer mail about the pen replaces it. A crash can make one arrive twice.
 - No mail says that a warning has cleared.
+- A level exactly on the stress line isn't below it. A reading above saturation starts at saturation.
+- An aerator that's recorded as off counts as off since the reading. An hour that has passed stays in
+  the forecast, and keeps its warning, until a newer reading replaces it.
+- On a date when the sun doesn't rise, dawn is solar noon. When it doesn't set, it's solar midnight.
+- While new readings keep a pen below its line, the crew is mailed about once an hour.
+- A session lasts a year, or 30 days without use, so that the hut's board stays logged in.
