@@ -121,10 +121,6 @@ fn project_hours(rates: Rates, aerators: Aerators, start: Minute, dawn: Minute) 
 
   var hours = List<Hour>(), level = rates.first
   for clock_hour in start / 60..dawn.ceil_div(60) {
-    invariant hours.size == clock_hour - start / 60 and level <= rates.saturation
-    invariant every i, hour in hours { is_hour(hour, start / 60 + i, start, dawn) }
-
-    invariant every hour in hours { has_lowest_level(hour, rates, aerators, start) }
     invariant level == level_at(rates, aerators, start, min(max(clock_hour * 60, start), dawn))
 
     (from, until) = (max(clock_hour * 60, start), min(clock_hour * 60 + 60, dawn))

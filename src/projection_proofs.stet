@@ -113,6 +113,8 @@ proof fn level_is_no_lower(
   if minute > start {
     level_is_no_lower(rates, more, fewer, start, minute - 1)
     aeration_is_no_lower(more, fewer, minute - 1)
+
+    // The heart of it: water that starts no lower, and gets no less air, ends the minute no lower.
     next_level_is_no_lower(
       rates,
       level_at(rates, more, start, minute - 1),
