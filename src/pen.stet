@@ -42,7 +42,21 @@ pub type AeratorSetups = List<AeratorSetup>
   where it.size <= projection.max_aerators and Set.of(it.map(each => each.name)).size == it.size,
     "must be at most 32, with different names"
 
+// Whether the pen has the settings that the manager sent.
+pub spec fn Pen.has_setup(self, setup: Setup) -> Bool {
+  @volume == setup.volume_m3
+    and @stress_line == setup.stress_line_mg_l
+    and @respiration == setup.respiration_mg_kg_h
+    and @aerators.size == setup.aerators.size
+    and every i, sent in setup.aerators {
+      @aerators[i].name == sent.name and @aerators[i].rating == sent.oxygen_g_h
+    }
+}
+
 pub fn Pen.new(setup: Setup) -> Pen {
+  claim result.has_setup(setup) and result.evening is none and result.readings.is_empty()
+  claim every aerator in result.aerators { aerator.on_since is none }
+
   Pen {
     volume: setup.volume_m3,
     stress_line: setup.stress_line_mg_l,
@@ -57,13 +71,18 @@ pub fn Pen.new(setup: Setup) -> Pen {
 
 // An aerator that keeps its name stays on if it was on.
 pub fn Pen.set_up(edit self, setup: Setup) {
-  var new = Pen(setup)
-  for edit aerator in new.aerators {
-    aerator.on_since =
-      (@aerators.first_where(each => each.name == aerator.name) else continue).on_since
+  claim @has_setup(setup) and @evening == old @evening and @readings == old @readings
+  claim every aerator in @aerators {
+    aerator.on_since == (old @aerators).first_where(each => each.name == aerator.name)?.on_since
   }
 
-  self = Pen { ..new, evening: @evening, readings: @readings }
+  new = Pen(setup)
+  aerators = new.aerators.map(aerator => Aerator {
+    ..aerator,
+    on_since: @aerators.first_where(each => each.name == aerator.name)?.on_since,
+  })
+
+  self = Pen { ..new, aerators, evening: @evening, readings: @readings }
 }
 
 pub fn Pen.has_aerator(self, name: Str) -> Bool { @aerators.any(each => each.name == name) }
@@ -81,11 +100,23 @@ pub fn Pen.switched(self, name: Str, on: Bool, now: Minute) -> Pen {
   Pen { ..self, aerators }
 }
 
-// Records the evening, with just the aerators in `running` on.
-pub fn Pen.record_evening(edit self, evening: Evening, running: [Name]) {
+// Returns the pen with this evening, and with just the aerators in `running` on.
+pub fn Pen.with_evening(self, evening: Evening, running: [Name]) -> Pen {
+  claim result == Pen { ..self, evening, aerators: result.aerators }
+  claim result.aerators.size == @aerators.size and every i, before in @aerators {
+    result.aerators[i] == Aerator {
+      ..before,
+      on_since: if running.any(name => name == before.name) {
+        before.on_since else minutes.minute_of(evening.recorded_at)
+      } else {
+        none
+      },
+    }
+  }
+
   now = minutes.minute_of(evening.recorded_at)
-  @aerators = @aerators.map(each => switch(each, running.any(name => name == each.name), now))
-  @evening = evening
+  aerators = @aerators.map(each => switch(each, running.any(name => name == each.name), now))
+  Pen { ..self, evening, aerators }
 }
 
 fn switch(aerator: Aerator, on: Bool, now: Minute) -> Aerator {

@@ -45,9 +45,11 @@ test "turning aerators on through the evening's list lowers no hour" (
   var pen = Pen(Setup { volume_m3: 1000, stress_line_mg_l: 5, aerators })
   (dusk, day) = (Moment.epoch(), Day { began: 0, dawn: 600 })
   pen.record_reading(Reading { probe: "top", taken_at: dusk, oxygen }, dusk)
-  pen.record_evening(Evening { biomass, temperature, recorded_at: dusk }, ["a"])
+  pen = pen.with_evening(Evening { biomass, temperature, recorded_at: dusk }, ["a"])
   before = projection.project(pen.night(day) else panic("it has an evening and a reading"))
-  pen.record_evening(Evening { biomass, temperature, recorded_at: dusk + 1h * later }, ["a", "b"])
+  pen = pen.with_evening(Evening { biomass, temperature, recorded_at: dusk + 1h * later }, [
+    "a", "b",
+  ])
   after = projection.project(pen.night(day) else panic("it has an evening and a reading"))
   for i, hour in before.hours { expect after.hours[i].oxygen >= hour.oxygen }
 }

@@ -71,6 +71,13 @@ fn list(_: SignedIn<Text>, request: Request) -> PenList {
 fn show(_: SignedIn<Text>, id: Name) -> PenView { view(id, database.state().pen(id)) }
 
 fn set_up(manager: Staff<Text>, request: Request, id: Name, setup: Setup) -> Response {
+  claim before State.save_pen(state, saved_id, saved, _) {
+    saved_id == id
+      and saved.has_setup(setup)
+      and saved.evening == state.pens.row(id)?.evening
+      and saved.readings == (state.pens.row(id)?.readings else [])
+  }
+
   database.write(request, manager, (state, tx) => {
     status: u16 = if state.pens.has(id) { 200 } else { 201 }
     var pen = state.pens.get(id) else Pen(setup)
@@ -94,9 +101,18 @@ fn remove(manager: Staff<Text>, request: Request, id: Name) -> Response {
 data NewEvening is Json { biomass_kg: Kilograms, temperature_c: Celsius, aerators_on: List<Name> }
 
 fn record_evening(caller: SignedIn<Text>, request: Request, id: Name, new: NewEvening) -> Response {
+  claim before State.save_pen(state, saved_id, saved, now) {
+    saved_id == id
+      and state.pens.row(id) is some(before)
+      and saved == before.with_evening(
+        Evening { biomass: new.biomass_kg, temperature: new.temperature_c, recorded_at: now },
+        new.aerators_on,
+      )
+  }
+
   database.write(request, caller, (state, tx) => {
-    var pen = state.pen(id)
-    are_known = new.aerators_on.all(name => pen.has_aerator(name))
+    before = state.pen(id)
+    are_known = new.aerators_on.all(name => before.has_aerator(name))
     error.check(are_known, "the pen has no such aerator", code: "unknown_aerator")
     evening = Evening {
       biomass: new.biomass_kg,
@@ -104,7 +120,7 @@ fn record_evening(caller: SignedIn<Text>, request: Request, id: Name, new: NewEv
       recorded_at: tx.now,
     }
 
-    pen.record_evening(evening, new.aerators_on)
+    pen = before.with_evening(evening, new.aerators_on)
     state.save_pen(id, pen, tx.now)
     http.json_of(200, view(id, pen))
   })
@@ -119,6 +135,12 @@ fn switch_aerator(
   name: Name,
   switch: Switch,
 ) -> Response {
+  claim before State.save_pen(state, saved_id, saved, now) {
+    saved_id == id
+      and state.pens.row(id) is some(before)
+      and saved == before.switched(name, switch.on, minutes.minute_of(now))
+  }
+
   database.write(request, caller, (state, tx) => {
     before = state.pen(id)
     if not before.has_aerator(name) { fail error.not_found() }

@@ -86,3 +86,43 @@ test "a removed pen is gone" {
     expect mara.get("/pens").int_at("pens.size") == 1
   })
 }
+
+test "each setting that's sent is shown again, and goes into the forecast" {
+  scenes.with_gateway((mara, gateway) => {
+    _ = mara.put(
+      "/pens/north",
+      """
+        \{"volume_m3":2500,"stress_line_mg_l":6.25,"respiration_mg_kg_h":450,
+          "aerators":[\{"name":"jet","oxygen_g_h":700},\{"name":"spare","oxygen_g_h":90}]}
+        """,
+    )
+    _ = mara.put("/pens/north/evening", `{"biomass_kg":4000,"temperature_c":10,"aerators_on":[]}`)
+    _ = gateway.post(
+      "/pens/north/readings",
+      `{"probe":"deep","oxygen_mg_l":8.5,"taken_at":"2027-03-01T08:30:00Z"}`,
+    )
+
+    pen = mara.get("/pens/north")
+    expect pen.int_at("volume_m3") == 2500 and pen.json_at("stress_line_mg_l") == "6.25"
+    expect pen.int_at("respiration_mg_kg_h") == 450
+    expect pen.json_at("aerators.0") == `{"name":"jet","oxygen_g_h":700,"on_since":null}`
+    expect pen.json_at("aerators.1") == `{"name":"spare","oxygen_g_h":90,"on_since":null}`
+    expect pen.int_at("evening.biomass_kg") == 4000
+    expect pen.json_at("evening.temperature_c") == "10.00"
+    expect pen.json_at("readings")
+      == `[{"probe":"deep","taken_at":"2027-03-01T08:30:00.000Z","oxygen_mg_l":8.50}]`
+    expect mara.get("/pens").json_at("pens.0") == pen.body
+
+    // At 10 °C the fish use half of 4,000 × 450 mg an hour, which is 0.36 mg/L. So the water
+    // reaches the line 6¼ hours after the reading, and falls for 11 hours and 21 minutes.
+    forecast = mara.get("/pens/north/forecast")
+    expect forecast.json_at("stress_line_mg_l") == "6.25"
+    expect forecast.json_at("saturation_mg_l") == "11.29"
+    expect forecast.json_at("crossing")
+      == `{"from":"2027-03-01T14:00:00.000Z","until":"2027-03-01T15:00:00.000Z","oxygen_mg_l":6.16}`
+    expect forecast.json_at("minimum_mg_l") == "4.41"
+
+    // A setup that leaves the rate out goes back to the usual one.
+    expect mara.put("/pens/north", setup).int_at("respiration_mg_kg_h") == 300
+  })
+}

@@ -34,6 +34,11 @@ pub const database = saved_state.Database<State>.new()
 pub fn State.pen(self, id: Str) -> Pen { error.found(@pens.get(id)) }
 
 pub fn State.save_pen(edit self, id: Str, take pen: Pen, now: Moment) {
+  claim @pens.row(id) == Pen { ..pen, revision: @revision } and @pens.differs_only_at(old @pens, id)
+
+  // Saving a pen doesn't change what the crew is taken to know.
+  claim @alarms.row(id)?.told == (old @alarms).row(id)?.told
+
   @revision += 1
   @pens.put(id, Pen { ..pen, revision: @revision })
   @alarms.put(id, Alarm { told: @alarms.get(id)?.told, review_at: now })
