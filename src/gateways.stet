@@ -9,7 +9,7 @@ import server/members
 import server/verbs { Verbs }
 import ./accounts
 import ./pen { Name, Reading }
-import ./state { database }
+import ./state { State, database }
 import ./water { MgPerLiter }
 
 pub fn add_routes(edit router: http.Router<Text>) {
@@ -70,6 +70,17 @@ data NewReading is Json { oxygen_mg_l: ProbeValue, probe: Name = "main", taken_a
 const max_clock_lead = 5m
 
 fn add_reading(gateway: SignedIn<Text>, request: Request, id: Name, new: NewReading) -> Response {
+  claim before State.save_pen(state, saved_id, saved, now) {
+    saved_id == id
+      and now - 48h <= (new.taken_at else now) <= now + 5m
+      and state.pens.row(id) is some(before)
+      and MgPerLiter.from_float(new.oxygen_mg_l, :half_even) is some(rounded)
+      and saved == before.with_reading(
+        Reading { probe: new.probe, taken_at: min(new.taken_at else now, now), oxygen: rounded },
+        now,
+      )
+  }
+
   oxygen = MgPerLiter.from_float(new.oxygen_mg_l, :half_even) else panic("it's 0 to 50")
   database.write(request, gateway, (state, tx) => {
     if api_keys.team_of(tx.members, gateway) != some(Text(id)) {
@@ -80,12 +91,8 @@ fn add_reading(gateway: SignedIn<Text>, request: Request, id: Name, new: NewRead
     error.check(taken_at <= tx.now + max_clock_lead, "taken_at is in the future", code: "in_future")
     error.check(taken_at >= tx.now - 48h, "taken_at is over two days ago", code: "too_old")
 
-    var pen = state.pen(id)
-    pen.record_reading(
-      Reading { probe: new.probe, taken_at: min(taken_at, tx.now), oxygen },
-      tx.now,
-    )
-    state.save_pen(id, pen, tx.now)
+    reading = Reading { probe: new.probe, taken_at: min(taken_at, tx.now), oxygen }
+    state.save_pen(id, state.pen(id).with_reading(reading, tx.now), tx.now)
     http.empty(204)
   })
 }

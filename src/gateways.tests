@@ -1,5 +1,5 @@
 import tasks
-import server/scenarios { TestClient, anonymous, move_clock, power_loss, start }
+import server/scenarios { Reply, TestClient, anonymous, checkpoint, move_clock, power_loss, start }
 import ./scenes { new_key, post_reading, set_up_pen, with_gateway, with_key }
 
 with scenarios
@@ -57,6 +57,37 @@ test "an impossible reading is refused, and one from a clock that's a little fas
 
     expect post_at(gateway, "2027-03-01T09:04:00Z") == 204
     expect mara.get("/pens/north").text_at("readings.0.taken_at").starts_with("2027-03-01T09:00")
+  })
+}
+
+// Posts a reading that's dated this far from the server's time, and returns the reply.
+fn post_ahead_by(gateway: TestClient, lead: Duration) -> Reply {
+  taken_at = Moment.from_ms(checkpoint().at) + lead
+  body = json.object().put("oxygen_mg_l", 7).put("taken_at", taken_at)
+  gateway.post("/pens/north/readings", body.finish())
+}
+
+test "a reading may be dated from two days ago to five minutes ahead, and not a second further" {
+  with_gateway((mara, gateway) => {
+    too_old = post_ahead_by(gateway, -48h - 1s)
+    expect too_old.status() == 400 and too_old.contains("too_old")
+    too_new = post_ahead_by(gateway, 5m + 1s)
+    expect too_new.status() == 400 and too_new.contains("in_future")
+    expect mara.get("/pens/north").int_at("readings.size") == 0
+
+    expect post_ahead_by(gateway, -48h + 1s).status() == 204
+    expect mara.get("/pens/north").text_at("readings.0.taken_at").starts_with("2027-02-27T09:00:01")
+    expect post_ahead_by(gateway, 5m).status() == 204
+    expect mara.get("/pens/north").text_at("readings.0.taken_at").starts_with("2027-03-01T09:00:00")
+  })
+}
+
+test "an older reading that arrives late is accepted, and changes nothing" {
+  with_gateway((mara, gateway) => {
+    _ = post_reading(gateway, "north", 8.0)
+    before = mara.get("/pens/north").body
+    expect post_ahead_by(gateway, -1s).status() == 204
+    expect mara.get("/pens/north").body == before
   })
 }
 

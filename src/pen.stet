@@ -128,13 +128,38 @@ fn switch(aerator: Aerator, on: Bool, now: Minute) -> Aerator {
 const probe_silence = 1h
 
 // Readings may arrive twice or out of order. Of two that a probe took at once, the lower is kept.
-pub fn Pen.record_reading(edit self, reading: Reading, now: Moment) {
-  // After the clock is set back, a reading from the future would hide every new one.
-  @readings.retain(each => each.taken_at <= now)
+pub fn Pen.with_reading(self, reading: Reading, now: Moment) -> Pen {
+  claim result == Pen { ..self, readings: result.readings }
+  claim every kept in result.readings { kept == reading or @readings.has(kept) }
 
-  if @readings.any(each => each.supersedes(reading)) { return }
-  @readings.retain(each => not reading.supersedes(each))
-  @readings.push(reading)
+  // The new reading counts unless it's out of date, and then what it outdates is dropped.
+  claim if not @readings.any(each => each.taken_at <= now and outdates(each, reading)) {
+    result.readings.has(reading)
+      and every kept in result.readings { kept == reading or not outdates(reading, kept) }
+  } else {
+    result.readings == @readings.filter(each => each.taken_at <= now)
+  }
+
+  // Nothing else is lost, so a probe in good water can't hide one in bad water.
+  claim every earlier in @readings {
+    result.readings.has(earlier) or earlier.taken_at > now or outdates(reading, earlier)
+  }
+
+  // After the clock is set back, a reading from the future would hide every new one.
+  var readings = @readings.filter(each => each.taken_at <= now)
+
+  if not readings.any(each => each.supersedes(reading)) {
+    readings.retain(each => not reading.supersedes(each))
+    readings.push(reading)
+  }
+
+  Pen { ..self, readings }
+}
+
+spec fn outdates(reading: Reading, other: Reading) -> Bool {
+  if reading.probe != other.probe { return reading.taken_at > other.taken_at + 1h }
+  if reading.taken_at == other.taken_at { return reading.oxygen <= other.oxygen }
+  reading.taken_at > other.taken_at
 }
 
 fn Reading.supersedes(self, other: Reading) -> Bool {

@@ -14,7 +14,7 @@ test "in any order, a pen keeps each probe's latest reading, unless it's an hour
 ) {
   var pen = Pen(Setup { volume_m3: 1000, stress_line_mg_l: 5 })
   for (probe, step, oxygen) in sent {
-    pen.record_reading(reading(probe, step, oxygen), Moment.epoch() + 24h)
+    pen = pen.with_reading(reading(probe, step, oxygen), Moment.epoch() + 24h)
   }
 
   newest = sent.map(each => each.1).max() else return
@@ -44,7 +44,7 @@ test "turning aerators on through the evening's list lowers no hour" (
   ]
   var pen = Pen(Setup { volume_m3: 1000, stress_line_mg_l: 5, aerators })
   (dusk, day) = (Moment.epoch(), Day { began: 0, dawn: 600 })
-  pen.record_reading(Reading { probe: "top", taken_at: dusk, oxygen }, dusk)
+  pen = pen.with_reading(Reading { probe: "top", taken_at: dusk, oxygen }, dusk)
   pen = pen.with_evening(Evening { biomass, temperature, recorded_at: dusk }, ["a"])
   before = projection.project(pen.night(day) else panic("it has an evening and a reading"))
   pen = pen.with_evening(Evening { biomass, temperature, recorded_at: dusk + 1h * later }, [
