@@ -1,4 +1,6 @@
 // What is known about one pen, and the ways in which that changes.
+part pen_proofs
+
 import json { Json }
 import ./minutes { Minute }
 import ./projection { Aerator, Aerators, Measured, Night, StressLine }
@@ -211,19 +213,4 @@ fn Pen.lowest_reading(self, day: Day) -> Reading? {
 
 fn Reading.is_in(self, day: Day) -> Bool {
   minutes.moment_of(day.began) <= @taken_at < minutes.moment_of(day.dawn)
-}
-
-pub proof fn switching_on_never_lowers_an_hour(pen: Pen, name: Str, now: Minute, day: Day) {
-  claim if pen.night(day) returns some(without) {
-    if pen.switched(name, true, now).night(day) returns found {
-      found is some(with_it)
-        and if projection.project(without) returns before {
-          if projection.project(with_it) returns after { projection.is_no_lower(after, before) }
-        }
-    }
-  }
-
-  if pen.night(day) returns some(without) {
-    projection.aeration_never_lowers_an_hour(without, pen.switched(name, true, now).aerators)
-  }
 }

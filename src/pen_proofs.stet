@@ -1,0 +1,71 @@
+// Staff have two ways to turn an aerator on, and neither lowers any hour of the forecast.
+part of pen
+
+pub proof fn switching_on_never_lowers_an_hour(pen: Pen, name: Str, now: Minute, day: Day) {
+  claim if pen.night(day) returns some(without) {
+    if pen.switched(name, true, now).night(day) returns found {
+      found is some(with_it)
+        and if projection.project(without) returns before {
+          if projection.project(with_it) returns after { projection.is_no_lower(after, before) }
+        }
+    }
+  }
+
+  if pen.night(day) returns some(without) {
+    projection.aeration_never_lowers_an_hour(without, pen.switched(name, true, now).aerators)
+  }
+}
+
+// Recording the same biomass and temperature again, with a list that leaves no running aerator out.
+pub proof fn listing_an_aerator_never_lowers_an_hour(
+  pen: Pen,
+  evening: Evening,
+  running: [Name],
+  day: Day,
+) {
+  require pen.evening?.biomass == evening.biomass, pen.evening?.temperature == evening.temperature
+  require every aerator in pen.aerators {
+    aerator.on_since is none or running.any(name => name == aerator.name)
+  }
+
+  claim if pen.night(day) returns some(without) {
+    if pen.with_evening(evening, running).night(day) returns found {
+      found is some(with_it)
+        and if projection.project(without) returns before {
+          if projection.project(with_it) returns after { projection.is_no_lower(after, before) }
+        }
+    }
+  }
+
+  if pen.night(day) returns some(without) {
+    if pen.with_evening(evening, running) returns listed {
+      projection.aeration_never_lowers_an_hour(without, listed.aerators)
+    }
+  }
+}
+
+// A new biomass or temperature may lower the forecast, but a longer list is never what lowers it.
+pub proof fn a_longer_list_never_lowers_an_hour(
+  pen: Pen,
+  evening: Evening,
+  fewer: [Name],
+  more: [Name],
+  day: Day,
+) {
+  require every name in fewer { more.has(name) }
+
+  claim if pen.with_evening(evening, fewer).night(day) returns some(without) {
+    if pen.with_evening(evening, more).night(day) returns found {
+      found is some(with_it)
+        and if projection.project(without) returns before {
+          if projection.project(with_it) returns after { projection.is_no_lower(after, before) }
+        }
+    }
+  }
+
+  if pen.with_evening(evening, fewer).night(day) returns some(without) {
+    if pen.with_evening(evening, more) returns listed {
+      projection.aeration_never_lowers_an_hour(without, listed.aerators)
+    }
+  }
+}
