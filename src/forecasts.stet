@@ -3,12 +3,13 @@ import json { Json }
 import settings
 import server/cached
 import server/http { SignedIn }
+import server/saved_state
 import server/verbs { Verbs }
 import ./farm
 import ./minutes { moment_of }
 import ./pen { Name, Pen }
 import ./projection { Forecast, Hour, Night }
-import ./state { database }
+import ./state { State, database }
 import ./sun { Day }
 import ./water { MgPerLiter }
 
@@ -45,12 +46,40 @@ pub data Projector {}
 pub Projector is cached.Source {
   name = "forecasts"
   ttl = 12h
-  fn answer(self, key: CacheKey) -> Forecast { projection.project(key.night) }
+
+  fn answer(self, key: CacheKey) -> Forecast {
+    claim succeeds and result == projection.project(key.night)
+
+    projection.project(key.night)
+  }
+}
+
+// The cache keeps its keys and answers as JSON, so a field that was left out of that would serve
+// the wrong forecast.
+pub proof fn the_cache_loses_nothing(key: CacheKey, other: CacheKey, forecast: Forecast) {
+  claim if json.encode(key) == json.encode(other) {
+    json.try_decode<CacheKey>(json.encode(key)) == key and key == other
+  }
+
+  claim json.try_decode<Forecast>(json.encode(forecast)) == forecast
 }
 
 pub fn new_cache() -> cached.Cache<Projector> { cached.new(Projector {}) }
 
 fn outlook(id: Str, pen: Pen, day: Day) -> Outlook {
+  claim if succeeds {
+    result.id == id
+      and result.pen == pen
+      and result.day == day
+      and result.projected?.night == pen.night(day)
+  }
+
+  claim if succeeds and result.projected is some(found) {
+    any cached.Cache<Projector>.ask(_, key) returned answer {
+      key == CacheKey { revision: pen.revision, night: found.night } and found.forecast == answer
+    }
+  }
+
   night = pen.night(day) else return Outlook { id, pen, day, projected: none }
   cache = settings.Given<cached.Cache<Projector>>.get()
   forecast = cache.ask(CacheKey { revision: pen.revision, night })
@@ -59,6 +88,20 @@ fn outlook(id: Str, pen: Pen, day: Day) -> Outlook {
 
 // Returns every pen's outlook, in order of id.
 pub fn all_outlooks() -> List<Outlook> {
+  claim before outlook(_, _, day) {
+    any Clock.now() returned now { farm.day_around(now) returned day }
+  }
+
+  claim if succeeds {
+    last saved_state.Database<State>.state(_) returned state
+      and result.size == state.pens.entries().size
+      and every i, found in result { (found.id, found.pen) == state.pens.entries()[i] }
+  }
+
+  claim if succeeds {
+    every found in result { outlook returned found }
+  }
+
   pens = database.state().pens.all().to_list()
   day = farm.day_around(Clock.now())
   pens.map(((id, pen)) => outlook(id, pen, day))
@@ -81,6 +124,26 @@ data HourView { from: Moment, until: Moment, oxygen_mg_l: MgPerLiter }
 data ForecastList is Json { forecasts: List<ForecastView> }
 
 fn view(outlook: Outlook) -> ForecastView {
+  claim result.pen == outlook.id and result.status == outlook.status()
+  claim result.sunrise == moment_of(outlook.day.dawn)
+  claim result.stress_line_mg_l == outlook.pen.stress_line
+  claim result.saturation_mg_l == outlook.pen.evening.map(it => water.saturation(it.temperature))
+  claim if outlook.projected?.forecast is some(projected) {
+    result.hours.size == projected.hours.size
+      and (every i, hour in projected.hours { shows_hour(result.hours[i], hour) })
+      and result.minimum_mg_l is some(minimum)
+      and result.hours.any(hour => hour.oxygen_mg_l == minimum)
+      and result.hours.all(hour => hour.oxygen_mg_l >= minimum)
+  } else {
+    result.hours.is_empty() and result.minimum_mg_l is none
+  }
+
+  claim if outlook.projected?.forecast.crossing is some(crossing) {
+    result.crossing is some(shown) and shows_hour(shown, crossing)
+  } else {
+    result.crossing is none
+  }
+
   forecast = outlook.projected?.forecast
   ForecastView {
     pen: outlook.id,
@@ -94,15 +157,35 @@ fn view(outlook: Outlook) -> ForecastView {
   }
 }
 
+spec fn shows_hour(shown: HourView, hour: Hour) -> Bool {
+  shown.from.seconds() == hour.from * 60
+    and shown.until.seconds() == hour.until * 60
+    and shown.oxygen_mg_l == hour.oxygen
+}
+
 fn hour_view(hour: Hour) -> HourView {
   HourView { from: moment_of(hour.from), until: moment_of(hour.until), oxygen_mg_l: hour.oxygen }
 }
 
 fn show(_: SignedIn<Text>, id: Name) -> ForecastView {
+  claim if succeeds {
+    any outlook(_, _, _) returned found { result == view(found) }
+  }
+
+  claim before outlook(asked_id, pen, day) {
+    asked_id == id
+      and (any saved_state.Database<State>.state(_) returned state { state.pens.row(id) == pen })
+      and any Clock.now() returned now { farm.day_around(now) returned day }
+  }
+
   pen = database.state().pen(id)
   view(outlook(id, pen, farm.day_around(Clock.now())))
 }
 
 fn list(_: SignedIn<Text>) -> ForecastList {
+  claim if succeeds {
+    any all_outlooks() returned all { result.forecasts == all.map(outlook => view(outlook)) }
+  }
+
   ForecastList { forecasts: all_outlooks().map(outlook => view(outlook)) }
 }

@@ -38,6 +38,8 @@ pub data Hour { from: Minute, until: Minute, oxygen: MgPerLiter }
 pub data Forecast { hours: List<Hour>, crossing: Hour? }
 
 pub fn Forecast.minimum(self) -> MgPerLiter {
+  claim @hours.any(hour => hour.oxygen == result) and @hours.all(hour => hour.oxygen >= result)
+
   @hours.map(hour => hour.oxygen).min() else panic("a forecast has at least one hour")
 }
 
