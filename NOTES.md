@@ -30,8 +30,9 @@
 - A reading is rounded to 0.01 mg/L. It's refused if it's dated over two days ago or over five
   minutes ahead. One that's less far ahead counts as taken on arrival.
 - Removing a pen revokes its keys.
-- A warning's mail that can't be sent is tried about once a minute until sunrise, even if the warning
-  clears meanwhile. A newer mail about the pen replaces it. A crash can make one arrive twice.
+- A warning's mail that can't be sent is tried about once a minute until sunrise, even if the relay
+  refuses the address or the warning clears meanwhile. A newer mail about the pen replaces it. A crash
+  can make one arrive twice.
 - No mail says that a warning has cleared.
 - A level exactly on the stress line isn't below it. A reading above saturation starts at saturation.
 - An aerator that's recorded as off counts as off since the reading. An hour that has passed stays in

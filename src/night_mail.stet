@@ -123,5 +123,9 @@ fn send(job: jobs.Job<Letter>) {
     text: job.value.text,
   }
 
-  jobs.require_sent(mail.try_send(job.idempotency_key, message))
+  // `require_sent` would give up at a refusal, but a relay that's over its sending limit may answer
+  // as it does for an unknown address.
+  verdict = mail.try_send(job.idempotency_key, message)
+  if verdict is :give_up(refusal, _) { fail refusal }
+  jobs.require_sent(verdict)
 }

@@ -1,6 +1,6 @@
 import server/scenarios {
-  Checkpoint, TestClient, becomes_true, checkpoint, kill, last_as_reply, move_clock, power_loss,
-  set_peer, start, wait,
+  Behavior, Checkpoint, TestClient, set_peer_behavior, becomes_true, checkpoint, kill,
+  last_as_reply, move_clock, power_loss, set_peer, start, wait,
 }
 import ./scenes { post_reading, record_evening, switch, with_gateway }
 
@@ -119,6 +119,53 @@ test "after an outage and a power failure, just the latest warning arrives" {
     set_peer("smtp", :ok)
     wait(3m)
     expect mails(since) == 1 and last_subject(since).ends_with("20:01 AEDT")
+  })
+}
+
+// Has the relay answer Ann's address with this code, and take everyone else's mail.
+fn refuse_ann(code: Int) {
+  set_peer_behavior("smtp", Behavior { response: :status(code), path: "ann@farm.example" })
+}
+
+test "an address that the relay refuses holds up nobody else's mail, and the board says so" {
+  with_gateway((mara, _) => {
+    refuse_ann(each(450, 550))
+    since = checkpoint()
+
+    // More pens than the queue tries at once, so that Ann's letters could crowd Bo's out.
+    for number in 1..=12 {
+      id = "pen-{number}"
+      scenes.set_up_pen(mara, id)
+      _ = record_evening(mara, id, 2000)
+      _ = post_reading(scenes.with_key(scenes.new_key(mara, id)), id, 8.0)
+      wait(5s)
+      expect since.outgoing_calls("MAIL bo@farm.example").size == number
+    }
+
+    wait(3m)
+    expect mails(since) == 0 and since.outgoing_calls("MAIL bo@farm.example").size == 12
+    expect mara.get("/board").contains("couldn't be mailed")
+  })
+}
+
+// A relay that's over its sending limit may answer as it does for an unknown address.
+test "a mail that was refused is tried about once a minute, even if its warning has cleared" {
+  with_gateway((mara, gateway) => {
+    refuse_ann(each(450, 550))
+    since = checkpoint()
+    warn(mara, gateway)
+    expect mails(since) == 0
+    _ = switch(mara, "north", "paddle", true)
+    wait(2m)
+
+    before_last_minutes = checkpoint()
+    wait(4m)
+    expect 3 <= before_last_minutes.outgoing_calls("RCPT ann@farm.example").size <= 8
+
+    set_peer("smtp", :ok)
+    wait(90s)
+    expect mails(since) == 1 and since.outgoing_calls("MAIL bo@farm.example").size == 1
+    expect not mara.get("/board").contains("couldn't be mailed")
   })
 }
 
