@@ -49,6 +49,25 @@ pub fn is_failing(request: http.Request) -> Bool {
 }
 
 fn review(edit state: State, edit tx: Tx, id: Str) {
+  // If the pen as it's saved has a warning, the review leaves the crew told of it.
+  claim if succeeds {
+    state.pens.row(id) is some(pen)
+      and state.alarms.row(id) is some(reviewed)
+      and any farm.day_around(now) returned day {
+        now == tx.now
+          and if pen.night(day) is some(night)
+              and projection.project(night).crossing is some(hour) {
+                covers(reviewed, night.dawn, hour.from, minutes.minute_of(now))
+              }
+      }
+  }
+
+  // A mail is only recorded as sent if it has been queued.
+  claim if succeeds {
+    is_same_mail(state.alarms.row(id)?.told, (old state).alarms.row(id)?.told)
+      or mail_crew(id: id) returned _
+  }
+
   tx.allow_when_full()
   told = (state.alarms.get(id) else panic("a row that's due is there")).told
   found = state.pen(id).night(farm.day_around(tx.now))
@@ -63,23 +82,36 @@ fn review(edit state: State, edit tx: Tx, id: Str) {
   state.alarms.put(id, next)
 }
 
+// Whether the last mail was about this night, and gave the crew no longer than they have. Unless it
+// went in the hour before the crossing, or later, another review has to be due by then, or in 15
+// minutes.
+spec fn covers(alarm: Alarm, dawn: Int, crossing: Int, now: Int) -> Bool {
+  alarm.told is some(last)
+    and last.warning.dawn == dawn
+    and last.warning.crossing <= crossing
+    and ((last.at >= crossing - 60 and not last.has_cleared)
+      or (alarm.review_at is some(due) and due.seconds() <= max(crossing - 60, now + 15) * 60))
+}
+
+spec fn is_same_mail(told: Told?, other: Told?) -> Bool {
+  told?.warning == other?.warning and told?.at == other?.at
+}
+
 fn cleared(told: Told?) -> Alarm {
   Alarm { told: told.map(last => Told { ..last, has_cleared: true }) }
 }
 
 fn raise_if_due(edit tx: Tx, id: Str, night: Night, forecast: Forecast, told: Told?) -> Alarm {
+  claim before mail_crew(_, _, mailed_night, mailed, crossing) {
+    mailed_night == night and mailed == forecast and forecast.crossing == crossing
+  }
+
   crossing = forecast.crossing else return cleared(told)
   (warning, now) =
     (Warning { dawn: night.dawn, crossing: crossing.from }, minutes.minute_of(tx.now))
   var last = told
   if alarm.plan(warning, last, now) is :mail_now {
-    cancel(edit tx, id)  // or an older warning could arrive after this one
-    subject = "Pen {id}: oxygen below the stress line from {farm.clock_time(crossing.from)}"
-    text = describe(id, night, forecast, crossing)
-    for address in farm.get().night_crew {
-      Letters {}.add(edit tx, id, Letter { to: address.as_str(), subject, text, dawn: night.dawn })
-    }
-
+    mail_crew(edit tx, id, night, forecast, crossing)
     last = Told { warning, at: now }
   }
 
@@ -87,6 +119,31 @@ fn raise_if_due(edit tx: Tx, id: Str, night: Night, forecast: Forecast, told: To
     Alarm { told: last, review_at: minutes.moment_of(due) }
   } else {
     Alarm { told: last }
+  }
+}
+
+fn mail_crew(edit tx: Tx, id: Str, night: Night, forecast: Forecast, crossing: Hour) {
+  claim tx.now == old tx.now
+  claim before cancel(_, _) { not queue called }
+  claim last farm.get() returned here
+    and every address in here.night_crew { was_queued(id, address, night.dawn) }
+
+  cancel(edit tx, id)  // or an older warning could arrive after this one
+  subject = "Pen {id}: oxygen below the stress line from {farm.clock_time(crossing.from)}"
+  text = describe(id, night, forecast, crossing)
+  crew = farm.get().night_crew
+  for done, address in crew {
+    invariant every i in 0..done { was_queued(id, crew[i], night.dawn) }
+
+    queue(edit tx, id, Letter { to: address.as_str(), subject, text, dawn: night.dawn })
+  }
+}
+
+fn queue(edit tx: Tx, id: Str, letter: Letter) { Letters {}.add(edit tx, id, letter) }
+
+spec fn was_queued(id: Str, address: smtp.Address, dawn: Minute) -> Bool {
+  any queue(_, owner, letter) returned _ {
+    owner == id and letter.to == address.as_str() and letter.dawn == dawn
   }
 }
 
@@ -111,6 +168,12 @@ fn describe(id: Str, night: Night, forecast: Forecast, crossing: Hour) -> Text {
 }
 
 fn send(job: jobs.Job<Letter>) {
+  // A letter is only done once the relay has taken it, and only given up at its sunrise.
+  claim if succeeds { mail.try_send returned :done(_) }
+  claim before jobs.give_up(_) {
+    any Clock.now() returned now { now >= minutes.moment_of(job.value.dawn) }
+  }
+
   if Clock.now() >= minutes.moment_of(job.value.dawn) {
     fail jobs.give_up(error.other("the sun rose before a warning could be mailed"))
   }
