@@ -1,0 +1,259 @@
+// Plays drawn nights on the real server. After each step, the forecasts have to be those of what
+// was sent, and each warning that's shown has to have been mailed.
+import json
+import server/scenarios {
+  Checkpoint, Reply, TestClient, checkpoint, move_clock, power_loss, set_peer, start, wait,
+}
+import ./minutes { Minute, moment_of }
+import ./projection { Aerator, Forecast, Hour, Night }
+import ./scenes
+import ./sun { Day, Place }
+import ./water { MgPerLiter }
+
+with scenarios
+
+// There are few values of each kind, chosen so that warnings come, move and clear.
+type PenId = north | south
+type Probe = top | bottom
+type Level = Int where 0 <= it <= 5
+
+type Action =
+  | reading(Probe, Level, is_late: Bool)
+  | evening(biomass: Level, warmth: Level, is_paddle_on: Bool)
+  | switch(on: Bool)
+  | setup(volume: Level, stress_line: Level, respiration: Level)
+
+table Pause | minutes: Int {
+  moment    | 1
+  short     | 7
+  quarter   | 16
+  hour      | 55
+  long      | 200
+}
+
+type Trouble = calm | power_failure | mail_outage
+
+data Step { pen: PenId, action: Action, trouble: Trouble, pause: Pause }
+type Steps = List<Step> where it.size <= 16
+
+data Sent { probe: Probe, at: Minute, oxygen: MgPerLiter }
+
+// A mail that reached the crew. `is_stale` is whether the pen has been shown without a warning
+// since.
+data Heard { at: Minute, dawn: Minute, crossing: Minute, is_stale: Bool = false }
+
+// What has been sent about a pen, and heard from it. It starts as `scenes.set_up_pen` leaves it.
+data Model {
+  id: Text,
+  gateway: TestClient,
+  volume: Int = 1000,
+  stress_line: MgPerLiter = 5,
+  respiration: Int = 300,
+  biomass: Int = 0,
+  temperature: Int = 20,
+  paddle_on_since: Minute? = none,
+  readings: List<Sent> = [],
+  heard: Heard? = none,
+}
+
+fn now() -> Minute { minutes.minute_of(Moment.from_ms(checkpoint().at)) }
+
+fn today() -> Day {
+  Place { latitude: -42.88, longitude: 147.33 }.day_around(now())
+}
+
+fn Model.send(edit self, staff: TestClient, action: Action) -> Reply {
+  match action {
+    :reading(probe, level, is_late) => {
+      sent = Sent {
+        probe,
+        at: now() - if is_late { 40 } else { 0 },
+        oxygen: MgPerLiter.units(950 - level * 90),
+      }
+
+      @readings.push(sent)
+      body = json.object()
+        .put("probe", probe.name)
+        .put("oxygen_mg_l", sent.oxygen)
+        .put("taken_at", moment_of(sent.at))
+      @gateway.post("/pens/{@id}/readings", body.finish())
+    }
+    :evening(biomass, warmth, is_paddle_on) => {
+      @biomass = 500 + biomass * 700
+      @temperature = 23 - warmth * 3
+      @set_paddle(is_paddle_on)
+      running: List<Text> = if is_paddle_on { ["paddle"] } else { [] }
+      body = json.object()
+        .put("biomass_kg", @biomass)
+        .put("temperature_c", @temperature)
+        .put("aerators_on", running)
+      staff.put("/pens/{@id}/evening", body.finish())
+    }
+    :switch(on) => {
+      @set_paddle(on)
+      scenes.switch(staff, @id, "paddle", on)
+    }
+    :setup(volume, stress_line, respiration) => {
+      @volume = 700 + volume * 200
+      @stress_line = MgPerLiter.units(375 + stress_line * 50)
+      @respiration = 220 + respiration * 70
+      staff.put(
+        "/pens/{@id}",
+        """
+          \{"volume_m3":{@volume},"stress_line_mg_l":{@stress_line},"respiration_mg_kg_h":{@respiration},
+            "aerators":[\{"name":"paddle","oxygen_g_h":2000}]}
+          """,
+      )
+    }
+  }
+}
+
+fn Model.set_paddle(edit self, on: Bool) {
+  @paddle_on_since = if on { @paddle_on_since else now() } else { none }
+}
+
+// The reading that README.md says a forecast starts from.
+fn Model.first_reading(self) -> Sent? {
+  newest = try @readings.map(each => each.at).max()
+  Probe.all
+    .filter_map(probe => {
+      copy @readings.filter(each => each.probe == probe).min_by(each => (-each.at, each.oxygen))
+    })
+    .filter(each => each.at >= newest - 60 and each.at >= today().began)
+    .min_by(each => (each.oxygen, each.at))
+}
+
+fn Model.forecast(self) -> Forecast? {
+  reading = try @first_reading()
+  projection.project(Night {
+    start: reading.at,
+    dawn: today().dawn,
+    reading: reading.oxygen,
+    temperature: water.Degrees(@temperature),
+    biomass: @biomass,
+    respiration: @respiration,
+    volume: @volume,
+    stress_line: @stress_line,
+    aerators: [Aerator { name: "paddle", rating: 2000, on_since: @paddle_on_since }],
+  })
+}
+
+fn hour_json(hour: Hour) -> Text {
+  json.object()
+    .put("from", moment_of(hour.from))
+    .put("until", moment_of(hour.until))
+    .put("oxygen_mg_l", hour.oxygen)
+    .finish()
+}
+
+fn check_shown(shown: Reply, expected: Forecast?) {
+  forecast = expected else {
+    expect shown.text_at("status") == "no_reading"
+    return
+  }
+
+  expect shown.text_at("status") == if forecast.crossing is none { "ok" } else { "warning" }
+  expect shown.json_at("hours") == "[{forecast.hours.map(hour => hour_json(hour)).join(",")}]"
+  expect shown.json_at("crossing") == (forecast.crossing.map(hour => hour_json(hour)) else "null")
+  expect forecast.hours.map(hour => hour.oxygen).min() is some(lowest)
+    and shown.json_at("minimum_mg_l") == "{lowest}"
+}
+
+fn Model.subjects_sent_to(self, person: Str, since: Checkpoint) -> List<Text> {
+  since.outgoing_calls("MAIL {person}@farm.example")
+    .map(letter => letter.header("subject"))
+    .filter(subject => subject.starts_with("Pen {@id}:"))
+}
+
+fn Model.check_mail(edit self, crossing: Minute?, since: Checkpoint) {
+  (to_ann, to_bo) = (@subjects_sent_to("ann", since), @subjects_sent_to("bo", since))
+  expect to_ann.last() == to_bo.last()
+  from = crossing else {
+    expect to_ann.is_empty()
+    @heard = @heard.map(heard => Heard { ..heard, is_stale: true })
+    return
+  }
+
+  if to_ann.last() is some(subject) {
+    local = from + 11 * 60
+    expect subject.ends_with("from {(local / 60 % 24).zero_pad(2)}:{(local % 60).zero_pad(2)} AEDT")
+    @heard = Heard { at: now(), dawn: today().dawn, crossing: from }
+  }
+
+  // The crew knows of tonight's warning, and doesn't think it has longer than it does.
+  expect @heard is some(heard) and heard.dawn == today().dawn and heard.crossing <= from
+
+  // Nor is it left with just an old mail, when the warning has come back or is an hour away.
+  if @heard is some(heard) and now() >= heard.at + 15 {
+    expect not heard.is_stale
+    if now() >= from - 60 { expect heard.at >= from - 60 }
+  }
+}
+
+fn check(edit pens: List<Model>, staff: TestClient, since: Checkpoint) {
+  wait(3s)
+  all = staff.get("/forecasts")
+  for i in 0..pens.size {
+    edit pen = pens[i]
+    (shown, expected) = (staff.get("/pens/{pen.id}/forecast"), pen.forecast())
+    check_shown(shown, expected)
+    expect all.json_at("forecasts.{i}") == shown.body
+    pen.check_mail(expected?.crossing?.from, since)
+  }
+}
+
+fn take_step(edit pens: List<Model>, staff: TestClient, step: Step) {
+  before_action = checkpoint()
+  if step.trouble is :mail_outage { set_peer("smtp", :down, optional: true) }
+  expect pens[Int(step.pen)].send(staff, step.action).status() is 200 | 204
+  match step.trouble {
+    :calm => {}
+    :power_failure => {
+      power_loss()
+      start([])
+    }
+    :mail_outage => {
+      wait(2s)
+      set_peer("smtp", :ok, optional: true)
+      wait(20s)
+    }
+  }
+
+  check(edit pens, staff, before_action)
+
+  // Each step starts on a minute and ends within it, so no reminder falls due in the middle of one.
+  before_pause = checkpoint()
+  move_clock(moment_of(now() + step.pause.minutes) - Moment.from_ms(before_pause.at))
+  check(edit pens, staff, before_pause)
+}
+
+fn play(steps: [Step]) {
+  scenes.with_server(() => {
+    mara = scenes.manager()
+    var pens = List<Model>()
+    for pen in PenId.all {
+      scenes.set_up_pen(mara, pen.name)
+      var model = Model { id: pen.name, gateway: scenes.with_key(scenes.new_key(mara, pen.name)) }
+      _ = model.send(mara, :evening(Int(pen) + 1, 1, false))
+      pens.push(model)
+    }
+
+    for pen in PenId.all {
+      take_step(edit pens, mara, Step {
+        pen,
+        action: :reading(:top, 1, false),
+        trouble: :calm,
+        pause: :moment,
+      })
+    }
+
+    for step in steps { take_step(edit pens, mara, step) }
+  })
+}
+
+test "on any night, each forecast is that of what was sent, and each warning is mailed in time" (
+  steps: Steps,
+) {
+  set_time_limit(5m)
+  play(steps)
+}
