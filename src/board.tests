@@ -1,4 +1,4 @@
-import server/scenarios { OpenStream, anonymous, becomes_true, move_clock, set_peer }
+import server/scenarios { OpenStream, TestClient, anonymous, becomes_true, move_clock, set_peer }
 import ./scenes { post_reading, record_evening, set_up_pen, with_gateway }
 
 with scenarios
@@ -28,6 +28,53 @@ test "the board puts a warning first, and never calls a pen with no forecast saf
     expect above.contains("Below 5.00 mg/L from 01:00 AEDT") and above.count("class='low'") == 6
     expect below?.contains("record its biomass and temperature") == true
   })
+}
+
+test "the board lists warnings by their crossing, then pens with no forecast, then safe ones" {
+  scenes.with_server(() => {
+    mara = scenes.manager()
+
+    // Neither the ids nor the minimums are in the order of the crossings.
+    pens: [(Str, Int, F64); 4] = [
+      ("a-safe", 100, 8.0),
+      ("b-late", 1500, 8.0),
+      ("c-soon", 4000, 9.0),
+      ("d-now", 100, 4.9),
+    ]
+    for (id, biomass_kg, oxygen) in pens {
+      set_up_pen(mara, id)
+      _ = record_evening(mara, id, biomass_kg)
+      _ = post_reading(scenes.with_key(scenes.new_key(mara, id)), id, oxygen)
+    }
+
+    for id in ["e-no-reading", "f-no-evening"] { set_up_pen(mara, id) }
+    _ = record_evening(mara, "e-no-reading", 100)
+
+    expect cards(mara) == [
+      "warning d-now: Below 5.00 mg/L from 20:00 AEDT",
+      "warning c-soon: Below 5.00 mg/L from 23:00 AEDT",
+      "warning b-late: Below 5.00 mg/L from 02:00 AEDT",
+      "no_evening f-no-evening: No forecast: record its biomass and temperature",
+      "no_reading e-no-reading: No forecast: no reading since sunrise",
+      "ok a-safe: Safe until sunrise",
+    ]
+
+    _ = record_evening(mara, "b-late", 8000)
+    expect cards(mara)[1] == "warning b-late: Below 5.00 mg/L from 21:00 AEDT"
+  })
+}
+
+// Each card's class, pen and headline, from the top of the board.
+fn cards(staff: TestClient) -> List<Text> {
+  board = staff.get("/board").body
+  board.split_text("<article class=\"").list()[1..].map(card => {
+    "{card.cut('"').0} {text_after(card, "<h2")}: {text_after(card, "headline")}"
+  })
+}
+
+// The text in the first element whose tag has this word.
+fn text_after(html: Str, word: Str) -> Text {
+  (html.cut_text(word).1?.cut('>').1 else panic("the card has that element")).cut('<').0
 }
 
 fn events(live: OpenStream) -> Int { live.read_for(2s).size }
