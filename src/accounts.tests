@@ -1,6 +1,6 @@
 import server/access_test { Customer }
 import server/request_search
-import server/scenarios { Reply, TestClient, anonymous }
+import server/scenarios { Reply, TestClient, anonymous, day, move_clock, send_sigterm, start }
 import ./scenes { manager, with_server }
 
 with scenarios
@@ -32,6 +32,51 @@ test "a new password replaces the old one" {
     expect anonymous().post("/login", `{"name":"mara","password":"mara password"}`).status() == 401
     expect anonymous().post("/login", `{"name":"mara","password":"another password"}`).status()
       == 200
+  })
+}
+
+// The board's script relies on getting the login form, and not an error, once a session has ended.
+fn expect_logged_out(client: TestClient) {
+  expect client.get("/pens").status() == 401
+  expect client.get("/board").status() == 200 and client.get("/board").contains("Log in")
+}
+
+test "a session ends after 30 days without use" {
+  with_server(() => {
+    (used, unused) = (manager(), manager())
+    move_clock(day * 30 - 1m)
+    expect used.get("/pens").status() == 200
+    move_clock(2m)
+    expect_logged_out(unused)
+    expect used.get("/pens").status() == 200
+  })
+}
+
+test "a session that just loads the board lasts a year, across restarts" {
+  with_server(() => {
+    login = anonymous().post("/login", `{"name":"mara","password":"mara password"}`)
+    expect login.header("set-cookie").contains("Max-Age=31536000;")
+    hut = scenarios.as_user("hut").with_login(login)
+    for _ in 0..13 {
+      move_clock(day * 28)
+      expect hut.get("/board").contains("Sunrise at")
+      send_sigterm()
+      start([])
+    }
+
+    move_clock(day - 1m)
+    expect hut.get("/pens").status() == 200
+    move_clock(2m)
+    expect_logged_out(hut)
+  })
+}
+
+test "logging out ends that session alone" {
+  with_server(() => {
+    (phone, hut) = (manager(), manager())
+    expect phone.post("/logout", "").status() == 204
+    expect_logged_out(phone)
+    expect hut.get("/pens").status() == 200
   })
 }
 
