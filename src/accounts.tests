@@ -1,6 +1,10 @@
 import server/access_test { Customer }
 import server/request_search
-import server/scenarios { Reply, TestClient, anonymous, day, move_clock, send_sigterm, start }
+import server/scenarios {
+  Reply, TestClient, anonymous, checkpoint, count_writes_containing, wait, day, move_clock,
+  send_sigterm, start,
+}
+import server/two_worlds
 import ./scenes { manager, with_server }
 
 with scenarios
@@ -107,6 +111,42 @@ test "each route lets in only those it's for" {
 
   // A new password would end the set-up's sessions, so that route has its own test above.
   access_test.run(with_server, set_up_farm, [:shared("/*"), :untested("PUT /password")])
+}
+
+test "neither a stranger nor another pen's gateway can tell that a pen exists, or how it is" {
+  set_time_limit(5m)
+  two_worlds.run(with_server, worlds => {
+    mara = manager()
+    scenes.set_up_pen(mara, "north")
+    gateway = scenes.with_key(scenes.new_key(mara, "north"))
+    _ = worlds.secretly(owner: mara, outsiders: [anonymous(), gateway], () => {
+      scenes.set_up_pen(mara, "south")
+      _ = scenes.record_evening(mara, "south", 2000)
+      scenes.post_reading(scenes.with_key(scenes.new_key(mara, "south")), "south", 4.0)
+    })
+
+    for id in ["north", "south"] { _ = scenes.post_reading(gateway, id, 7.0) }
+  })
+}
+
+test "no key or password is logged, mailed or saved as it is" {
+  with_server(() => {
+    since = checkpoint()
+    mara = manager()
+    _ = hire(mara, "ann")
+    _ = anonymous().post("/board", "name=nobody&password=ann+password", :form)
+    scenes.set_up_pen(mara, "north")
+    key = scenes.new_key(mara, "north")
+    _ = scenes.record_evening(mara, "north", 2000)
+    for id in ["north", "south"] { _ = scenes.post_reading(scenes.with_key(key), id, 4.0) }
+    wait(10s)
+
+    // The pen's id shows that these searches do find what's there.
+    expect since.places_reached("north").has(:log) and count_writes_containing("north") > 0
+    for secret in [key.text_at("key"), "mara password", "ann password"] {
+      expect since.places_reached(secret).is_empty() and count_writes_containing(secret) == 0
+    }
+  })
 }
 
 test "no sequence of requests breaks a rule or gets a 500" (seed: request_search.Seed) {

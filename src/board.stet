@@ -22,6 +22,11 @@ pub fn add_routes(edit router: http.Router<Text>) {
 }
 
 fn show(visitor: IfSignedIn<Text>, request: Request) -> Response {
+  // Anyone may call this route, so a stranger's reply must be made without the farm's data.
+  claim if visitor.caller is none {
+    succeeds and identical(result, page.html(200, board_page.login_form(was_refused: false)))
+  }
+
   if visitor.caller is none {
     return page.html(200, board_page.login_form(was_refused: false))
   }

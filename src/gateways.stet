@@ -70,6 +70,10 @@ data NewReading is Json { oxygen_mg_l: ProbeValue, probe: Name = "main", taken_a
 const max_clock_lead = 5m
 
 fn add_reading(gateway: SignedIn<Text>, request: Request, id: Name, new: NewReading) -> Response {
+  // A key can neither change another pen nor learn of it from a refusal.
+  claim before State.pen(_, asked_id) { asked_id == id and is_key_for(gateway, id) }
+  claim before State.save_pen(_, saved_id, _, _) { is_key_for(gateway, saved_id) }
+
   claim before State.save_pen(state, saved_id, saved, now) {
     saved_id == id
       and now - 48h <= (new.taken_at else now) <= now + 5m
@@ -95,4 +99,8 @@ fn add_reading(gateway: SignedIn<Text>, request: Request, id: Name, new: NewRead
     state.save_pen(id, state.pen(id).with_reading(reading, tx.now), tx.now)
     http.empty(204)
   })
+}
+
+spec fn is_key_for(gateway: SignedIn<Text>, id: Str) -> Bool {
+  any api_keys.team_of(_, caller) returned some(team) { identical(caller, gateway) and team == id }
 }

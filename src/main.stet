@@ -19,7 +19,16 @@ import ./night_mail
 import ./pens
 import ./state { database }
 
+// GET /board is among these because it shows a stranger the login form.
+spec fn is_for_strangers(route: Str) -> Bool {
+  route is "GET /" | "GET /board" | "GET /board.js" | "POST /board" | "POST /login" | "GET /healthz"
+}
+
 fn add_routes(edit router: http.Router<Text>) {
+  claim before http.Router.adds(_, route, _) {
+    route.entry is :credential | :staff or is_for_strangers(route.text)
+  }
+
   accounts.add_routes(edit router)
   pens.add_routes(edit router)
   gateways.add_routes(edit router)
