@@ -70,10 +70,6 @@ data NewReading is Json { oxygen_mg_l: ProbeValue, probe: Name = "main", taken_a
 const max_clock_lead = 5m
 
 fn add_reading(gateway: SignedIn<Text>, request: Request, id: Name, new: NewReading) -> Response {
-  // A key can neither change another pen nor learn of it from a refusal.
-  claim before State.pen(_, asked_id) { asked_id == id and is_key_for(gateway, id) }
-  claim before State.save_pen(_, saved_id, _, _) { is_key_for(gateway, saved_id) }
-
   claim before State.save_pen(state, saved_id, saved, now) {
     saved_id == id
       and now - 48h <= (new.taken_at else now) <= now + 5m
@@ -85,22 +81,45 @@ fn add_reading(gateway: SignedIn<Text>, request: Request, id: Name, new: NewRead
       )
   }
 
-  oxygen = MgPerLiter.from_float(new.oxygen_mg_l, :half_even) else panic("it's 0 to 50")
+  claim before State.save_pen(_, saved_id, _, _) { is_key_for(gateway, saved_id) }
+  claim before State.pen(_, asked_id) { asked_id == id and is_key_for(gateway, id) }
+  claim before save_reading(_, _, key_for, _, _) {
+    any api_keys.team_of(_, caller) returned team { identical(caller, gateway) and team == key_for }
+  }
+
   database.write(request, gateway, (state, tx) => {
-    if api_keys.team_of(tx.members, gateway) != some(Text(id)) {
-      fail error.forbidden("the key is for another pen", code: "wrong_pen")
-    }
-
-    taken_at = new.taken_at else tx.now
-    error.check(taken_at <= tx.now + max_clock_lead, "taken_at is in the future", code: "in_future")
-    error.check(taken_at >= tx.now - 48h, "taken_at is over two days ago", code: "too_old")
-
-    reading = Reading { probe: new.probe, taken_at: min(taken_at, tx.now), oxygen }
-    state.save_pen(id, state.pen(id).with_reading(reading, tx.now), tx.now)
+    save_reading(edit state, id, api_keys.team_of(tx.members, gateway), new, tx.now)
     http.empty(204)
   })
 }
 
 spec fn is_key_for(gateway: SignedIn<Text>, id: Str) -> Bool {
   any api_keys.team_of(_, caller) returned some(team) { identical(caller, gateway) and team == id }
+}
+
+// `key_for` is the pen whose key was sent.
+fn save_reading(edit state: State, id: Str, key_for: Text?, new: NewReading, now: Moment) {
+  // Another pen's key changes nothing, and gets the same refusal whatever is stored.
+  claim if key_for != some(Text(id)) {
+    identical(state, old state) and fails refusal and identical(refusal, wrong_pen())
+  }
+
+  claim succeeds
+    == (key_for == some(Text(id))
+      and (old state).pens.row(id) is not none
+      and now - 48h <= (new.taken_at else now) <= now + 5m)
+
+  if key_for != some(Text(id)) { fail wrong_pen() }
+
+  taken_at = new.taken_at else now
+  error.check(taken_at <= now + max_clock_lead, "taken_at is in the future", code: "in_future")
+  error.check(taken_at >= now - 48h, "taken_at is over two days ago", code: "too_old")
+
+  oxygen = MgPerLiter.from_float(new.oxygen_mg_l, :half_even) else panic("it's 0 to 50")
+  reading = Reading { probe: new.probe, taken_at: min(taken_at, now), oxygen }
+  state.save_pen(id, state.pen(id).with_reading(reading, now), now)
+}
+
+fn wrong_pen() -> error.Error {
+  error.forbidden("the key is for another pen", code: "wrong_pen")
 }
