@@ -49,6 +49,12 @@ test "an aerator counts from when it's switched on" {
   expect late[10] > 7.5
 }
 
+test "three times the water, with three times the respiration and aeration, gives the same night" {
+  small = Night { ..calm, biomass: 3000, aerators: [paddle(22 * 60)] }
+  aerators = [Aerator { ..paddle(22 * 60), rating: 6000 }]
+  expect levels(Night { ..small, volume: 3000, respiration: 900, aerators }) == levels(small)
+}
+
 // The model's equation, dC/dt = k (saturation - C) - r, has an exact solution to compare with.
 type Small = Int where 1 <= it <= 4000
 
