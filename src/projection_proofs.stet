@@ -112,6 +112,8 @@ proof fn level_is_no_lower(
 
   if minute > start {
     level_is_no_lower(rates, more, fewer, start, minute - 1)
+
+    // Each aerator that's running in `fewer` is running in `more`, so there's no less air.
     aeration_is_no_lower(more, fewer, minute - 1)
 
     // The heart of it: water that starts no lower, and gets no less air, ends the minute no lower.
