@@ -78,24 +78,50 @@ after the previous mail. The board says so if mail isn't getting through.
 
 ## What's proved, and what's only tested
 
-Proved, for every input on which the code returns:
+Proved, for every input on which the code returns, and trusting Stet's store and server libraries:
 
-- Projected oxygen is never negative, and never above saturation for the pen's temperature. The value
-  of saturation is only tested, against the published table.
-- The hours run from the reading to dawn with no gap. There's a warning exactly when one is below the
-  stress line, and the crossing is the first. A dip at any projected minute is warned about, with a
-  crossing no later than the dip.
-- Switching an aerator on never lowers any hour. Turning one on through the evening's list is only tested.
-- The projection is given the pen's own settings, and the lowest of the readings that it has kept since
-  sunrise. Which readings are kept is only tested.
-- Every change to a pen, by any route, gives it a new revision and makes it due for a mail review. That
-  the cache then serves the new forecast, and that the review runs, is tested.
-- The rule for when to mail says "now" for a night's first warning and for any earlier crossing, and
-  otherwise keeps a night's mails 15 minutes apart, unless the clock is set back. That the server acts
-  on the rule, and delivers the mail, is only tested.
+- **What's saved.** The routes for a setup, an evening, a switch and a reading save only the values that
+  they were given, in the pen that was named, and leave its other settings alone. A reading is kept
+  until its probe sends a later one, or a lower one for the same time, or another probe is over an hour
+  ahead, or the clock is set back to before it. Reading the values from JSON, and that a valid request
+  is saved at all, are only tested.
+- **The projection's inputs.** It's given the pen's own settings, and the lowest of the readings that
+  the pen has kept since sunrise. The time of sunrise is only tested.
+- **Its range.** Projected oxygen is never negative, and never above saturation for the pen's
+  temperature. The value of saturation is only tested, against the published table, and so are the
+  rates of respiration and aeration.
+- **Warnings.** The hours run from the reading to dawn with no gap. There's a warning exactly when one
+  is below the stress line, and the crossing is the first. A dip at any projected minute is warned
+  about, with a crossing no later than the dip.
+- **Aerators.** Switching one on never lowers any hour. Nor does adding one to the evening's list,
+  though a new biomass or temperature that's sent with the list may.
+- **What's served.** A forecast is for the pen as it was saved when the request read it. The reply has
+  its hours and crossing unchanged, and `minimum_mg_l` is the lowest hour. Every change to a pen, by any
+  route, gives it a new revision. The cache is asked by that and by all of the projection's inputs, and
+  its JSON loses nothing. That the cache returns the answer for the key it's given is only tested.
+- **Mail.** Every change to a pen makes it due for a review. After a review that finds a warning, the
+  pen's last mail is about that night, with a crossing that's no later. Unless that mail went in the
+  hour before the crossing or since, another review is due an hour before it or within 15 minutes. A
+  review only records a mail once it has queued a letter for each of the crew, and sending a letter only
+  succeeds if the relay took it. The rule for when to mail keeps a night's mails 15 minutes apart, unless
+  the crossing comes nearer or the clock is set back. That reviews run when they're due, that a failed
+  letter is tried again, and what a letter says, are only tested.
+- **Access.** Every route needs a session or a key, except `/`, `/board`, `/board.js`, `/login` and
+  `/healthz`. A stranger who gets `/board` always gets the same login form. A reading is only saved
+  with its own pen's key, and with another pen's the change is refused in the same way whatever is
+  stored. Which other routes take a key, staff or just the manager is only tested.
 
-Only tested: that the projection follows the model's exact solution; sunrise; the JSON and the board's
-HTML and events; who may use each route; mail across crashes, power failures and relay outages; and the
-largest farm, on the built program. The board's script, src/board.js, has no automated test.
+Also only tested:
+
+- That the projection follows the model's exact solution.
+- Drawn nights of readings and settings on two pens, with power failures and relay outages. Each
+  forecast has to be that of what was sent, and each warning that's shown has to be mailed in time.
+- Mail across crashes, a bad disk, and an address that the relay refuses.
+- The replies that show a pen's settings, and the board's HTML, order and events.
+- The board's script, under Node.js with a stand-in for a browser. No test uses a real browser.
+  test/board_script.sh is skipped if there's no `nodejs`, and `NODEJS=node` gives it another name.
+- How long a session lasts, that no reply tells an outsider of a pen, and that no key or password is
+  logged, mailed or saved as it is.
+- The largest farm, on the built program.
 
 Checked at run time: the range of every input, and the limits on pens and probes.
