@@ -76,6 +76,10 @@ fn set_up(manager: Staff<Text>, request: Request, id: Name, setup: Setup) -> Res
       and saved.has_setup(setup)
       and saved.evening == state.pens.row(id)?.evening
       and saved.readings == (state.pens.row(id)?.readings else [])
+      and every aerator in saved.aerators {
+        aerator.on_since
+          == state.pens.row(id)?.aerators.first_where(each => each.name == aerator.name)?.on_since
+      }
   }
 
   database.write(request, manager, (state, tx) => {
