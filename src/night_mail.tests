@@ -76,6 +76,19 @@ test "an earlier crossing is mailed at once, and so is the next night's" {
   })
 }
 
+test "a warning that's caused by correcting the farm's longitude is mailed" {
+  with_gateway((mara, gateway) => {
+    since = checkpoint()
+    _ = record_evening(mara, "north", 850)
+    _ = post_reading(gateway, "north", 8.0)
+    expect mails(since) == 0
+
+    start(["LONGITUDE=117.33"])  // where the sun rises two hours later
+    expect mara.get("/pens/north/forecast").text_at("status") == "warning"
+    expect mails(since) == 1
+  })
+}
+
 test "an aerator calls off the reminder, and stopping it brings the warning back" {
   with_gateway((mara, gateway) => {
     since = checkpoint()
