@@ -33,7 +33,10 @@ table Pause | minutes: Int {
 
 type Trouble = calm | power_failure | mail_outage
 
-data Step { pen: PenId, action: Action, trouble: Trouble, pause: Pause }
+// A restart with another of the farm's settings, which saves nothing about any pen.
+type Restart = moved(Level)
+
+data Step { pen: PenId, action: Action, trouble: Trouble, restart: Restart?, pause: Pause }
 type Steps = List<Step> where it.size <= 16
 
 data Sent { probe: Probe, at: Minute, oxygen: MgPerLiter }
@@ -46,6 +49,7 @@ data Heard { at: Minute, dawn: Minute, crossing: Minute, is_stale: Bool = false 
 data Model {
   id: Text,
   gateway: TestClient,
+  place: Place = Place { latitude: -42.88, longitude: 147.33 },
   volume: Int = 1000,
   stress_line: MgPerLiter = 5,
   respiration: Int = 300,
@@ -58,9 +62,7 @@ data Model {
 
 fn now() -> Minute { minutes.minute_of(Moment.from_ms(checkpoint().at)) }
 
-fn today() -> Day {
-  Place { latitude: -42.88, longitude: 147.33 }.day_around(now())
-}
+fn Model.today(self) -> Day { @place.day_around(now()) }
 
 fn Model.send(edit self, staff: TestClient, action: Action) -> Reply {
   match action {
@@ -119,7 +121,7 @@ fn Model.first_reading(self) -> Sent? {
     .filter_map(probe => {
       copy @readings.filter(each => each.probe == probe).min_by(each => (-each.at, each.oxygen))
     })
-    .filter(each => each.at >= newest - 60 and each.at >= today().began)
+    .filter(each => each.at >= newest - 60 and each.at >= @today().began)
     .min_by(each => (each.oxygen, each.at))
 }
 
@@ -127,7 +129,7 @@ fn Model.forecast(self) -> Forecast? {
   reading = try @first_reading()
   projection.project(Night {
     start: reading.at,
-    dawn: today().dawn,
+    dawn: @today().dawn,
     reading: reading.oxygen,
     temperature: water.Degrees(@temperature),
     biomass: @biomass,
@@ -177,11 +179,11 @@ fn Model.check_mail(edit self, crossing: Minute?, since: Checkpoint) {
   if to_ann.last() is some(subject) {
     local = from + 11 * 60
     expect subject.ends_with("from {(local / 60 % 24).zero_pad(2)}:{(local % 60).zero_pad(2)} AEDT")
-    @heard = Heard { at: now(), dawn: today().dawn, crossing: from }
+    @heard = Heard { at: now(), dawn: @today().dawn, crossing: from }
   }
 
   // The crew knows of tonight's warning, and doesn't think it has longer than it does.
-  expect @heard is some(heard) and heard.dawn == today().dawn and heard.crossing <= from
+  expect @heard is some(heard) and heard.dawn == @today().dawn and heard.crossing <= from
 
   // Nor is it left with just an old mail, when the warning has come back or is an hour away.
   if @heard is some(heard) and now() >= heard.at + 15 {
@@ -199,6 +201,16 @@ fn check(edit pens: List<Model>, staff: TestClient, since: Checkpoint) {
     check_shown(shown, expected)
     expect all.json_at("forecasts.{i}") == shown.body
     pen.check_mail(expected?.crossing?.from, since)
+  }
+}
+
+fn restart(edit pens: List<Model>, change: Restart) {
+  match change {
+    :moved(level) => {
+      place = Place { latitude: -42.88 + F64(level) * 5.0, longitude: 167.33 - F64(level) * 15.0 }
+      for edit pen in pens { pen.place = place }
+      start(["LATITUDE={place.latitude}", "LONGITUDE={place.longitude}"])
+    }
   }
 }
 
@@ -220,6 +232,11 @@ fn take_step(edit pens: List<Model>, staff: TestClient, step: Step) {
   }
 
   check(edit pens, staff, before_action)
+  if step.restart is some(change) {
+    before_restart = checkpoint()
+    restart(edit pens, change)
+    check(edit pens, staff, before_restart)
+  }
 
   // Each step starts on a minute and ends within it, so no reminder falls due in the middle of one.
   before_pause = checkpoint()
@@ -243,6 +260,7 @@ fn play(steps: [Step]) {
         pen,
         action: :reading(:top, 1, false),
         trouble: :calm,
+        restart: none,
         pause: :moment,
       })
     }
