@@ -19,7 +19,8 @@
    and the reported crossing is the first such hour.
 3. Switching an aerator on never lowers the projection at any hour.
 4. Nobody is shown a forecast from before a reading or setting that has been saved for that pen.
-5. The night crew is mailed about a warning in time to act, even across a crash or a mail outage.
+5. The night crew is mailed about a warning in time to act, even across a crash, a mail outage or
+   a restart with other settings.
 6. Only a pen's own gateway can post its readings, and only staff can see or change anything else.
 
 ## Other rules

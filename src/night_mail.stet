@@ -1,6 +1,6 @@
-// Mails the night crew. Saving a pen makes its alarm due for review. The review queues any mail in
-// the change that records it as sent, so a crash can neither lose a warning nor forget one was
-// sent.
+// Mails the night crew. Saving a pen makes its alarm due for review, and so does starting the
+// server. The review queues any mail in the change that records it as sent, so a crash can neither
+// lose a warning nor forget one was sent.
 import error
 import json { Json }
 import settings
@@ -8,6 +8,7 @@ import smtp
 import server/http
 import server/jobs
 import server/mail
+import server/rules
 import server/saved_state { Tx }
 import ./alarm { Told, Warning }
 import ./farm
@@ -35,8 +36,16 @@ pub fn relay_from_settings() -> mail.Relay {
 }
 
 pub fn add_jobs(edit router: http.Router<Text>) {
+  router.background(() => make_all_due())
   router.background(() => jobs.when_due(database, s => s.alarms.times(it => it.reviews), review))
   router.background(() => Letters {}.run_calls(database, :one_peer, send, sending))
+}
+
+// A review also depends on the farm's settings, which may have changed since the last start.
+fn make_all_due() {
+  database.change(rules.no_caller(), (state, tx) => {
+    for id in state.pens.all().keys() { state.make_due(id, tx.now) }
+  })
 }
 
 // Drops any mail about this pen that hasn't gone yet.

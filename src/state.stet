@@ -41,6 +41,11 @@ pub fn State.save_pen(edit self, id: Str, take pen: Pen, now: Moment) {
 
   @revision += 1
   @pens.put(id, Pen { ..pen, revision: @revision })
+  @make_due(id, now)
+}
+
+// Has the pen's alarm reviewed as soon as possible.
+pub fn State.make_due(edit self, id: Str, now: Moment) {
   @alarms.put(id, Alarm { told: @alarms.get(id)?.told, review_at: now })
 }
 
