@@ -161,6 +161,26 @@ test "an address that the relay refuses holds up nobody else's mail, and the boa
   })
 }
 
+test "correcting an address in the crew sends it the warning, and ends the tries to the old one" {
+  with_gateway((mara, gateway) => {
+    refuse_ann(550)
+    _ = record_evening(mara, "north", 2000)
+    _ = post_reading(gateway, "north", 5.3)
+    wait(1m)
+    expect mara.get("/board").contains("couldn't be mailed")
+
+    since = checkpoint()
+    start(["NIGHT_CREW=anne@farm.example,bo@farm.example"])
+    wait(5s)
+    expect since.outgoing_calls("MAIL anne@farm.example").size == 1
+
+    after_restart = checkpoint()
+    wait(5m)
+    expect after_restart.outgoing_calls("RCPT").is_empty()
+    expect not mara.get("/board").contains("couldn't be mailed")
+  })
+}
+
 // A relay that's over its sending limit may answer as it does for an unknown address.
 test "a mail that was refused is tried about once a minute, even if its warning has cleared" {
   with_gateway((mara, gateway) => {
