@@ -15,6 +15,7 @@ with scenarios
 // There are few values of each kind, chosen so that warnings come, move and clear.
 type PenId = north | south
 type Probe = top | bottom
+type Person = ann | bo | cy
 type Level = Int where 0 <= it <= 5
 
 type Action =
@@ -34,22 +35,23 @@ table Pause | minutes: Int {
 type Trouble = calm | power_failure | mail_outage
 
 // A restart with another of the farm's settings, which saves nothing about any pen.
-type Restart = moved(Level)
+type Restart = moved(Level) | new_crew(first: Person, second: Person?)
 
 data Step { pen: PenId, action: Action, trouble: Trouble, restart: Restart?, pause: Pause }
 type Steps = List<Step> where it.size <= 16
 
 data Sent { probe: Probe, at: Minute, oxygen: MgPerLiter }
 
-// A mail that reached the crew. `is_stale` is whether the pen has been shown without a warning
-// since.
-data Heard { at: Minute, dawn: Minute, crossing: Minute, is_stale: Bool = false }
+// A mail, and the people whom it reached. `is_stale` is whether the pen has been shown without a
+// warning since.
+data Heard { by: List<Person>, at: Minute, dawn: Minute, crossing: Minute, is_stale: Bool = false }
 
 // What has been sent about a pen, and heard from it. It starts as `scenes.set_up_pen` leaves it.
 data Model {
   id: Text,
   gateway: TestClient,
   place: Place = Place { latitude: -42.88, longitude: 147.33 },
+  crew: List<Person> = [:ann, :bo],
   volume: Int = 1000,
   stress_line: MgPerLiter = 5,
   respiration: Int = 300,
@@ -161,28 +163,33 @@ fn check_shown(shown: Reply, expected: Forecast?) {
     and shown.json_at("minimum_mg_l") == "{lowest}"
 }
 
-fn Model.subjects_sent_to(self, person: Str, since: Checkpoint) -> List<Text> {
-  since.outgoing_calls("MAIL {person}@farm.example")
+fn Model.subjects_sent_to(self, person: Person, since: Checkpoint) -> List<Text> {
+  since.outgoing_calls("MAIL {person.name}@farm.example")
     .map(letter => letter.header("subject"))
     .filter(subject => subject.starts_with("Pen {@id}:"))
 }
 
 fn Model.check_mail(edit self, crossing: Minute?, since: Checkpoint) {
-  (to_ann, to_bo) = (@subjects_sent_to("ann", since), @subjects_sent_to("bo", since))
-  expect to_ann.last() == to_bo.last()
+  subjects = @subjects_sent_to(@crew[0], since)
+  for person in Person.all {
+    sent = @subjects_sent_to(person, since)
+    if @crew.has(person) { expect sent.last() == subjects.last() } else { expect sent.is_empty() }
+  }
+
   from = crossing else {
-    expect to_ann.is_empty()
+    expect subjects.is_empty()
     @heard = @heard.map(heard => Heard { ..heard, is_stale: true })
     return
   }
 
-  if to_ann.last() is some(subject) {
+  if subjects.last() is some(subject) {
     local = from + 11 * 60
     expect subject.ends_with("from {(local / 60 % 24).zero_pad(2)}:{(local % 60).zero_pad(2)} AEDT")
-    @heard = Heard { at: now(), dawn: @today().dawn, crossing: from }
+    @heard = Heard { by: @crew, at: now(), dawn: @today().dawn, crossing: from }
   }
 
-  // The crew knows of tonight's warning, and doesn't think it has longer than it does.
+  // Each of the crew knows of tonight's warning, and doesn't think they have longer than they do.
+  expect @heard is some(heard) and @crew.all(person => heard.by.has(person))
   expect @heard is some(heard) and heard.dawn == @today().dawn and heard.crossing <= from
 
   // Nor is it left with just an old mail, when the warning has come back or is an hour away.
@@ -210,6 +217,12 @@ fn restart(edit pens: List<Model>, change: Restart) {
       place = Place { latitude: -42.88 + F64(level) * 5.0, longitude: 167.33 - F64(level) * 15.0 }
       for edit pen in pens { pen.place = place }
       start(["LATITUDE={place.latitude}", "LONGITUDE={place.longitude}"])
+    }
+    :new_crew(first, second) => {
+      var crew: List<Person> = [first]
+      if second is some(person) { crew.push(person) }
+      for edit pen in pens { pen.crew = crew }
+      start(["NIGHT_CREW={crew.map(person => "{person.name}@farm.example").join(",")}"])
     }
   }
 }
