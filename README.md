@@ -72,9 +72,10 @@ at a time:
 Each of `hours` is an hour on the UTC clock, cut short by the reading or by sunrise, with the lowest
 level in it. `crossing` is the first that's below the stress line, so start aerators before its `from`.
 
-The crew is mailed as soon as a pen has a warning, again at once if the crossing comes nearer, and again
-an hour before the crossing or if a cleared warning comes back. Those last two wait until 15 minutes
-after the previous mail. The board says so if mail isn't getting through.
+The crew is mailed as soon as a pen has a warning, and again at once if the crossing is nearer than the
+last mail said, or `NIGHT_CREW` has changed. They're also mailed an hour before the crossing, and if a
+cleared warning comes back, but those two wait until 15 minutes after the previous mail. The board says
+so once a try at sending has failed.
 
 ## What's proved, and what's only tested
 
@@ -100,12 +101,13 @@ Proved, for every input on which the code returns, and trusting Stet's store and
   route, gives it a new revision. The cache is asked by that and by all of the projection's inputs, and
   its JSON loses nothing. That the cache returns the answer for the key it's given is only tested.
 - **Mail.** Every change to a pen makes it due for a review. After a review that finds a warning, the
-  pen's last mail is about that night, with a crossing that's no later. Unless that mail went in the
-  hour before the crossing or since, another review is due an hour before it or within 15 minutes. A
-  review only records a mail once it has queued a letter for each of the crew, and sending a letter only
-  succeeds if the relay took it. The rule for when to mail keeps a night's mails 15 minutes apart, unless
-  the crossing comes nearer or the clock is set back. That reviews run when they're due, that a failed
-  letter is tried again, and what a letter says, are only tested.
+  pen's last mail is to the present crew, about that night, with a crossing that's no later. Unless that
+  mail went in the hour before the crossing or since, another review is due an hour before it or within
+  15 minutes. A review only records a mail once it has queued a letter for each of the crew, and sending
+  a letter only succeeds if the relay took it. The rule for when to mail keeps a night's mails 15 minutes
+  apart, unless the crossing comes nearer, the crew changes or the clock is set back. That reviews run
+  when they're due and at each start, that a failed letter is tried again, and what a letter says, are
+  only tested.
 - **Access.** Every route needs a session or a key, except `/`, `/board`, `/board.js`, `/login` and
   `/healthz`. A stranger who gets `/board` always gets the same login form. A reading is only saved
   with its own pen's key, and with another pen's the change is refused in the same way whatever is
@@ -114,8 +116,9 @@ Proved, for every input on which the code returns, and trusting Stet's store and
 Also only tested:
 
 - That the projection follows the model's exact solution.
-- Drawn nights of readings and settings on two pens, with power failures and relay outages. Each
-  forecast has to be that of what was sent, and each warning that's shown has to be mailed in time.
+- Drawn nights of readings and settings on two pens, with power failures, relay outages, and restarts
+  with another place or crew. Each forecast has to be that of what was sent, and each warning that's
+  shown has to be mailed to each of the crew in time.
 - Mail across crashes, a bad disk, and an address that the relay refuses.
 - The replies that show a pen's settings, and the board's HTML, order and events.
 - The board's script, under Node.js with a stand-in for a browser. No test uses a real browser.

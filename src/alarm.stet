@@ -5,18 +5,20 @@ import ./minutes { Minute }
 // `crossing` is when the first hour below the line begins.
 pub data Warning { dawn: Minute, crossing: Minute }
 
-// The last mail about a pen. `has_cleared` is whether the pen has been without a warning since.
-pub data Told { warning: Warning, at: Minute, has_cleared: Bool = false }
+// The last mail about a pen. `crew` is the addresses that it went to, and `has_cleared` is whether
+// the pen has been without a warning since.
+pub data Told { warning: Warning, at: Minute, crew: List<Text> = [], has_cleared: Bool = false }
 
 pub type Plan = mail_now | wait_until(Minute) | nothing_new
 
 const reminder_lead = 60
 const least_gap = 15
 
-pub fn plan(warning: Warning, told: Told?, now: Minute) -> Plan {
+pub fn plan(warning: Warning, crew: List<Text>, told: Told?, now: Minute) -> Plan {
   // The crew is never left unaware of tonight's warning, or thinking they have longer than they do.
   claim result is :mail_now
     or (told is some(last)
+      and last.crew == crew
       and last.warning.dawn == warning.dawn
       and last.warning.crossing <= warning.crossing)
 
@@ -30,15 +32,18 @@ pub fn plan(warning: Warning, told: Told?, now: Minute) -> Plan {
       and if told?.has_cleared == true { due <= now + 15 }
   }
 
-  // Unless the crossing has come nearer, a night's mails are a quarter of an hour apart.
+  // Unless the crossing has come nearer, a crew's mails in a night are a quarter of an hour apart.
   claim if result is :mail_now and told is some(last) and last.warning.dawn == warning.dawn {
-    warning.crossing < last.warning.crossing or now >= last.at + 15 or now < last.at
+    warning.crossing < last.warning.crossing
+      or last.crew != crew
+      or now >= last.at + 15
+      or now < last.at
   }
 
   last = told else return :mail_now
   is_news = last.warning.dawn != warning.dawn or warning.crossing < last.warning.crossing
   was_clock_set_back = now < last.at
-  if is_news or was_clock_set_back { return :mail_now }
+  if is_news or last.crew != crew or was_clock_set_back { return :mail_now }
 
   remind_at = warning.crossing - reminder_lead
   if not last.has_cleared and last.at >= remind_at { return :nothing_new }

@@ -67,6 +67,7 @@ fn review(edit state: State, edit tx: Tx, id: Str) {
           and if pen.night(day) is some(night)
               and projection.project(night).crossing is some(hour) {
                 covers(reviewed, night.dawn, hour.from, minutes.minute_of(now))
+                  and any farm.get() returned here { went_to(reviewed.told, here.night_crew) }
               }
       }
   }
@@ -102,8 +103,14 @@ spec fn covers(alarm: Alarm, dawn: Int, crossing: Int, now: Int) -> Bool {
       or (alarm.review_at is some(due) and due.seconds() <= max(crossing - 60, now + 15) * 60))
 }
 
+spec fn went_to(told: Told?, crew: [smtp.Address]) -> Bool {
+  told is some(last)
+    and last.crew.size == crew.size
+    and every i, address in crew { last.crew[i] == address.as_str() }
+}
+
 spec fn is_same_mail(told: Told?, other: Told?) -> Bool {
-  told?.warning == other?.warning and told?.at == other?.at
+  told?.warning == other?.warning and told?.at == other?.at and told?.crew == other?.crew
 }
 
 fn cleared(told: Told?) -> Alarm {
@@ -118,13 +125,14 @@ fn raise_if_due(edit tx: Tx, id: Str, night: Night, forecast: Forecast, told: To
   crossing = forecast.crossing else return cleared(told)
   (warning, now) =
     (Warning { dawn: night.dawn, crossing: crossing.from }, minutes.minute_of(tx.now))
+  crew = farm.get().night_crew.map(address => Text(address.as_str()))
   var last = told
-  if alarm.plan(warning, last, now) is :mail_now {
+  if alarm.plan(warning, crew, last, now) is :mail_now {
     mail_crew(edit tx, id, night, forecast, crossing)
-    last = Told { warning, at: now }
+    last = Told { warning, at: now, crew }
   }
 
-  if alarm.plan(warning, last, now) is :wait_until(due) {
+  if alarm.plan(warning, crew, last, now) is :wait_until(due) {
     Alarm { told: last, review_at: minutes.moment_of(due) }
   } else {
     Alarm { told: last }
