@@ -91,6 +91,15 @@ test "an older reading that arrives late is accepted, and changes nothing" {
   })
 }
 
+test "an older reading that arrives late changes nothing, even if its gateway's clock is fast" {
+  with_gateway((mara, gateway) => {
+    _ = post(gateway, `{"oxygen_mg_l":4,"taken_at":"2027-03-01T09:04:00Z"}`)
+    move_clock(each(1s, 3m))
+    expect post(gateway, `{"oxygen_mg_l":8,"taken_at":"2027-03-01T09:02:00Z"}`) == 204
+    expect mara.get("/pens/north").json_at("readings.0.oxygen_mg_l") == "4.00"
+  })
+}
+
 test "readings still count after the server's clock is set back" {
   with_gateway((mara, gateway) => {
     move_clock(3h)
