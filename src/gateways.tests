@@ -100,6 +100,26 @@ test "an older reading that arrives late changes nothing, even if its gateway's 
   })
 }
 
+// A reading's date is in minutes after the first arrives, so it may be ahead of the server's clock.
+type Dated = Int where -3 <= it <= 5
+type Few = Int where 0 <= it <= 3
+data Arrival { dated: Dated, oxygen: Few, pause: Few }
+type Arrivals = List<Arrival> where it.size <= 8
+
+test "however a probe's readings arrive, the one that it dated last is kept" (arrivals: Arrivals) {
+  latest = arrivals.min_by(sent => (-sent.dated, sent.oxygen)) else return
+  with_gateway((mara, gateway) => {
+    first = Moment.from_ms(checkpoint().at)
+    for sent in arrivals {
+      body = json.object().put("oxygen_mg_l", sent.oxygen).put("taken_at", first + 1m * sent.dated)
+      expect post(gateway, body.finish()) == 204
+      move_clock(1m * sent.pause)
+    }
+
+    expect mara.get("/pens/north").json_at("readings.0.oxygen_mg_l") == "{latest.oxygen}.00"
+  })
+}
+
 test "readings still count after the server's clock is set back" {
   with_gateway((mara, gateway) => {
     move_clock(3h)
