@@ -29,7 +29,8 @@
 - Only each probe's latest reading is kept, by `taken_at`, so there's no history. An older one that
   arrives late gets 204 and changes nothing. Of two with the same time, the lower is kept.
 - A reading is rounded to 0.01 mg/L. It's refused if it's dated over two days ago or over five
-  minutes ahead. One that's less far ahead counts as taken on arrival.
+  minutes ahead. One that's less far ahead counts as taken on arrival, but its own date still puts it
+  in order among its probe's readings.
 - Removing a pen revokes its keys.
 - A warning's mail that can't be sent is tried about once a minute until sunrise, even if the relay
   refuses the address or the warning clears meanwhile. A newer mail about the pen replaces it. A crash

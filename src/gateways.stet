@@ -76,7 +76,12 @@ fn add_reading(gateway: SignedIn<Text>, request: Request, id: Name, new: NewRead
       and state.pens.row(id) is some(before)
       and MgPerLiter.from_float(new.oxygen_mg_l, :half_even) is some(rounded)
       and saved == before.with_reading(
-        Reading { probe: new.probe, taken_at: min(new.taken_at else now, now), oxygen: rounded },
+        Reading {
+          probe: new.probe,
+          taken_at: min(new.taken_at else now, now),
+          oxygen: rounded,
+          lead: max((new.taken_at else now) - now, 0s),
+        },
         now,
       )
   }
@@ -116,7 +121,8 @@ fn save_reading(edit state: State, id: Str, key_for: Text?, new: NewReading, now
   error.check(taken_at >= now - 48h, "taken_at is over two days ago", code: "too_old")
 
   oxygen = MgPerLiter.from_float(new.oxygen_mg_l, :half_even) else panic("it's 0 to 50")
-  reading = Reading { probe: new.probe, taken_at: min(taken_at, now), oxygen }
+  lead = max(taken_at - now, 0s)
+  reading = Reading { probe: new.probe, taken_at: min(taken_at, now), oxygen, lead }
   state.save_pen(id, state.pen(id).with_reading(reading, now), now)
 }
 

@@ -25,7 +25,11 @@ pub data Pen {
   revision: Int = 0,             // the State's revision when this was last saved
 }
 
-pub data Reading { probe: Text, taken_at: Moment, oxygen: Measured }
+// `taken_at` is never after the reading arrived. `lead` is how much later its gateway dated it.
+pub data Reading { probe: Text, taken_at: Moment, oxygen: Measured, lead: Duration = 0s }
+
+// The time by the gateway's own clock, which puts one probe's readings in order.
+fn Reading.dated(self) -> Moment { @taken_at + @lead }
 
 // It stands until staff record another.
 pub data Evening { biomass: Kilograms, temperature: Celsius, recorded_at: Moment }
@@ -160,13 +164,13 @@ pub fn Pen.with_reading(self, reading: Reading, now: Moment) -> Pen {
 
 spec fn outdates(reading: Reading, other: Reading) -> Bool {
   if reading.probe != other.probe { return reading.taken_at > other.taken_at + 1h }
-  if reading.taken_at == other.taken_at { return reading.oxygen <= other.oxygen }
-  reading.taken_at > other.taken_at
+  (sent, other_sent) = (reading.taken_at + reading.lead, other.taken_at + other.lead)
+  if sent == other_sent { reading.oxygen <= other.oxygen } else { sent > other_sent }
 }
 
 fn Reading.supersedes(self, other: Reading) -> Bool {
   if @probe != other.probe { return @taken_at - other.taken_at > probe_silence }
-  @taken_at > other.taken_at or (@taken_at == other.taken_at and @oxygen <= other.oxygen)
+  @dated() > other.dated() or (@dated() == other.dated() and @oxygen <= other.oxygen)
 }
 
 // Returns what the forecast for the end of `day` depends on. That takes an evening, and a reading
