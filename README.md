@@ -93,7 +93,8 @@ Proved, for every input on which the code returns, and trusting Stet's store and
   rates of respiration and aeration.
 - **Warnings.** The hours run from the reading to dawn with no gap. There's a warning exactly when one
   is below the stress line, and the crossing is the first. A dip at any projected minute is warned
-  about, with a crossing no later than the dip.
+  about, with a crossing no later than the dip. The first hour is never above the reading that it starts
+  from, so a reading below the line is a crossing at once.
 - **Aerators.** Switching one on never lowers any hour. Nor does adding one to the evening's list,
   though a new biomass or temperature that's sent with the list may.
 - **What's served.** A forecast is for the pen as it was saved when the request read it. The reply has

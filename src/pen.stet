@@ -98,8 +98,17 @@ pub fn Pen.has_aerator(self, name: Str) -> Bool { @aerators.any(each => each.nam
 pub fn Pen.switched(self, name: Str, on: Bool, now: Minute) -> Pen {
   claim result == Pen { ..self, aerators: result.aerators }
   claim if on { projection.runs_at_least(result.aerators, @aerators) }
-  claim every aerator in result.aerators {
-    if aerator.name == name { (aerator.on_since is not none) == on } else { @aerators.has(aerator) }
+  claim result.aerators.size == @aerators.size and every i, before in @aerators {
+    result.aerators[i] == Aerator {
+      ..before,
+      on_since: if before.name != name {
+        before.on_since
+      } else if on {
+        before.on_since else now
+      } else {
+        none
+      },
+    }
   }
 
   aerators = @aerators.map(each => if each.name == name { switch(each, on, now) } else { each })

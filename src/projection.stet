@@ -77,6 +77,10 @@ pub fn project(night: Night) -> Forecast {
     }
   }
 
+  // Whatever the model says, a pen that has been measured below the line is warned about at once.
+  claim result.hours[0].oxygen <= night.reading
+  claim if night.reading < night.stress_line { result.crossing?.from == night.start }
+
   claim every hour in result.hours {
     has_lowest_level(hour, rates_of(night), night.aerators, night.start)
   }
@@ -100,6 +104,7 @@ data Rates { first: NgPerLiter, saturation: NgPerLiter, used: UsePerMinute, iner
 
 fn rates_of(night: Night) -> Rates {
   claim result.saturation == water.saturation(night.temperature).units * ng_per_hundredth
+  claim result.first == min(night.reading.units * ng_per_hundredth, result.saturation)
 
   saturation = water.saturation(night.temperature).units * ng_per_hundredth
   Rates {
