@@ -9,9 +9,23 @@
   throughout, which errs low, and so can cause a warning and a mail in the morning. Such a mail never
   stands in for the one near the crossing.
 - **Should a silent probe be mailed about?** A pen with no evening, or no reading since sunrise, has no
-  forecast. The board shows that, but nobody is mailed.
+  forecast. The board shows that, but nobody is mailed. If a probe dies after one morning reading, the
+  board can say "Safe until sunrise" all night, beside that reading's time. The same goes for a full
+  disk, when readings get 507. The alternative is a limit on a reading's age, with a mail past it.
+- **Should each probe have a projection of its own?** The forecast starts from the lowest number,
+  whatever its age within the hour. So 8.05 mg/L from one probe now can clear a warning from another's
+  8.10 of 55 minutes ago. The alternative is to project from each, and show the worst.
+- **Should a low reading ever be dropped because of another probe's?** Today a probe at 3 mg/L stops
+  counting, and its warning clears unannounced, if it's over an hour behind another (as when it dies,
+  or its gateway's clock is slow), or if the server's clock is set back to before it and another
+  reports. And two gateways that both leave out `probe` overwrite each other. The alternative is to
+  keep a low reading until that probe or a member of staff replaces it, and to name probes by their key.
+- **Should a pen that's already below its line be mailed about when it gets worse?** A fall from 4.9 to
+  1.0 mg/L within an hour of the last mail is only mailed once a reading is taken after that hour.
 - **Should an evening lapse?** Biomass, temperature and aerators stand until staff change them, and the
   board shows when the evening was recorded. So an aerator that's stopped has to be recorded as off.
+- **Do any aerators run on timers?** One in the evening's list counts from that moment. If it only starts
+  at 02:00, the forecast is too high until then. The alternative is a start time for each.
 
 ## Rules that must always hold
 1. Projected oxygen is never negative, and never above saturation for the pen's temperature.
@@ -35,6 +49,9 @@
 - A warning's mail that can't be sent is tried about once a minute until sunrise, even if the relay
   refuses the address or the warning clears meanwhile. A newer mail about the pen replaces it. A crash
   can make one arrive twice.
+- A relay that takes a mail and doesn't confirm it is given ten minutes for each try, and the board shows
+  no trouble until one has failed.
+- After a restart with another `NIGHT_CREW`, all of the new crew are mailed about each standing warning.
 - No mail says that a warning has cleared.
 - A level exactly on the stress line isn't below it. A reading above saturation starts at saturation.
 - An aerator that's recorded as off counts as off since the reading. An hour that has passed stays in

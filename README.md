@@ -87,7 +87,8 @@ Proved, for every input on which the code returns, and trusting Stet's store and
   ahead, or the clock is set back to before it. Reading the values from JSON, and that a valid request
   is saved at all, are only tested.
 - **The projection's inputs.** It's given the pen's own settings, and the lowest of the readings that
-  the pen has kept since sunrise. The time of sunrise is only tested.
+  the pen has kept since sunrise. The time of sunrise, and which side of it a reading falls on, are
+  only tested.
 - **Its range.** Projected oxygen is never negative, and never above saturation for the pen's
   temperature. The value of saturation is only tested, against the published table, and so are the
   rates of respiration and aeration.
@@ -107,8 +108,8 @@ Proved, for every input on which the code returns, and trusting Stet's store and
   15 minutes. A review only records a mail once it has queued a letter for each of the crew, and sending
   a letter only succeeds if the relay took it. The rule for when to mail keeps a night's mails 15 minutes
   apart, unless the crossing comes nearer, the crew changes or the clock is set back. That reviews run
-  when they're due and at each start, that a failed letter is tried again, and what a letter says, are
-  only tested.
+  when they're due and at each start, that a queued letter is tried until it goes, and what it says and
+  who gets it, are only tested.
 - **Access.** Every route needs a session or a key, except `/`, `/board`, `/board.js`, `/login` and
   `/healthz`. A stranger who gets `/board` always gets the same login form. A reading is only saved
   with its own pen's key, and with another pen's the change is refused in the same way whatever is
