@@ -1,10 +1,8 @@
 import tasks
-import server/scenarios { Reply, TestClient, move_clock }
-import ./scenes { post_reading, record_evening, switch, with_gateway }
+import server/scenarios { TestClient, move_clock }
+import ./scenes { north, post_reading, record_evening, switch, with_gateway }
 
 with scenarios
-
-fn north(staff: TestClient) -> Reply { staff.get("/pens/north/forecast") }
 
 test "a pen has no forecast until it has an evening and a reading since the last sunrise" {
   with_gateway((mara, gateway) => {

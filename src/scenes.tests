@@ -1,6 +1,9 @@
 // Helpers for the tests that run the real server on a simulated network, disk and clock.
 import json
-import server/scenarios { Reply, TestClient, anonymous, as_user }
+import time
+import server/scenarios {
+  Checkpoint, Reply, TestClient, anonymous, as_user, checkpoint, move_clock, start, wait,
+}
 import ./main
 
 // A scene begins at 09:00 UTC on 1 March 2027. At this farm in Tasmania that's 20:00, and the sun
@@ -26,6 +29,49 @@ pub fn with_gateway(scene: fn(TestClient, TestClient)) {
     set_up_pen(mara, "north")
     scene(mara, with_key(new_key(mara, "north")))
   })
+}
+
+// Runs a scene from 19:00, at a farm on UTC where the sun next rises at 06:00. Its pen, north, has
+// 1,000 m³, a line of 4.75 mg/L, no aerators, and an evening that has just been recorded.
+pub fn with_evening_of(biomass_kg: Int, scene: fn(TestClient, TestClient)) {
+  with_gateway((mara, gateway) => {
+    start(["LATITUDE=0", "LONGITUDE=2.25", "TIME_ZONE=UTC"])
+    set_clock("19:00")
+    _ = mara.put("/pens/north", `{"volume_m3":1000,"stress_line_mg_l":4.75}`)
+    _ = record_evening(mara, "north", biomass_kg)
+    expect north(mara).text_at("sunrise") == "2027-03-02T06:00:00.000Z"
+    scene(mara, gateway)
+  })
+}
+
+// Sets the clock to a time in UTC, from 18:00 on the scene's first day to 17:59 on its second.
+pub fn set_clock(clock_time: Str) {
+  date = if clock_time >= "18:00" { "2027-03-01" } else { "2027-03-02" }
+  wanted = time.parse("{date}T{clock_time}:00Z") else panic("it's written as HH:MM")
+  move_clock(wanted - Moment.from_ms(checkpoint().at))
+}
+
+// Has one of north's probes take a reading at that time, and lets the server act on it.
+pub fn read_at(clock_time: Str, gateway: TestClient, probe: Str, oxygen: F64) {
+  set_clock(clock_time)
+  body = json.object().put("probe", probe).put("oxygen_mg_l", oxygen)
+  expect gateway.post("/pens/north/readings", body.finish()).status() == 204
+  wait(5s)
+}
+
+pub fn north(staff: TestClient) -> Reply { staff.get("/pens/north/forecast") }
+
+// Counts the mails whose subject begins this way, once the server has had time to send them. Each
+// of the crew has to have had as many.
+pub fn count_mails(since: Checkpoint, subject: Str) -> Int {
+  wait(5s)
+  counts = ["ann", "bo"].map(person => {
+    since.outgoing_calls("MAIL {person}@farm.example")
+      .count(letter => letter.header("subject").starts_with(subject))
+  })
+
+  expect counts[0] == counts[1]
+  counts[0]
 }
 
 pub fn log_in(name: Str) -> TestClient {
