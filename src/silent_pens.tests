@@ -1,7 +1,10 @@
 // A pen whose probes have stopped reporting, on the real server.
+import json
 import server/scenarios {
-  Checkpoint, checkpoint, kill, last_as_reply, set_disk_fault, set_peer, start, wait,
+  Checkpoint, TestClient, checkpoint, kill, last_as_reply, move_clock, power_loss, set_disk_fault,
+  set_peer, start, wait,
 }
+import ./minutes { Minute, moment_of }
 import ./scenes { count_mails, north, read_at, record_evening, set_clock, with_evening_of }
 
 with scenarios
@@ -83,5 +86,117 @@ test "a disk that refuses readings doesn't stop the mail about silence" {
     set_clock("22:01")
     wait(3m)
     expect north(mara).text_at("status") == "stale" and notices(since) == 1
+  })
+}
+
+type Probe = top | bottom
+
+// In minutes. These add up to times on each side of two hours and of twelve.
+table Span    | minutes: Int {
+  moment      | 1
+  hour        | 60
+  two_hours   | 120
+  three_hours | 180
+  nearly_half | 719
+}
+
+type Action = nothing | reading(Probe, late_by: Span?) | evening(has_fish: Bool)
+
+// What goes wrong while the clock moves on.
+type Trouble = calm | power_failure | mail_outage | full_disk | failing_disk
+
+data Step { action: Action, pause: Span, trouble: Trouble }
+type Steps = List<Step> where it.size <= 10
+
+// What has been sent about north, and how often the crew should have been told of its silence.
+data Model {
+  evening_at: Minute,
+  has_fish: Bool = true,
+  taken: List<Minute> = [],
+  told_at: Minute? = none,  // in the present silence
+  notices: Int = 0,
+}
+
+fn now() -> Minute { minutes.minute_of(Moment.from_ms(checkpoint().at)) }
+
+fn Model.send(edit self, staff: TestClient, gateway: TestClient, action: Action) {
+  match action {
+    :nothing => {}
+    :reading(probe, late_by) => {
+      at = now() - (late_by?.minutes else 0)
+      @taken.push(at)
+      body =
+        json.object().put("probe", probe.name).put("oxygen_mg_l", 8).put("taken_at", moment_of(at))
+      expect gateway.post("/pens/north/readings", body.finish()).status() == 204
+    }
+    :evening(has_fish) => {
+      @evening_at = now()
+      @has_fish = has_fish
+      expect record_evening(staff, "north", if has_fish { 100 } else { 0 }).status() == 200
+    }
+  }
+}
+
+fn Model.check(edit self, staff: TestClient, since: Checkpoint) {
+  is_silent = now() - (@taken.max() else @evening_at) > 120
+  if not is_silent {
+    @told_at = none
+  } else if @has_fish and (@told_at.map(at => now() >= at + 720) else true) {
+    @told_at = now()
+    @notices += 1
+  }
+
+  expect notices(since) == @notices
+
+  // The water is good, so the pen is safe whenever it has a forecast and isn't silent.
+  forecast = north(staff)
+  has_hours = forecast.int_at("hours.size") > 0
+  expect forecast.text_at("status")
+    == if not has_hours { "no_reading" } else if is_silent { "stale" } else { "ok" }
+  board = staff.get("/board")
+  expect board.contains("Safe") == (has_hours and not is_silent)
+  expect board.contains("Silent") == is_silent
+}
+
+// It ends early in a minute, so that nothing falls due between a check and the next step.
+fn pass_time(pause: Span, trouble: Trouble) {
+  match trouble {
+    :calm | :power_failure => {}
+    :mail_outage => set_peer("smtp", :down, optional: true)
+    :full_disk => set_disk_fault(:full, optional: true)
+    :failing_disk => set_disk_fault(:error, optional: true)
+  }
+
+  move_clock(moment_of(now() + pause.minutes) - Moment.from_ms(checkpoint().at))
+  if trouble is :power_failure {
+    power_loss()
+    start([])
+  } else if trouble is :mail_outage {
+    wait(3s)
+    set_peer("smtp", :ok, optional: true)
+    wait(20s)
+  }
+}
+
+test "whatever was sent and whatever fails, a silent pen isn't safe, and the crew is told" (
+  steps: Steps,
+) {
+  set_time_limit(5m)
+  with_evening_of(100, (mara, gateway) => {
+    since = checkpoint()
+    var model = Model { evening_at: now() }
+    for step in steps {
+      model.send(mara, gateway, step.action)
+      model.check(mara, since)
+      pass_time(step.pause, step.trouble)
+      model.check(mara, since)
+
+      // A disk that has recovered brings no second mail.
+      if step.trouble is :full_disk | :failing_disk {
+        set_disk_fault(:ok)
+        wait(35s)
+        model.check(mara, since)
+      }
+    }
   })
 }
