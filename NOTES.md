@@ -8,10 +8,6 @@
 - **Do probes post by day too?** A daytime reading is projected to the next sunrise as if it were dark
   throughout, which errs low, and so can cause a warning and a mail in the morning. Such a mail never
   stands in for the one near the crossing.
-- **Should a silent probe be mailed about?** A pen with no evening, or no reading since sunrise, has no
-  forecast. The board shows that, but nobody is mailed. If a probe dies after one morning reading, the
-  board can say "Safe until sunrise" all night, beside that reading's time. The same goes for a full
-  disk, when readings get 507. The alternative is a limit on a reading's age, with a mail past it.
 - **Should each probe have a projection of its own?** The forecast starts from the lowest number,
   whatever its age within the hour. So 8.05 mg/L from one probe now can clear a warning from another's
   8.10 of 55 minutes ago. The alternative is to project from each, and show the worst.
@@ -36,6 +32,7 @@
 5. The night crew is mailed about a warning in time to act, even across a crash, a mail outage or
    a restart with other settings.
 6. Only a pen's own gateway can post its readings, and only staff can see or change anything else.
+7. A silent pen is never shown as safe, and if it holds fish the crew is told, even on a full disk.
 
 ## Other rules
 - Setting a pen up again keeps its evening and readings, and each aerator that keeps its name stays
@@ -51,8 +48,16 @@
   can make one arrive twice.
 - A relay that takes a mail and doesn't confirm it is given ten minutes for each try, and the board shows
   no trouble until one has failed.
-- After a restart with another `NIGHT_CREW`, all of the new crew are mailed about each standing warning.
-- No mail says that a warning has cleared.
+- After a restart with another `NIGHT_CREW`, all of the new crew are mailed about each standing warning
+  and silence.
+- No mail says that a warning has cleared, or that a silence has ended.
+- Silence and the times between mails go by whole minutes on the server's clock. So after a reading at
+  20:00:30, a pen is silent from 22:01:00.
+- A reading that's already over two hours old when it arrives doesn't end a silence.
+- A "no readings" mail is tried like a warning's, even if readings come back meanwhile, until the first
+  sunrise that's over 12 hours off. The next such mail replaces it.
+- While nothing can be saved, a "no readings" mail is sent unsaved, and tried twice a minute for as long
+  as the pen is silent. A restart then repeats it, and the board doesn't show a failed try.
 - A level exactly on the stress line isn't below it. A reading above saturation starts at saturation.
 - An aerator that's recorded as off counts as off since the reading. An hour that has passed stays in
   the forecast, and keeps its warning, until a newer reading replaces it.

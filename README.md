@@ -54,7 +54,7 @@ The board is at http://127.0.0.1:8080/board, and any member of staff can log in 
 | `GET /forecasts`, `GET /pens/:id/forecast` | staff | `status`, `sunrise`, `minimum_mg_l`, `crossing`, `hours` |
 | `GET /board`, `GET /board/events` | staff | The hut's page, and the `changed` events that refresh it |
 
-A forecast's `status` is `ok`, `warning`, `no_evening` or `no_reading`. Ids and names are up to 40 of
+A forecast's `status` is `ok`, `warning`, `stale`, `no_evening` or `no_reading`. Ids and names are up to 40 of
 a-z, 0-9, - and _. A farm has up to 500 pens, each with up to 32 aerators and 32 probes.
 
 ## The forecast
@@ -76,6 +76,11 @@ The crew is mailed as soon as a pen has a warning, and again at once if the cros
 last mail said, or `NIGHT_CREW` has changed. They're also mailed an hour before the crossing, and if a
 cleared warning comes back, but those two wait until 15 minutes after the previous mail. The board says
 so once a try at sending has failed.
+
+A pen is *silent* when its newest reading, from any probe and either side of sunrise, was taken over two
+hours ago. With no reading, that's counted from when its evening was last recorded. A silent pen that
+would be `ok` is `stale`, and the board shows when its last reading was. If its evening has any biomass,
+the crew gets a "no readings" mail, and another every 12 hours while that silence lasts.
 
 ## What's proved, and what's only tested
 

@@ -51,3 +51,17 @@ pub fn plan(warning: Warning, crew: List<Text>, told: Told?, now: Minute) -> Pla
   due = if last.has_cleared { last.at + least_gap } else { max(last.at + least_gap, remind_at) }
   if due <= now { :mail_now } else { :wait_until(due) }
 }
+
+// The last mail about a pen's present silence, and the addresses that it went to.
+pub data Notice { at: Minute, crew: List<Text> }
+
+pub const notice_gap = 12 * 60
+
+pub fn is_notice_due(notice: Notice?, crew: List<Text>, now: Minute) -> Bool {
+  // Nothing holds it back but a mail to this crew in the last 12 hours, and that always does.
+  claim result != (notice is some(last) and last.crew == crew and 0 <= now - last.at < 720)
+
+  last = notice else return true
+  was_clock_set_back = now < last.at
+  last.crew != crew or was_clock_set_back or now >= last.at + notice_gap
+}

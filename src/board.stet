@@ -47,7 +47,8 @@ fn log_in(_: Anyone<NoLimit>, request: Request) -> Response {
   }
 }
 
-// Forecasts change when a pen does, and when the sun rises.
+// Forecasts change when a pen does, and when the sun rises. A pen that falls silent shows when
+// the page next loads itself, which it does twice a minute.
 fn watch(caller: SignedIn<Text>, edit out: http.Stream, request: Request) {
   updates.notify_on_change(request, caller.id, edit out, () => {
     some((database.state().revision, farm.day_around(Clock.now()).dawn))

@@ -30,9 +30,13 @@ test "the board puts a warning first, and never calls a pen with no forecast saf
   })
 }
 
-test "the board lists warnings by their crossing, then pens with no forecast, then safe ones" {
+test "the board lists warnings by their crossing, then stale pens, those with no forecast and safe ones" {
   scenes.with_server(() => {
     mara = scenes.manager()
+    set_up_pen(mara, "g-stale")
+    _ = record_evening(mara, "g-stale", 100)
+    _ = scenes.with_key(scenes.new_key(mara, "g-stale"))
+      .post("/pens/g-stale/readings", `{"oxygen_mg_l":8,"taken_at":"2027-03-01T06:59:00Z"}`)
 
     // Neither the ids nor the minimums are in the order of the crossings.
     pens: [(Str, Int, F64); 4] = [
@@ -54,6 +58,7 @@ test "the board lists warnings by their crossing, then pens with no forecast, th
       "warning d-now: Below 5.00 mg/L from 20:00 AEDT",
       "warning c-soon: Below 5.00 mg/L from 23:00 AEDT",
       "warning b-late: Below 5.00 mg/L from 02:00 AEDT",
+      "stale g-stale: Forecast out of date: check the pen",
       "no_evening f-no-evening: No forecast: record its biomass and temperature",
       "no_reading e-no-reading: No forecast: no reading since sunrise",
       "ok a-safe: Safe until sunrise",
@@ -61,6 +66,16 @@ test "the board lists warnings by their crossing, then pens with no forecast, th
 
     _ = record_evening(mara, "b-late", 8000)
     expect cards(mara)[1] == "warning b-late: Below 5.00 mg/L from 21:00 AEDT"
+  })
+}
+
+test "the board shows when any silent pen's last reading was, whatever its status" {
+  with_gateway((mara, gateway) => {
+    if each(true, false) { _ = record_evening(mara, "north", each(0, 2000)) }
+    _ = post_reading(gateway, "north", 8.0)
+    expect not mara.get("/board").contains("Silent")
+    move_clock(each(3h, 12h))
+    expect mara.get("/board").contains("Silent: last reading 1 Mar 20:00")
   })
 }
 

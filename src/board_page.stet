@@ -1,7 +1,7 @@
 // Draws the hut's board.
 import markup
 import ./farm { clock_time }
-import ./forecasts { Outlook, Projected }
+import ./forecasts { Outlook, Projected, Status }
 import ./minutes
 import ./water
 
@@ -63,11 +63,19 @@ pub fn board(outlooks: [Outlook], is_mail_failing: Bool, now: Moment) -> Html {
 
 fn card(outlook: Outlook) -> Html {
   forecast: Html = if outlook.projected is some(projected) {
-    describe(projected)
+    describe(projected, outlook.status())
   } else if outlook.status() is :no_evening {
     "<p class='headline'>No forecast: record its biomass and temperature</p>"
   } else {
     "<p class='headline'>No forecast: no reading since sunrise</p>"
+  }
+
+  silence: Html = if not outlook.is_silent {
+    ""
+  } else if outlook.pen.newest_reading() is some(last) {
+    "<p class='trouble'>Silent: last reading {farm.date_and_time(last.taken_at)}</p>"
+  } else {
+    "<p class='trouble'>Silent: no reading at all</p>"
   }
 
   states = outlook.pen.aerators.map(
@@ -84,18 +92,21 @@ fn card(outlook: Outlook) -> Html {
     <article class="{outlook.status().name}">
       <h2>{outlook.id}</h2>
       {forecast}
+      {silence}
       <p>Aerators: {aerators}</p>
       {evening}
     </article>
     """
 }
 
-fn describe(projected: Projected) -> Html {
+fn describe(projected: Projected, status: Status) -> Html {
   Projected { night, forecast } = projected
   headline = if forecast.crossing is some(crossing) {
     "Below {night.stress_line} mg/L from {clock_time(crossing.from)}"
-  } else {
+  } else if status is :ok {
     "Safe until sunrise"
+  } else {
+    "Forecast out of date: check the pen"
   }
 
   """

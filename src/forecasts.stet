@@ -21,19 +21,20 @@ pub fn add_routes(edit router: http.Router<Text>) {
 // For a route that may project every pen.
 pub const whole_farm = http.Options { cpu: 5s }
 
-// A pen with no forecast has a status of its own, so that it's never taken for a safe one. The
-// board lists pens in this order.
-pub type Status = warning | no_evening | no_reading | ok
+// A pen that's silent or has no forecast has a status of its own, so that it's never taken for a
+// safe one. The board lists pens in this order.
+pub type Status = warning | stale | no_evening | no_reading | ok
 
-pub data Outlook { id: Text, pen: Pen, day: Day, projected: Projected? }
+pub data Outlook { id: Text, pen: Pen, day: Day, is_silent: Bool, projected: Projected? }
 pub data Projected { night: Night, forecast: Forecast }
 
 pub fn Outlook.status(self) -> Status {
   claim (result is :warning) == (@projected?.forecast.crossing is not none)
-  claim (result is :ok) == (@projected is some(found) and found.forecast.crossing is none)
+  claim (result is :ok | :stale) == (@projected is some(found) and found.forecast.crossing is none)
+  claim if @is_silent { result is not :ok } else { result is not :stale }
 
   projected = @projected else return if @pen.evening is none { :no_evening } else { :no_reading }
-  if projected.forecast.crossing is none { :ok } else { :warning }
+  if projected.forecast.crossing is not none { :warning } else if @is_silent { :stale } else { :ok }
 }
 
 // An entry is only found by the revision that it was made for, so saving anything about the pen
@@ -66,11 +67,12 @@ pub proof fn the_cache_loses_nothing(key: CacheKey, other: CacheKey, forecast: F
 
 pub fn new_cache() -> cached.Cache<Projector> { cached.new(Projector {}) }
 
-fn outlook(id: Str, pen: Pen, day: Day) -> Outlook {
+fn outlook(id: Str, pen: Pen, day: Day, now: Moment) -> Outlook {
   claim if succeeds {
     result.id == id
       and result.pen == pen
       and result.day == day
+      and result.is_silent == pen.is_silent(minutes.minute_of(now))
       and result.projected?.night == pen.night(day)
   }
 
@@ -80,16 +82,17 @@ fn outlook(id: Str, pen: Pen, day: Day) -> Outlook {
     }
   }
 
-  night = pen.night(day) else return Outlook { id, pen, day, projected: none }
+  is_silent = pen.is_silent(minutes.minute_of(now))
+  night = pen.night(day) else return Outlook { id, pen, day, is_silent, projected: none }
   cache = settings.Given<cached.Cache<Projector>>.get()
   forecast = cache.ask(CacheKey { revision: pen.revision, night })
-  Outlook { id, pen, day, projected: Projected { night, forecast } }
+  Outlook { id, pen, day, is_silent, projected: Projected { night, forecast } }
 }
 
 // Returns every pen's outlook, in order of id.
 pub fn all_outlooks() -> List<Outlook> {
-  claim before outlook(_, _, day) {
-    any Clock.now() returned now { farm.day_around(now) returned day }
+  claim before outlook(_, _, day, now) {
+    Clock.now() returned now and farm.day_around(now) returned day
   }
 
   claim if succeeds {
@@ -103,8 +106,9 @@ pub fn all_outlooks() -> List<Outlook> {
   }
 
   pens = database.state().pens.all().to_list()
-  day = farm.day_around(Clock.now())
-  pens.map(((id, pen)) => outlook(id, pen, day))
+  now = Clock.now()
+  day = farm.day_around(now)
+  pens.map(((id, pen)) => outlook(id, pen, day, now))
 }
 
 data ForecastView {
@@ -169,17 +173,19 @@ fn hour_view(hour: Hour) -> HourView {
 
 fn show(_: SignedIn<Text>, id: Name) -> ForecastView {
   claim if succeeds {
-    any outlook(_, _, _) returned found { result == view(found) }
+    any outlook(_, _, _, _) returned found { result == view(found) }
   }
 
-  claim before outlook(asked_id, pen, day) {
+  claim before outlook(asked_id, pen, day, now) {
     asked_id == id
       and (any saved_state.Database<State>.state(_) returned state { state.pens.row(id) == pen })
-      and any Clock.now() returned now { farm.day_around(now) returned day }
+      and Clock.now() returned now
+      and farm.day_around(now) returned day
   }
 
   pen = database.state().pen(id)
-  view(outlook(id, pen, farm.day_around(Clock.now())))
+  now = Clock.now()
+  view(outlook(id, pen, farm.day_around(now), now))
 }
 
 fn list(_: SignedIn<Text>) -> ForecastList {

@@ -15,7 +15,7 @@ test "a pen has no forecast until it has an evening and a reading since the last
     _ = post_reading(gateway, "north", 8.0)
     expect north(mara).text_at("status") == "ok" and north(mara).json_at("crossing") == "null"
     move_clock(10h + 50m)
-    expect north(mara).text_at("status") == "ok"
+    expect north(mara).text_at("status") == "stale"
     move_clock(1m)
     expect north(mara).text_at("status") == "no_reading"
   })

@@ -1,22 +1,27 @@
 // Mails the night crew. Saving a pen makes its alarm due for review, and so does starting the
 // server. The review queues any mail in the change that records it as sent, so a crash can neither
 // lose a warning nor forget one was sent.
+part silence_mail
+
 import error
 import json { Json }
 import settings
 import smtp
+import tasks
 import server/http
 import server/jobs
 import server/mail
 import server/rules
 import server/saved_state { Tx }
-import ./alarm { Told, Warning }
+import ./alarm { Notice, Told, Warning }
 import ./farm
 import ./minutes { Minute }
+import ./pen { Pen }
 import ./projection { Forecast, Hour, Night }
 import ./state { Alarm, State, database }
 
-// One mail to one person, so that a bad address holds up nobody else's. Its owner is the pen's id.
+// One mail to one person, so that a bad address holds up nobody else's. Its owner is the pen's id,
+// and it's tried until `dawn`.
 data Letter { to: Text, subject: Text, text: Text, dawn: Minute }
 Letter is Json { is_saved = true }
 
@@ -39,6 +44,8 @@ pub fn add_jobs(edit router: http.Router<Text>) {
   router.background(() => make_all_due())
   router.background(() => jobs.when_due(database, s => s.alarms.times(it => it.reviews), review))
   router.background(() => Letters {}.run_calls(database, :one_peer, send, sending))
+  router.background(() => watch_for_silence())
+  router.background(() => SilenceLetters {}.run_calls(database, :one_peer, send, sending))
 }
 
 // A review also depends on the farm's settings, which may have changed since the last start.
@@ -49,13 +56,22 @@ fn make_all_due() {
 }
 
 // Drops any mail about this pen that hasn't gone yet.
-pub fn cancel(edit tx: Tx, id: Str) { Letters {}.remove_for(edit tx, id) }
+pub fn cancel(edit tx: Tx, id: Str) {
+  cancel_warning(edit tx, id)
+  SilenceLetters {}.remove_for(edit tx, id)
+}
+
+fn cancel_warning(edit tx: Tx, id: Str) { Letters {}.remove_for(edit tx, id) }
 
 // Whether a mail is being retried, or was given up in the last 12 hours.
 pub fn is_failing(request: http.Request) -> Bool {
   all = database.jobs()
-  database.read(request, _ => not all.stuck(Letters {}, 1).is_empty())
+  database.read(request, _ => {
+    not all.stuck(Letters {}, 1).is_empty() or not all.stuck(SilenceLetters {}, 1).is_empty()
+  })
 }
+
+fn crew_addresses() -> List<Text> { farm.get().night_crew.map(address => Text(address.as_str())) }
 
 fn review(edit state: State, edit tx: Tx, id: Str) {
   // If the pen as it's saved has a warning, the review leaves the crew told of it.
@@ -125,7 +141,7 @@ fn raise_if_due(edit tx: Tx, id: Str, night: Night, forecast: Forecast, told: To
   crossing = forecast.crossing else return cleared(told)
   (warning, now) =
     (Warning { dawn: night.dawn, crossing: crossing.from }, minutes.minute_of(tx.now))
-  crew = farm.get().night_crew.map(address => Text(address.as_str()))
+  crew = crew_addresses()
   var last = told
   if alarm.plan(warning, crew, last, now) is :mail_now {
     mail_crew(edit tx, id, night, forecast, crossing)
@@ -141,11 +157,11 @@ fn raise_if_due(edit tx: Tx, id: Str, night: Night, forecast: Forecast, told: To
 
 fn mail_crew(edit tx: Tx, id: Str, night: Night, forecast: Forecast, crossing: Hour) {
   claim tx.now == old tx.now
-  claim before cancel(_, _) { not queue called }
+  claim before cancel_warning(_, _) { not queue called }
   claim last farm.get() returned here
     and every address in here.night_crew { was_queued(id, address, night.dawn) }
 
-  cancel(edit tx, id)  // or an older warning could arrive after this one
+  cancel_warning(edit tx, id)  // or an older warning could arrive after this one
   subject = "Pen {id}: oxygen below the stress line from {farm.clock_time(crossing.from)}"
   text = describe(id, night, forecast, crossing)
   crew = farm.get().night_crew
@@ -195,17 +211,23 @@ fn send(job: jobs.Job<Letter>) {
     fail jobs.give_up(error.other("the sun rose before a warning could be mailed"))
   }
 
-  address = smtp.Address.parse(job.value.to) else panic("it was an address when it was queued")
+  deliver(job.value, job.idempotency_key)
+}
+
+fn deliver(letter: Letter, key: Str) {
+  claim if succeeds { mail.try_send returned :done(_) }
+
+  address = smtp.Address.parse(letter.to) else panic("it was an address when it was written")
   message = smtp.Mail {
     sender: smtp.Mailbox { name: "Oxygen forecast", address: farm.get().mail_from },
     to: [smtp.Mailbox { name: "", address }],
-    subject: job.value.subject,
-    text: job.value.text,
+    subject: letter.subject,
+    text: letter.text,
   }
 
   // `require_sent` would give up at a refusal, but a relay that's over its sending limit may answer
   // as it does for an unknown address.
-  verdict = mail.try_send(job.idempotency_key, message)
+  verdict = mail.try_send(key, message)
   if verdict is :give_up(refusal, _) { fail refusal }
   jobs.require_sent(verdict)
 }

@@ -6,10 +6,11 @@ import ./scenes { post_reading, record_evening, switch, with_gateway }
 
 with scenarios
 
-// Counts the mails that have reached Ann, once the server has had time to send them.
+// Counts the warnings that have reached Ann, once the server has had time to send them.
 fn mails(since: Checkpoint) -> Int {
   wait(5s)
-  since.outgoing_calls("MAIL ann@farm.example").size
+  since.outgoing_calls("MAIL ann@farm.example")
+    .count(letter => not letter.header("subject").contains("no readings"))
 }
 
 fn last_subject(since: Checkpoint) -> Text {

@@ -150,13 +150,14 @@ fn hour_json(hour: Hour) -> Text {
     .finish()
 }
 
-fn check_shown(shown: Reply, expected: Forecast?) {
+fn check_shown(shown: Reply, expected: Forecast?, is_silent: Bool) {
   forecast = expected else {
     expect shown.text_at("status") == "no_reading"
     return
   }
 
-  expect shown.text_at("status") == if forecast.crossing is none { "ok" } else { "warning" }
+  expect shown.text_at("status")
+    == if forecast.crossing is not none { "warning" } else if is_silent { "stale" } else { "ok" }
   expect shown.json_at("hours") == "[{forecast.hours.map(hour => hour_json(hour)).join(",")}]"
   expect shown.json_at("crossing") == (forecast.crossing.map(hour => hour_json(hour)) else "null")
   expect forecast.hours.map(hour => hour.oxygen).min() is some(lowest)
@@ -166,7 +167,7 @@ fn check_shown(shown: Reply, expected: Forecast?) {
 fn Model.subjects_sent_to(self, person: Person, since: Checkpoint) -> List<Text> {
   since.outgoing_calls("MAIL {person.name}@farm.example")
     .map(letter => letter.header("subject"))
-    .filter(subject => subject.starts_with("Pen {@id}:"))
+    .filter(subject => subject.starts_with("Pen {@id}: oxygen"))
 }
 
 fn Model.check_mail(edit self, crossing: Minute?, since: Checkpoint) {
@@ -205,7 +206,7 @@ fn check(edit pens: List<Model>, staff: TestClient, since: Checkpoint) {
   for i in 0..pens.size {
     edit pen = pens[i]
     (shown, expected) = (staff.get("/pens/{pen.id}/forecast"), pen.forecast())
-    check_shown(shown, expected)
+    check_shown(shown, expected, pen.readings.all(each => now() - each.at > 120))
     expect all.json_at("forecasts.{i}") == shown.body
     pen.check_mail(expected?.crossing?.from, since)
   }

@@ -1,8 +1,8 @@
 // A pen whose probes have stopped reporting, on the real server.
 import json
 import server/scenarios {
-  Checkpoint, TestClient, checkpoint, kill, last_as_reply, move_clock, power_loss, set_disk_fault,
-  set_peer, start, wait,
+  Behavior, becomes_true, set_peer_behavior, Checkpoint, TestClient, checkpoint, kill,
+  last_as_reply, move_clock, power_loss, set_disk_fault, set_peer, start, wait,
 }
 import ./minutes { Minute, moment_of }
 import ./scenes { count_mails, north, read_at, record_evening, set_clock, with_evening_of }
@@ -86,6 +86,83 @@ test "a disk that refuses readings doesn't stop the mail about silence" {
     set_clock("22:01")
     wait(3m)
     expect north(mara).text_at("status") == "stale" and notices(since) == 1
+  })
+}
+
+test "a mail about silence that can't be sent shows on the board, and is tried past sunrise" {
+  with_evening_of(100, (mara, gateway) => {
+    read_at("03:50", gateway, "main", 8.0)
+    wait(5s)
+    set_peer("smtp", :down)
+    since = checkpoint()
+    set_clock("05:51")
+    wait(10s)
+    expect mara.get("/board").contains("couldn't be mailed")
+
+    // Like a warning, it goes even if the trouble has passed, but not if the pen has been removed.
+    read_at("06:30", gateway, "main", 8.0)
+    is_removed = each(false, true)
+    if is_removed { _ = mara.delete("/pens/north") }
+    power_loss()
+    start([])
+    set_peer("smtp", :ok)
+    wait(2m)
+    expect notices(since) == if is_removed { 0 } else { 1 }
+  })
+}
+
+test "on a disk that stays full, the mail is tried until it goes, and repeated after 12 hours" {
+  with_evening_of(100, (_, _) => {
+    since = checkpoint()
+    set_disk_fault(:full)
+    if each(false, true) {
+      kill()
+      start([])
+    }
+
+    set_peer_behavior("smtp", Behavior { response: :status(550), path: "ann@farm.example" })
+    set_clock("21:01")
+    wait(2m)
+    expect since.outgoing_calls("MAIL bo@farm.example").size == 1
+    set_peer("smtp", :ok)
+    wait(1m)
+    expect notices(since) == 1
+
+    set_clock("09:00")
+    wait(40s)
+    expect notices(since) == 1
+    wait(1m)
+    expect notices(since) == 2
+  })
+}
+
+test "a new crew is told of a standing silence" {
+  with_evening_of(100, (_, _) => {
+    set_clock("21:01")
+    wait(5s)
+    since = checkpoint()
+    start(["NIGHT_CREW=cy@farm.example"])
+    wait(5s)
+    expect since.outgoing_calls("MAIL").size == 1
+    expect last_as_reply(since.outgoing_calls("MAIL cy@farm.example"))
+      .contains("Last reading: none")
+  })
+}
+
+test "whatever fails as a pen falls silent, each of the crew is told" {
+  with_evening_of(100, (_, _) => {
+    since = checkpoint()
+    simulate(() => {
+      set_clock("21:01")
+      wait(3s)
+    })
+
+    for person in ["ann", "bo"] {
+      expect becomes_true(
+        20m,
+        () => not since.outgoing_calls("MAIL {person}@farm.example").is_empty(),
+      )
+    }
   })
 }
 

@@ -2,7 +2,8 @@
 import error
 import server/saved_state { Tx }
 import server/store
-import ./alarm { Told }
+import ./alarm { Notice, Told }
+import ./minutes
 import ./pen { Pen }
 
 const max_pens = 500
@@ -20,6 +21,7 @@ pub AlarmIndexes is store.Indexes<Text, Alarm> {
 pub type State {
   pub readonly pens: store.Table<Text, Pen> = store.Table(),
   pub alarms: store.Table<Text, Alarm, store.InMemory, AlarmIndexes> = store.Table(),
+  pub notices: store.Table<Text, Notice> = store.Table(),
 
   // Counts the changes to all pens, so that one that's removed and set up again repeats no
   // revision.
@@ -39,6 +41,11 @@ pub fn State.save_pen(edit self, id: Str, take pen: Pen, now: Moment) {
   // Saving a pen doesn't change what the crew is taken to know.
   claim @alarms.row(id)?.told == (old @alarms).row(id)?.told
 
+  // Once a silence has ended, the mail about it doesn't stand in for one about the next.
+  claim @notices.row(id)
+    == if pen.is_silent(minutes.minute_of(now)) { (old @notices).row(id) } else { none }
+
+  if not pen.is_silent(minutes.minute_of(now)) { @notices.remove(id) }
   @revision += 1
   @pens.put(id, Pen { ..pen, revision: @revision })
   @make_due(id, now)
@@ -53,6 +60,7 @@ pub fn State.remove_pen(edit self, id: Str) {
   @revision += 1
   @pens.remove(id)
   @alarms.remove(id)
+  @notices.remove(id)
 }
 
 pub State is saved_state.Stored {
@@ -61,7 +69,7 @@ pub State is saved_state.Stored {
 
   fn rules(before: State, after: State, edit tx: Tx) {
     // A new table won't compile until it's listed here.
-    State { pens, alarms, revision } = after
+    State { pens, alarms, notices: _, revision } = after
 
     // A cached forecast is found by its pen's revision, so this is what discards it.
     are_revised = revision >= before.revision and pens.all_changes(before.pens, (_, _, pen) => {
