@@ -1,0 +1,26 @@
+// A pen with several probes, on the real server. Its fish use 0.3 mg/L an hour.
+import server/scenarios { Reply }
+import ./scenes { north, read_at, with_evening_of }
+
+with scenarios
+
+// The hour at this path in a forecast, as in "20:05 to 21:00 at 7.32".
+fn hour(forecast: Reply, path: Str) -> Text {
+  (from, until) = (forecast.text_at("{path}.from"), forecast.text_at("{path}.until"))
+  "{from[11..16]} to {until[11..16]} at {forecast.json_at("{path}.oxygen_mg_l")}"
+}
+
+test "a lower reading from one probe doesn't clear another's warning" {
+  with_evening_of(1000, (mara, gateway) => {
+    read_at("20:05", gateway, "bottom", 7.6)
+    forecast = north(mara)
+    expect forecast.text_at("status") == "warning" and forecast.json_at("minimum_mg_l") == "4.62"
+    expect hour(forecast, "hours.0") == "20:05 to 21:00 at 7.32"
+    expect hour(forecast, "crossing") == "05:00 to 06:00 at 4.62"
+
+    for oxygen in [7.61, 7.59] {
+      read_at("21:00", gateway, "top", oxygen)
+      expect north(mara).body == forecast.body
+    }
+  })
+}
