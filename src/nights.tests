@@ -116,19 +116,33 @@ fn Model.set_paddle(edit self, on: Bool) {
   @paddle_on_since = if on { @paddle_on_since else now() } else { none }
 }
 
-// The reading that README.md says a forecast starts from.
-fn Model.first_reading(self) -> Sent? {
-  newest = try @readings.map(each => each.at).max()
+// The readings that README.md says count.
+fn Model.counted(self) -> List<Sent> {
+  newest = @readings.map(each => each.at).max() else return []
   Probe.all
     .filter_map(probe => {
       copy @readings.filter(each => each.probe == probe).min_by(each => (-each.at, each.oxygen))
     })
     .filter(each => each.at >= newest - 60 and each.at >= @today().began)
-    .min_by(each => (each.oxygen, each.at))
 }
 
+// Each hour has the lowest level that any reading's own projection has in it.
 fn Model.forecast(self) -> Forecast? {
-  reading = try @first_reading()
+  all = @counted().flat_map(reading => @project_alone(reading).hours)
+  if all.is_empty() { return none }
+  hours = Set.of(all.map(hour => hour.until)).keys().sorted().map(until => {
+    same = all.filter(hour => hour.until == until)
+    Hour {
+      from: same.map(hour => hour.from).sorted()[0],
+      until,
+      oxygen: same.map(hour => hour.oxygen).sorted()[0],
+    }
+  })
+
+  Forecast { crossing: copy hours.first_where(hour => hour.oxygen < @stress_line), hours }
+}
+
+fn Model.project_alone(self, reading: Sent) -> Forecast {
   projection.project(Night {
     start: reading.at,
     dawn: @today().dawn,

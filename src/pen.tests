@@ -53,3 +53,28 @@ test "turning aerators on through the evening's list lowers no hour" (
   after = projection.project(pen.night(day) else panic("it has an evening and a reading"))
   for i, hour in before.hours { expect after.hours[i].oxygen >= hour.oxygen }
 }
+
+// Tenths of a mg/L above 6. A night from such a reading ends near the line.
+type Tenths = Int where 0 <= it <= 20
+
+test "each hour is the lowest that any probe's reading gives alone" (
+  sent: List<(Probe, Step, Tenths)>,
+) {
+  var pen = Pen(Setup { volume_m3: 1000, stress_line_mg_l: 5 })
+  (dusk, day) = (Moment.epoch(), Day { began: 0, dawn: 400 })
+  pen = pen.with_evening(Evening { biomass: 1000, temperature: 20, recorded_at: dusk }, [])
+  for (probe, step, tenths) in sent {
+    oxygen = water.MgPerLiter.units(600 + tenths * 10)
+    pen = pen.with_reading(Reading { ..reading(probe, step, 0), oxygen }, dusk + 3h)
+  }
+
+  hours = projection.project(pen.night(day) else return).hours
+  alone = pen.readings.flat_map(each => {
+    projection.project(Pen { ..pen, readings: [each] }.night(day) else panic("it counts")).hours
+  })
+
+  expect hours[0].from == alone.map(hour => hour.from).min()
+  for hour in hours {
+    expect hour.oxygen == alone.filter(own => own.until == hour.until).map(own => own.oxygen).min()
+  }
+}

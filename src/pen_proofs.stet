@@ -1,6 +1,21 @@
-// Staff have two ways to turn an aerator on, and neither lowers any hour of the forecast.
+// What can't make a pen's forecast wrongly better or worse: another probe, or more aeration.
 part of pen
 
+// If a reading would give a warning by itself, the pen has one that's no later.
+pub proof fn no_probe_hides_another(pen: Pen, reading: Reading, day: Day) {
+  require pen.readings.has(reading)
+
+  claim if Pen { ..pen, readings: [reading] }.night(day) returns some(alone) {
+    if pen.night(day) returns found {
+      found is some(together)
+        and if projection.project(alone) returns own {
+          if projection.project(together) returns whole { projection.warns_no_later(whole, own) }
+        }
+    }
+  }
+}
+
+// Staff have two ways to turn an aerator on, and neither lowers any hour of the forecast.
 pub proof fn switching_on_never_lowers_an_hour(pen: Pen, name: Str, now: Minute, day: Day) {
   claim if pen.night(day) returns some(without) {
     if pen.switched(name, true, now).night(day) returns found {

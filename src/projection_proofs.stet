@@ -33,6 +33,10 @@ pub spec fn is_no_lower(after: Forecast, before: Forecast) -> Bool {
   }
 }
 
+pub spec fn warns_no_later(forecast: Forecast, other: Forecast) -> Bool {
+  if other.crossing is some(theirs) { forecast.crossing is some(ours) and ours.from <= theirs.from }
+}
+
 spec fn output_at(aerator: Aerator, minute: Int) -> Int {
   if aerator.on_since is some(since) and since <= minute { aerator.rating } else { 0 }
 }
