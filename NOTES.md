@@ -8,9 +8,6 @@
 - **Do probes post by day too?** A daytime reading is projected to the next sunrise as if it were dark
   throughout, which errs low, and so can cause a warning and a mail in the morning. Such a mail never
   stands in for the one near the crossing.
-- **Should each probe have a projection of its own?** The forecast starts from the lowest number,
-  whatever its age within the hour. So 8.05 mg/L from one probe now can clear a warning from another's
-  8.10 of 55 minutes ago. The alternative is to project from each, and show the worst.
 - **Should a low reading ever be dropped because of another probe's?** Today a probe at 3 mg/L stops
   counting, and its warning clears unannounced, if it's over an hour behind another (as when it dies,
   or its gateway's clock is slow), or if the server's clock is set back to before it and another
@@ -33,6 +30,7 @@
    a restart with other settings.
 6. Only a pen's own gateway can post its readings, and only staff can see or change anything else.
 7. A silent pen is never shown as safe, and if it holds fish the crew is told, even on a full disk.
+8. One probe's reading never clears a warning that another probe's reading gives.
 
 ## Other rules
 - Setting a pen up again keeps its evening and readings, and each aerator that keeps its name stays

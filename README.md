@@ -59,9 +59,8 @@ a-z, 0-9, - and _. A farm has up to 500 pens, each with up to 32 aerators and 32
 
 ## The forecast
 
-It runs from the pen's latest reading since sunrise to the next sunrise. If there are several probes,
-it starts from the lowest, leaving out any that's over an hour behind the newest. It moves a minute
-at a time:
+Each probe's latest reading since sunrise is projected on its own, from when it was taken to the next
+sunrise, leaving out any that's over an hour behind the newest. A projection moves a minute at a time:
 
 - **Fish** use 300 mg of oxygen per kg per hour at 20 °C, unless the pen gives another rate, and twice
   as much for each 10 °C more.
@@ -69,8 +68,9 @@ at a time:
   the gap below saturation. It counts from when it's recorded as on.
 - Nothing else adds or uses oxygen: not algae, wind, currents or the bottom.
 
-Each of `hours` is an hour on the UTC clock, cut short by the reading or by sunrise, with the lowest
-level in it. `crossing` is the first that's below the stress line, so start aerators before its `from`.
+Each of `hours` is an hour on the UTC clock, cut short by the earliest reading or by sunrise, with the
+lowest level that any projection has in it. `crossing` is the first that's below the stress line, so
+start aerators before its `from`. The board and a warning's mail give each reading that counts.
 
 The crew is mailed as soon as a pen has a warning, and again at once if the crossing is nearer than the
 last mail said, or `NIGHT_CREW` has changed. They're also mailed an hour before the crossing, and if a

@@ -109,9 +109,13 @@ fn describe(projected: Projected, status: Status) -> Html {
     "Forecast out of date: check the pen"
   }
 
+  readings: List<Html> = night.samples.map(
+    each => "<p>{each.oxygen} mg/L from {each.probe} at {clock_time(each.at)}</p>"
+  )
   """
     <p class="headline">{headline}</p>
-    <p>{night.reading} mg/L at {clock_time(night.start)}, lowest {forecast.minimum()}</p>
+    {readings}
+    <p>Lowest before sunrise: {forecast.minimum()} mg/L</p>
     {chart(projected)}
     """
 }
@@ -135,7 +139,7 @@ fn chart(projected: Projected) -> Html {
     <svg viewBox="0 0 300 118" role="img" aria-label="The lowest oxygen in each hour until sunrise">
       {bars}
       <line x1="0" x2="300" y1="{line_y}" y2="{line_y}"></line>
-      <text x="0" y="115">{clock_time(night.start)}</text>
+      <text x="0" y="115">{clock_time(night.start())}</text>
       <text x="300" y="115" text-anchor="end">{clock_time(night.dawn)}</text>
     </svg>
     """

@@ -188,11 +188,15 @@ fn describe(id: Str, night: Night, forecast: Forecast, crossing: Hour) -> Text {
     "Aerators that are off: {idle.join(", ")}"
   }
 
+  readings = night.samples.map(
+    each => "Reading: {each.oxygen} mg/L from {each.probe} at {farm.clock_time(each.at)}"
+  )
+
   """
     Pen {id} is projected to be below its stress line of {night.stress_line} mg/L
     between {farm.clock_time(crossing.from)} and {farm.clock_time(crossing.until)}.
 
-    Reading: {night.reading} mg/L at {farm.clock_time(night.start)}
+    {readings.join("\n")}
     Lowest before sunrise: {forecast.minimum()} mg/L
     Sunrise: {farm.clock_time(night.dawn)}
 

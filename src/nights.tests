@@ -5,7 +5,7 @@ import server/scenarios {
   Checkpoint, Reply, TestClient, checkpoint, move_clock, power_loss, set_peer, start, wait,
 }
 import ./minutes { Minute, moment_of }
-import ./projection { Aerator, Forecast, Hour, Night }
+import ./projection { Aerator, Forecast, Hour, Night, Sample }
 import ./scenes
 import ./sun { Day, Place }
 import ./water { MgPerLiter }
@@ -144,9 +144,8 @@ fn Model.forecast(self) -> Forecast? {
 
 fn Model.project_alone(self, reading: Sent) -> Forecast {
   projection.project(Night {
-    start: reading.at,
+    samples: [Sample { probe: reading.probe.name, at: reading.at, oxygen: reading.oxygen }],
     dawn: @today().dawn,
-    reading: reading.oxygen,
     temperature: water.Degrees(@temperature),
     biomass: @biomass,
     respiration: @respiration,

@@ -3,7 +3,7 @@ part pen_proofs
 
 import json { Json }
 import ./minutes { Minute }
-import ./projection { Aerator, Aerators, Measured, Night, StressLine }
+import ./projection { Aerator, Aerators, Measured, Night, Sample, StressLine }
 import ./sun { Day }
 import ./water { Celsius, CubicMeters, GramsPerHour, Kilograms, RespirationRate }
 
@@ -208,7 +208,7 @@ spec fn is_over_two_hours_ago(time: Moment, now: Minute) -> Bool {
 }
 
 // Returns what the forecast for the end of `day` depends on. That takes an evening, and a reading
-// since the last sunrise. If the probes differ, it starts from the lowest.
+// since the last sunrise.
 pub fn Pen.night(self, day: Day) -> Night? {
   claim (result is not none) == (@evening is not none and @readings.any(each => each.is_in(day)))
   claim if result is some(night) {
@@ -222,20 +222,27 @@ pub fn Pen.night(self, day: Day) -> Night? {
       and night.biomass == evening.biomass
   }
 
+  // It has each of the readings since sunrise, and nothing else.
   claim if result is some(night) {
-    @readings.any(
-      each => each.is_in(day)
-        and each.oxygen == night.reading
-        and minutes.minute_of(each.taken_at) == night.start
-    ) and @readings.all(each => not each.is_in(day) or each.oxygen >= night.reading)
+    (every each in @readings {
+      if each.is_in(day) { night.samples.any(sample => is_sample_of(sample, each)) }
+    })
+      and every sample in night.samples {
+        @readings.any(each => each.is_in(day) and is_sample_of(sample, each))
+      }
   }
 
   evening = try @evening
-  reading = try @lowest_reading(day)
+  samples = @readings.filter(each => each.is_in(day)).map(each => Sample {
+    probe: each.probe,
+    at: minutes.minute_of(each.taken_at),
+    oxygen: each.oxygen,
+  })
+
+  if samples.is_empty() { return none }
   Night {
-    start: minutes.minute_of(reading.taken_at),
+    samples,
     dawn: day.dawn,
-    reading: reading.oxygen,
     temperature: evening.temperature,
     biomass: evening.biomass,
     respiration: @respiration,
@@ -245,8 +252,10 @@ pub fn Pen.night(self, day: Day) -> Night? {
   }
 }
 
-fn Pen.lowest_reading(self, day: Day) -> Reading? {
-  @readings.filter(each => each.is_in(day)).min_by(each => (each.oxygen, each.taken_at))
+spec fn is_sample_of(sample: Sample, reading: Reading) -> Bool {
+  sample.probe == reading.probe
+    and sample.oxygen == reading.oxygen
+    and sample.at == reading.taken_at.seconds() / 60
 }
 
 fn Reading.is_in(self, day: Day) -> Bool {

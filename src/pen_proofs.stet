@@ -13,6 +13,12 @@ pub proof fn no_probe_hides_another(pen: Pen, reading: Reading, day: Day) {
         }
     }
   }
+
+  if Pen { ..pen, readings: [reading] }.night(day) returns some(alone) {
+    if pen.night(day) returns some(together) {
+      projection.more_samples_never_hide_a_warning(alone, together)
+    }
+  }
 }
 
 // Staff have two ways to turn an aerator on, and neither lowers any hour of the forecast.

@@ -1,5 +1,5 @@
 // A pen with several probes, on the real server. Its fish use 0.3 mg/L an hour.
-import server/scenarios { Reply }
+import server/scenarios { Reply, checkpoint, last_as_reply }
 import ./scenes { north, read_at, with_evening_of }
 
 with scenarios
@@ -21,6 +21,18 @@ test "a lower reading from one probe doesn't clear another's warning" {
     for oxygen in [7.61, 7.59] {
       read_at("21:00", gateway, "top", oxygen)
       expect north(mara).body == forecast.body
+    }
+  })
+}
+
+test "a warning's mail and the board give each reading, with its probe and time" {
+  with_evening_of(1000, (mara, gateway) => {
+    read_at("20:05", gateway, "bottom", 7.6)
+    since = checkpoint()
+    read_at("21:00", gateway, "top", 4.0)
+    for shown in [last_as_reply(since.outgoing_calls("MAIL")), mara.get("/board")] {
+      expect shown.contains("7.60 mg/L from bottom at 20:05 UTC")
+      expect shown.contains("4.00 mg/L from top at 21:00 UTC")
     }
   })
 }

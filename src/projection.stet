@@ -1,4 +1,4 @@
-// Projects a pen's oxygen from one reading until dawn, and finds where it crosses the stress line.
+// Projects a pen's oxygen from its readings until dawn, and finds where it crosses the stress line.
 part projection_proofs
 
 import json { Json }
@@ -18,21 +18,29 @@ pub data Aerator { name: Text, rating: GramsPerHour, on_since: Minute? }
 pub const max_aerators = 32
 pub type Aerators = List<Aerator> where it.size <= max_aerators
 
+// A reading that counts, and the minute that it's projected from.
+pub data Sample { probe: Text, at: Minute, oxygen: Measured }
+
 // All that a forecast depends on.
 pub data Night {
-  start: Minute,
+  samples: List<Sample>,
   dawn: Minute,
-  reading: Measured,
   temperature: Celsius,
   biomass: Kilograms,
   respiration: RespirationRate,
   volume: CubicMeters,
   stress_line: StressLine,
   aerators: Aerators,
-} where start < dawn
+} where samples.size > 0 and every sample in samples { sample.at < dawn }
 
-// An hour on the clock, or the part of one that's after the reading and before dawn. `oxygen` is
-// the lowest level in it, rounded down.
+pub fn Night.start(self) -> Minute {
+  claim @samples.any(each => each.at == result) and @samples.all(each => each.at >= result)
+
+  @samples.map(each => each.at).min() else panic("a night has at least one sample")
+}
+
+// An hour on the clock, or the part of one that's after the first reading and before dawn.
+// `oxygen` is the lowest level in it, rounded down.
 pub data Hour { from: Minute, until: Minute, oxygen: MgPerLiter }
 
 pub data Forecast { hours: List<Hour>, crossing: Hour? }
@@ -46,14 +54,15 @@ pub fn Forecast.minimum(self) -> MgPerLiter {
 pub Night is Json
 pub Forecast is Json
 
+// Each reading is projected on its own, since an older and higher one may end lower.
 pub fn project(night: Night) -> Forecast {
-  // The hours run from the reading to dawn, with no gap.
-  claim result.hours.size > 0 and result.hours[0].from == night.start
+  // The hours run from the earliest reading to dawn, with no gap.
+  claim result.hours.size > 0 and result.hours[0].from == night.start()
   claim result.hours[result.hours.size - 1].until == night.dawn
   claim every i in 1..result.hours.size { result.hours[i].from == result.hours[i - 1].until }
-  claim result.hours.size == night.dawn.ceil_div(60) - night.start / 60
+  claim result.hours.size == night.dawn.ceil_div(60) - night.start() / 60
   claim every i, hour in result.hours {
-    is_hour(hour, night.start / 60 + i, night.start, night.dawn)
+    is_hour(hour, night.start() / 60 + i, night.start(), night.dawn)
   }
 
   claim every hour in result.hours { 0 <= hour.oxygen <= water.saturation(night.temperature) }
@@ -68,48 +77,126 @@ pub fn project(night: Night) -> Forecast {
       }
   }
 
-  // Reporting by the hour hides nothing. If the oxygen is below the line at any minute up to dawn,
-  // there's a warning, and its crossing is no later than that minute.
-  claim every minute in night.start..=night.dawn {
-    if level_at(rates_of(night), night.aerators, night.start, minute)
-        < night.stress_line.units * ng_per_hundredth {
-      result.crossing is some(crossing) and crossing.from <= minute
+  // Reporting by the hour hides nothing. If any reading's projection is below the line at any
+  // minute up to dawn, there's a warning, and its crossing is no later than that minute.
+  claim every sample in night.samples {
+    every minute in sample.at..=night.dawn {
+      if level_at(rates_of(night, sample), night.aerators, sample.at, minute)
+          < night.stress_line.units * ng_per_hundredth {
+        result.crossing is some(crossing) and crossing.from <= minute
+      }
     }
   }
 
   // Whatever the model says, a pen that has been measured below the line is warned about at once.
-  claim result.hours[0].oxygen <= night.reading
-  claim if night.reading < night.stress_line { result.crossing?.from == night.start }
-
-  claim every hour in result.hours {
-    has_lowest_level(hour, rates_of(night), night.aerators, night.start)
+  claim every sample in night.samples {
+    result.hours[sample.at / 60 - night.start() / 60].oxygen <= sample.oxygen
+      and if sample.oxygen < night.stress_line {
+        result.crossing is some(crossing) and crossing.from <= sample.at
+      }
   }
 
-  rates = rates_of(night)
-  hours = project_hours(rates, night.aerators, night.start, night.dawn)
-  prove every minute in night.start..=night.dawn {
-    hours.get(hour_with(minute, night.start, night.dawn)) is some(hour)
-      and hour.from <= minute <= hour.until
-      and hour.oxygen.units * ng_per_hundredth
-        <= level_at(rates, night.aerators, night.start, minute)
+  claim every i, hour in result.hours {
+    is_lowest_of_all(hour.oxygen, night, night.start() / 60 + i)
+  }
+
+  hours = lowest_hours(night)
+  prove every sample in night.samples {
+    every minute in sample.at..=night.dawn {
+      hours.get(hour_with(minute, night.start(), night.dawn)) is some(hour)
+        and hour.from <= minute <= hour.until
+        and hour.oxygen.units * ng_per_hundredth
+          <= level_at(rates_of(night, sample), night.aerators, sample.at, minute)
+    }
+  }
+
+  prove every sample in night.samples {
+    hours.get(sample.at / 60 - night.start() / 60) is some(hour)
+      and hour.from <= sample.at
+      and hour.oxygen <= sample.oxygen
+  } by {
+    prove hour_with(sample.at, night.start(), night.dawn) == sample.at / 60 - night.start() / 60
+    prove level_at(rates_of(night, sample), night.aerators, sample.at, sample.at)
+      <= sample.oxygen.units * ng_per_hundredth
   }
 
   crossing = hours.first_where(hour => hour.oxygen < night.stress_line)
   Forecast { crossing, hours }
 }
 
+fn lowest_hours(night: Night) -> List<Hour> {
+  claim result.size == night.dawn.ceil_div(60) - night.start() / 60
+  claim every i, hour in result {
+    is_hour(hour, night.start() / 60 + i, night.start(), night.dawn)
+      and is_lowest_of_all(hour.oxygen, night, night.start() / 60 + i)
+  }
+
+  start = night.start()
+  courses = night.samples.map(sample => course_from(night, sample))
+  List.filled_by(night.dawn.ceil_div(60) - start / 60, i => {
+    clock_hour = start / 60 + i
+    Hour {
+      from: max(clock_hour * 60, start),
+      until: min(clock_hour * 60 + 60, night.dawn),
+      oxygen: lowest_in(night, courses, clock_hour),
+    }
+  })
+}
+
+// `courses` has each sample's levels. One that begins after this hour on the clock has no say in
+// it.
+fn lowest_in(night: Night, courses: [List<MgPerLiter>], clock_hour: Int) -> MgPerLiter {
+  proved require courses.size == night.samples.size
+  proved require every i, sample in night.samples { is_course(courses[i], night, sample) }
+  proved require night.start() / 60 <= clock_hour < night.dawn.ceil_div(60)
+  claim is_lowest_of_all(result, night, clock_hour)
+
+  var lowest: MgPerLiter? = none
+  for i, sample in night.samples {
+    invariant every earlier in night.samples[..i] {
+      if earlier.at / 60 <= clock_hour {
+        lowest is some(level) and level.units <= own_level(night, earlier, clock_hour)
+      }
+    }
+
+    invariant if lowest is some(level) {
+      any each in night.samples {
+        each.at / 60 <= clock_hour and level.units == own_level(night, each, clock_hour)
+      }
+    }
+
+    if sample.at / 60 > clock_hour { continue }
+    own = courses[i][clock_hour - sample.at / 60]
+    lowest = min(lowest else own, own)
+  }
+
+  lowest else panic("the earliest sample's course has every hour")
+}
+
+// Returns the lowest level in each hour of one sample's own projection.
+fn course_from(night: Night, sample: Sample) -> List<MgPerLiter> {
+  require sample.at < night.dawn
+  claim is_course(result, night, sample)
+
+  project_hours(rates_of(night, sample), night.aerators, sample.at, night.dawn)
+    .map(hour => hour.oxygen)
+}
+
 // A night's inputs in the projection's own units.
 data Rates { first: NgPerLiter, saturation: NgPerLiter, used: UsePerMinute, inertia: Inertia }
   where first <= saturation
 
-fn rates_of(night: Night) -> Rates {
+fn rates_of(night: Night, sample: Sample) -> Rates {
   claim result.saturation == water.saturation(night.temperature).units * ng_per_hundredth
-  claim result.first == min(night.reading.units * ng_per_hundredth, result.saturation)
+  claim result.used
+    == water.use_per_minute(night.biomass, night.respiration, night.volume, night.temperature)
+  claim result.inertia == water.inertia(night.volume, night.temperature)
+  claim result.first == min(sample.oxygen.units * ng_per_hundredth, result.saturation)
 
   saturation = water.saturation(night.temperature).units * ng_per_hundredth
   Rates {
     // Algae can leave the water above saturation by day, but that isn't counted on.
-    first: min(night.reading.units * ng_per_hundredth, saturation),
+    first: min(sample.oxygen.units * ng_per_hundredth, saturation),
     saturation,
     used: water.use_per_minute(night.biomass, night.respiration, night.volume, night.temperature),
     inertia: water.inertia(night.volume, night.temperature),

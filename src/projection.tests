@@ -1,11 +1,14 @@
 const at_20_00 = 20 * 60
 const at_06_30 = 30 * 60 + 30
 
+fn one(oxygen: Measured, at: Minute = at_20_00) -> List<Sample> {
+  [Sample { probe: "main", at, oxygen }]
+}
+
 // Its fish use 0.3 mg/L an hour.
 const calm = Night {
-  start: at_20_00,
+  samples: one(8),
   dawn: at_06_30,
-  reading: 8,
   temperature: 20,
   biomass: 1000,
   respiration: 300,
@@ -28,17 +31,17 @@ test "touching the line isn't crossing it, and the last part of an hour before d
 }
 
 test "the first hour ends on the clock" {
-  expect project(Night { ..calm, start: at_20_00 + 40 }).hours[0]
+  expect project(Night { ..calm, samples: one(8, at_20_00 + 40) }).hours[0]
     == Hour { from: at_20_00 + 40, until: 21 * 60, oxygen: 7.9 }
 }
 
 test "a pen that's already below the line is warned about, however fast it recovers" {
-  night = Night { ..calm, reading: 4.99, aerators: [paddle(0)] }
+  night = Night { ..calm, samples: one(4.99), aerators: [paddle(0)] }
   expect project(night).crossing == Hour { from: at_20_00, until: 21 * 60, oxygen: 4.99 }
 }
 
 test "the oxygen starts at saturation at most, and stops at zero" {
-  expect levels(Night { ..calm, reading: 14, biomass: 0 }).all(level => level == 9.09)
+  expect levels(Night { ..calm, samples: one(14), biomass: 0 }).all(level => level == 9.09)
   expect levels(Night { ..calm, biomass: 10_000 })[..4] == [5, 2, 0, 0]
 }
 
@@ -47,6 +50,16 @@ test "an aerator counts from when it's switched on" {
   late = levels(Night { ..calm, aerators: [paddle(23 * 60)] })
   expect late[..4] == [7.7, 7.4, 7.1, 7.1]
   expect late[10] > 7.5
+}
+
+test "a reading counts from its own hour, and an aerator brings each projection up" {
+  night = Night { ..calm, samples: one(4, 22 * 60) + one(8), aerators: [paddle(0)] }
+  (high, low) = (
+    levels(Night { ..night, samples: one(8) }),
+    levels(Night { ..night, samples: one(4, 22 * 60) }),
+  )
+  expect levels(night) == high[..2] + low
+  expect project(night).crossing == Hour { from: 22 * 60, until: 23 * 60, oxygen: 4 }
 }
 
 test "three times the water, with three times the respiration and aeration, gives the same night" {
@@ -70,7 +83,13 @@ test "the projection follows the exact solution" (
   used = F64(biomass) * 300.0 * (warmth * 0.069314718).exp() / 1e6
   transfer = F64(rating) / 1000.0 / 9.09 * 1.024.pow(warmth)
   (first, steady) = (min(F64(reading), saturation), saturation - used / transfer)
-  for hour in project(Night { ..calm, biomass, temperature, reading, aerators }).hours {
+  for hour in project(Night {
+    ..calm,
+    biomass,
+    temperature,
+    samples: one(reading),
+    aerators,
+  }).hours {
     ends = [hour.from, hour.until].map(minute => {
       steady + (first - steady) * (-transfer * F64(minute - at_20_00) / 60.0).exp()
     })
@@ -88,7 +107,7 @@ test "the largest night doesn't overflow" {
   aerators = List.filled(max_aerators, Aerator { name: "a", rating: 1_000_000, on_since: 0 })
   night = Night {
     ..calm,
-    reading: 0,
+    samples: one(0),
     temperature: each(-2, 40),
     biomass: each(0, 100_000_000),
     respiration: 5_000,

@@ -18,11 +18,11 @@ pub proof fn aeration_never_lowers_an_hour(night: Night, more: Aerators) {
     if project(Night { ..night, aerators: more }) returns after { is_no_lower(after, before) }
   }
 
-  prove every rates: Rates, from: Int, until: Int {
-    lowest_between(rates, more, night.start, from, until)
-      >= lowest_between(rates, night.aerators, night.start, from, until)
+  prove every rates: Rates, start: Int, from: Int, until: Int {
+    lowest_between(rates, more, start, from, until)
+      >= lowest_between(rates, night.aerators, start, from, until)
   } by {
-    lowest_is_no_lower(rates, more, night.aerators, night.start, from, until)
+    lowest_is_no_lower(rates, more, night.aerators, start, from, until)
   }
 }
 
@@ -30,6 +30,31 @@ pub proof fn aeration_never_lowers_an_hour(night: Night, more: Aerators) {
 pub spec fn is_no_lower(after: Forecast, before: Forecast) -> Bool {
   after.hours.size == before.hours.size and every i, hour in before.hours {
     after.hours[i].from == hour.from and after.hours[i].oxygen >= hour.oxygen
+  }
+}
+
+pub proof fn more_samples_never_hide_a_warning(fewer: Night, more: Night) {
+  require fewer == Night { ..more, samples: fewer.samples }
+  require every sample in fewer.samples { more.samples.has(sample) }
+
+  claim if project(fewer) returns own {
+    if project(more) returns whole { warns_no_later(whole, own) }
+  }
+
+  if project(fewer) returns own {
+    if project(more) returns whole {
+      prove more.start() <= fewer.start()
+      prove every i, hour in own.hours {
+        whole.hours.get(fewer.start() / 60 - more.start() / 60 + i) is some(same)
+          and same.from <= hour.from
+          and same.oxygen <= hour.oxygen
+      } by {
+        spec clock_hour = fewer.start() / 60 + i
+        prove is_lowest_of_all(hour.oxygen, fewer, clock_hour)
+
+        prove is_lowest_of_all(whole.hours[clock_hour - more.start() / 60].oxygen, more, clock_hour)
+      }
+    }
   }
 }
 
@@ -82,6 +107,27 @@ spec fn lowest_between(
 spec fn has_lowest_level(hour: Hour, rates: Rates, aerators: [Aerator], start: Int) -> Bool {
   hour.oxygen.units
     == lowest_between(rates, aerators, start, hour.from, hour.until) / ng_per_hundredth
+}
+
+// The lowest level that one sample's projection has in an hour on the clock, in hundredths.
+spec fn own_level(night: Night, sample: Sample, clock_hour: Int) -> Int {
+  (from, until) = (max(clock_hour * 60, sample.at), min(clock_hour * 60 + 60, night.dawn))
+  lowest_between(rates_of(night, sample), night.aerators, sample.at, from, until) / ng_per_hundredth
+}
+
+spec fn is_course(levels: [MgPerLiter], night: Night, sample: Sample) -> Bool {
+  levels.size == night.dawn.ceil_div(60) - sample.at / 60
+    and every i, level in levels { level.units == own_level(night, sample, sample.at / 60 + i) }
+}
+
+// Whether it's the lowest level in this hour, among the samples that were taken in it or before.
+spec fn is_lowest_of_all(level: MgPerLiter, night: Night, clock_hour: Int) -> Bool {
+  (every sample in night.samples {
+    if sample.at / 60 <= clock_hour { level.units <= own_level(night, sample, clock_hour) }
+  })
+    and any sample in night.samples {
+      sample.at / 60 <= clock_hour and level.units == own_level(night, sample, clock_hour)
+    }
 }
 
 // The place in a night's hours of the one that has this minute. Dawn belongs to the last.

@@ -57,8 +57,7 @@ def fill(number, manager):
     key = json.load(send("POST", f"{pen}/keys", manager, {"label": "a", "password": PASSWORD}, 201))
     gateway = {"authorization": f"Bearer {key['key']}"}
 
-    # A forecast uses one reading, so only the first pen has every probe.
-    for probe in range(PROBES if number == 0 else 1):
+    for probe in range(PROBES):
         send("POST", f"{pen}/readings", gateway, {"oxygen_mg_l": 8, "probe": name(probe)}, 204)
 
 
