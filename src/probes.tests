@@ -1,6 +1,6 @@
 // A pen with several probes, on the real server. Its fish use 0.3 mg/L an hour.
 import server/scenarios { Reply, checkpoint, last_as_reply }
-import ./scenes { north, read_at, with_evening_of }
+import ./scenes { count_mails, north, read_at, with_evening_of }
 
 with scenarios
 
@@ -34,5 +34,47 @@ test "a warning's mail and the board give each reading, with its probe and time"
       expect shown.contains("7.60 mg/L from bottom at 20:05 UTC")
       expect shown.contains("4.00 mg/L from top at 21:00 UTC")
     }
+  })
+}
+
+test "each hour has the lowest of the probes' projections, however far apart their readings are" {
+  with_evening_of(1000, (mara, gateway) => {
+    read_at("20:05", gateway, "bottom", 7.6)
+    since = checkpoint()
+    read_at("21:30", gateway, "top", 4.0)
+    forecast = north(mara)
+    expect hour(forecast, "hours.0") == "20:05 to 21:00 at 7.32"
+    expect hour(forecast, "hours.1") == "21:00 to 22:00 at 3.85"
+    expect hour(forecast, "hours.2") == "22:00 to 23:00 at 3.55"
+    expect hour(forecast, "crossing") == hour(forecast, "hours.1")
+    expect forecast.json_at("minimum_mg_l") == "1.45"
+
+    letter = last_as_reply(since.outgoing_calls("MAIL"))
+    expect letter.contains("7.60 mg/L from bottom at 20:05 UTC")
+    expect letter.contains("4.00 mg/L from top at 21:30 UTC")
+  })
+}
+
+test "a low probe that has died still counts, and the crew is told again after an hour" {
+  with_evening_of(1000, (mara, gateway) => {
+    since = checkpoint()
+    read_at("20:00", gateway, "bottom", 3.0)
+    expect count_mails(since, "Pen north: oxygen below") == 1
+    read_at("21:01", gateway, "top", 8.0)
+    forecast = north(mara)
+    expect forecast.text_at("status") == "warning" and forecast.json_at("minimum_mg_l") == "0.00"
+    expect hour(forecast, "crossing") == "20:00 to 21:00 at 2.70"
+    expect count_mails(since, "Pen north: oxygen below") == 2
+  })
+}
+
+test "a low probe still counts after the server's clock is set back" {
+  with_evening_of(1000, (mara, gateway) => {
+    read_at("21:00", gateway, "bottom", 3.0)
+    read_at("20:30", gateway, "top", 8.0)
+    forecast = north(mara)
+    expect forecast.text_at("status") == "warning"
+    expect hour(forecast, "hours.0") == "20:30 to 21:00 at 7.85"
+    expect hour(forecast, "crossing") == "21:00 to 22:00 at 2.70"
   })
 }
