@@ -118,12 +118,11 @@ fn Model.set_paddle(edit self, on: Bool) {
 
 // The readings that README.md says count.
 fn Model.counted(self) -> List<Sent> {
-  newest = @readings.map(each => each.at).max() else return []
   Probe.all
     .filter_map(probe => {
       copy @readings.filter(each => each.probe == probe).min_by(each => (-each.at, each.oxygen))
     })
-    .filter(each => each.at >= newest - 60 and each.at >= @today().began)
+    .filter(each => each.at >= @today().began)
 }
 
 // Each hour has the lowest level that any reading's own projection has in it.
@@ -210,6 +209,11 @@ fn Model.check_mail(edit self, crossing: Minute?, since: Checkpoint) {
   if @heard is some(heard) and now() >= heard.at + 15 {
     expect not heard.is_stale
     if now() >= from - 60 { expect heard.at >= from - 60 }
+  }
+
+  // Once the crossing has passed, no reading is over an hour newer than the last mail.
+  if @heard is some(heard) and now() >= from {
+    expect @counted().all(each => each.at <= heard.at + 60)
   }
 }
 

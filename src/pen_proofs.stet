@@ -21,6 +21,13 @@ pub proof fn no_probe_hides_another(pen: Pen, reading: Reading, day: Day) {
   }
 }
 
+// Whatever one probe sends, and whatever the clock says, another's reading still counts.
+pub proof fn no_probe_drops_another(pen: Pen, kept: Reading, new: Reading, now: Moment, day: Day) {
+  require pen.readings.has(kept), kept.is_in(day), new.probe != kept.probe
+
+  claim if pen.with_reading(new, now) returns after { after.readings.has(kept) }
+}
+
 // Staff have two ways to turn an aerator on, and neither lowers any hour of the forecast.
 pub proof fn switching_on_never_lowers_an_hour(pen: Pen, name: Str, now: Minute, day: Day) {
   claim if pen.night(day) returns some(without) {
