@@ -8,11 +8,6 @@
 - **Do probes post by day too?** A daytime reading is projected to the next sunrise as if it were dark
   throughout, which errs low, and so can cause a warning and a mail in the morning. Such a mail never
   stands in for the one near the crossing.
-- **Should a low reading ever be dropped because of another probe's?** Today a probe at 3 mg/L stops
-  counting, and its warning clears unannounced, if it's over an hour behind another (as when it dies,
-  or its gateway's clock is slow), or if the server's clock is set back to before it and another
-  reports. And two gateways that both leave out `probe` overwrite each other. The alternative is to
-  keep a low reading until that probe or a member of staff replaces it, and to name probes by their key.
 - **Should a pen that's already below its line be mailed about when it gets worse?** A fall from 4.9 to
   1.0 mg/L within an hour of the last mail is only mailed once a reading is taken after that hour.
 - **Should an evening lapse?** Biomass, temperature and aerators stand until staff change them, and the
@@ -37,6 +32,8 @@
   on or off.
 - Only each probe's latest reading is kept, by `taken_at`, so there's no history. An older one that
   arrives late gets 204 and changes nothing. Of two with the same time, the lower is kept.
+- A probe's reading from before sunrise stays listed. At the limit of 32, a new probe takes the place of
+  the oldest such reading, and gets 409 if there's none.
 - A reading is rounded to 0.01 mg/L. It's refused if it's dated over two days ago or over five
   minutes ahead. One that's less far ahead counts as taken on arrival, but its own date still puts it
   in order among its probe's readings.
@@ -60,5 +57,4 @@
 - An aerator that's recorded as off counts as off since the reading. An hour that has passed stays in
   the forecast, and keeps its warning, until a newer reading replaces it.
 - On a date when the sun doesn't rise, dawn is solar noon. When it doesn't set, it's solar midnight.
-- While new readings keep a pen below its line, the crew is mailed about once an hour.
 - A session lasts a year, or 30 days without use, so that the hut's board stays logged in.

@@ -60,7 +60,7 @@ a-z, 0-9, - and _. A farm has up to 500 pens, each with up to 32 aerators and 32
 ## The forecast
 
 Each probe's latest reading since sunrise is projected on its own, from when it was taken to the next
-sunrise, leaving out any that's over an hour behind the newest. A projection moves a minute at a time:
+sunrise. It counts until its own probe replaces it or the sun rises. A projection moves a minute at a time:
 
 - **Fish** use 300 mg of oxygen per kg per hour at 20 °C, unless the pen gives another rate, and twice
   as much for each 10 °C more.
@@ -74,8 +74,9 @@ start aerators before its `from`. The board and a warning's mail give each readi
 
 The crew is mailed as soon as a pen has a warning, and again at once if the crossing is nearer than the
 last mail said, or `NIGHT_CREW` has changed. They're also mailed an hour before the crossing, and if a
-cleared warning comes back, but those two wait until 15 minutes after the previous mail. The board says
-so once a try at sending has failed.
+cleared warning comes back, but those two wait until 15 minutes after the previous mail. Once the
+crossing has passed, any probe's reading that's taken over an hour after the last warning mail brings
+another. The board says so once a try at sending has failed.
 
 A pen is *silent* when its newest reading, from any probe and either side of sunrise, was taken over two
 hours ago. With no reading, that's counted from when its evening was last recorded. A silent pen that

@@ -1,6 +1,7 @@
 // Decides when the night crew is mailed about a pen. Probes post every few minutes, and a crew that
 // got a mail for each reading would stop reading them.
 import ./minutes { Minute }
+import ./projection { Sample }
 
 // `crossing` is when the first hour below the line begins.
 pub data Warning { dawn: Minute, crossing: Minute }
@@ -14,7 +15,14 @@ pub type Plan = mail_now | wait_until(Minute) | nothing_new
 const reminder_lead = 60
 const least_gap = 15
 
-pub fn plan(warning: Warning, crew: List<Text>, told: Told?, now: Minute) -> Plan {
+// `samples` is the readings that count.
+pub fn plan(
+  warning: Warning,
+  samples: [Sample],
+  crew: List<Text>,
+  told: Told?,
+  now: Minute,
+) -> Plan {
   // The crew is never left unaware of tonight's warning, or thinking they have longer than they do.
   claim result is :mail_now
     or (told is some(last)
@@ -25,6 +33,12 @@ pub fn plan(warning: Warning, crew: List<Text>, told: Told?, now: Minute) -> Pla
   // Nor does an old mail stand in for one near the crossing, or for a warning that has come back.
   claim if result is :nothing_new {
     told is some(last) and not last.has_cleared and last.at >= warning.crossing - 60
+  }
+
+  // Once the crossing has passed, any probe's reading from over an hour after a mail brings
+  // another.
+  claim if warning.crossing <= now and told is some(last) {
+    result is :mail_now or every sample in samples { not (last.at + 60 < sample.at <= now) }
   }
 
   claim if result is :wait_until(due) {
@@ -45,7 +59,9 @@ pub fn plan(warning: Warning, crew: List<Text>, told: Told?, now: Minute) -> Pla
   was_clock_set_back = now < last.at
   if is_news or last.crew != crew or was_clock_set_back { return :mail_now }
 
-  remind_at = warning.crossing - reminder_lead
+  // A dead probe can hold the crossing in the past, so then newer readings stand in for it.
+  newest = samples.map(each => each.at).filter(at => at <= now).max() else warning.crossing
+  remind_at = max(warning.crossing, newest) - reminder_lead
   if not last.has_cleared and last.at >= remind_at { return :nothing_new }
 
   due = if last.has_cleared { last.at + least_gap } else { max(last.at + least_gap, remind_at) }

@@ -78,7 +78,7 @@ test "an aerator clears a warning if it's started in time, and not if it's start
   })
 }
 
-test "a probe in good water doesn't hide one in bad water, until that one falls silent" {
+test "a probe in good water doesn't hide one in bad water, even if that one falls silent" {
   with_gateway((mara, gateway) => {
     _ = record_evening(mara, "north", 0)
     _ = gateway.post("/pens/north/readings", `{"probe":"bottom","oxygen_mg_l":4.5}`)
@@ -88,7 +88,7 @@ test "a probe in good water doesn't hide one in bad water, until that one falls 
 
     move_clock(2m)
     _ = post_reading(gateway, "north", 8.0)
-    expect north(mara).json_at("minimum_mg_l") == "8.00"
+    expect north(mara).json_at("minimum_mg_l") == "4.50"
   })
 }
 

@@ -8,8 +8,10 @@ import server/http { Request, Response, SignedIn, Staff }
 import server/members
 import server/verbs { Verbs }
 import ./accounts
-import ./pen { Name, Reading }
+import ./farm
+import ./pen { Name, Pen, Reading }
 import ./state { State, database }
+import ./sun { Day }
 import ./water { MgPerLiter }
 
 pub fn add_routes(edit router: http.Router<Text>) {
@@ -74,16 +76,9 @@ fn add_reading(gateway: SignedIn<Text>, request: Request, id: Name, new: NewRead
     saved_id == id
       and now - 48h <= (new.taken_at else now) <= now + 5m
       and state.pens.row(id) is some(before)
-      and MgPerLiter.from_float(new.oxygen_mg_l, :half_even) is some(rounded)
-      and saved == before.with_reading(
-        Reading {
-          probe: new.probe,
-          taken_at: min(new.taken_at else now, now),
-          oxygen: rounded,
-          lead: max((new.taken_at else now) - now, 0s),
-        },
-        now,
-      )
+      and any farm.day_around(asked) returned day {
+        asked == now and is_with_reading(saved, before, new, now, day)
+      }
   }
 
   claim before State.save_pen(_, saved_id, _, _) { is_key_for(gateway, saved_id) }
@@ -96,6 +91,20 @@ fn add_reading(gateway: SignedIn<Text>, request: Request, id: Name, new: NewRead
     save_reading(edit state, id, api_keys.team_of(tx.members, gateway), new, tx.now)
     http.empty(204)
   })
+}
+
+spec fn is_with_reading(saved: Pen, before: Pen, new: NewReading, now: Moment, day: Day) -> Bool {
+  MgPerLiter.from_float(new.oxygen_mg_l, :half_even) is some(rounded)
+    and saved == before.with_reading(
+      Reading {
+        probe: new.probe,
+        taken_at: min(new.taken_at else now, now),
+        oxygen: rounded,
+        lead: max((new.taken_at else now) - now, 0s),
+      },
+      now,
+      day,
+    )
 }
 
 spec fn is_key_for(gateway: SignedIn<Text>, id: Str) -> Bool {
@@ -123,7 +132,7 @@ fn save_reading(edit state: State, id: Str, key_for: Text?, new: NewReading, now
   oxygen = MgPerLiter.from_float(new.oxygen_mg_l, :half_even) else panic("it's 0 to 50")
   lead = max(taken_at - now, 0s)
   reading = Reading { probe: new.probe, taken_at: min(taken_at, now), oxygen, lead }
-  state.save_pen(id, state.pen(id).with_reading(reading, now), now)
+  state.save_pen(id, state.pen(id).with_reading(reading, now, farm.day_around(now)), now)
 }
 
 fn wrong_pen() -> error.Error {

@@ -144,3 +144,22 @@ test "probes that post at once are all saved, up to the limit" {
     expect mara.get("/pens/north").int_at("readings.size") == 32
   })
 }
+
+test "a new probe takes the place of the one that's been silent longest, if that's since sunrise" {
+  with_gateway((mara, gateway) => {
+    for probe in 0..32 {
+      expect post_from(gateway, probe) == 204
+      move_clock(1m)
+    }
+
+    move_clock(10h + 18m)
+    expect post_from(gateway, 32) == 409
+    move_clock(1m)
+    expect post_from(gateway, 0) == 204 and post_from(gateway, 32) == 204
+    pen = mara.get("/pens/north")
+    expect pen.int_at("readings.size") == 32 and pen.contains(`"p0"`) and not pen.contains(`"p1"`)
+
+    for probe in 33..63 { expect post_from(gateway, probe) == 204 }
+    expect post_from(gateway, 63) == 409
+  })
+}

@@ -138,17 +138,21 @@ fn raise_if_due(edit tx: Tx, id: Str, night: Night, forecast: Forecast, told: To
     mailed_night == night and mailed == forecast and forecast.crossing == crossing
   }
 
+  claim if forecast.crossing is some(hour) {
+    covers(result, night.dawn, hour.from, minutes.minute_of(old tx.now))
+  }
+
   crossing = forecast.crossing else return cleared(told)
   (warning, now) =
     (Warning { dawn: night.dawn, crossing: crossing.from }, minutes.minute_of(tx.now))
   crew = crew_addresses()
   var last = told
-  if alarm.plan(warning, crew, last, now) is :mail_now {
+  if alarm.plan(warning, night.samples, crew, last, now) is :mail_now {
     mail_crew(edit tx, id, night, forecast, crossing)
     last = Told { warning, at: now, crew }
   }
 
-  if alarm.plan(warning, crew, last, now) is :wait_until(due) {
+  if alarm.plan(warning, night.samples, crew, last, now) is :wait_until(due) {
     Alarm { told: last, review_at: minutes.moment_of(due) }
   } else {
     Alarm { told: last }

@@ -21,7 +21,7 @@ pub data Pen {
   respiration: RespirationRate,
   aerators: Aerators,
   evening: Evening? = none,
-  readings: List<Reading> = [],  // the latest from each probe that's still reporting
+  readings: List<Reading> = [],  // the latest from each probe
   revision: Int = 0,             // the State's revision when this was last saved
 }
 
@@ -138,48 +138,56 @@ fn switch(aerator: Aerator, on: Bool, now: Minute) -> Aerator {
   Aerator { ..aerator, on_since: if on { aerator.on_since else now } else { none } }
 }
 
-// A probe stops counting once another has reported this much later, so that a broken or removed one
-// doesn't hold the forecast at its last reading.
-const probe_silence = 1h
+pub const max_probes = 32
 
 // Readings may arrive twice or out of order. Of two that a probe took at once, the lower is kept.
-pub fn Pen.with_reading(self, reading: Reading, now: Moment) -> Pen {
+// `day` is the one that `now` is in.
+pub fn Pen.with_reading(self, reading: Reading, now: Moment, day: Day) -> Pen {
   claim result == Pen { ..self, readings: result.readings }
   claim every kept in result.readings { kept == reading or @readings.has(kept) }
 
-  // The new reading counts unless it's out of date, and then what it outdates is dropped.
+  // The new reading replaces its probe's last, unless it's out of date.
   claim if not @readings.any(each => each.taken_at <= now and outdates(each, reading)) {
     result.readings.has(reading)
-      and every kept in result.readings { kept == reading or not outdates(reading, kept) }
+      and every kept in result.readings { kept == reading or kept.probe != reading.probe }
   } else {
-    result.readings == @readings.filter(each => each.taken_at <= now)
+    result.readings == @readings
   }
 
-  // Nothing else is lost, so a probe in good water can't hide one in bad water.
+  // Another probe's is only lost to make room, and then only if it's from before sunrise.
   claim every earlier in @readings {
-    result.readings.has(earlier) or earlier.taken_at > now or outdates(reading, earlier)
+    result.readings.has(earlier)
+      or earlier.probe == reading.probe
+      or (@readings.size >= 32 and earlier.is_before(day))
   }
 
-  // After the clock is set back, a reading from the future would hide every new one.
-  var readings = @readings.filter(each => each.taken_at <= now)
-
-  if not readings.any(each => each.supersedes(reading)) {
-    readings.retain(each => not reading.supersedes(each))
-    readings.push(reading)
+  claim if @readings.size <= 32 and @readings.any(each => each.is_before(day)) {
+    result.readings.size <= 32
   }
 
+  // After the clock is set back, a probe's reading from the future mustn't hide its new ones.
+  if @readings.any(each => each.taken_at <= now and each.supersedes(reading)) { return self }
+
+  var readings = @readings.filter(each => each.probe != reading.probe)
+  if readings.size >= max_probes
+      and readings.find_min_by(each => each.taken_at) is some(oldest)
+      and readings[oldest].is_before(day) {
+    _ = readings.remove(oldest)
+  }
+
+  readings.push(reading)
   Pen { ..self, readings }
 }
 
 spec fn outdates(reading: Reading, other: Reading) -> Bool {
-  if reading.probe != other.probe { return reading.taken_at > other.taken_at + 1h }
+  if reading.probe != other.probe { return false }
   (sent, other_sent) = (reading.taken_at + reading.lead, other.taken_at + other.lead)
   if sent == other_sent { reading.oxygen <= other.oxygen } else { sent > other_sent }
 }
 
 fn Reading.supersedes(self, other: Reading) -> Bool {
-  if @probe != other.probe { return @taken_at - other.taken_at > probe_silence }
-  @dated() > other.dated() or (@dated() == other.dated() and @oxygen <= other.oxygen)
+  @probe == other.probe
+    and (@dated() > other.dated() or (@dated() == other.dated() and @oxygen <= other.oxygen))
 }
 
 pub fn Pen.has_fish(self) -> Bool { @evening is some(evening) and evening.biomass > 0 }
@@ -261,3 +269,5 @@ spec fn is_sample_of(sample: Sample, reading: Reading) -> Bool {
 fn Reading.is_in(self, day: Day) -> Bool {
   minutes.moment_of(day.began) <= @taken_at < minutes.moment_of(day.dawn)
 }
+
+fn Reading.is_before(self, day: Day) -> Bool { @taken_at < minutes.moment_of(day.began) }

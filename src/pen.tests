@@ -12,7 +12,10 @@ fn reading(probe: Probe, step: Step, oxygen: Step) -> Reading {
 test "in any order, a pen keeps each probe's latest reading" (sent: List<(Probe, Step, Step)>) {
   var pen = Pen(Setup { volume_m3: 1000, stress_line_mg_l: 5 })
   for (probe, step, oxygen) in sent {
-    pen = pen.with_reading(reading(probe, step, oxygen), Moment.epoch() + 24h)
+    pen = pen.with_reading(reading(probe, step, oxygen), Moment.epoch() + 24h, Day {
+      began: 0,
+      dawn: 1500,
+    })
   }
 
   for probe in Probe.all {
@@ -39,7 +42,7 @@ test "turning aerators on through the evening's list lowers no hour" (
   ]
   var pen = Pen(Setup { volume_m3: 1000, stress_line_mg_l: 5, aerators })
   (dusk, day) = (Moment.epoch(), Day { began: 0, dawn: 600 })
-  pen = pen.with_reading(Reading { probe: "top", taken_at: dusk, oxygen }, dusk)
+  pen = pen.with_reading(Reading { probe: "top", taken_at: dusk, oxygen }, dusk, day)
   pen = pen.with_evening(Evening { biomass, temperature, recorded_at: dusk }, ["a"])
   before = projection.project(pen.night(day) else panic("it has an evening and a reading"))
   pen = pen.with_evening(Evening { biomass, temperature, recorded_at: dusk + 1h * later }, [
@@ -60,7 +63,7 @@ test "each hour is the lowest that any probe's reading gives alone" (
   pen = pen.with_evening(Evening { biomass: 1000, temperature: 20, recorded_at: dusk }, [])
   for (probe, step, tenths) in sent {
     oxygen = water.MgPerLiter.units(600 + tenths * 10)
-    pen = pen.with_reading(Reading { ..reading(probe, step, 0), oxygen }, dusk + 3h)
+    pen = pen.with_reading(Reading { ..reading(probe, step, 0), oxygen }, dusk + 3h, day)
   }
 
   hours = projection.project(pen.night(day) else return).hours

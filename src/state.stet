@@ -4,10 +4,9 @@ import server/saved_state { Tx }
 import server/store
 import ./alarm { Notice, Told }
 import ./minutes
-import ./pen { Pen }
+import ./pen { Pen, max_probes }
 
 const max_pens = 500
-const max_probes = 32
 
 // What the night crew has been told about a pen, and when to look at it again.
 pub data Alarm { told: Told?, review_at: Moment? = none }
