@@ -49,6 +49,8 @@
 - Silence and the times between mails go by whole minutes on the server's clock. So after a reading at
   20:00:30, a pen is silent from 22:01:00.
 - A reading that's already over two hours old when it arrives doesn't end a silence.
+- A reading that staff have removed doesn't count against silence, so removing one can make a pen silent
+  at once.
 - A "no readings" mail is tried like a warning's, even if readings come back meanwhile, until the first
   sunrise that's over 12 hours off. The next such mail replaces it.
 - While nothing can be saved, a "no readings" mail is sent unsaved, and tried twice a minute for as long

@@ -49,6 +49,7 @@ The board is at http://127.0.0.1:8080/board, and any member of staff can log in 
 | `GET /pens`, `GET /pens/:id` | staff | The settings, and each probe's latest reading |
 | `PUT /pens/:id/evening` | staff | `biomass_kg`, `temperature_c`, `aerators_on` |
 | `PUT /pens/:id/aerators/:name` | staff | `on` |
+| `DELETE /pens/:id/probes/:name` | staff | Removes that probe's reading. It counts again with its next |
 | `GET`, `POST /pens/:id/keys`, `DELETE /pens/:id/keys/:key_id` | manager | `label`, `password`. The key is shown once |
 | `POST /pens/:id/readings` | that pen's key | `oxygen_mg_l`, and optionally `probe` and `taken_at` |
 | `GET /forecasts`, `GET /pens/:id/forecast` | staff | `status`, `sunrise`, `minimum_mg_l`, `crossing`, `hours` |
@@ -60,7 +61,8 @@ a-z, 0-9, - and _. A farm has up to 500 pens, each with up to 32 aerators and 32
 ## The forecast
 
 Each probe's latest reading since sunrise is projected on its own, from when it was taken to the next
-sunrise. It counts until its own probe replaces it or the sun rises. A projection moves a minute at a time:
+sunrise. It counts until its own probe replaces it, the sun rises or staff remove it. A projection
+moves a minute at a time:
 
 - **Fish** use 300 mg of oxygen per kg per hour at 20 °C, unless the pen gives another rate, and twice
   as much for each 10 °C more.

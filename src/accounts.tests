@@ -94,6 +94,8 @@ fn set_up_farm(name: Str) -> Customer {
   _ = scenes.record_evening(crew, name, 2000, ["spare"])
   _ = scenes.switch(crew, name, "spare", false)
   _ = scenes.post_reading(gateway, name, 8.0)
+  _ = crew.delete("/pens/{name}/probes/main")
+  _ = scenes.post_reading(gateway, name, 8.0)
   Customer {
     people: [mara, crew, gateway],
     refused: [

@@ -21,6 +21,7 @@ type Level = Int where 0 <= it <= 5
 type Action =
   | reading(Probe, Level, is_late: Bool)
   | evening(biomass: Level, warmth: Level, is_paddle_on: Bool)
+  | remove(Probe)
   | switch(on: Bool)
   | setup(volume: Level, stress_line: Level, respiration: Level)
 
@@ -92,6 +93,10 @@ fn Model.send(edit self, staff: TestClient, action: Action) -> Reply {
         .put("temperature_c", @temperature)
         .put("aerators_on", running)
       staff.put("/pens/{@id}/evening", body.finish())
+    }
+    :remove(probe) => {
+      @readings.retain(each => each.probe != probe)
+      staff.delete("/pens/{@id}/probes/{probe.name}")
     }
     :switch(on) => {
       @set_paddle(on)
@@ -248,7 +253,10 @@ fn restart(edit pens: List<Model>, change: Restart) {
 fn take_step(edit pens: List<Model>, staff: TestClient, step: Step) {
   before_action = checkpoint()
   if step.trouble is :mail_outage { set_peer("smtp", :down, optional: true) }
-  expect pens[Int(step.pen)].send(staff, step.action).status() is 200 | 204
+  is_unknown = step.action is :remove(probe)
+    and not pens[Int(step.pen)].readings.any(each => each.probe == probe)
+  status = pens[Int(step.pen)].send(staff, step.action).status()
+  if is_unknown { expect status == 404 } else { expect status is 200 | 204 }
   match step.trouble {
     :calm => {}
     :power_failure => {

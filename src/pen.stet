@@ -190,6 +190,16 @@ fn Reading.supersedes(self, other: Reading) -> Bool {
     and (@dated() > other.dated() or (@dated() == other.dated() and @oxygen <= other.oxygen))
 }
 
+pub fn Pen.has_probe(self, name: Str) -> Bool { @readings.any(each => each.probe == name) }
+
+pub fn Pen.without_probe(self, name: Str) -> Pen {
+  claim result == Pen { ..self, readings: result.readings }
+  claim every kept in result.readings { kept.probe != name and @readings.has(kept) }
+  claim every earlier in @readings { earlier.probe == name or result.readings.has(earlier) }
+
+  Pen { ..self, readings: @readings.filter(each => each.probe != name) }
+}
+
 pub fn Pen.has_fish(self) -> Bool { @evening is some(evening) and evening.biomass > 0 }
 
 pub fn Pen.newest_reading(self) -> Reading? { @readings.max_by(each => each.taken_at) }

@@ -17,6 +17,7 @@ pub fn add_routes(edit router: http.Router<Text>) {
   router.write("DELETE /pens/:id", remove)
   router.write("PUT /pens/:id/evening", record_evening)
   router.write("PUT /pens/:id/aerators/:name", switch_aerator)
+  router.write("DELETE /pens/:id/probes/:name", remove_probe)
 }
 
 data PenView {
@@ -151,5 +152,18 @@ fn switch_aerator(
     pen = before.switched(name, switch.on, minutes.minute_of(tx.now))
     state.save_pen(id, pen, tx.now)
     http.json_of(200, view(id, pen))
+  })
+}
+
+fn remove_probe(caller: SignedIn<Text>, request: Request, id: Name, name: Name) -> Response {
+  claim before State.save_pen(state, saved_id, saved, _) {
+    saved_id == id and state.pens.row(id) is some(before) and saved == before.without_probe(name)
+  }
+
+  database.write(request, caller, (state, tx) => {
+    before = state.pen(id)
+    if not before.has_probe(name) { fail error.not_found() }
+    state.save_pen(id, before.without_probe(name), tx.now)
+    http.empty(204)
   })
 }

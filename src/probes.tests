@@ -1,4 +1,5 @@
 // A pen with several probes, on the real server. Its fish use 0.3 mg/L an hour.
+import tasks
 import server/scenarios { Reply, checkpoint, last_as_reply }
 import ./scenes { count_mails, north, read_at, with_evening_of }
 
@@ -55,7 +56,7 @@ test "each hour has the lowest of the probes' projections, however far apart the
   })
 }
 
-test "a low probe that has died still counts, and the crew is told again after an hour" {
+test "a low probe that has died counts until staff remove it, and the crew is told hourly" {
   with_evening_of(1000, (mara, gateway) => {
     since = checkpoint()
     read_at("20:00", gateway, "bottom", 3.0)
@@ -65,6 +66,17 @@ test "a low probe that has died still counts, and the crew is told again after a
     expect forecast.text_at("status") == "warning" and forecast.json_at("minimum_mg_l") == "0.00"
     expect hour(forecast, "crossing") == "20:00 to 21:00 at 2.70"
     expect count_mails(since, "Pen north: oxygen below") == 2
+
+    expect gateway.delete("/pens/north/probes/bottom").status() == 401
+    expect mara.delete("/pens/south/probes/bottom").status() == 404
+    expect mara.delete("/pens/north/probes/bottom").status() == 204
+    expect north(mara).text_at("status") == "ok" and north(mara).json_at("minimum_mg_l") == "5.30"
+    expect hour(north(mara), "hours.0").starts_with("21:01")
+    expect mara.delete("/pens/north/probes/bottom").status() == 404
+
+    read_at("21:30", gateway, "bottom", 3.0)
+    expect north(mara).text_at("status") == "warning"
+    expect count_mails(since, "Pen north: oxygen below") == 3
   })
 }
 
@@ -76,5 +88,21 @@ test "a low probe still counts after the server's clock is set back" {
     expect forecast.text_at("status") == "warning"
     expect hour(forecast, "hours.0") == "20:30 to 21:00 at 7.85"
     expect hour(forecast, "crossing") == "21:00 to 22:00 at 2.70"
+  })
+}
+
+test "removing one probe while another posts loses neither change" {
+  with_evening_of(1000, (mara, gateway) => {
+    read_at("20:00", gateway, "bottom", 3.0)
+    _ = simulate(
+      only: [],
+      () => tasks.all(
+        () => mara.delete("/pens/north/probes/bottom"),
+        () => scenes.post_reading(gateway, "north", 8.0),
+      ),
+    )
+
+    pen = mara.get("/pens/north")
+    expect pen.int_at("readings.size") == 1 and pen.text_at("readings.0.probe") == "main"
   })
 }

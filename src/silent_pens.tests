@@ -177,7 +177,7 @@ table Span    | minutes: Int {
   nearly_half | 719
 }
 
-type Action = nothing | reading(Probe, late_by: Span?) | evening(has_fish: Bool)
+type Action = nothing | reading(Probe, late_by: Span?) | remove(Probe) | evening(has_fish: Bool)
 
 // What goes wrong while the clock moves on.
 type Trouble = calm | power_failure | mail_outage | full_disk | failing_disk
@@ -189,7 +189,7 @@ type Steps = List<Step> where it.size <= 10
 data Model {
   evening_at: Minute,
   has_fish: Bool = true,
-  taken: List<Minute> = [],
+  taken: List<(Probe, Minute)> = [],
   told_at: Minute? = none,  // in the present silence
   notices: Int = 0,
 }
@@ -201,10 +201,14 @@ fn Model.send(edit self, staff: TestClient, gateway: TestClient, action: Action)
     :nothing => {}
     :reading(probe, late_by) => {
       at = now() - (late_by?.minutes else 0)
-      @taken.push(at)
+      @taken.push((probe, at))
       body =
         json.object().put("probe", probe.name).put("oxygen_mg_l", 8).put("taken_at", moment_of(at))
       expect gateway.post("/pens/north/readings", body.finish()).status() == 204
+    }
+    :remove(probe) => {
+      _ = staff.delete("/pens/north/probes/{probe.name}")
+      @taken.retain(each => each.0 != probe)
     }
     :evening(has_fish) => {
       @evening_at = now()
@@ -215,7 +219,7 @@ fn Model.send(edit self, staff: TestClient, gateway: TestClient, action: Action)
 }
 
 fn Model.check(edit self, staff: TestClient, since: Checkpoint) {
-  is_silent = now() - (@taken.max() else @evening_at) > 120
+  is_silent = now() - (@taken.map(each => each.1).max() else @evening_at) > 120
   if not is_silent {
     @told_at = none
   } else if @has_fish and (@told_at.map(at => now() >= at + 720) else true) {
