@@ -37,6 +37,9 @@
 - A reading is rounded to 0.01 mg/L. It's refused if it's dated over two days ago or over five
   minutes ahead. One that's less far ahead counts as taken on arrival, but its own date still puts it
   in order among its probe's readings.
+- After the server's clock is set back, a probe's next reading replaces its own whatever their dates.
+  Other probes' readings keep their dates, but don't put off a silence once a reading has arrived. One
+  that's dated after the coming sunrise counts from that arrival.
 - Removing a pen revokes its keys.
 - A warning's mail that can't be sent is tried about once a minute until sunrise, even if the relay
   refuses the address or the warning clears meanwhile. A newer mail about the pen replaces it. A crash

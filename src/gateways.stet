@@ -95,16 +95,17 @@ fn add_reading(gateway: SignedIn<Text>, request: Request, id: Name, new: NewRead
 
 spec fn is_with_reading(saved: Pen, before: Pen, new: NewReading, now: Moment, day: Day) -> Bool {
   MgPerLiter.from_float(new.oxygen_mg_l, :half_even) is some(rounded)
-    and saved == before.with_reading(
-      Reading {
-        probe: new.probe,
-        taken_at: min(new.taken_at else now, now),
-        oxygen: rounded,
-        lead: max((new.taken_at else now) - now, 0s),
-      },
-      now,
-      day,
-    )
+    and saved
+      == before.with_reading(
+        Reading {
+          probe: new.probe,
+          taken_at: min(new.taken_at else now, now),
+          oxygen: rounded,
+          lead: max((new.taken_at else now) - now, 0s),
+        },
+        now,
+        day,
+      ).posted(now, day)
 }
 
 spec fn is_key_for(gateway: SignedIn<Text>, id: Str) -> Bool {
@@ -132,7 +133,8 @@ fn save_reading(edit state: State, id: Str, key_for: Text?, new: NewReading, now
   oxygen = MgPerLiter.from_float(new.oxygen_mg_l, :half_even) else panic("it's 0 to 50")
   lead = max(taken_at - now, 0s)
   reading = Reading { probe: new.probe, taken_at: min(taken_at, now), oxygen, lead }
-  state.save_pen(id, state.pen(id).with_reading(reading, now, farm.day_around(now)), now)
+  day = farm.day_around(now)
+  state.save_pen(id, state.pen(id).with_reading(reading, now, day).posted(now, day), now)
 }
 
 fn wrong_pen() -> error.Error {

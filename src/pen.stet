@@ -22,6 +22,7 @@ pub data Pen {
   aerators: Aerators,
   evening: Evening? = none,
   readings: List<Reading> = [],  // the latest from each probe
+  posted_at: Moment? = none,     // the server's time when a reading last arrived
   revision: Int = 0,             // the State's revision when this was last saved
 }
 
@@ -78,6 +79,7 @@ pub fn Pen.new(setup: Setup) -> Pen {
 // An aerator that keeps its name stays on if it was on.
 pub fn Pen.set_up(edit self, setup: Setup) {
   claim @has_setup(setup) and @evening == old @evening and @readings == old @readings
+  claim @posted_at == old @posted_at
   claim every aerator in @aerators {
     aerator.on_since == (old @aerators).first_where(each => each.name == aerator.name)?.on_since
   }
@@ -88,7 +90,7 @@ pub fn Pen.set_up(edit self, setup: Setup) {
     on_since: @aerators.first_where(each => each.name == aerator.name)?.on_since,
   })
 
-  self = Pen { ..new, aerators, evening: @evening, readings: @readings }
+  self = Pen { ..new, aerators, evening: @evening, readings: @readings, posted_at: @posted_at }
 }
 
 pub fn Pen.has_aerator(self, name: Str) -> Bool { @aerators.any(each => each.name == name) }
@@ -190,6 +192,21 @@ fn Reading.supersedes(self, other: Reading) -> Bool {
     and (@dated() > other.dated() or (@dated() == other.dated() and @oxygen <= other.oxygen))
 }
 
+// Notes that a reading has arrived. If the clock has been set back, others may be dated after
+// `now`. One that's dated after the coming sunrise couldn't be projected, so it counts as taken
+// now.
+pub fn Pen.posted(self, now: Moment, day: Day) -> Pen {
+  claim result == Pen { ..self, readings: result.readings, posted_at: now }
+  claim result.readings.size == @readings.size and every i, before in @readings {
+    result.readings[i]
+      == if before.is_after(day) { Reading { ..before, taken_at: now } } else { before }
+  }
+
+  readings =
+    @readings.map(each => if each.is_after(day) { Reading { ..each, taken_at: now } } else { each })
+  Pen { ..self, readings, posted_at: now }
+}
+
 pub fn Pen.has_probe(self, name: Str) -> Bool { @readings.any(each => each.probe == name) }
 
 pub fn Pen.without_probe(self, name: Str) -> Pen {
@@ -202,7 +219,15 @@ pub fn Pen.without_probe(self, name: Str) -> Pen {
 
 pub fn Pen.has_fish(self) -> Bool { @evening is some(evening) and evening.biomass > 0 }
 
-pub fn Pen.newest_reading(self) -> Reading? { @readings.max_by(each => each.taken_at) }
+pub fn Pen.newest_reading(self) -> Reading? {
+  @readings.max_by(each => (not @is_misdated(each), each.taken_at))
+}
+
+// A reading that's dated after the last arrival is from before the clock was set back. It's older
+// than it looks, so it mustn't hide a silence.
+fn Pen.is_misdated(self, reading: Reading) -> Bool {
+  @posted_at is some(posted_at) and reading.taken_at > posted_at
+}
 
 // The time that a silence is counted from.
 pub fn Pen.last_heard(self) -> Moment? { @newest_reading()?.taken_at else @evening?.recorded_at }
@@ -214,8 +239,10 @@ pub fn Pen.is_silent(self, now: Minute) -> Bool {
   claim result
     == if @readings.is_empty() {
       @evening is some(evening) and is_over_two_hours_ago(evening.recorded_at, now)
-    } else {
+    } else if @readings.all(each => @is_misdated(each)) {
       @readings.all(each => is_over_two_hours_ago(each.taken_at, now))
+    } else {
+      @readings.all(each => is_over_two_hours_ago(each.taken_at, now) or @is_misdated(each))
     }
 
   @last_heard() is some(heard) and heard < minutes.moment_of(now) - longest_quiet
@@ -281,3 +308,5 @@ fn Reading.is_in(self, day: Day) -> Bool {
 }
 
 fn Reading.is_before(self, day: Day) -> Bool { @taken_at < minutes.moment_of(day.began) }
+
+fn Reading.is_after(self, day: Day) -> Bool { @taken_at >= minutes.moment_of(day.dawn) }

@@ -25,7 +25,9 @@ pub proof fn no_probe_hides_another(pen: Pen, reading: Reading, day: Day) {
 pub proof fn no_probe_drops_another(pen: Pen, kept: Reading, new: Reading, now: Moment, day: Day) {
   require pen.readings.has(kept), kept.is_in(day), new.probe != kept.probe
 
-  claim if pen.with_reading(new, now, day) returns after { after.readings.has(kept) }
+  claim if pen.with_reading(new, now, day).posted(now, day) returns after {
+    after.readings.has(kept)
+  }
 }
 
 // Staff have two ways to turn an aerator on, and neither lowers any hour of the forecast.
