@@ -239,3 +239,20 @@ test "whatever fails, a low reading that was saved reaches each of the crew" {
     }
   })
 }
+
+test "a fall of 1 mg/L below the last mail's reading is mailed at once" {
+  scenes.with_evening_of(1000, (_, gateway) => {
+    since = checkpoint()
+    readings: [(Str, F64, Int); 5] = [
+      ("20:00", 4.7, 1),
+      ("20:05", 3.71, 1),
+      ("20:06", 3.7, 2),
+      ("20:07", 1.0, 3),
+      ("20:08", 0.5, 3),
+    ]
+    for (clock_time, oxygen, mailed) in readings {
+      scenes.read_at(clock_time, gateway, "main", oxygen)
+      expect scenes.count_mails(since, "Pen north: oxygen below") == mailed
+    }
+  })
+}
