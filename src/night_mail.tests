@@ -256,3 +256,33 @@ test "a fall of 1 mg/L below the last mail's reading is mailed at once" {
     }
   })
 }
+
+// Every level is below the line, and some pairs are just under 1 mg/L apart.
+type Halves = Int where 0 <= it <= 8
+data Low { is_top: Bool, halves: Halves, is_just_over: Bool, restarts: Bool }
+type Lows = List<Low> where it.size <= 10
+
+test "below the line, the crew is mailed just when the oxygen is 1 mg/L worse than they know" (
+  lows: Lows,
+) {
+  set_time_limit(2m)
+  scenes.with_evening_of(1000, (_, gateway) => {
+    since = checkpoint()
+    var latest = Map<Text, Int>(), known: Int? = none, mailed = 0
+    for minute, low in lows {
+      probe = if low.is_top { "top" } else { "bottom" }
+      hundredths = 450 - low.halves * 50 + if low.is_just_over { 1 } else { 0 }
+      scenes.read_at("20:0{minute}", gateway, probe, F64(hundredths) / 100.0)
+      if low.restarts { start([]) }
+
+      latest[probe] = hundredths
+      lowest = latest.values().sorted()[0]
+      if known.map(level => lowest <= level - 100) else true {
+        known = lowest
+        mailed += 1
+      }
+
+      expect scenes.count_mails(since, "Pen north: oxygen below") == mailed
+    }
+  })
+}

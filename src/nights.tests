@@ -43,9 +43,16 @@ type Steps = List<Step> where it.size <= 16
 
 data Sent { probe: Probe, at: Minute, oxygen: MgPerLiter }
 
-// A mail, and the people whom it reached. `is_stale` is whether the pen has been shown without a
-// warning since.
-data Heard { by: List<Person>, at: Minute, dawn: Minute, crossing: Minute, is_stale: Bool = false }
+// A mail, the people whom it reached, and its lowest reading. `is_stale` is whether the pen has
+// been shown without a warning since.
+data Heard {
+  by: List<Person>,
+  at: Minute,
+  dawn: Minute,
+  crossing: Minute,
+  lowest: MgPerLiter,
+  is_stale: Bool = false,
+}
 
 // What has been sent about a pen, and heard from it. It starts as `scenes.set_up_pen` leaves it.
 data Model {
@@ -200,15 +207,19 @@ fn Model.check_mail(edit self, crossing: Minute?, since: Checkpoint) {
     return
   }
 
+  lowest = @counted().map(each => each.oxygen).sorted()[0]
   if subjects.last() is some(subject) {
     local = from + 11 * 60
     expect subject.ends_with("from {(local / 60 % 24).zero_pad(2)}:{(local % 60).zero_pad(2)} AEDT")
-    @heard = Heard { by: @crew, at: now(), dawn: @today().dawn, crossing: from }
+    @heard = Heard { by: @crew, at: now(), dawn: @today().dawn, crossing: from, lowest }
   }
 
   // Each of the crew knows of tonight's warning, and doesn't think they have longer than they do.
   expect @heard is some(heard) and @crew.all(person => heard.by.has(person))
   expect @heard is some(heard) and heard.dawn == @today().dawn and heard.crossing <= from
+
+  // Nor do they think that water below the line is 1 mg/L better than it is.
+  if lowest < @stress_line { expect @heard is some(heard) and heard.lowest < lowest + 1 }
 
   // Nor is it left with just an old mail, when the warning has come back or is an hour away.
   if @heard is some(heard) and now() >= heard.at + 15 {
