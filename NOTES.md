@@ -8,8 +8,6 @@
 - **Do probes post by day too?** A daytime reading is projected to the next sunrise as if it were dark
   throughout, which errs low, and so can cause a warning and a mail in the morning. Such a mail never
   stands in for the one near the crossing.
-- **Should a pen that's already below its line be mailed about when it gets worse?** A fall from 4.9 to
-  1.0 mg/L within an hour of the last mail is only mailed once a reading is taken after that hour.
 - **Should an evening lapse?** Biomass, temperature and aerators stand until staff change them, and the
   board shows when the evening was recorded. So an aerator that's stopped has to be recorded as off.
 - **Do any aerators run on timers?** One in the evening's list counts from that moment. If it only starts

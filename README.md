@@ -75,7 +75,8 @@ lowest level that any projection has in it. `crossing` is the first that's below
 start aerators before its `from`. The board and a warning's mail give each reading that counts.
 
 The crew is mailed as soon as a pen has a warning, and again at once if the crossing is nearer than the
-last mail said, or `NIGHT_CREW` has changed. They're also mailed an hour before the crossing, and if a
+last mail said, if a reading that counts is below the line and at least 1.00 under the lowest in that
+night's last warning mail, or if `NIGHT_CREW` has changed. They're also mailed an hour before the crossing, and if a
 cleared warning comes back, but those two wait until 15 minutes after the previous mail. Once the
 crossing has passed, any probe's reading that's taken over an hour after the last warning mail brings
 another. The board says so once a try at sending has failed.

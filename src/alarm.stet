@@ -1,28 +1,29 @@
 // Decides when the night crew is mailed about a pen. Probes post every few minutes, and a crew that
 // got a mail for each reading would stop reading them.
 import ./minutes { Minute }
-import ./projection { Sample }
+import ./projection { Measured, Night }
 
 // `crossing` is when the first hour below the line begins.
 pub data Warning { dawn: Minute, crossing: Minute }
 
-// The last mail about a pen. `crew` is the addresses that it went to, and `has_cleared` is whether
-// the pen has been without a warning since.
-pub data Told { warning: Warning, at: Minute, crew: List<Text> = [], has_cleared: Bool = false }
+// The last warning mail about a pen. `crew` is the addresses that it went to, `lowest` is its
+// lowest reading, which earlier releases didn't save, and `has_cleared` is whether the pen has been
+// without a warning since.
+pub data Told {
+  warning: Warning,
+  at: Minute,
+  crew: List<Text> = [],
+  lowest: Measured? = none,
+  has_cleared: Bool = false,
+}
 
 pub type Plan = mail_now | wait_until(Minute) | nothing_new
 
 const reminder_lead = 60
 const least_gap = 15
+const urgent_fall: Measured = 1
 
-// `samples` is the readings that count.
-pub fn plan(
-  warning: Warning,
-  samples: [Sample],
-  crew: List<Text>,
-  told: Told?,
-  now: Minute,
-) -> Plan {
+pub fn plan(warning: Warning, night: Night, crew: List<Text>, told: Told?, now: Minute) -> Plan {
   // The crew is never left unaware of tonight's warning, or thinking they have longer than they do.
   claim result is :mail_now
     or (told is some(last)
@@ -38,7 +39,7 @@ pub fn plan(
   // Once the crossing has passed, any probe's reading from over an hour after a mail brings
   // another.
   claim if warning.crossing <= now and told is some(last) {
-    result is :mail_now or every sample in samples { not (last.at + 60 < sample.at <= now) }
+    result is :mail_now or every sample in night.samples { not (last.at + 60 < sample.at <= now) }
   }
 
   claim if result is :wait_until(due) {
@@ -46,9 +47,13 @@ pub fn plan(
       and if told?.has_cleared == true { due <= now + 15 }
   }
 
-  // Unless the crossing has come nearer, a crew's mails in a night are a quarter of an hour apart.
+  // Nor do they go on thinking that water below the line is 1 mg/L better than it is.
+  claim result is :mail_now or knows_how_low(told, night)
+
+  // Unless things have got worse, a crew's mails in a night are a quarter of an hour apart.
   claim if result is :mail_now and told is some(last) and last.warning.dawn == warning.dawn {
     warning.crossing < last.warning.crossing
+      or not knows_how_low(told, night)
       or last.crew != crew
       or now >= last.at + 15
       or now < last.at
@@ -57,15 +62,32 @@ pub fn plan(
   last = told else return :mail_now
   is_news = last.warning.dawn != warning.dawn or warning.crossing < last.warning.crossing
   was_clock_set_back = now < last.at
-  if is_news or last.crew != crew or was_clock_set_back { return :mail_now }
+  if is_news or has_plunged(night, last) or last.crew != crew or was_clock_set_back {
+    return :mail_now
+  }
 
   // A dead probe can hold the crossing in the past, so then newer readings stand in for it.
-  newest = samples.map(each => each.at).filter(at => at <= now).max() else warning.crossing
+  newest = night.samples.map(each => each.at).filter(at => at <= now).max() else warning.crossing
   remind_at = max(warning.crossing, newest) - reminder_lead
   if not last.has_cleared and last.at >= remind_at { return :nothing_new }
 
   due = if last.has_cleared { last.at + least_gap } else { max(last.at + least_gap, remind_at) }
   if due <= now { :mail_now } else { :wait_until(due) }
+}
+
+fn has_plunged(night: Night, last: Told) -> Bool {
+  lowest = night.lowest_reading()
+  lowest < night.stress_line
+    and (last.lowest.map(mailed => lowest <= mailed - urgent_fall) else true)
+}
+
+// Whether no reading that's below the line is 1 mg/L or more under the lowest in the last mail.
+pub spec fn knows_how_low(told: Told?, night: Night) -> Bool {
+  every sample in night.samples {
+    if sample.oxygen < night.stress_line {
+      told?.lowest is some(mailed) and mailed.units - sample.oxygen.units < 100
+    }
+  }
 }
 
 // The last mail about a pen's present silence, and the addresses that it went to.

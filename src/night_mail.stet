@@ -83,6 +83,7 @@ fn review(edit state: State, edit tx: Tx, id: Str) {
           and if pen.night(day) is some(night)
               and projection.project(night).crossing is some(hour) {
                 covers(reviewed, night.dawn, hour.from, minutes.minute_of(now))
+                  and alarm.knows_how_low(reviewed.told, night)
                   and any farm.get() returned here { went_to(reviewed.told, here.night_crew) }
               }
       }
@@ -126,7 +127,10 @@ spec fn went_to(told: Told?, crew: [smtp.Address]) -> Bool {
 }
 
 spec fn is_same_mail(told: Told?, other: Told?) -> Bool {
-  told?.warning == other?.warning and told?.at == other?.at and told?.crew == other?.crew
+  told?.warning == other?.warning
+    and told?.at == other?.at
+    and told?.crew == other?.crew
+    and told?.lowest == other?.lowest
 }
 
 fn cleared(told: Told?) -> Alarm {
@@ -140,19 +144,22 @@ fn raise_if_due(edit tx: Tx, id: Str, night: Night, forecast: Forecast, told: To
 
   claim if forecast.crossing is some(hour) {
     covers(result, night.dawn, hour.from, minutes.minute_of(old tx.now))
+      and alarm.knows_how_low(result.told, night)
   }
+
+  claim is_same_mail(result.told, told) or result.told?.lowest == night.lowest_reading()
 
   crossing = forecast.crossing else return cleared(told)
   (warning, now) =
     (Warning { dawn: night.dawn, crossing: crossing.from }, minutes.minute_of(tx.now))
   crew = crew_addresses()
   var last = told
-  if alarm.plan(warning, night.samples, crew, last, now) is :mail_now {
+  if alarm.plan(warning, night, crew, last, now) is :mail_now {
     mail_crew(edit tx, id, night, forecast, crossing)
-    last = Told { warning, at: now, crew }
+    last = Told { warning, at: now, crew, lowest: night.lowest_reading() }
   }
 
-  if alarm.plan(warning, night.samples, crew, last, now) is :wait_until(due) {
+  if alarm.plan(warning, night, crew, last, now) is :wait_until(due) {
     Alarm { told: last, review_at: minutes.moment_of(due) }
   } else {
     Alarm { told: last }

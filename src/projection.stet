@@ -39,6 +39,12 @@ pub fn Night.start(self) -> Minute {
   @samples.map(each => each.at).min() else panic("a night has at least one sample")
 }
 
+pub fn Night.lowest_reading(self) -> Measured {
+  claim @samples.any(each => each.oxygen == result) and @samples.all(each => each.oxygen >= result)
+
+  @samples.map(each => each.oxygen).min() else panic("a night has at least one sample")
+}
+
 // An hour on the clock, or the part of one that's after the first reading and before dawn.
 // `oxygen` is the lowest level in it, rounded down.
 pub data Hour { from: Minute, until: Minute, oxygen: MgPerLiter }
