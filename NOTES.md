@@ -1,18 +1,5 @@
 # Notes
 
-## Open questions for the owner
-- **Is the water fresh?** SPEC.md ties saturation to temperature alone, so it's that of fresh water
-  at sea level. Sea water holds about a fifth less, and there the forecast would overrate aerators.
-- **Are the model's numbers right for this farm?** SPEC.md gives no formula. The one in README.md is
-  from the textbooks, and hasn't been compared with a real night's readings.
-- **Do probes post by day too?** A daytime reading is projected to the next sunrise as if it were dark
-  throughout, which errs low, and so can cause a warning and a mail in the morning. Such a mail never
-  stands in for the one near the crossing.
-- **Should an evening lapse?** Biomass, temperature and aerators stand until staff change them, and the
-  board shows when the evening was recorded. So an aerator that's stopped has to be recorded as off.
-- **Do any aerators run on timers?** One in the evening's list counts from that moment. If it only starts
-  at 02:00, the forecast is too high until then. The alternative is a start time for each.
-
 ## Rules that must always hold
 1. Projected oxygen is never negative, and never above saturation for the pen's temperature.
 2. A pen is warned about exactly when some projected hour before dawn falls below its stress line,

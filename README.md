@@ -86,39 +86,55 @@ hours ago. With no reading, that's counted from when its evening was last record
 would be `ok` is `stale`, and the board shows when its last reading was. If its evening has any biomass,
 the crew gets a "no readings" mail, and another every 12 hours while that silence lasts.
 
+## Limits
+
+- The water is fresh, and the model's numbers above stand.
+- Probes have to post at least hourly, day and night. A daytime reading is projected to the next sunrise
+  as if it were dark throughout, which errs low, and so can bring a warning in the morning.
+- Each probe in a pen needs its own name. Gateways that leave out `probe` share `main`, and replace each
+  other's readings.
+- An evening doesn't lapse, so an aerator that's stopped has to be recorded as off. One on a timer is to
+  be recorded as on only once it runs.
+
 ## What's proved, and what's only tested
 
 Proved, for every input on which the code returns, and trusting Stet's store and server libraries:
 
-- **What's saved.** The routes for a setup, an evening, a switch and a reading save only the values that
-  they were given, in the pen that was named, and leave its other settings alone. A reading is kept
-  until its probe sends a later one, or a lower one for the same time, or another probe is over an hour
-  ahead, or the clock is set back to before it. Reading the values from JSON, and that a valid request
-  is saved at all, are only tested.
-- **The projection's inputs.** It's given the pen's own settings, and the lowest of the readings that
-  the pen has kept since sunrise. The time of sunrise, and which side of it a reading falls on, are
+- **What's saved.** The routes for a setup, an evening, a switch, a reading and a probe's removal save only
+  the values that they were given, in the pen that was named, and leave its other settings alone. No
+  probe's reading drops another's that's from since sunrise, and readings from before it never keep a
+  pen at its limit of 32. Reading the values from JSON, and that a valid request is saved at all, are
   only tested.
+- **The projection's inputs.** It's given the pen's own settings, and each of the readings that the pen
+  has kept since sunrise. The time of sunrise, and which side of it a reading falls on, are only tested.
 - **Its range.** Projected oxygen is never negative, and never above saturation for the pen's
   temperature. The value of saturation is only tested, against the published table, and so are the
   rates of respiration and aeration.
-- **Warnings.** The hours run from the reading to dawn with no gap. There's a warning exactly when one
-  is below the stress line, and the crossing is the first. A dip at any projected minute is warned
-  about, with a crossing no later than the dip. The first hour is never above the reading that it starts
-  from, so a reading below the line is a crossing at once.
+- **Warnings.** The hours run from the earliest reading to dawn with no gap, and each has the lowest
+  level of any reading's projection. There's a warning exactly when one is below the stress line, and
+  the crossing is the first. A dip at any projected minute is warned about, with a crossing no later
+  than the dip, and so is a reading below the line. If one reading would give a warning by itself, the
+  pen has one that's no later.
+- **Silence.** A pen whose readings are all over two hours old, by the whole minute, is never `ok`, and
+  only a silent pen is `stale`. The rule for its mail holds one back only if the same crew was mailed
+  in the last 12 hours, and saving a pen that isn't silent forgets that mail. Finding the silent pens
+  that have fish, and mailing about them, are only tested.
 - **Aerators.** Switching one on never lowers any hour. Nor does adding one to the evening's list,
   though a new biomass or temperature that's sent with the list may.
 - **What's served.** A forecast is for the pen as it was saved when the request read it. The reply has
   its hours and crossing unchanged, and `minimum_mg_l` is the lowest hour. Every change to a pen, by any
   route, gives it a new revision. The cache is asked by that and by all of the projection's inputs, and
   its JSON loses nothing. That the cache returns the answer for the key it's given is only tested.
-- **Mail.** Every change to a pen makes it due for a review. After a review that finds a warning, the
-  pen's last mail is to the present crew, about that night, with a crossing that's no later. Unless that
-  mail went in the hour before the crossing or since, another review is due an hour before it or within
-  15 minutes. A review only records a mail once it has queued a letter for each of the crew, and sending
-  a letter only succeeds if the relay took it. The rule for when to mail keeps a night's mails 15 minutes
-  apart, unless the crossing comes nearer, the crew changes or the clock is set back. That reviews run
-  when they're due and at each start, that a queued letter is tried until it goes, and what it says and
-  who gets it, are only tested.
+- **A warning's mail.** Every change to a pen makes it due for a review. After a review that finds a
+  warning, the pen's last mail is to the present crew, about that night, with a crossing that's no later,
+  and no reading below the line is 1.00 or more under that mail's lowest. Unless it went in the hour
+  before the crossing or since, another review is due an hour before it or within 15 minutes. A review
+  only records a mail once it has queued a letter for each of the crew, and sending a letter only
+  succeeds if the relay took it. The rule for when to mail calls for one when the crossing has passed and
+  a reading is over an hour newer than the last. It keeps a night's mails 15 minutes apart, unless the
+  crossing comes nearer, the oxygen falls as above, the crew changes or the clock is set back. That
+  reviews run when they're due and at each start, that a queued letter is tried until it goes, and what
+  it says and who gets it, are only tested.
 - **Access.** Every route needs a session or a key, except `/`, `/board`, `/board.js`, `/login` and
   `/healthz`. A stranger who gets `/board` always gets the same login form. A reading is only saved
   with its own pen's key, and with another pen's the change is refused in the same way whatever is
@@ -130,6 +146,8 @@ Also only tested:
 - Drawn nights of readings and settings on two pens, with power failures, relay outages, and restarts
   with another place or crew. Each forecast has to be that of what was sent, and each warning that's
   shown has to be mailed to each of the crew in time.
+- Drawn silences, with late readings, removed probes, power failures, relay outages and a full or failing
+  disk. A silent pen is never called safe, and each of the crew gets just the mails that are due.
 - Mail across crashes, a bad disk, and an address that the relay refuses.
 - The replies that show a pen's settings, and the board's HTML, order and events.
 - The board's script, under Node.js with a stand-in for a browser. No test uses a real browser.
