@@ -122,8 +122,6 @@ pub fn project(night: Night) -> Forecast {
       and hour.oxygen <= sample.oxygen
   } by {
     prove hour_with(sample.at, night.start(), night.dawn) == sample.at / 60 - night.start() / 60
-    prove level_at(rates_of(night, sample), night.aerators, sample.at, sample.at)
-      <= sample.oxygen.units * ng_per_hundredth
   }
 
   crossing = hours.first_where(hour => hour.oxygen < night.stress_line)
