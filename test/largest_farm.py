@@ -59,6 +59,7 @@ def fill(number, manager):
 
     for probe in range(PROBES):
         send("POST", f"{pen}/readings", gateway, {"oxygen_mg_l": 8, "probe": name(probe)}, 204)
+    return gateway
 
 
 def timed(path, headers):
@@ -68,9 +69,25 @@ def timed(path, headers):
     return body
 
 
-def mailed_pens():
+def mailed_pens(subject):
     log = open("server.log").read()
-    return sum(f"Pen {name(number)}: oxygen below" in log for number in range(PENS))
+    return sum(f"Pen {name(number)}: {subject}" in log for number in range(PENS))
+
+
+def await_mail(subject):
+    deadline = time.time() + 60
+    while mailed_pens(subject) < PENS:
+        assert time.time() < deadline, f"only {mailed_pens(subject)} pens were mailed about"
+        time.sleep(0.2)
+
+
+def silence(number, manager, gateway):
+    """Leaves the pen with one reading, which is three hours old."""
+    pen = f"/pens/{name(number)}"
+    for probe in range(PROBES):
+        send("DELETE", f"{pen}/probes/{name(probe)}", manager, status=204)
+    taken_at = time.strftime("%Y-%m-%dT%H:%M:%SZ", time.gmtime(time.time() - 3 * 3600))
+    send("POST", f"{pen}/readings", gateway, {"oxygen_mg_l": 8, "taken_at": taken_at}, 204)
 
 
 server = start()
@@ -79,14 +96,11 @@ try:
     manager = {"cookie": login.getheader("set-cookie").split(";")[0]}
     events = send("GET", "/board/events", manager)
     with ThreadPoolExecutor(2) as pool:
-        list(pool.map(lambda number: fill(number, manager), range(PENS)))
+        gateways = list(pool.map(lambda number: fill(number, manager), range(PENS)))
     assert b"event: changed\n" in [events.readline() for _ in range(4)]
     send("PUT", "/pens/extra", manager, {"volume_m3": 1, "stress_line_mg_l": 5}, 409)
 
-    deadline = time.time() + 60
-    while mailed_pens() < PENS:
-        assert time.time() < deadline, f"only {mailed_pens()} pens were mailed about"
-        time.sleep(0.2)
+    await_mail("oxygen below")
 
     before = timed("/forecasts", manager)
     assert timed("/forecasts", manager) == before
@@ -100,6 +114,11 @@ try:
     assert timed("/board", manager).count(b"<article") == PENS
     assert len(json.loads(timed("/pens", manager))["pens"]) == PENS
     assert timed("/forecasts", manager) == before
+
+    with ThreadPoolExecutor(2) as pool:
+        list(pool.map(lambda number: silence(number, manager, gateways[number]), range(PENS)))
+    await_mail("no readings")
+    assert timed("/board", manager).count(b"Silent: last reading") == PENS
 
     server.terminate()
     assert server.wait(30) == 0
