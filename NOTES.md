@@ -27,8 +27,8 @@
   that's dated after the coming sunrise counts from that arrival.
 - Removing a pen revokes its keys.
 - A warning's mail that can't be sent is tried about once a minute until sunrise, even if the relay
-  refuses the address or the warning clears meanwhile. A newer mail about the pen replaces it. A crash
-  can make one arrive twice.
+  refuses the address or the warning clears meanwhile. A newer warning about the pen replaces it. A
+  crash can make one arrive twice.
 - A relay that takes a mail and doesn't confirm it is given ten minutes for each try, and the board shows
   no trouble until one has failed.
 - After a restart with another `NIGHT_CREW`, all of the new crew are mailed about each standing warning
@@ -42,9 +42,10 @@
 - A "no readings" mail is tried like a warning's, even if readings come back meanwhile, until the first
   sunrise that's over 12 hours off. The next such mail replaces it.
 - While nothing can be saved, a "no readings" mail is sent unsaved, and tried twice a minute for as long
-  as the pen is silent. A restart then repeats it, and the board doesn't show a failed try.
+  as the pen is silent. A restart then repeats it, and the board doesn't show a failed try. Warnings
+  wait until the disk works again.
 - A level exactly on the stress line isn't below it. A reading above saturation starts at saturation.
 - An aerator that's recorded as off counts as off since the reading. An hour that has passed stays in
-  the forecast, and keeps its warning, until a newer reading replaces it.
+  the forecast, and keeps its warning, until the readings behind it are replaced or removed.
 - On a date when the sun doesn't rise, dawn is solar noon. When it doesn't set, it's solar midnight.
 - A session lasts a year, or 30 days without use, so that the hut's board stays logged in.

@@ -55,8 +55,8 @@ The board is at http://127.0.0.1:8080/board, and any member of staff can log in 
 | `GET /forecasts`, `GET /pens/:id/forecast` | staff | `status`, `sunrise`, `minimum_mg_l`, `crossing`, `hours` |
 | `GET /board`, `GET /board/events` | staff | The hut's page, and the `changed` events that refresh it |
 
-A forecast's `status` is `ok`, `warning`, `stale`, `no_evening` or `no_reading`. Ids and names are up to 40 of
-a-z, 0-9, - and _. A farm has up to 500 pens, each with up to 32 aerators and 32 probes.
+A forecast's `status` is `ok`, `warning`, `stale`, `no_evening` or `no_reading`. Ids and names are up to
+40 of a-z, 0-9, - and _. A farm has up to 500 pens, each with up to 32 aerators and 32 probes.
 
 ## The forecast
 
@@ -74,17 +74,20 @@ Each of `hours` is an hour on the UTC clock, cut short by the earliest reading o
 lowest level that any projection has in it. `crossing` is the first that's below the stress line, so
 start aerators before its `from`. The board and a warning's mail give each reading that counts.
 
-The crew is mailed as soon as a pen has a warning, and again at once if the crossing is nearer than the
-last mail said, if a reading that counts is below the line and at least 1.00 under the lowest in that
-night's last warning mail, or if `NIGHT_CREW` has changed. They're also mailed an hour before the crossing, and if a
-cleared warning comes back, but those two wait until 15 minutes after the previous mail. Once the
-crossing has passed, any probe's reading that's taken over an hour after the last warning mail brings
-another. The board says so once a try at sending has failed.
+The crew is mailed as soon as a pen has a warning, and again:
+
+- at once, if the crossing is nearer than the last warning mail said, or `NIGHT_CREW` has changed
+- at once, if a reading that counts is below the line, and at least 1.00 under the lowest reading in that
+  night's last warning mail
+- once the crossing has passed, for any probe's reading that's taken over an hour after that mail
+- an hour before the crossing, and if a cleared warning comes back, but not within 15 minutes of that mail
+
+The board says so once a try at sending has failed.
 
 A pen is *silent* when its newest reading, from any probe and either side of sunrise, was taken over two
-hours ago. With no reading, that's counted from when its evening was last recorded. A silent pen that
-would be `ok` is `stale`, and the board shows when its last reading was. If its evening has any biomass,
-the crew gets a "no readings" mail, and another every 12 hours while that silence lasts.
+hours ago. With no reading, that's counted from when its evening was last recorded. The board shows when a
+silent pen's last reading was, and one that would be `ok` is `stale`. If its evening has any biomass, the
+crew gets a "no readings" mail, and another every 12 hours while that silence lasts.
 
 ## Limits
 
@@ -100,11 +103,12 @@ the crew gets a "no readings" mail, and another every 12 hours while that silenc
 
 Proved, for every input on which the code returns, and trusting Stet's store and server libraries:
 
-- **What's saved.** The routes for a setup, an evening, a switch, a reading and a probe's removal save only
-  the values that they were given, in the pen that was named, and leave its other settings alone. No
-  probe's reading drops another's that's from since sunrise, and readings from before it never keep a
-  pen at its limit of 32. Reading the values from JSON, and that a valid request is saved at all, are
-  only tested.
+- **What's saved.** The routes for a setup, an evening, a switch, a reading and a probe's removal save
+  only the values that they were given, in the pen that was named, and leave its other settings alone.
+  The one exception is that a reading which is dated after the coming sunrise is brought back to now. A
+  probe's reading doesn't replace its later one, unless the clock has been set back to before that, and
+  never drops another probe's reading since sunrise. A pen with a reading from before sunrise has room
+  for a new probe. Reading the values from JSON, and that a valid request is saved at all, are only tested.
 - **The projection's inputs.** It's given the pen's own settings, and each of the readings that the pen
   has kept since sunrise. The time of sunrise, and which side of it a reading falls on, are only tested.
 - **Its range.** Projected oxygen is never negative, and never above saturation for the pen's
