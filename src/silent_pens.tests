@@ -150,6 +150,7 @@ test "a new crew is told of a standing silence" {
 }
 
 test "whatever fails as a pen falls silent, each of the crew is told" {
+  set_time_limit(2m)
   with_evening_of(100, (_, _) => {
     since = checkpoint()
     simulate(() => {
