@@ -1,5 +1,10 @@
 # Notes
 
+## Open question
+- Should a pen's first evening measure the readings that came before it? Rule 10 would have it so, but the
+  owner also said that no setting changes a measured use. For now the fish's use stands until the probe's
+  next reading, which is measured against those that were kept.
+
 ## Rules that must always hold
 1. Projected oxygen is never negative, and never above saturation for the pen's temperature.
 2. A pen is warned about exactly when some projected hour before dawn falls below its stress line,
@@ -11,12 +16,23 @@
 6. Only a pen's own gateway can post its readings, and only staff can see or change anything else.
 7. A silent pen is never shown as safe, and if it holds fish the crew is told, even on a full disk.
 8. One probe's reading never clears a warning that another probe's reading gives.
+9. Measuring never raises any hour, so it never hides a warning that the fish's use alone would give.
+10. In the last 12 hours before sunrise, readings that have fallen steadily for two hours, all below
+    saturation and with no aerator running, are projected to go on falling at least that fast, to within
+    0.01 mg/L an hour.
 
 ## Other rules
 - Setting a pen up again keeps its evening and readings, and each aerator that keeps its name stays
   on or off.
-- Only each probe's latest reading is kept, by `taken_at`, so there's no history. An older one that
-  arrives late gets 204 and changes nothing. Of two with the same time, the lower is kept.
+- Only each probe's latest reading is shown, by `taken_at`. An older one that arrives late gets 204 and
+  changes nothing. Of two with the same time, the lower is kept, and counts as a new latest reading.
+- A use that's halfway between two hundredths is rounded up. A measured use is compared with the fish's
+  before that's rounded, so `projected_by` can be `measured` where the two are shown as equal.
+- Adding, removing, reordering or rating an aerator that's off is no change to the running aerators.
+- Whether the running aerators have changed since a mail goes by which came first, even within a minute.
+  Starting one and stopping it again is a change.
+- Releases that didn't measure saved no record of when an aerator stopped. So a reading from one gives rates
+  unless a running aerator was started after it, and the aerators count as changed since a mail from one.
 - A probe's reading from before sunrise stays listed. At the limit of 32, a new probe takes the place of
   the oldest such reading, and gets 409 if there's none.
 - A reading is rounded to 0.01 mg/L. It's refused if it's dated over two days ago or over five
@@ -25,6 +41,8 @@
 - After the server's clock is set back, a probe's next reading replaces its own whatever their dates.
   Other probes' readings keep their dates, but don't put off a silence once a reading has arrived. One
   that's dated after the coming sunrise counts from that arrival.
+- After the clock is set back, a probe keeps its measured use, and its readings from quarter hours before
+  its next. A change of aerators that's dated ahead counts from when the pen is next saved.
 - Removing a pen revokes its keys.
 - A warning's mail that can't be sent is tried about once a minute until sunrise, even if the relay
   refuses the address or the warning clears meanwhile. A newer warning about the pen replaces it. A
