@@ -80,7 +80,9 @@ The crew is mailed as soon as a pen has a warning, and again:
 - at once, if a reading that counts is below the line, and at least 1.00 under the lowest reading in that
   night's last warning mail
 - once the crossing has passed, for any probe's reading that's taken over an hour after that mail
-- an hour before the crossing, and if a cleared warning comes back, but not within 15 minutes of that mail
+- an hour before the crossing, but not within 15 minutes of that mail
+- if a cleared warning comes back, but not within 15 minutes of that mail. If the running aerators haven't
+  changed since the mail, this waits until two hours after it, or an hour before the crossing if that's sooner
 
 The board says so once a try at sending has failed.
 

@@ -8,19 +8,22 @@ pub data Warning { dawn: Minute, crossing: Minute }
 
 // The last warning mail about a pen. `crew` is the addresses that it went to, `lowest` is its
 // lowest reading, which earlier releases didn't save, and `has_cleared` is whether the pen has been
-// without a warning since.
+// without a warning since. `has_same_aeration` is whether its running aerators are known not to
+// have changed since.
 pub data Told {
   warning: Warning,
   at: Minute,
   crew: List<Text> = [],
   lowest: Measured? = none,
   has_cleared: Bool = false,
+  has_same_aeration: Bool = false,
 }
 
 pub type Plan = mail_now | wait_until(Minute) | nothing_new
 
 const reminder_lead = 60
 const least_gap = 15
+const wobble_gap = 120
 const urgent_fall: Measured = 1
 
 pub fn plan(warning: Warning, night: Night, crew: List<Text>, told: Told?, now: Minute) -> Plan {
@@ -44,18 +47,22 @@ pub fn plan(warning: Warning, night: Night, crew: List<Text>, told: Told?, now: 
 
   claim if result is :wait_until(due) {
     now < due <= max(now + 15, warning.crossing - 60)
-      and if told?.has_cleared == true { due <= now + 15 }
+      and if told is some(last) and last.has_cleared {
+        due <= last.at + if last.has_same_aeration { 120 } else { 15 }
+      }
   }
 
   // Nor do they go on thinking that water below the line is 1 mg/L better than it is.
   claim result is :mail_now or knows_how_low(told, night)
 
-  // Unless things have got worse, a crew's mails in a night are a quarter of an hour apart.
+  // Unless things have got worse, a crew's mails in a night are a quarter of an hour apart. With
+  // the same aerators running they're two hours apart, until the crossing is an hour away.
   claim if result is :mail_now and told is some(last) and last.warning.dawn == warning.dawn {
     warning.crossing < last.warning.crossing
       or not knows_how_low(told, night)
       or last.crew != crew
-      or now >= last.at + 15
+      or (now >= last.at + 15
+        and (not last.has_same_aeration or now >= last.at + 120 or now >= warning.crossing - 60))
       or now < last.at
   }
 
@@ -71,7 +78,16 @@ pub fn plan(warning: Warning, night: Night, crew: List<Text>, told: Told?, now: 
   remind_at = max(warning.crossing, newest) - reminder_lead
   if not last.has_cleared and last.at >= remind_at { return :nothing_new }
 
-  due = if last.has_cleared { last.at + least_gap } else { max(last.at + least_gap, remind_at) }
+  // A measured use wobbles, so a pen near its line may clear and come back all night.
+  wanted = if not last.has_cleared {
+    remind_at
+  } else if last.has_same_aeration {
+    min(last.at + wobble_gap, remind_at)
+  } else {
+    now
+  }
+
+  due = max(last.at + least_gap, wanted)
   if due <= now { :mail_now } else { :wait_until(due) }
 }
 

@@ -37,6 +37,16 @@ test "a warning that comes back is mailed, a quarter of an hour after the last a
   expect plan(tonight, calm, crew, cleared, 1215) == :mail_now
 }
 
+test "with the same aerators running, it waits two hours, or until an hour before the crossing" {
+  cleared = Told { ..told, has_cleared: true, has_same_aeration: true }
+  expect plan(tonight, calm, crew, cleared, each(1205, 1319)) == :wait_until(1320)
+  expect plan(tonight, calm, crew, cleared, 1320) == :mail_now
+  expect plan(tonight, calm, crew, Told { ..cleared, at: 1400 }, 1405) == :wait_until(1440)
+  expect plan(tonight, calm, crew, Told { ..cleared, at: 1435 }, 1440) == :wait_until(1450)
+  expect plan(tonight, calm, crew, Told { ..cleared, at: 1600 }, 1601) == :wait_until(1615)
+  expect plan(Warning { ..tonight, crossing: 1440 }, calm, crew, cleared, 1201) == :mail_now
+}
+
 test "a mail that seems to be from the future holds nothing back" {
   expect plan(tonight, calm, crew, told, 1100) == :mail_now
 }

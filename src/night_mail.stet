@@ -156,7 +156,7 @@ fn raise_if_due(edit tx: Tx, id: Str, night: Night, forecast: Forecast, told: To
   var last = told
   if alarm.plan(warning, night, crew, last, now) is :mail_now {
     mail_crew(edit tx, id, night, forecast, crossing)
-    last = Told { warning, at: now, crew, lowest: night.lowest_reading() }
+    last = Told { warning, at: now, crew, lowest: night.lowest_reading(), has_same_aeration: true }
   }
 
   if alarm.plan(warning, night, crew, last, now) is :wait_until(due) {

@@ -114,8 +114,36 @@ test "a forecast that hovers at the line doesn't flood the crew" {
       expect mails(since) == 1
     }
 
-    move_clock(15m)
+    move_clock(119m)
+    expect mails(since) == 1
+    move_clock(1m)
     expect mails(since) == 2
+  })
+}
+
+test "a warning that comes back only waits 15 minutes if the aerators changed after the mail" {
+  with_gateway((mara, gateway) => {
+    since = checkpoint()
+    _ = record_evening(mara, "north", 100, ["paddle"])
+    _ = post_reading(gateway, "north", 5.3)
+
+    // All of this is within the mail's own minute, as is the change that brings the mail.
+    _ = switch(mara, "north", "paddle", false)
+    expect mails(since) == 1
+    is_started = each(true, false)
+    _ = switch(mara, "north", "spare", is_started)
+    _ = switch(mara, "north", "spare", false)
+    for oxygen in [5.4, 5.3] {
+      _ = post_reading(gateway, "north", oxygen)
+      expect mails(since) == 1
+    }
+
+    power_loss()
+    start([])
+    move_clock(14m)
+    expect mails(since) == 1
+    move_clock(1m)
+    expect mails(since) == if is_started { 2 } else { 1 }
   })
 }
 

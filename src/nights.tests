@@ -44,7 +44,7 @@ type Steps = List<Step> where it.size <= 16
 data Sent { probe: Probe, at: Minute, oxygen: MgPerLiter }
 
 // A mail, the people whom it reached, and its lowest reading. `is_stale` is whether the pen has
-// been shown without a warning since.
+// been shown without a warning since, and `was_switched` whether its paddle has started or stopped.
 data Heard {
   by: List<Person>,
   at: Minute,
@@ -52,6 +52,7 @@ data Heard {
   crossing: Minute,
   lowest: MgPerLiter,
   is_stale: Bool = false,
+  was_switched: Bool = false,
 }
 
 // What has been sent about a pen, and heard from it. It starts as `scenes.set_up_pen` leaves it.
@@ -125,7 +126,9 @@ fn Model.send(edit self, staff: TestClient, action: Action) -> Reply {
 }
 
 fn Model.set_paddle(edit self, on: Bool) {
-  @paddle_on_since = if on { @paddle_on_since else now() } else { none }
+  if on == (@paddle_on_since is not none) { return }
+  @heard = @heard.map(heard => Heard { ..heard, was_switched: true })
+  @paddle_on_since = if on { now() } else { none }
 }
 
 // The readings that README.md says count.
@@ -223,7 +226,10 @@ fn Model.check_mail(edit self, crossing: Minute?, since: Checkpoint) {
 
   // Nor is it left with just an old mail, when the warning has come back or is an hour away.
   if @heard is some(heard) and now() >= heard.at + 15 {
-    expect not heard.is_stale
+    if heard.was_switched or now() >= heard.at + 120 or now() >= from - 60 {
+      expect not heard.is_stale
+    }
+
     if now() >= from - 60 { expect heard.at >= from - 60 }
   }
 

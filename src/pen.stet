@@ -95,6 +95,25 @@ pub fn Pen.set_up(edit self, setup: Setup) {
 
 pub fn Pen.has_aerator(self, name: Str) -> Bool { @aerators.any(each => each.name == name) }
 
+// Whether the same aerators are running in both, with the same ratings, in whatever order.
+pub fn Pen.has_aeration_of(self, other: Pen) -> Bool {
+  claim result == (runs_all_of(self, other) and runs_all_of(other, self))
+
+  @running() == other.running()
+}
+
+spec fn runs_all_of(pen: Pen, other: Pen) -> Bool {
+  every theirs in other.aerators {
+    theirs.on_since is none or any ours in pen.aerators {
+      ours.on_since is not none and ours.name == theirs.name and ours.rating == theirs.rating
+    }
+  }
+}
+
+fn Pen.running(self) -> Set<(Text, GramsPerHour)> {
+  Set.of(@aerators.filter(each => each.on_since is not none).map(each => (each.name, each.rating)))
+}
+
 // Returns the pen with this aerator on or off. One that's on already keeps the time that it
 // started.
 pub fn Pen.switched(self, name: Str, on: Bool, now: Minute) -> Pen {

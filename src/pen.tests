@@ -76,3 +76,24 @@ test "each hour is the lowest that any probe's reading gives alone" (
     expect hour.oxygen == alone.filter(own => own.until == hour.until).map(own => own.oxygen).min()
   }
 }
+
+fn with_aerators(aerators: [(Str, GramsPerHour)], running: [Name]) -> Pen {
+  var pen = Pen(Setup { volume_m3: 1000, stress_line_mg_l: 5 })
+  pen.aerators = aerators.map(((name, rating)) => Aerator { name, rating, on_since: none })
+  pen.with_evening(Evening { biomass: 1000, temperature: 20, recorded_at: Moment.epoch() }, running)
+}
+
+test "only a start, a stop, a removal or a new rating changes the running aerators" {
+  pen = with_aerators([("a", 700), ("b", 700), ("c", 700)], ["a", "b"])
+  expect pen.has_aeration_of(with_aerators([("b", 700), ("a", 700)], ["a", "b"]))
+  expect pen.has_aeration_of(
+    with_aerators([("a", 700), ("b", 700), ("c", 9), ("d", 9)], ["a", "b"])
+  )
+  expect pen.has_aeration_of(pen.switched("a", true, 60).switched("c", false, 60))
+
+  expect not pen.has_aeration_of(pen.switched("c", true, 60))
+  expect not pen.has_aeration_of(pen.switched("b", false, 60))
+  expect not pen.has_aeration_of(pen.switched("b", false, 60).switched("c", true, 60))
+  expect not pen.has_aeration_of(with_aerators([("a", 700), ("c", 700)], ["a"]))
+  expect not pen.has_aeration_of(with_aerators([("a", 701), ("b", 699)], ["a", "b"]))
+}

@@ -37,17 +37,24 @@ pub fn State.pen(self, id: Str) -> Pen { error.found(@pens.get(id)) }
 pub fn State.save_pen(edit self, id: Str, take pen: Pen, now: Moment) {
   claim @pens.row(id) == Pen { ..pen, revision: @revision } and @pens.differs_only_at(old @pens, id)
 
-  // Saving a pen doesn't change what the crew is taken to know.
-  claim @alarms.row(id)?.told == (old @alarms).row(id)?.told
+  // Saving a pen doesn't change what the crew is taken to know, except of the running aerators.
+  claim @alarms.row(id)?.told == (old @alarms).row(id)?.told.map(last => Told {
+    ..last,
+    has_same_aeration: last.has_same_aeration and pen.has_aeration_of((old @pens).row(id) else pen),
+  })
 
   // Once a silence has ended, the mail about it doesn't stand in for one about the next.
   claim @notices.row(id)
     == if pen.is_silent(minutes.minute_of(now)) { (old @notices).row(id) } else { none }
 
+  is_aeration_kept = pen.has_aeration_of(@pens.get(id) else pen)
+  told = @alarms.get(id)?.told
+    .map(last => Told { ..last, has_same_aeration: last.has_same_aeration and is_aeration_kept })
+
   if not pen.is_silent(minutes.minute_of(now)) { @notices.remove(id) }
   @revision += 1
   @pens.put(id, Pen { ..pen, revision: @revision })
-  @make_due(id, now)
+  @alarms.put(id, Alarm { told, review_at: now })
 }
 
 // Has the pen's alarm reviewed as soon as possible.
