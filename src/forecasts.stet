@@ -117,14 +117,17 @@ data ForecastView {
   sunrise: Moment,
   stress_line_mg_l: MgPerLiter,
   saturation_mg_l: MgPerLiter?,
+  fish_use_mg_l_h: MgPerLiter?,
   minimum_mg_l: MgPerLiter?,
   crossing: HourView?,
   hours: List<HourView>,
+  probes: List<ProbeView>,
 }
 
 ForecastView is Json { writes_null = true }
 
 data HourView { from: Moment, until: Moment, oxygen_mg_l: MgPerLiter }
+data ProbeView { probe: Text, oxygen_mg_l: MgPerLiter, taken_at: Moment }
 data ForecastList is Json { forecasts: List<ForecastView> }
 
 fn view(outlook: Outlook) -> ForecastView {
@@ -155,10 +158,19 @@ fn view(outlook: Outlook) -> ForecastView {
     sunrise: moment_of(outlook.day.dawn),
     stress_line_mg_l: outlook.pen.stress_line,
     saturation_mg_l: outlook.pen.evening.map(evening => water.saturation(evening.temperature)),
+    fish_use_mg_l_h: outlook.pen.fish_use(),
     minimum_mg_l: forecast.map(found => found.minimum()),
     crossing: forecast?.crossing.map(hour => hour_view(hour)),
     hours: forecast.map(found => found.hours.map(hour => hour_view(hour))) else [],
+    probes: probe_views(outlook),
   }
+}
+
+fn probe_views(outlook: Outlook) -> List<ProbeView> {
+  if outlook.projected is none { return [] }
+  outlook.pen.readings_in(outlook.day)
+    .sorted_by(each => each.probe[..])
+    .map(each => ProbeView { probe: each.probe, oxygen_mg_l: each.oxygen, taken_at: each.taken_at })
 }
 
 spec fn shows_hour(shown: HourView, hour: Hour) -> Bool {

@@ -46,6 +46,20 @@ test "a reading just before sunrise is for the night that's ending, and one at s
   })
 }
 
+test "the fish's use is shown once there's an evening, and a probe once it's projected" {
+  with_gateway((mara, gateway) => {
+    _ = post_reading(gateway, "north", 8.0)
+    expect north(mara).json_at("fish_use_mg_l_h") == "null"
+      and north(mara).json_at("probes") == "[]"
+    _ = record_evening(mara, "north", 2000)
+    expect north(mara).json_at("fish_use_mg_l_h") == "0.60"
+      and north(mara).int_at("probes.size") == 1
+    move_clock(11h)
+    expect north(mara).json_at("fish_use_mg_l_h") == "0.60"
+      and north(mara).json_at("probes") == "[]"
+  })
+}
+
 test "a forecast runs to sunrise, and reports the first hour below the line" {
   with_gateway((mara, gateway) => {
     _ = record_evening(mara, "north", 2000)

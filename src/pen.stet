@@ -5,7 +5,7 @@ import json { Json }
 import ./minutes { Minute }
 import ./projection { Aerator, Aerators, Measured, Night, Sample, StressLine }
 import ./sun { Day }
-import ./water { Celsius, CubicMeters, GramsPerHour, Kilograms, RespirationRate }
+import ./water { Celsius, CubicMeters, GramsPerHour, Kilograms, RespirationRate, UsePerHour }
 
 // Names a pen, an aerator or a probe. It has one spelling, and is safe in a path and a subject
 // line.
@@ -271,6 +271,15 @@ spec fn is_over_two_hours_ago(time: Moment, now: Minute) -> Bool {
   time + 2h < Moment.from_seconds(now * 60)
 }
 
+pub fn Pen.fish_use(self) -> UsePerHour? {
+  evening = try @evening
+  water.use_per_hour(evening.biomass, @respiration, @volume, evening.temperature)
+}
+
+pub fn Pen.readings_in(self, day: Day) -> List<Reading> {
+  @readings.filter(each => each.is_in(day))
+}
+
 // Returns what the forecast for the end of `day` depends on. That takes an evening, and a reading
 // since the last sunrise.
 pub fn Pen.night(self, day: Day) -> Night? {
@@ -297,7 +306,7 @@ pub fn Pen.night(self, day: Day) -> Night? {
   }
 
   evening = try @evening
-  samples = @readings.filter(each => each.is_in(day)).map(each => Sample {
+  samples = @readings_in(day).map(each => Sample {
     probe: each.probe,
     at: minutes.minute_of(each.taken_at),
     oxygen: each.oxygen,

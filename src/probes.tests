@@ -21,8 +21,22 @@ test "a lower reading from one probe doesn't clear another's warning" {
 
     for oxygen in [7.61, 7.59] {
       read_at("21:00", gateway, "top", oxygen)
-      expect north(mara).body == forecast.body
+      expect north(mara).body.cut_text(`"probes"`).0 == forecast.body.cut_text(`"probes"`).0
     }
+  })
+}
+
+test "a forecast lists the readings that it projects, in order of name" {
+  with_evening_of(1000, (mara, gateway) => {
+    read_at("05:00", gateway, "dead", 7.0)
+    read_at("07:00", gateway, "top", 12.0)
+    read_at("07:30", gateway, "bottom", 7.6)
+    (forecast, pen) = (north(mara), mara.get("/pens/north"))
+    expect forecast.int_at("probes.size") == 2
+    expect forecast.text_at("probes.0.probe") == "bottom"
+    expect forecast.text_at("probes.1.probe") == "top"
+    expect forecast.json_at("probes.1.oxygen_mg_l") == "12.00"
+    expect forecast.text_at("probes.1.taken_at") == pen.text_at("readings.1.taken_at")
   })
 }
 

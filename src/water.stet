@@ -37,17 +37,38 @@ pub fn saturation(temperature: Celsius) -> Saturation {
 // In ng/L.
 pub type UsePerMinute = Int where 0 <= it <= 40_000_000_000_000
 
-// How fast the fish draw the oxygen down. Their respiration doubles with every 10 °C.
+// In mg/L.
+pub type UsePerHour = MgPerLiter where 0 <= it <= 2_400_000_000
+
+// How fast the fish draw the oxygen down.
 pub fn use_per_minute(
   biomass: Kilograms,
   rate: RespirationRate,
   volume: CubicMeters,
   temperature: Celsius,
 ) -> UsePerMinute {
-  mg_per_hour = F64(biomass) * F64(rate) * 2.0.pow((F64(temperature) - 20.0) / 10.0)
-  mg_per_liter_minute = mg_per_hour / (F64(volume) * 1000.0) / 60.0
+  mg_per_liter_minute = mg_per_hour(biomass, rate, temperature) / (F64(volume) * 1000.0) / 60.0
   (mg_per_liter_minute * 1e6).round().to_int(0, 40_000_000_000_000)
     else panic("the ranges of the inputs bound the result")
+}
+
+// The same use, as people are shown it.
+pub fn use_per_hour(
+  biomass: Kilograms,
+  rate: RespirationRate,
+  volume: CubicMeters,
+  temperature: Celsius,
+) -> UsePerHour {
+  hundredths = mg_per_hour(biomass, rate, temperature) / (F64(volume) * 10.0)
+  MgPerLiter.units(
+    hundredths.round().to_int(0, 240_000_000_000)
+      else panic("the ranges of the inputs bound the result")
+  )
+}
+
+// The fish's respiration doubles with every 10 °C.
+fn mg_per_hour(biomass: Kilograms, rate: RespirationRate, temperature: Celsius) -> F64 {
+  F64(biomass) * F64(rate) * 2.0.pow((F64(temperature) - 20.0) / 10.0)
 }
 
 // In grams an hour, like an aerator's rating.

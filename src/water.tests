@@ -27,6 +27,12 @@ test "a tonne of fish in 1,000 m³ use 0.3 mg/L an hour at 20 °C, and half that
   expect use_per_minute(0, 300, 1000, 20) == 0
 }
 
+test "the fish's use is shown to the nearest 0.01 mg/L an hour" {
+  expect use_per_hour(1000, 300, 1000, 10) == 0.15
+  expect use_per_hour(1016, 300, 1000, 20) == 0.3
+  expect use_per_hour(1000, 305, 1000, 20) == 0.31
+}
+
 test "warm water is easier to aerate" {
   expect inertia(1000, 20) == 545_400
   expect inertia(1000, 30) == 430_245
@@ -34,6 +40,7 @@ test "warm water is easier to aerate" {
 
 test "the rates fit their types at the ends of every range" {
   expect use_per_minute(100_000_000, 5_000, 1, 40) == 33_333_333_333_333
+  expect use_per_hour(100_000_000, 5_000, 1, 40) == 2_000_000_000
   expect use_per_minute(1, 1, 10_000_000, -2) == 0
   expect inertia(1, 40) == 339
   expect inertia(10_000_000, -2) > 9_000_000_000
