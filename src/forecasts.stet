@@ -127,8 +127,16 @@ data ForecastView {
 ForecastView is Json { writes_null = true }
 
 data HourView { from: Moment, until: Moment, oxygen_mg_l: MgPerLiter }
-data ProbeView { probe: Text, oxygen_mg_l: MgPerLiter, taken_at: Moment }
 data ForecastList is Json { forecasts: List<ForecastView> }
+
+data ProbeView {
+  probe: Text,
+  oxygen_mg_l: MgPerLiter,
+  taken_at: Moment,
+  measured_use_mg_l_h: MgPerLiter?,
+}
+
+ProbeView is Json { writes_null = true }
 
 fn view(outlook: Outlook) -> ForecastView {
   claim result.pen == outlook.id and result.status == outlook.status()
@@ -168,9 +176,12 @@ fn view(outlook: Outlook) -> ForecastView {
 
 fn probe_views(outlook: Outlook) -> List<ProbeView> {
   if outlook.projected is none { return [] }
-  outlook.pen.readings_in(outlook.day)
-    .sorted_by(each => each.probe[..])
-    .map(each => ProbeView { probe: each.probe, oxygen_mg_l: each.oxygen, taken_at: each.taken_at })
+  outlook.pen.readings_in(outlook.day).sorted_by(each => each.probe[..]).map(each => ProbeView {
+    probe: each.probe,
+    oxygen_mg_l: each.oxygen,
+    taken_at: each.taken_at,
+    measured_use_mg_l_h: each.trend.measured_use,
+  })
 }
 
 spec fn shows_hour(shown: HourView, hour: Hour) -> Bool {

@@ -5,6 +5,7 @@ import json { Json }
 import ./minutes { Minute }
 import ./projection { Aerator, Aerators, Measured, Night, Sample, StressLine }
 import ./sun { Day }
+import ./trend { Conditions, Level, Trend }
 import ./water { Celsius, CubicMeters, GramsPerHour, Kilograms, RespirationRate, UsePerHour }
 
 // Names a pen, an aerator or a probe. It has one spelling, and is safe in a path and a subject
@@ -21,13 +22,22 @@ pub data Pen {
   respiration: RespirationRate,
   aerators: Aerators,
   evening: Evening? = none,
-  readings: List<Reading> = [],  // the latest from each probe
-  posted_at: Moment? = none,     // the server's time when a reading last arrived
-  revision: Int = 0,             // the State's revision when this was last saved
+  readings: List<Reading> = [],         // the latest from each probe
+  posted_at: Moment? = none,            // the server's time when a reading last arrived
+  aeration_changed_at: Minute? = none,  // set when this is saved, except by earlier releases
+  revision: Int = 0,                    // the State's revision when this was last saved
 }
 
 // `taken_at` is never after the reading arrived. `lead` is how much later its gateway dated it.
-pub data Reading { probe: Text, taken_at: Moment, oxygen: Measured, lead: Duration = 0s }
+pub data Reading {
+  probe: Text,
+  taken_at: Moment,
+  oxygen: Measured,
+  lead: Duration = 0s,
+  trend: Trend = Trend {},
+}
+
+fn Reading.level(self) -> Level { Level { at: minutes.minute_of(@taken_at), oxygen: @oxygen } }
 
 // The time by the gateway's own clock, which puts one probe's readings in order.
 fn Reading.dated(self) -> Moment { @taken_at + @lead }
@@ -79,7 +89,7 @@ pub fn Pen.new(setup: Setup) -> Pen {
 // An aerator that keeps its name stays on if it was on.
 pub fn Pen.set_up(edit self, setup: Setup) {
   claim @has_setup(setup) and @evening == old @evening and @readings == old @readings
-  claim @posted_at == old @posted_at
+  claim @posted_at == old @posted_at and @aeration_changed_at == old @aeration_changed_at
   claim every aerator in @aerators {
     aerator.on_since == (old @aerators).first_where(each => each.name == aerator.name)?.on_since
   }
@@ -90,7 +100,13 @@ pub fn Pen.set_up(edit self, setup: Setup) {
     on_since: @aerators.first_where(each => each.name == aerator.name)?.on_since,
   })
 
-  self = Pen { ..new, aerators, evening: @evening, readings: @readings, posted_at: @posted_at }
+  self = Pen {
+    ..self,
+    volume: new.volume,
+    stress_line: new.stress_line,
+    respiration: new.respiration,
+    aerators,
+  }
 }
 
 pub fn Pen.has_aerator(self, name: Str) -> Bool { @aerators.any(each => each.name == name) }
@@ -112,6 +128,11 @@ spec fn runs_all_of(pen: Pen, other: Pen) -> Bool {
 
 fn Pen.running(self) -> Set<(Text, GramsPerHour)> {
   Set.of(@aerators.filter(each => each.on_since is not none).map(each => (each.name, each.rating)))
+}
+
+// When the running aerators last changed. Earlier releases only saved when each was started.
+pub fn Pen.steady_since(self) -> Minute {
+  @aeration_changed_at else @aerators.filter_map(each => each.on_since).max() else 0
 }
 
 // Returns the pen with this aerator on or off. One that's on already keeps the time that it
@@ -165,12 +186,13 @@ pub const max_probes = 32
 // `day` is the one that `now` is in.
 pub fn Pen.with_reading(self, reading: Reading, now: Moment, day: Day) -> Pen {
   claim result == Pen { ..self, readings: result.readings }
-  claim every kept in result.readings { kept == reading or @readings.has(kept) }
+  spec new = Reading { ..reading, trend: @trend_after(reading, day) }
+  claim every kept in result.readings { kept == new or @readings.has(kept) }
 
   // The new reading replaces its probe's last, unless it's out of date.
   claim if not @readings.any(each => each.taken_at <= now and outdates(each, reading)) {
-    result.readings.has(reading)
-      and every kept in result.readings { kept == reading or kept.probe != reading.probe }
+    result.readings.has(new)
+      and every kept in result.readings { kept == new or kept.probe != reading.probe }
   } else {
     result.readings == @readings
   }
@@ -196,8 +218,22 @@ pub fn Pen.with_reading(self, reading: Reading, now: Moment, day: Day) -> Pen {
     _ = readings.remove(oldest)
   }
 
-  readings.push(reading)
+  readings.push(Reading { ..reading, trend: @trend_after(reading, day) })
   Pen { ..self, readings }
+}
+
+// A trend is kept with its probe's latest reading, so it ends when that's removed or the sun rises.
+fn Pen.trend_after(self, reading: Reading, day: Day) -> Trend {
+  last = @readings.first_where(each => each.probe == reading.probe and not each.is_before(day))
+    else return Trend {}
+  conditions = @evening.map(evening => Conditions {
+    volume: @volume,
+    temperature: evening.temperature,
+    aeration: @aerators.sum(each => if each.on_since is none { 0 } else { each.rating }),
+    steady_since: @steady_since(),
+  })
+
+  last.trend.after(last.level(), reading.level(), day.began, conditions)
 }
 
 spec fn outdates(reading: Reading, other: Reading) -> Bool {

@@ -26,7 +26,8 @@ test "in any order, a pen keeps each probe's latest reading" (sent: List<(Probe,
       []
     }
 
-    expect pen.readings.filter(each => each.probe == probe.name) == expected
+    kept = pen.readings.filter(each => each.probe == probe.name)
+    expect kept.map(each => Reading { ..each, trend: Trend {} }) == expected
   }
 }
 
@@ -96,4 +97,13 @@ test "only a start, a stop, a removal or a new rating changes the running aerato
   expect not pen.has_aeration_of(pen.switched("b", false, 60).switched("c", true, 60))
   expect not pen.has_aeration_of(with_aerators([("a", 700), ("c", 700)], ["a"]))
   expect not pen.has_aeration_of(with_aerators([("a", 701), ("b", 699)], ["a", "b"]))
+}
+
+test "a reading that an earlier release saved gives a rate, unless an aerator was started after it" {
+  var pen = with_aerators([("a", 1818)], [])
+  started = each(60, 61)
+  pen.aerators[0].on_since = started
+  pen.readings = [reading(:top, 3, 6)]
+  pen = pen.with_reading(reading(:top, 6, 6), Moment.epoch() + 2h, Day { began: 0, dawn: 600 })
+  expect (pen.readings[0].trend.measured_use is none) == (started == 61)
 }

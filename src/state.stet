@@ -35,7 +35,16 @@ pub const database = saved_state.Database<State>.new()
 pub fn State.pen(self, id: Str) -> Pen { error.found(@pens.get(id)) }
 
 pub fn State.save_pen(edit self, id: Str, take pen: Pen, now: Moment) {
-  claim @pens.row(id) == Pen { ..pen, revision: @revision } and @pens.differs_only_at(old @pens, id)
+  claim @pens.differs_only_at(old @pens, id)
+  claim @pens.row(id) == Pen {
+    ..pen,
+    revision: @revision,
+    aeration_changed_at: if pen.has_aeration_of((old @pens).row(id) else pen) {
+      min(pen.steady_since(), minutes.minute_of(now))
+    } else {
+      minutes.minute_of(now)
+    },
+  }
 
   // Saving a pen doesn't change what the crew is taken to know, except of the running aerators.
   claim @alarms.row(id)?.told == (old @alarms).row(id)?.told.map(last => Told {
@@ -51,9 +60,13 @@ pub fn State.save_pen(edit self, id: Str, take pen: Pen, now: Moment) {
   told = @alarms.get(id)?.told
     .map(last => Told { ..last, has_same_aeration: last.has_same_aeration and is_aeration_kept })
 
-  if not pen.is_silent(minutes.minute_of(now)) { @notices.remove(id) }
+  // After the clock is set back, a change that's dated ahead mustn't stop the probes measuring.
+  minute = minutes.minute_of(now)
+  aeration_changed_at = if is_aeration_kept { min(pen.steady_since(), minute) } else { minute }
+
+  if not pen.is_silent(minute) { @notices.remove(id) }
   @revision += 1
-  @pens.put(id, Pen { ..pen, revision: @revision })
+  @pens.put(id, Pen { ..pen, revision: @revision, aeration_changed_at })
   @alarms.put(id, Alarm { told, review_at: now })
 }
 

@@ -82,3 +82,16 @@ pub fn inertia(volume: CubicMeters, temperature: Celsius) -> Inertia {
   grams_per_hour.round().to_int(1, 10_000_000_000)
     else panic("the ranges of the inputs bound the result")
 }
+
+// The ng/L that aerators with this total rating add in an hour, to water that's `gap` below
+// saturation.
+pub fn added_per_hour(
+  rating: Int,
+  gap: NgPerLiter,
+  volume: CubicMeters,
+  temperature: Celsius,
+) -> Int {
+  added = F64(rating) / F64(volume) * F64(gap) / 9.09 * 1.024.pow(F64(temperature) - 20.0)
+  added.round().to_int(0, 100_000_000_000_000)
+    else panic("the ranges of the inputs bound the result")
+}

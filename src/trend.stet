@@ -1,0 +1,68 @@
+// Measures how fast oxygen is being used around one probe, from its last two hours of readings.
+import ./minutes { Minute }
+import ./projection { Measured }
+import ./water { Celsius, CubicMeters, MgPerLiter, UsePerHour, ng_per_hundredth }
+
+// A reading, as it's kept for measuring.
+pub data Level { at: Minute, oxygen: Measured }
+
+// What a probe's readings have shown so far. `earlier` is those that are kept besides its latest.
+pub data Trend { earlier: List<Level> = [], measured_use: UsePerHour? = none }
+
+// `aeration` is the running aerators' total rating, which has stood since `steady_since`.
+pub data Conditions {
+  volume: CubicMeters,
+  temperature: Celsius,
+  aeration: Int,
+  steady_since: Minute,
+}
+
+const longest_span = 120
+const shortest_span = 45
+
+// Returns the trend once `latest` has replaced `last` as the probe's reading. A pen with no evening
+// has no conditions.
+pub fn Trend.after(
+  self,
+  last: Level,
+  latest: Level,
+  sunrise: Minute,
+  conditions: Conditions?,
+) -> Trend {
+  earlier = (@earlier + [last]).filter(each => {
+    each.at / 15 < latest.at / 15 and each.at >= max(sunrise, latest.at - longest_span)
+  })
+
+  found = if conditions is some(known) { measure(earlier + [latest], known) } else { none }
+  Trend { earlier, measured_use: found else @measured_use }
+}
+
+// The median rate, so that one stray reading can't move it far.
+fn measure(kept: [Level], conditions: Conditions) -> UsePerHour? {
+  levels = kept.filter(each => each.at >= conditions.steady_since)
+  rates = levels.flat_map(first => {
+    levels
+      .filter(second => second.at - first.at >= shortest_span)
+      .map(second => rate_between(first, second, conditions))
+  })
+
+  if rates.is_empty() { return none }
+  MgPerLiter.units(max(rates.sorted()[rates.size / 2], 0))
+}
+
+// The fall in an hour, plus what the aerators added, to the nearest hundredth of a mg/L.
+fn rate_between(first: Level, second: Level, conditions: Conditions) -> Int {
+  require first.at < second.at
+
+  saturation = water.saturation(conditions.temperature).units * ng_per_hundredth
+  from = min(first.oxygen.units * ng_per_hundredth, saturation)
+  to = min(second.oxygen.units * ng_per_hundredth, saturation)
+  fall = ((from - to) * 60).floor_div(second.at - first.at)
+  added = water.added_per_hour(
+    conditions.aeration,
+    saturation - (from + to) / 2,
+    conditions.volume,
+    conditions.temperature,
+  )
+  (fall + added + ng_per_hundredth / 2).floor_div(ng_per_hundredth)
+}
