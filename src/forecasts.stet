@@ -134,9 +134,12 @@ data ProbeView {
   oxygen_mg_l: MgPerLiter,
   taken_at: Moment,
   measured_use_mg_l_h: MgPerLiter?,
+  projected_by: Basis,
 }
 
 ProbeView is Json { writes_null = true }
+
+type Basis = measured | fish
 
 fn view(outlook: Outlook) -> ForecastView {
   claim result.pen == outlook.id and result.status == outlook.status()
@@ -175,12 +178,13 @@ fn view(outlook: Outlook) -> ForecastView {
 }
 
 fn probe_views(outlook: Outlook) -> List<ProbeView> {
-  if outlook.projected is none { return [] }
+  night = outlook.projected?.night else return []
   outlook.pen.readings_in(outlook.day).sorted_by(each => each.probe[..]).map(each => ProbeView {
     probe: each.probe,
     oxygen_mg_l: each.oxygen,
     taken_at: each.taken_at,
     measured_use_mg_l_h: each.trend.measured_use,
+    projected_by: if night.overriding_use(each.sample()) is none { :fish } else { :measured },
   })
 }
 

@@ -1,7 +1,7 @@
 // What the probes measure, on the real server. The pen has 1,000 m³, a line of 3 and a paddle of
 // 1,818 g/h. Its fish use 0.3 mg/L an hour, and the sun rises at 06:00.
 import json
-import server/scenarios { TestClient, power_loss, start }
+import server/scenarios { Checkpoint, TestClient, checkpoint, move_clock, power_loss, start }
 import ./scenes { north, read_at, record_evening, set_clock, switch }
 
 with scenarios
@@ -30,6 +30,164 @@ fn post_late(gateway: TestClient, taken_at: Str, oxygen: F64) {
 }
 
 fn measured(staff: TestClient) -> Text { north(staff).json_at("probes.0.measured_use_mg_l_h") }
+
+// The first probe's measured use and what it's projected by, then the status and the minimum.
+fn summary(staff: TestClient) -> Text {
+  forecast = north(staff)
+  (basis, status) = (forecast.text_at("probes.0.projected_by"), forecast.text_at("status"))
+  "{measured(staff)} by {basis}: {status}, down to {forecast.json_at("minimum_mg_l")}"
+}
+
+fn crossing(staff: TestClient) -> Text { scenes.hour(north(staff), "crossing") }
+
+fn mails(since: Checkpoint) -> Int { scenes.count_mails(since, "Pen north: oxygen below") }
+
+fn switch_at(clock_time: Str, staff: TestClient, on: Bool) {
+  set_clock(clock_time)
+  expect switch(staff, "north", "paddle", on).status() == 200
+}
+
+test "a pond that falls faster than its fish explain is warned about" {
+  with_pond((mara, gateway) => {
+    read_all(gateway, [("20:00", 7.6), ("21:00", 6.8), ("22:00", 6.0), ("23:00", 5.2)])
+    expect crossing(mara) == "01:00 to 02:00 at 2.80"
+  })
+}
+
+test "a measured use is projected, and an aerator acts on it without changing it" {
+  with_pond((mara, gateway) => {
+    since = checkpoint()
+    read_at("20:00", gateway, "main", 8.4)
+    expect summary(mara) == "null by fish: ok, down to 5.40"
+    expect north(mara).json_at("fish_use_mg_l_h") == "0.30"
+
+    read_at("21:00", gateway, "main", 7.5)
+    expect summary(mara) == "0.90 by measured: warning, down to 0.00"
+    expect crossing(mara) == "02:00 to 03:00 at 2.10" and mails(since) == 1
+
+    switch_at("21:05", mara, true)
+    expect measured(mara) == "0.90" and north(mara).text_at("status") == "ok" and mails(since) == 1
+    switch_at("21:10", mara, false)
+    expect crossing(mara) == "02:00 to 03:00 at 2.10"
+    set_clock("21:14")
+    expect mails(since) == 1
+    set_clock("21:15")
+    expect mails(since) == 2
+  })
+}
+
+test "readings from 45 to 120 minutes apart give a rate, and without one the use stays" {
+  with_pond((mara, gateway) => {
+    read_all(gateway, [("20:00", 8.4), ("20:44", 7.96)])
+    expect measured(mara) == "null"
+    read_at("20:45", gateway, "main", 7.95)
+    expect measured(mara) == "0.60" and crossing(mara) == "05:00 to 06:00 at 2.40"
+    read_at("22:45", gateway, "main", 6.15)
+    expect measured(mara) == "0.90"
+    read_at("00:46", gateway, "main", 6.0)
+    expect summary(mara) == "0.90 by measured: warning, down to 1.29"
+  })
+}
+
+test "a stray reading doesn't move the measured use" {
+  with_pond((mara, gateway) => {
+    for i in 0..8 {
+      read_at("{20 + i / 4}:{(i % 4 * 15).zero_pad(2)}", gateway, "main", 8.4 - 0.15 * F64(i))
+    }
+
+    read_at("22:00", gateway, "main", 6.2)
+    expect summary(mara) == "0.60 by measured: warning, down to 1.40"
+  })
+}
+
+test "a rise measures as no use, and the fish's is projected" {
+  with_pond((mara, gateway) => {
+    read_all(gateway, [("20:00", 8.0), ("21:00", 8.2)])
+    expect summary(mara) == "0.00 by fish: ok, down to 5.50"
+  })
+}
+
+test "a level above saturation is measured as saturation" {
+  with_pond((mara, gateway) => {
+    read_all(gateway, [("20:00", 12.0), ("21:00", 8.49)])
+    expect summary(mara) == "0.60 by measured: ok, down to 3.09"
+  })
+}
+
+test "a measured use is projected from 12 hours before sunrise, and forgotten at sunrise" {
+  with_pond((mara, gateway) => {
+    // These are at 16:59 and 17:59, which `set_clock` would put on the next day.
+    set_clock("18:00")
+    move_clock(-61m)
+    _ = scenes.post_reading(gateway, "north", 8.9)
+    move_clock(1h)
+    _ = scenes.post_reading(gateway, "north", 8.0)
+    expect summary(mara) == "0.90 by fish: ok, down to 4.39"
+
+    read_at("18:00", gateway, "main", 7.99)
+    expect north(mara).text_at("probes.0.projected_by") == "measured"
+    expect crossing(mara) == "23:00 to 00:00 at 2.59"
+    read_all(gateway, [("05:15", 4.0), ("06:15", 3.0)])
+    expect measured(mara) == "null"
+  })
+}
+
+test "what the aerators added is measured, but not across a change to them" {
+  with_pond((mara, gateway) => {
+    _ = record_evening(mara, "north", 1000, ["paddle"])
+    read_at("20:00", gateway, "main", 6.09)
+    set_clock("20:30")
+    _ = record_evening(mara, "north", 1000, ["paddle"])
+    read_at("21:00", gateway, "main", 6.09)
+    expect measured(mara) == "0.60" and north(mara).text_at("status") == "ok"
+
+    switch_at("21:10", mara, false)
+    expect crossing(mara) == "02:00 to 03:00 at 2.49"
+    read_at("22:00", gateway, "main", 5.4)
+    expect measured(mara) == "0.60"
+    read_at("23:00", gateway, "main", 4.5)
+    expect measured(mara) == "0.90" and crossing(mara) == "00:00 to 01:00 at 2.70"
+  })
+}
+
+test "each probe is measured on its own, across a restart and until it's removed" {
+  with_pond((mara, gateway) => {
+    read_at("20:00", gateway, "top", 8.0)
+    read_at("20:00", gateway, "bottom", 8.4)
+    start([])
+    read_at("21:00", gateway, "top", 8.0)
+    read_at("21:00", gateway, "bottom", 7.5)
+    forecast = north(mara)
+    expect forecast.text_at("probes.0.probe") == "bottom"
+    expect summary(mara) == "0.90 by measured: warning, down to 0.00"
+    expect forecast.json_at("probes.1.measured_use_mg_l_h") == "0.00"
+    expect forecast.text_at("probes.1.projected_by") == "fish"
+    expect crossing(mara) == "02:00 to 03:00 at 2.10"
+
+    _ = mara.delete("/pens/north/probes/bottom")
+    expect summary(mara) == "0.00 by fish: ok, down to 5.30"
+    read_at("22:00", gateway, "bottom", 6.6)
+    expect summary(mara) == "null by fish: ok, down to 4.20"
+  })
+}
+
+test "a warning that wobbles back is shown at once, and mailed two hours after the last" {
+  with_pond((mara, gateway) => {
+    since = checkpoint()
+    read_all(gateway, [("20:00", 8.4), ("21:00", 7.5)])
+    expect mails(since) == 1
+    read_at("21:05", gateway, "main", 8.1)
+    expect measured(mara) == "0.28" and north(mara).text_at("status") == "ok"
+    read_at("21:10", gateway, "main", 7.7)
+    expect measured(mara) == "0.60" and crossing(mara).starts_with("05:00 to 06:00")
+    expect mara.get("/board").contains("Below 3.00 mg/L from 05:00 UTC")
+
+    for (clock_time, mailed) in [("21:15", 1), ("22:59", 1), ("23:00", 2)] {
+      set_clock(clock_time)
+      expect mails(since) == mailed
+    }
+  })
+}
 
 test "only a quarter hour's last reading is kept, and the higher of two middle rates is taken" {
   with_pond((mara, gateway) => {

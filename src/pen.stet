@@ -342,12 +342,7 @@ pub fn Pen.night(self, day: Day) -> Night? {
   }
 
   evening = try @evening
-  samples = @readings_in(day).map(each => Sample {
-    probe: each.probe,
-    at: minutes.minute_of(each.taken_at),
-    oxygen: each.oxygen,
-  })
-
+  samples = @readings_in(day).map(each => each.sample())
   if samples.is_empty() { return none }
   Night {
     samples,
@@ -361,9 +356,19 @@ pub fn Pen.night(self, day: Day) -> Night? {
   }
 }
 
+pub fn Reading.sample(self) -> Sample {
+  Sample {
+    probe: @probe,
+    at: minutes.minute_of(@taken_at),
+    oxygen: @oxygen,
+    measured_use: @trend.measured_use,
+  }
+}
+
 spec fn is_sample_of(sample: Sample, reading: Reading) -> Bool {
   sample.probe == reading.probe
     and sample.oxygen == reading.oxygen
+    and sample.measured_use == reading.trend.measured_use
     and sample.at == reading.taken_at.seconds() / 60
 }
 

@@ -1,15 +1,9 @@
 // A pen with several probes, on the real server. Its fish use 0.3 mg/L an hour.
 import tasks
-import server/scenarios { Reply, checkpoint, last_as_reply }
-import ./scenes { count_mails, north, read_at, with_evening_of }
+import server/scenarios { checkpoint, last_as_reply }
+import ./scenes { count_mails, hour, north, read_at, with_evening_of }
 
 with scenarios
-
-// The hour at this path in a forecast, as in "20:05 to 21:00 at 7.32".
-fn hour(forecast: Reply, path: Str) -> Text {
-  (from, until) = (forecast.text_at("{path}.from"), forecast.text_at("{path}.until"))
-  "{from[11..16]} to {until[11..16]} at {forecast.json_at("{path}.oxygen_mg_l")}"
-}
 
 test "a lower reading from one probe doesn't clear another's warning" {
   with_evening_of(1000, (mara, gateway) => {

@@ -5,7 +5,7 @@ import json { Json }
 import ./minutes { Minute }
 import ./water {
   Celsius, CubicMeters, GramsPerHour, Inertia, Kilograms, MgPerLiter, NgPerLiter, RespirationRate,
-  UsePerMinute, ng_per_hundredth,
+  UsePerHour, UsePerMinute, ng_per_hundredth,
 }
 
 pub type Measured = MgPerLiter where 0 <= it <= 50
@@ -18,8 +18,8 @@ pub data Aerator { name: Text, rating: GramsPerHour, on_since: Minute? }
 pub const max_aerators = 32
 pub type Aerators = List<Aerator> where it.size <= max_aerators
 
-// A reading that counts, and the minute that it's projected from.
-pub data Sample { probe: Text, at: Minute, oxygen: Measured }
+// A reading that counts, the minute that it's projected from, and what its probe has measured.
+pub data Sample { probe: Text, at: Minute, oxygen: Measured, measured_use: UsePerHour? = none }
 
 // All that a forecast depends on.
 pub data Night {
@@ -43,6 +43,19 @@ pub fn Night.lowest_reading(self) -> Measured {
   claim @samples.any(each => each.oxygen == result) and @samples.all(each => each.oxygen >= result)
 
   @samples.map(each => each.oxygen).min() else panic("a night has at least one sample")
+}
+
+const measured_use_lead = 12 * 60
+
+// Returns the sample's measured use, if it's projected by that and not by the fish's.
+pub fn Night.overriding_use(self, sample: Sample) -> UsePerHour? {
+  measured = try sample.measured_use
+  fish = water.use_per_minute(@biomass, @respiration, @volume, @temperature)
+  if @dawn - sample.at <= measured_use_lead and water.per_minute(measured) > fish {
+    measured
+  } else {
+    none
+  }
 }
 
 // An hour on the clock, or the part of one that's after the first reading and before dawn.
@@ -192,8 +205,14 @@ data Rates { first: NgPerLiter, saturation: NgPerLiter, used: UsePerMinute, iner
 
 fn rates_of(night: Night, sample: Sample) -> Rates {
   claim result.saturation == water.saturation(night.temperature).units * ng_per_hundredth
-  claim result.used
-    == water.use_per_minute(night.biomass, night.respiration, night.volume, night.temperature)
+  claim result.used == max(
+    water.use_per_minute(night.biomass, night.respiration, night.volume, night.temperature),
+    if night.dawn - sample.at <= 720 and sample.measured_use is some(measured) {
+      measured.units * ng_per_hundredth / 60
+    } else {
+      0
+    },
+  )
   claim result.inertia == water.inertia(night.volume, night.temperature)
   claim result.first == min(sample.oxygen.units * ng_per_hundredth, result.saturation)
 
@@ -202,7 +221,8 @@ fn rates_of(night: Night, sample: Sample) -> Rates {
     // Algae can leave the water above saturation by day, but that isn't counted on.
     first: min(sample.oxygen.units * ng_per_hundredth, saturation),
     saturation,
-    used: water.use_per_minute(night.biomass, night.respiration, night.volume, night.temperature),
+    used: night.overriding_use(sample).map(measured => water.per_minute(measured))
+      else water.use_per_minute(night.biomass, night.respiration, night.volume, night.temperature),
     inertia: water.inertia(night.volume, night.temperature),
   }
 }
@@ -251,7 +271,7 @@ fn Aerator.output(self, minute: Minute) -> Int {
   if @on_since is some(since) and since <= minute { @rating } else { 0 }
 }
 
-// The aerators close a share of the gap to saturation, and then the fish use what they can get.
+// The aerators close a share of the gap to saturation, and then the pen uses what it can get.
 fn after_a_minute(rates: Rates, level: NgPerLiter, grams_per_hour: Int) -> NgPerLiter {
   require level <= rates.saturation, 0 <= grams_per_hour <= max_aerators * 1_000_000
   claim result == next_level(rates, level, grams_per_hour)

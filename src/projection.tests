@@ -25,6 +25,21 @@ test "with no aerator, the oxygen falls by what the fish use" {
   expect levels(calm) == [7.7, 7.4, 7.1, 6.8, 6.5, 6.2, 5.9, 5.6, 5.3, 5, 4.85]
 }
 
+fn measuring(measured_use: UsePerHour) -> Sample { Sample { ..one(8)[0], measured_use } }
+
+test "a measured use falls by just that much each hour" {
+  expect levels(Night { ..calm, samples: [measuring(0.7)] })[..4] == [7.3, 6.6, 5.9, 5.2]
+  expect levels(Night { ..calm, samples: [measuring(0.5)] })[..4] == [7.5, 7, 6.5, 6]
+}
+
+test "a measured use only overrides the fish's if it's greater" {
+  for hundredths in 0..100 {
+    night = Night { ..calm, biomass: hundredths * 100, respiration: 100 }
+    expect night.overriding_use(measuring(MgPerLiter.units(hundredths))) is none
+    expect night.overriding_use(measuring(MgPerLiter.units(hundredths + 1))) is not none
+  }
+}
+
 test "touching the line isn't crossing it, and the last part of an hour before dawn counts" {
   expect project(calm).crossing == Hour { from: 30 * 60, until: at_06_30, oxygen: 4.85 }
   expect project(Night { ..calm, dawn: 30 * 60 }).crossing is none
@@ -107,7 +122,7 @@ test "the largest night doesn't overflow" {
   aerators = List.filled(max_aerators, Aerator { name: "a", rating: 1_000_000, on_since: 0 })
   night = Night {
     ..calm,
-    samples: one(0),
+    samples: [Sample { ..one(0)[0], measured_use: each<UsePerHour?>(none, 2_400_000_000) }],
     temperature: each(-2, 40),
     biomass: each(0, 100_000_000),
     respiration: 5_000,

@@ -61,6 +61,12 @@ pub fn read_at(clock_time: Str, gateway: TestClient, probe: Str, oxygen: F64) {
 
 pub fn north(staff: TestClient) -> Reply { staff.get("/pens/north/forecast") }
 
+// The hour at this path in a forecast, as in "20:05 to 21:00 at 7.32".
+pub fn hour(forecast: Reply, path: Str) -> Text {
+  (from, until) = (forecast.text_at("{path}.from"), forecast.text_at("{path}.until"))
+  "{from[11..16]} to {until[11..16]} at {forecast.json_at("{path}.oxygen_mg_l")}"
+}
+
 // Counts the mails whose subject begins this way, once the server has had time to send them. Each
 // of the crew has to have had as many.
 pub fn count_mails(since: Checkpoint, subject: Str) -> Int {

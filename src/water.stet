@@ -40,6 +40,9 @@ pub type UsePerMinute = Int where 0 <= it <= 40_000_000_000_000
 // In mg/L.
 pub type UsePerHour = MgPerLiter where 0 <= it <= 2_400_000_000
 
+// This rounds down, as an hour's level does. Otherwise an hour at 0.70 would take 7.50 to 6.79.
+pub fn per_minute(use: UsePerHour) -> UsePerMinute { use.units * ng_per_hundredth / 60 }
+
 // How fast the fish draw the oxygen down.
 pub fn use_per_minute(
   biomass: Kilograms,
