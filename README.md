@@ -52,7 +52,7 @@ The board is at http://127.0.0.1:8080/board, and any member of staff can log in 
 | `DELETE /pens/:id/probes/:name` | staff | Removes that probe's reading. It counts again with its next |
 | `GET`, `POST /pens/:id/keys`, `DELETE /pens/:id/keys/:key_id` | manager | `label`, `password`. The key is shown once |
 | `POST /pens/:id/readings` | that pen's key | `oxygen_mg_l`, and optionally `probe` and `taken_at` |
-| `GET /forecasts`, `GET /pens/:id/forecast` | staff | `status`, `sunrise`, `minimum_mg_l`, `crossing`, `hours` |
+| `GET /forecasts`, `GET /pens/:id/forecast` | staff | `status`, `sunrise`, `minimum_mg_l`, `crossing`, `hours`, `fish_use_mg_l_h`, `probes` |
 | `GET /board`, `GET /board/events` | staff | The hut's page, and the `changed` events that refresh it |
 
 A forecast's `status` is `ok`, `warning`, `stale`, `no_evening` or `no_reading`. Ids and names are up to
@@ -68,11 +68,26 @@ moves a minute at a time:
   as much for each 10 °C more.
 - **An aerator** adds its `oxygen_g_h`, which is its standard oxygen transfer rate, in proportion to
   the gap below saturation. It counts from when it's recorded as on.
-- Nothing else adds or uses oxygen: not algae, wind, currents or the bottom.
+- **A measured use** takes the place of the fish's if it's greater, and the reading was taken at most
+  12 hours before sunrise. That's how algae and mud count.
+- Nothing else adds oxygen: not algae, wind or currents.
+
+Each probe is measured on its own, by whole minutes. Its last reading from each quarter hour on the UTC clock
+is kept, if it's since sunrise and at most 120 minutes before its latest. With each new latest reading, every
+two that are at least 45 minutes apart give a rate: the fall per hour, plus what the running aerators added.
+A level above saturation counts as saturation. A reading gives no rate if a running aerator was started,
+stopped, removed or given another rating in a later minute. The measured use is the median rate (the higher
+of a middle two), to the nearest 0.01 mg/L an hour and at least 0. With no rate or no evening it stays as it
+was, and no setting changes it. It's forgotten, with the kept readings, at sunrise or when the probe is removed.
+
+`probes` has each reading that's projected, in order of name: `probe`, `oxygen_mg_l`, `taken_at`,
+`measured_use_mg_l_h` (null until there is one) and `projected_by`, which is `measured` or `fish`.
+`fish_use_mg_l_h` is null with no evening.
 
 Each of `hours` is an hour on the UTC clock, cut short by the earliest reading or by sunrise, with the
 lowest level that any projection has in it. `crossing` is the first that's below the stress line, so
-start aerators before its `from`. The board and a warning's mail give each reading that counts.
+start aerators before its `from`. The board and a warning's mail give each reading that counts, with
+both uses beside one that's projected by its measured use.
 
 The crew is mailed as soon as a pen has a warning, and again:
 
@@ -96,6 +111,9 @@ crew gets a "no readings" mail, and another every 12 hours while that silence la
 - The water is fresh, and the model's numbers above stand.
 - Probes have to post at least hourly, day and night. A daytime reading is projected to the next sunrise
   as if it were dark throughout, which errs low, and so can bring a warning in the morning.
+- A measured use lags the water by about an hour.
+- A measured use never counts in a pen's favor, so a cage that the current keeps fresh is projected by its
+  fish's use, as if the water were still.
 - Each probe in a pen needs its own name. Gateways that leave out `probe` share `main`, and replace each
   other's readings.
 - An evening doesn't lapse, so an aerator that's stopped has to be recorded as off. One on a timer is to

@@ -109,9 +109,8 @@ fn describe(projected: Projected, status: Status) -> Html {
     "Forecast out of date: check the pen"
   }
 
-  readings: List<Html> = night.samples.map(
-    each => "<p>{each.oxygen} mg/L from {each.probe} at {clock_time(each.at)}</p>"
-  )
+  readings: List<Html> =
+    night.samples.map(each => "<p>{forecasts.describe_sample(night, each)}</p>")
   """
     <p class="headline">{headline}</p>
     {readings}

@@ -8,7 +8,7 @@ import server/verbs { Verbs }
 import ./farm
 import ./minutes { moment_of }
 import ./pen { Name, Pen }
-import ./projection { Forecast, Hour, Night }
+import ./projection { Forecast, Hour, Night, Sample }
 import ./state { State, database }
 import ./sun { Day }
 import ./water { MgPerLiter }
@@ -109,6 +109,14 @@ pub fn all_outlooks() -> List<Outlook> {
   now = Clock.now()
   day = farm.day_around(now)
   pens.map(((id, pen)) => outlook(id, pen, day, now))
+}
+
+// A reading, as the board and a warning's mail give it.
+pub fn describe_sample(night: Night, sample: Sample) -> Text {
+  reading = "{sample.oxygen} mg/L from {sample.probe} at {farm.clock_time(sample.at)}"
+  measured = night.overriding_use(sample) else return reading
+  fish = water.use_per_hour(night.biomass, night.respiration, night.volume, night.temperature)
+  "{reading}, projected by its measured use of {measured} mg/L an hour (the fish alone use {fish})"
 }
 
 data ForecastView {

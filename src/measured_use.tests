@@ -1,7 +1,9 @@
 // What the probes measure, on the real server. The pen has 1,000 m³, a line of 3 and a paddle of
 // 1,818 g/h. Its fish use 0.3 mg/L an hour, and the sun rises at 06:00.
 import json
-import server/scenarios { Checkpoint, TestClient, checkpoint, move_clock, power_loss, start }
+import server/scenarios {
+  Checkpoint, TestClient, checkpoint, last_as_reply, move_clock, power_loss, start,
+}
 import ./scenes { north, read_at, record_evening, set_clock, switch }
 
 with scenarios
@@ -73,6 +75,24 @@ test "a measured use is projected, and an aerator acts on it without changing it
     expect mails(since) == 1
     set_clock("21:15")
     expect mails(since) == 2
+  })
+}
+
+test "the board and the mail give both uses, beside just the reading that's projected by its own" {
+  with_pond((mara, gateway) => {
+    since = checkpoint()
+    read_at("20:00", gateway, "top", 8.0)
+    read_at("20:00", gateway, "main", 8.4)
+    read_at("21:00", gateway, "top", 7.8)
+    read_at("21:00", gateway, "main", 7.5)
+    for shown in [last_as_reply(since.outgoing_calls("MAIL")), mara.get("/board")] {
+      expect shown.contains(
+        "7.50 mg/L from main at 21:00 UTC, projected by its measured use of 0.90 mg/L an hour"
+          + " (the fish alone use 0.30)"
+      )
+      expect shown.contains("7.80 mg/L from top at 21:00 UTC")
+      expect shown.body.count("measured use") == 1
+    }
   })
 }
 

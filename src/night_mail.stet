@@ -15,6 +15,7 @@ import server/rules
 import server/saved_state { Tx }
 import ./alarm { Notice, Told, Warning }
 import ./farm
+import ./forecasts
 import ./minutes { Minute }
 import ./pen { Pen }
 import ./projection { Forecast, Hour, Night }
@@ -199,9 +200,7 @@ fn describe(id: Str, night: Night, forecast: Forecast, crossing: Hour) -> Text {
     "Aerators that are off: {idle.join(", ")}"
   }
 
-  readings = night.samples.map(
-    each => "Reading: {each.oxygen} mg/L from {each.probe} at {farm.clock_time(each.at)}"
-  )
+  readings = night.samples.map(each => "Reading: {forecasts.describe_sample(night, each)}")
 
   """
     Pen {id} is projected to be below its stress line of {night.stress_line} mg/L
