@@ -8,6 +8,7 @@ import ./minutes { Minute, moment_of }
 import ./projection { Aerator, Forecast, Hour, Night, Sample }
 import ./scenes
 import ./sun { Day, Place }
+import ./trend_model { History, Pond, Seen }
 import ./water { MgPerLiter }
 
 with scenarios
@@ -67,7 +68,11 @@ data Model {
   biomass: Int = 0,
   temperature: Int = 20,
   paddle_on_since: Minute? = none,
+  switched_at: Minute = 0,
   readings: List<Sent> = [],
+  histories: Map<Probe, History> = Map(),
+  // as shown, once they've been checked against the histories
+  uses: Map<Probe, MgPerLiter> = Map(),
   heard: Heard? = none,
 }
 
@@ -84,6 +89,7 @@ fn Model.send(edit self, staff: TestClient, action: Action) -> Reply {
         oxygen: MgPerLiter.units(950 - level * 90),
       }
 
+      @measure(sent)
       @readings.push(sent)
       body = json.object()
         .put("probe", probe.name)
@@ -104,6 +110,7 @@ fn Model.send(edit self, staff: TestClient, action: Action) -> Reply {
     }
     :remove(probe) => {
       @readings.retain(each => each.probe != probe)
+      @histories[probe] = History {}
       staff.delete("/pens/{@id}/probes/{probe.name}")
     }
     :switch(on) => {
@@ -129,6 +136,29 @@ fn Model.set_paddle(edit self, on: Bool) {
   if on == (@paddle_on_since is not none) { return }
   @heard = @heard.map(heard => Heard { ..heard, was_switched: true })
   @paddle_on_since = if on { now() } else { none }
+  @switched_at = now()
+}
+
+fn Model.measure(edit self, sent: Sent) {
+  own = @readings.filter(each => each.probe == sent.probe)
+  if own.any(each => (each.at, -each.oxygen) >= (sent.at, -sent.oxygen)) { return }
+
+  aeration = if @paddle_on_since is none { 0 } else { 2000 }
+  pond = Pond { volume: @volume, temperature: @temperature, aeration, changed_at: @switched_at }
+  sunrise = @today().began
+  @histories.get_or_insert(sent.probe, History {})
+    .add(Seen { at: sent.at, oxygen: F64(sent.oxygen) }, sunrise, pond)
+}
+
+fn Model.check_uses(edit self, shown: Reply) {
+  counted = @counted().sorted_by(each => each.probe.name)
+  expect shown.int_at("probes.size") == counted.size
+  @uses.clear()
+  for i, reading in counted {
+    use = MgPerLiter.read(shown.json_at("probes.{i}.measured_use_mg_l_h"))
+    expect @histories.get(reading.probe)?.rounds_to(use) == true
+    if use is some(found) { @uses[reading.probe] = found }
+  }
 }
 
 // The readings that README.md says count.
@@ -158,7 +188,14 @@ fn Model.forecast(self) -> Forecast? {
 
 fn Model.project_alone(self, reading: Sent) -> Forecast {
   projection.project(Night {
-    samples: [Sample { probe: reading.probe.name, at: reading.at, oxygen: reading.oxygen }],
+    samples: [
+      Sample {
+        probe: reading.probe.name,
+        at: reading.at,
+        oxygen: reading.oxygen,
+        measured_use: @uses.get(reading.probe),
+      },
+    ],
     dawn: @today().dawn,
     temperature: water.Degrees(@temperature),
     biomass: @biomass,
@@ -244,7 +281,9 @@ fn check(edit pens: List<Model>, staff: TestClient, since: Checkpoint) {
   all = staff.get("/forecasts")
   for i in 0..pens.size {
     edit pen = pens[i]
-    (shown, expected) = (staff.get("/pens/{pen.id}/forecast"), pen.forecast())
+    shown = staff.get("/pens/{pen.id}/forecast")
+    pen.check_uses(shown)
+    expected = pen.forecast()
     check_shown(shown, expected, pen.readings.all(each => now() - each.at > 120))
     expect all.json_at("forecasts.{i}") == shown.body
     pen.check_mail(expected?.crossing?.from, since)
@@ -330,4 +369,27 @@ test "on any night, each forecast is that of what was sent, and each warning is 
 ) {
   set_time_limit(5m)
   play(steps)
+}
+
+// Drawn steps seldom give one probe enough readings to measure.
+test "a night with a measured use that comes and goes, across failures and a move" {
+  step = Step {
+    pen: :north,
+    action: :reading(:top, 1, false),
+    trouble: each(:calm, :power_failure, :mail_outage),
+    restart: none,
+    pause: :hour,
+  }
+
+  play([
+    step,
+    Step { ..step, action: :reading(:top, 2, false), pause: :quarter },
+    Step { ..step, action: :reading(:top, 0, false), pause: :quarter },
+    Step { ..step, action: :reading(:top, 3, false), restart: :moved(2) },
+    Step { ..step, action: :switch(true) },
+    Step { ..step, action: :reading(:top, 3, true) },
+    Step { ..step, action: :reading(:top, 4, false), pause: :long },
+    Step { ..step, action: :remove(:top) },
+    step,
+  ])
 }

@@ -4,6 +4,8 @@ import ./pen { Setup }
 
 const now = Moment.epoch()
 
+pub fn empty() -> State { State {} }
+
 fn a_pen() -> Pen { Pen(Setup { volume_m3: 1000, stress_line_mg_l: 5 }) }
 
 // Returns whether the rules allow this edit to a farm with one pen, north.

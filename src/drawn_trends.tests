@@ -1,0 +1,191 @@
+// Drawn readings and settings, saved as the routes save them but with no server, so that there can
+// be enough of them to fill two hours.
+import ./minutes { Minute, moment_of }
+import ./pen { AeratorSetup, Evening, Name, Pen, Reading, Setup }
+import ./projection { Measured }
+import ./state as stored { State }
+import ./sun { Day }
+import ./trend_model { History, Pond, Seen }
+import ./water { MgPerLiter }
+
+type Probe = top | bottom
+type Few = Int where 0 <= it <= 3
+type Level = Int where 0 <= it <= 30
+
+table Pause | minutes: Int {
+  instant   | 0
+  moment    | 1
+  short     | 14
+  quarter   | 15
+  half      | 31
+  span      | 45
+  hour      | 60
+}
+
+type Setting =
+  | switch(is_big: Bool, on: Bool)
+  | evening(warmth: Few, is_big_on: Bool)
+  | setup(volume: Few, has_big: Bool, is_small_rerated: Bool)
+  | remove(Probe)
+
+// Each of the readings is after a pause, and may be dated 20 minutes before it arrives.
+data Posting { pause: Pause, probe: Probe, level: Level, is_late: Bool }
+data Step { postings: List<Posting>, setting: Setting }
+
+// `aerators` has each one's rating, and whether it's on.
+data Model {
+  now: Minute = 1200,
+  volume: Int = 1000,
+  temperature: Int? = none,
+  aerators: Map<Text, (Int, Bool)> = Map(),
+  changed_at: Int = 0,
+  histories: Map<Probe, History> = Map(),
+}
+
+fn day_around(now: Minute) -> Day {
+  Day { began: now - now % 1440, dawn: now - now % 1440 + 1440 }
+}
+
+fn Model.running(self) -> Map<Text, Int> {
+  Map.of_pairs(@aerators.filter_map((name, state) => if state.1 { (name, state.0) } else { none }))
+}
+
+fn Model.post(edit self, pen: Pen, posting: Posting) -> Pen {
+  @now += posting.pause.minutes
+  (at, day) = (@now - if posting.is_late { 20 } else { 0 }, day_around(@now))
+  oxygen = MgPerLiter.units(1000 - posting.level * 23)
+  pond = @temperature.map(temperature => Pond {
+    volume: @volume,
+    temperature,
+    aeration: @running().values().sum(),
+    changed_at: @changed_at,
+  })
+
+  edit history = @histories.get_or_insert(posting.probe, History {})
+  is_latest = history.seen.all(each => (each.at, -each.oxygen) < (at, -F64(oxygen)))
+  if is_latest {
+    history.add(Seen { at, oxygen: F64(oxygen) }, day.began, pond)
+  }
+
+  reading = Reading { probe: posting.probe.name, taken_at: moment_of(at) + 59s, oxygen }
+  pen.with_reading(reading, moment_of(@now) + 59s, day)
+}
+
+fn Model.set(edit self, take pen: Pen, setting: Setting) -> Pen {
+  match setting {
+    :switch(is_big, on) => {
+      name = if is_big { "big" } else { "small" }
+      if edit @aerators.get(name) is some(state) { state.1 = on }
+      pen.switched(name, on, @now)
+    }
+    :evening(warmth, is_big_on) => {
+      temperature = 20 - warmth * 5
+      @temperature = temperature
+      for name in @aerators.keys() {
+        @aerators[name] = (@aerators.get(name)?.0 else 0, is_big_on and name == "big")
+      }
+
+      running: List<Name> = if is_big_on { ["big"] } else { [] }
+      evening = Evening {
+        biomass: 1000,
+        temperature: water.Degrees(temperature),
+        recorded_at: moment_of(@now),
+      }
+
+      pen.with_evening(evening, running)
+    }
+    :setup(volume, has_big, is_small_rerated) => {
+      @volume = 1000 + volume * 300
+      var aerators = List.filled(1, AeratorSetup {
+        name: "small",
+        oxygen_g_h: if is_small_rerated { 450 } else { 400 },
+      })
+
+      if has_big {
+        aerators.insert(volume % 2, AeratorSetup { name: "big", oxygen_g_h: 1818 })
+      }
+
+      @aerators = Map.of(
+        aerators,
+        each => (Text(each.name), (Int(each.oxygen_g_h), @running().has(each.name))),
+      )
+      pen.set_up(Setup { volume_m3: @volume, stress_line_mg_l: 3, aerators })
+      pen
+    }
+    :remove(probe) => {
+      @histories[probe] = History {}
+      pen.without_probe(probe.name)
+    }
+  }
+}
+
+fn Model.change(edit self, edit state: State, setting: Setting) {
+  running = @running()
+  state.save_pen("north", @set(state.pen("north"), setting), moment_of(@now))
+  if @running() != running { @changed_at = @now }
+  @check(state.pen("north"))
+}
+
+fn Model.check(self, pen: Pen) {
+  for reading in pen.readings_in(day_around(@now)) {
+    history = @histories.get(Probe.from_name(reading.probe) else panic("it was drawn"))
+    expect history?.rounds_to(reading.trend.measured_use) == true
+  }
+}
+
+test "whatever is sent, each probe's measured use is the model's" (
+  steps: List<Step>,
+  has_evening: Bool,
+) {
+  var model = Model {}, state = stored.empty()
+  state.save_pen("north", Pen(Setup { volume_m3: 1000, stress_line_mg_l: 3 }), moment_of(model.now))
+  model.change(edit state, :setup(0, true, false))
+  if has_evening { model.change(edit state, :evening(0, true)) }
+  for step in steps {
+    for posting in step.postings {
+      pen = model.post(state.pen("north"), posting)
+      state.save_pen("north", pen, moment_of(model.now))
+      model.check(state.pen("north"))
+    }
+
+    model.change(edit state, step.setting)
+  }
+}
+
+// The probes post at least hourly. Times are in steps of five minutes, and a fall in hundredths of
+// a mg/L for each step, so that no reading is rounded.
+type Gap = Int where 1 <= it <= 12
+type Fall = Int where 0 <= it <= 15
+
+fn with_level(pen: Pen, at: Minute, oxygen: Measured) -> Pen {
+  reading = Reading { probe: "top", taken_at: moment_of(at), oxygen }
+  pen.with_reading(reading, moment_of(at), day_around(at))
+}
+
+test "readings that have fallen steadily for two hours are projected to go on falling as fast" (
+  before: List<(Gap, Measured)>,
+  gaps: List<Gap>,
+  usual_gap: Gap,
+  fall: Fall,
+) {
+  var pen = Pen(Setup { volume_m3: 1000, stress_line_mg_l: 3 }), at = 600
+  pen = pen.with_evening(Evening { biomass: 100, temperature: 20, recorded_at: moment_of(0) }, [])
+  for (gap, oxygen) in before.first_items(6) {
+    pen = with_level(pen, at, oxygen)
+    at += gap * 5
+  }
+
+  var steps = 0, level = 900
+  pen = with_level(pen, at, 9)
+  for gap in gaps + List.filled(24, usual_gap) {
+    if steps >= 24 { break }
+    steps += gap
+    at += gap * 5
+    level -= gap * fall
+    pen = with_level(pen, at, MgPerLiter.units(level))
+  }
+
+  for hour in projection.project(pen.night(day_around(at)) else panic("it has a reading")).hours {
+    expect hour.oxygen.units <= max(level - fall * (hour.until - at) / 5, 0)
+  }
+}
