@@ -10,8 +10,14 @@ from concurrent.futures import ThreadPoolExecutor
 PENS, AERATORS, PROBES = 500, 32, 32
 PASSWORD = "a long password"
 
-# On the equator the sun rises near 06:00, so this puts the farm where it rose an hour ago.
-longitude = ((7 - time.time() / 3600 % 24) * 15 + 180) % 360 - 180
+# slow/measured_farm.sh sets this, to give every probe all the readings that can be kept.
+IS_MEASURED = "MEASURED" in os.environ
+EARLIER = range(8, 0, -1) if IS_MEASURED else []
+
+# On the equator the sun rises near 06:00, so this puts the farm where it rose an hour ago, or else
+# where it's late enough for a measured use to count.
+LOCAL_HOUR = 19 if IS_MEASURED else 7
+longitude = ((LOCAL_HOUR - time.time() / 3600 % 24) * 15 + 180) % 360 - 180
 settings = {
     **os.environ,
     "LATITUDE": "0",
@@ -46,18 +52,29 @@ def name(number):
     return f"{number:040}"
 
 
+def stamp(seconds):
+    return time.strftime("%Y-%m-%dT%H:%M:%SZ", time.gmtime(seconds))
+
+
 def fill(number, manager):
     pen = f"/pens/{name(number)}"
     names = [name(i) for i in range(AERATORS)]
     aerators = [{"name": each, "oxygen_g_h": 1_000_000} for each in names]
     setup = {"volume_m3": 10_000_000, "stress_line_mg_l": 5, "aerators": aerators}
     send("PUT", pen, manager, setup, 201)
-    evening = {"biomass_kg": 100_000_000, "temperature_c": 40, "aerators_on": names}
+    if IS_MEASURED:
+        evening = {"biomass_kg": 1000, "temperature_c": 20, "aerators_on": []}
+    else:
+        evening = {"biomass_kg": 100_000_000, "temperature_c": 40, "aerators_on": names}
     send("PUT", f"{pen}/evening", manager, evening)
     key = json.load(send("POST", f"{pen}/keys", manager, {"label": "a", "password": PASSWORD}, 201))
     gateway = {"authorization": f"Bearer {key['key']}"}
 
     for probe in range(PROBES):
+        now = time.time()
+        for ago in EARLIER:
+            earlier = {"oxygen_mg_l": 8 + ago / 8, "taken_at": stamp(now - ago * 900)}
+            send("POST", f"{pen}/readings", gateway, {**earlier, "probe": name(probe)}, 204)
         send("POST", f"{pen}/readings", gateway, {"oxygen_mg_l": 8, "probe": name(probe)}, 204)
     return gateway
 
@@ -86,7 +103,7 @@ def silence(number, manager, gateway):
     pen = f"/pens/{name(number)}"
     for probe in range(PROBES):
         send("DELETE", f"{pen}/probes/{name(probe)}", manager, status=204)
-    taken_at = time.strftime("%Y-%m-%dT%H:%M:%SZ", time.gmtime(time.time() - 3 * 3600))
+    taken_at = stamp(time.time() - 3 * 3600)
     send("POST", f"{pen}/readings", gateway, {"oxygen_mg_l": 8, "taken_at": taken_at}, 204)
 
 
@@ -106,7 +123,10 @@ try:
     assert timed("/forecasts", manager) == before
     forecasts = json.loads(before)["forecasts"]
     assert len(forecasts) == PENS
-    assert all(each["status"] == "warning" and len(each["hours"]) >= 23 for each in forecasts)
+    hours, basis = (11, "measured") if IS_MEASURED else (23, "fish")
+    for each in forecasts:
+        assert each["status"] == "warning" and len(each["hours"]) >= hours
+        assert [probe["projected_by"] for probe in each["probes"]] == [basis] * PROBES
 
     server.kill()
     server.wait()
