@@ -125,12 +125,14 @@ Proved, for every input on which the code returns, and trusting Stet's store and
 
 - **What's saved.** The routes for a setup, an evening, a switch, a reading and a probe's removal save
   only the values that they were given, in the pen that was named, and leave its other settings alone.
-  The one exception is that a reading which is dated after the coming sunrise is brought back to now. A
-  probe's reading doesn't replace its later one, unless the clock has been set back to before that, and
-  never drops another probe's reading since sunrise. A pen with a reading from before sunrise has room
-  for a new probe. Reading the values from JSON, and that a valid request is saved at all, are only tested.
+  Besides those, they save what a reading's probe has measured, and when the running aerators changed. A
+  reading which is dated after the coming sunrise is brought back to now. A probe's reading doesn't
+  replace its later one, unless the clock has been set back to before that, and never drops another
+  probe's reading since sunrise. A pen with a reading from before sunrise has room for a new probe.
+  Reading the values from JSON, and that a valid request is saved at all, are only tested.
 - **The projection's inputs.** It's given the pen's own settings, and each of the readings that the pen
-  has kept since sunrise. The time of sunrise, and which side of it a reading falls on, are only tested.
+  has as a probe's latest since sunrise, with its measured use. The time of sunrise, and which side of it
+  a reading falls on, are only tested.
 - **Its range.** Projected oxygen is never negative, and never above saturation for the pen's
   temperature. The value of saturation is only tested, against the published table, and so are the
   rates of respiration and aeration.
@@ -139,6 +141,12 @@ Proved, for every input on which the code returns, and trusting Stet's store and
   the crossing is the first. A dip at any projected minute is warned about, with a crossing no later
   than the dip, and so is a reading below the line. If one reading would give a warning by itself, the
   pen has one that's no later.
+- **A measured use.** A reading is projected by the greater of its measured use and the fish's in the last
+  12 hours before sunrise, and otherwise by the fish's. No hour is higher than by the fish's use alone, and
+  no warning is later or lost. In those hours, with no aerator running, the projection falls at least as fast
+  as the measured use, to a millionth of a mg/L a minute. If the kept readings are below saturation and give
+  any rate, the use is at least the slowest fall among those rates, to the nearest 0.01. Which readings are
+  kept, the median, what the aerators added and when a use is forgotten are only tested.
 - **Silence.** A pen whose readings are all over two hours old, by the whole minute, is never `ok`, and
   only a silent pen is `stale`. The rule for its mail holds one back only if the same crew was mailed
   in the last 12 hours, and saving a pen that isn't silent forgets that mail. Finding the silent pens
@@ -148,17 +156,21 @@ Proved, for every input on which the code returns, and trusting Stet's store and
 - **What's served.** A forecast is for the pen as it was saved when the request read it. The reply has
   its hours and crossing unchanged, and `minimum_mg_l` is the lowest hour. Every change to a pen, by any
   route, gives it a new revision. The cache is asked by that and by all of the projection's inputs, and
-  its JSON loses nothing. That the cache returns the answer for the key it's given is only tested.
+  its JSON loses nothing. That the cache returns the answer for the key it's given is only tested, and so
+  are `probes` and `fish_use_mg_l_h`.
 - **A warning's mail.** Every change to a pen makes it due for a review. After a review that finds a
   warning, the pen's last mail is to the present crew, about that night, with a crossing that's no later,
   and no reading below the line is 1.00 or more under that mail's lowest. Unless it went in the hour
   before the crossing or since, another review is due an hour before it or within 15 minutes. A review
-  only records a mail once it has queued a letter for each of the crew, and sending a letter only
-  succeeds if the relay took it. The rule for when to mail calls for one when the crossing has passed and
-  a reading is over an hour newer than the last. It keeps a night's mails 15 minutes apart, unless the
-  crossing comes nearer, the oxygen falls as above, the crew changes or the clock is set back. That
-  reviews run when they're due and at each start, that a queued letter is tried until it goes, and what
-  it says and who gets it, are only tested.
+  only records a mail once it has queued a letter for each of the crew, and sending a letter only succeeds
+  if the relay took it. The rule for when to mail calls for one when the crossing has passed and a reading
+  is over an hour newer than the last. It keeps a night's mails 15 minutes apart, and two hours apart
+  while the running aerators are the same and the crossing is over an hour off, unless the crossing comes
+  nearer, the oxygen falls as above, the crew changes or the clock is set back. It holds a warning that
+  has come back for at most two hours after the last mail, or 15 minutes once a change to the running
+  aerators has been saved. That each mail starts that comparison afresh, that reviews run when they're due
+  and at each start, that a queued letter is tried until it goes, and what it says and who gets it, are
+  only tested.
 - **Access.** Every route needs a session or a key, except `/`, `/board`, `/board.js`, `/login` and
   `/healthz`. A stranger who gets `/board` always gets the same login form. A reading is only saved
   with its own pen's key, and with another pen's the change is refused in the same way whatever is
@@ -167,6 +179,8 @@ Proved, for every input on which the code returns, and trusting Stet's store and
 Also only tested:
 
 - That the projection follows the model's exact solution.
+- Measured uses against a plain model, and that two hours of steady fall are projected to go on, whatever
+  came before them.
 - Drawn nights of readings and settings on two pens, with power failures, relay outages, and restarts
   with another place or crew. Each forecast has to be that of what was sent, and each warning that's
   shown has to be mailed to each of the crew in time.

@@ -115,7 +115,8 @@ pub fn Pen.has_aerator(self, name: Str) -> Bool { @aerators.any(each => each.nam
 pub fn Pen.has_aeration_of(self, other: Pen) -> Bool {
   claim result == (runs_all_of(self, other) and runs_all_of(other, self))
 
-  @running() == other.running()
+  @aerators.all(each => each.on_since is none or other.runs(each))
+    and other.aerators.all(each => each.on_since is none or @runs(each))
 }
 
 spec fn runs_all_of(pen: Pen, other: Pen) -> Bool {
@@ -126,8 +127,10 @@ spec fn runs_all_of(pen: Pen, other: Pen) -> Bool {
   }
 }
 
-fn Pen.running(self) -> Set<(Text, GramsPerHour)> {
-  Set.of(@aerators.filter(each => each.on_since is not none).map(each => (each.name, each.rating)))
+fn Pen.runs(self, aerator: Aerator) -> Bool {
+  @aerators.any(each => {
+    each.on_since is not none and each.name == aerator.name and each.rating == aerator.rating
+  })
 }
 
 // When the running aerators last changed. Earlier releases only saved when each was started.

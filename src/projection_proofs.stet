@@ -1,4 +1,4 @@
-// The level at each minute, as the claims speak of it, and the proof that aeration never lowers it.
+// The level at each minute, as the claims speak of it, and the proofs of what moves it which way.
 part of projection
 
 // Whether the same aerators are listed, and each is on in `more` whenever it's on in `fewer`.
@@ -22,7 +22,7 @@ pub proof fn aeration_never_lowers_an_hour(night: Night, more: Aerators) {
     lowest_between(rates, more, start, from, until)
       >= lowest_between(rates, night.aerators, start, from, until)
   } by {
-    lowest_is_no_lower(rates, more, night.aerators, start, from, until)
+    lowest_is_no_lower(rates, rates, more, night.aerators, start, from, until)
   }
 }
 
@@ -30,6 +30,95 @@ pub proof fn aeration_never_lowers_an_hour(night: Night, more: Aerators) {
 pub spec fn is_no_lower(after: Forecast, before: Forecast) -> Bool {
   after.hours.size == before.hours.size and every i, hour in before.hours {
     after.hours[i].from == hour.from and after.hours[i].oxygen >= hour.oxygen
+  }
+}
+
+pub proof fn measuring_never_raises_an_hour(night: Night, unmeasured: Night) {
+  require unmeasured == Night { ..night, samples: unmeasured.samples }
+  require unmeasured.samples.size == night.samples.size
+  require every i, sample in night.samples {
+    unmeasured.samples[i] == Sample { ..sample, measured_use: none }
+  }
+
+  claim if project(night) returns ours {
+    if project(unmeasured) returns by_fish {
+      is_no_lower(by_fish, ours) and warns_no_later(ours, by_fish)
+    }
+  }
+
+  prove every mild: Rates, harsh: Rates, start: Int, from: Int, until: Int {
+    if uses_no_more(mild, harsh) {
+      lowest_between(mild, night.aerators, start, from, until)
+        >= lowest_between(harsh, night.aerators, start, from, until)
+    }
+  } by {
+    lowest_is_no_lower(mild, harsh, night.aerators, night.aerators, start, from, until)
+  }
+
+  if project(night) returns ours {
+    if project(unmeasured) returns by_fish {
+      prove night.start() == unmeasured.start()
+      prove every i, hour in ours.hours { by_fish.hours[i].oxygen >= hour.oxygen } by {
+        spec clock_hour = night.start() / 60 + i
+        prove is_lowest_of_all(hour.oxygen, night, clock_hour)
+        prove is_lowest_of_all(by_fish.hours[i].oxygen, unmeasured, clock_hour)
+        prove every j, sample in night.samples {
+          own_level(unmeasured, unmeasured.samples[j], clock_hour)
+            >= own_level(night, sample, clock_hour)
+        }
+      }
+    }
+  }
+}
+
+// With no aerator running, each hour is as low as the measured use would bring the reading by its
+// end. The use is rounded down to a millionth of a mg/L a minute.
+pub proof fn a_measured_fall_goes_on(night: Night, sample: Sample, use: UsePerHour) {
+  require night.samples.has(sample), sample.measured_use == use, night.dawn - sample.at <= 720
+  require every aerator in night.aerators { aerator.on_since is none }
+
+  claim if project(night) returns forecast {
+    every hour in forecast.hours {
+      if hour.until > sample.at {
+        hour.oxygen.units * 10_000 <= max(
+          sample.oxygen.units * 10_000 - use.units * 10_000 / 60 * (hour.until - sample.at),
+          0,
+        )
+      }
+    }
+  }
+
+  if project(night) returns forecast {
+    prove every i, hour in forecast.hours {
+      if hour.until > sample.at {
+        hour.oxygen.units * 10_000 <= max(
+          sample.oxygen.units * 10_000 - use.units * 10_000 / 60 * (hour.until - sample.at),
+          0,
+        )
+      }
+    } by {
+      prove is_lowest_of_all(hour.oxygen, night, night.start() / 60 + i)
+      prove hour.oxygen.units <= own_level(night, sample, night.start() / 60 + i)
+      still_water_falls(
+        rates_of(night, sample),
+        night.aerators,
+        use.units * 10_000 / 60,
+        sample.at,
+        hour.until,
+      )
+    }
+  }
+}
+
+proof fn still_water_falls(rates: Rates, aerators: [Aerator], fall: Int, start: Int, minute: Int) {
+  require 0 <= fall <= rates.used, start <= minute
+  require every aerator in aerators { aerator.on_since is none }
+  claim level_at(rates, aerators, start, minute) <= max(rates.first - fall * (minute - start), 0)
+  decreases minute - start
+
+  if minute > start {
+    still_water_falls(rates, aerators, fall, start, minute - 1)
+    prove aeration_at(aerators, minute - 1) == 0
   }
 }
 
@@ -144,33 +233,47 @@ proof fn aeration_is_no_lower(more: [Aerator], fewer: [Aerator], minute: Int) {
   }
 }
 
-proof fn next_level_is_no_lower(rates: Rates, high: Int, low: Int, more: Int, less: Int) {
-  require low <= high <= rates.saturation, 0 <= less <= more
-  claim next_level(rates, high, more) >= next_level(rates, low, less)
+spec fn uses_no_more(mild: Rates, harsh: Rates) -> Bool {
+  mild == Rates { ..harsh, used: mild.used } and mild.used <= harsh.used
+}
+
+proof fn next_level_is_no_lower(
+  mild: Rates,
+  harsh: Rates,
+  high: Int,
+  low: Int,
+  more: Int,
+  less: Int,
+) {
+  require uses_no_more(mild, harsh), low <= high <= mild.saturation, 0 <= less <= more
+  claim next_level(mild, high, more) >= next_level(harsh, low, less)
 }
 
 proof fn level_is_no_lower(
-  rates: Rates,
+  mild: Rates,
+  harsh: Rates,
   more: [Aerator],
   fewer: [Aerator],
   start: Int,
   minute: Int,
 ) {
-  require runs_at_least(more, fewer)
-  claim level_at(rates, more, start, minute) >= level_at(rates, fewer, start, minute)
+  require uses_no_more(mild, harsh), runs_at_least(more, fewer)
+  claim level_at(mild, more, start, minute) >= level_at(harsh, fewer, start, minute)
   decreases max(minute - start, 0)
 
   if minute > start {
-    level_is_no_lower(rates, more, fewer, start, minute - 1)
+    level_is_no_lower(mild, harsh, more, fewer, start, minute - 1)
 
     // Each aerator that's running in `fewer` is running in `more`, so there's no less air.
     aeration_is_no_lower(more, fewer, minute - 1)
 
-    // The heart of it: water that starts no lower, and gets no less air, ends the minute no lower.
+    // The heart of it: water that starts no lower, gets no less air and uses no more ends the
+    // minute no lower.
     next_level_is_no_lower(
-      rates,
-      level_at(rates, more, start, minute - 1),
-      level_at(rates, fewer, start, minute - 1),
+      mild,
+      harsh,
+      level_at(mild, more, start, minute - 1),
+      level_at(harsh, fewer, start, minute - 1),
       aeration_at(more, minute - 1),
       aeration_at(fewer, minute - 1),
     )
@@ -178,20 +281,21 @@ proof fn level_is_no_lower(
 }
 
 proof fn lowest_is_no_lower(
-  rates: Rates,
+  mild: Rates,
+  harsh: Rates,
   more: [Aerator],
   fewer: [Aerator],
   start: Int,
   from: Int,
   until: Int,
 ) {
-  require runs_at_least(more, fewer)
-  claim lowest_between(rates, more, start, from, until)
-    >= lowest_between(rates, fewer, start, from, until)
+  require uses_no_more(mild, harsh), runs_at_least(more, fewer)
+  claim lowest_between(mild, more, start, from, until)
+    >= lowest_between(harsh, fewer, start, from, until)
   decreases max(until - from, 0)
 
-  level_is_no_lower(rates, more, fewer, start, until)
+  level_is_no_lower(mild, harsh, more, fewer, start, until)
   if until > from {
-    lowest_is_no_lower(rates, more, fewer, start, from, until - 1)
+    lowest_is_no_lower(mild, harsh, more, fewer, start, from, until - 1)
   }
 }

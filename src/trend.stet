@@ -39,20 +39,51 @@ pub fn Trend.after(
 
 // The median rate, so that one stray reading can't move it far.
 fn measure(kept: [Level], conditions: Conditions) -> UsePerHour? {
+  claim (result is not none) == any first in kept {
+    any second in kept { give_a_rate(first, second, conditions) }
+  }
+
+  // So if all of the readings are falling at some speed, no less than that is measured.
+  claim if result is some(use) {
+    any first in kept {
+      any second in kept {
+        give_a_rate(first, second, conditions) and covers_fall(use.units, first, second, conditions)
+      }
+    }
+  }
+
+  rates = rates_among(kept, conditions)
+  if rates.is_empty() { return none }
+  median = rates.sorted()[rates.size / 2]
+  prove rates.has(median)
+  MgPerLiter.units(max(median, 0))
+}
+
+fn rates_among(kept: [Level], conditions: Conditions) -> List<Int> {
+  claim result.is_empty() == not any first in kept {
+    any second in kept { give_a_rate(first, second, conditions) }
+  }
+
+  claim every rate in result {
+    any first in kept {
+      any second in kept {
+        give_a_rate(first, second, conditions) and covers_fall(rate, first, second, conditions)
+      }
+    }
+  }
+
   levels = kept.filter(each => each.at >= conditions.steady_since)
-  rates = levels.flat_map(first => {
+  levels.flat_map(first => {
     levels
       .filter(second => second.at - first.at >= shortest_span)
       .map(second => rate_between(first, second, conditions))
   })
-
-  if rates.is_empty() { return none }
-  MgPerLiter.units(max(rates.sorted()[rates.size / 2], 0))
 }
 
 // The fall in an hour, plus what the aerators added, to the nearest hundredth of a mg/L.
 fn rate_between(first: Level, second: Level, conditions: Conditions) -> Int {
   require first.at < second.at
+  claim covers_fall(result, first, second, conditions)
 
   saturation = water.saturation(conditions.temperature).units * ng_per_hundredth
   from = min(first.oxygen.units * ng_per_hundredth, saturation)
@@ -65,4 +96,16 @@ fn rate_between(first: Level, second: Level, conditions: Conditions) -> Int {
     conditions.temperature,
   )
   (fall + added + ng_per_hundredth / 2).floor_div(ng_per_hundredth)
+}
+
+spec fn give_a_rate(first: Level, second: Level, conditions: Conditions) -> Bool {
+  first.at >= conditions.steady_since and second.at >= first.at + 45
+}
+
+// Whether this many hundredths an hour is at least the fall between two readings, to within half of
+// one. It says nothing of a fall from above saturation.
+spec fn covers_fall(rate: Int, first: Level, second: Level, conditions: Conditions) -> Bool {
+  first.oxygen > water.saturation(conditions.temperature)
+    or second.oxygen > water.saturation(conditions.temperature)
+    or (first.oxygen.units - second.oxygen.units) * 120 < (2 * rate + 1) * (second.at - first.at)
 }
