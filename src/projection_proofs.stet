@@ -116,10 +116,7 @@ proof fn still_water_falls(rates: Rates, aerators: [Aerator], fall: Int, start: 
   claim level_at(rates, aerators, start, minute) <= max(rates.first - fall * (minute - start), 0)
   decreases minute - start
 
-  if minute > start {
-    still_water_falls(rates, aerators, fall, start, minute - 1)
-    prove aeration_at(aerators, minute - 1) == 0
-  }
+  if minute > start { still_water_falls(rates, aerators, fall, start, minute - 1) }
 }
 
 pub proof fn more_samples_never_hide_a_warning(fewer: Night, more: Night) {

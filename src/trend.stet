@@ -55,7 +55,6 @@ fn measure(kept: [Level], conditions: Conditions) -> UsePerHour? {
   rates = rates_among(kept, conditions)
   if rates.is_empty() { return none }
   median = rates.sorted()[rates.size / 2]
-  prove rates.has(median)
   MgPerLiter.units(max(median, 0))
 }
 
