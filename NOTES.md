@@ -1,9 +1,11 @@
 # Notes
 
 ## Open question
-- Should a pen's first evening measure the readings that came before it? Rule 10 would have it so, but the
-  owner also said that no setting changes a measured use. For now the fish's use stands until the probe's
-  next reading, which is measured against those that were kept.
+- Should an inflow offset a measured use? The ticket only speaks of the fish's. What a probe measures has the
+  inflow in it already, and mixing that in again would level off a fall that rule 10 says goes on. So for now a
+  measured use above 0.00 is also projected with no inflow, even if it's less than the fish's or an aerator is
+  running, and the lower projection counts. The cost is that a fall which the flow would have stopped can bring
+  a warning, and that poor water may count twice where the measured use is greater than the fish's.
 
 ## Rules that must always hold
 1. Projected oxygen is never negative, and never above saturation for the pen's temperature.
@@ -19,13 +21,18 @@
 9. Measuring never raises any hour, so it never hides a warning that the fish's use alone would give.
 10. In the last 12 hours before sunrise, readings that have fallen steadily for two hours, all below
     saturation and with no aerator running, are projected to go on falling at least that fast, to within
-    0.01 mg/L an hour.
+    0.01 mg/L an hour. Readings from before a pen's first evening wait for their probe's next.
+11. A pen with no inflow is forecast and mailed about exactly as it was before pens had inflows.
+12. Raising the oxygen of a pen's inflow never lowers any hour.
 
 ## Other rules
 - Setting a pen up again keeps its evening and readings, and each aerator that keeps its name stays
   on or off.
 - Only each probe's latest reading is shown, by `taken_at`. An older one that arrives late gets 204 and
   changes nothing. Of two with the same time, the lower is kept, and counts as a new latest reading.
+- An inflow that's above saturation mixes in at its full value, but a minute that would end above saturation
+  ends at saturation (rule 1).
+- Setting, changing or removing an inflow changes no measured use, and is no change to the running aerators.
 - A use that's halfway between two hundredths is rounded up. A measured use is compared with the fish's
   before that's rounded, so `projected_by` can be `measured` where the two are shown as equal.
 - Adding, removing, reordering or rating an aerator that's off is no change to the running aerators.
