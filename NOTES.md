@@ -32,6 +32,7 @@
   changes nothing. Of two with the same time, the lower is kept, and counts as a new latest reading.
 - An inflow that's above saturation mixes in at its full value, but a minute that would end above saturation
   ends at saturation (rule 1).
+- An inflow's oxygen is read by its value, as a stress line is, so `8.800` and `"8.8"` both give 8.80.
 - Setting, changing or removing an inflow changes no measured use, and is no change to the running aerators.
 - A use that's halfway between two hundredths is rounded up. A measured use is compared with the fish's
   before that's rounded, so `projected_by` can be `measured` where the two are shown as equal.

@@ -45,7 +45,7 @@ The board is at http://127.0.0.1:8080/board, and any member of staff can log in 
 | `POST /login`, `POST /logout` | anyone, staff | `name`, `password`. The session is a cookie |
 | `PUT /password` | staff | `old_password`, `new_password` |
 | `GET`, `POST /staff`, `DELETE /staff/:id` | manager | `name`, `password` |
-| `PUT`, `DELETE /pens/:id` | manager | `volume_m3`, `stress_line_mg_l`, and optionally `respiration_mg_kg_h` and `aerators` |
+| `PUT`, `DELETE /pens/:id` | manager | `volume_m3`, `stress_line_mg_l`, and optionally `respiration_mg_kg_h`, `aerators` and `inflow` |
 | `GET /pens`, `GET /pens/:id` | staff | The settings, and each probe's latest reading |
 | `PUT /pens/:id/evening` | staff | `biomass_kg`, `temperature_c`, `aerators_on` |
 | `PUT /pens/:id/aerators/:name` | staff | `on` |
@@ -57,6 +57,10 @@ The board is at http://127.0.0.1:8080/board, and any member of staff can log in 
 
 A forecast's `status` is `ok`, `warning`, `stale`, `no_evening` or `no_reading`. Ids and names are up to
 40 of a-z, 0-9, - and _. A farm has up to 500 pens, each with up to 32 aerators and 32 probes.
+
+An `inflow` is the water that flows through a pen, such as `{"m3_h": 90000, "oxygen_mg_l": 9.4}`. It needs both
+`m3_h`, a whole number from 1 to 100,000,000, and the incoming water's `oxygen_mg_l`, from 0 to 20 with at most
+two places. A setup that leaves it out, or gives null, has none.
 
 ## The forecast
 

@@ -6,7 +6,9 @@ import ./minutes { Minute }
 import ./projection { Aerator, Aerators, Measured, Night, Sample, StressLine }
 import ./sun { Day }
 import ./trend { Conditions, Level, Trend }
-import ./water { Celsius, CubicMeters, GramsPerHour, Kilograms, RespirationRate, UsePerHour }
+import ./water {
+  Celsius, CubicMeters, GramsPerHour, Inflow, Kilograms, RespirationRate, UsePerHour,
+}
 
 // Names a pen, an aerator or a probe. It has one spelling, and is safe in a path and a subject
 // line.
@@ -21,6 +23,7 @@ pub data Pen {
   stress_line: StressLine,
   respiration: RespirationRate,
   aerators: Aerators,
+  inflow: Inflow? = none,
   evening: Evening? = none,
   readings: List<Reading> = [],         // the latest from each probe
   posted_at: Moment? = none,            // the server's time when a reading last arrived
@@ -51,6 +54,7 @@ pub data Setup is Json {
   stress_line_mg_l: StressLine,
   respiration_mg_kg_h: RespirationRate = 300,
   aerators: AeratorSetups = [],
+  inflow: Inflow? = none,
 }
 
 pub data AeratorSetup { name: Name, oxygen_g_h: GramsPerHour }
@@ -64,6 +68,7 @@ pub spec fn Pen.has_setup(self, setup: Setup) -> Bool {
   @volume == setup.volume_m3
     and @stress_line == setup.stress_line_mg_l
     and @respiration == setup.respiration_mg_kg_h
+    and @inflow == setup.inflow
     and @aerators.size == setup.aerators.size
     and every i, sent in setup.aerators {
       @aerators[i].name == sent.name and @aerators[i].rating == sent.oxygen_g_h
@@ -83,6 +88,7 @@ pub fn Pen.new(setup: Setup) -> Pen {
       rating: each.oxygen_g_h,
       on_since: none,
     }),
+    inflow: setup.inflow,
   }
 }
 
@@ -106,6 +112,7 @@ pub fn Pen.set_up(edit self, setup: Setup) {
     stress_line: new.stress_line,
     respiration: new.respiration,
     aerators,
+    inflow: new.inflow,
   }
 }
 

@@ -8,7 +8,7 @@ import ./minutes
 import ./night_mail
 import ./pen { Evening, Name, Pen, Setup }
 import ./state { State, database }
-import ./water { Celsius, Kilograms, MgPerLiter }
+import ./water { Celsius, Inflow, Kilograms, MgPerLiter }
 
 pub fn add_routes(edit router: http.Router<Text>) {
   router.read("GET /pens", list)
@@ -26,6 +26,7 @@ data PenView {
   stress_line_mg_l: MgPerLiter,
   respiration_mg_kg_h: Int,
   aerators: List<AeratorView>,
+  inflow: Inflow?,
   evening: EveningView?,
   readings: List<ReadingView>,
 }
@@ -50,6 +51,7 @@ fn view(id: Str, pen: Pen) -> PenView {
       oxygen_g_h: each.rating,
       on_since: each.on_since.map(since => minutes.moment_of(since)),
     }),
+    inflow: pen.inflow,
     evening: pen.evening.map(evening => EveningView {
       biomass_kg: evening.biomass,
       temperature_c: evening.temperature,

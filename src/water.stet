@@ -19,6 +19,12 @@ pub type RespirationRate = Int where 1 <= it <= 5_000
 // An aerator's standard oxygen transfer rate: what it adds to water at 20 °C that has no oxygen.
 pub type GramsPerHour = Int where 1 <= it <= 1_000_000
 
+pub type CubicMetersPerHour = Int where 1 <= it <= 100_000_000
+pub type InflowOxygen = MgPerLiter where 0 <= it <= 20
+
+// The water that flows into a pen. As much flows out.
+pub data Inflow { m3_h: CubicMetersPerHour, oxygen_mg_l: InflowOxygen }
+
 pub type Saturation = MgPerLiter where 6 <= it <= 15.5
 
 // The most oxygen that fresh water at sea level holds, by Benson and Krause's equation.
