@@ -72,9 +72,12 @@ moves a minute at a time:
   as much for each 10 °C more.
 - **An aerator** adds its `oxygen_g_h`, which is its standard oxygen transfer rate, in proportion to
   the gap below saturation. It counts from when it's recorded as on.
+- **An inflow** mixes in after the aerators add their oxygen, and before the fish take theirs. With
+  q = `m3_h` ÷ 60, the level becomes (level × `volume_m3` + `oxygen_mg_l` × q) ÷ (`volume_m3` + q). So poor
+  water lowers it. Like the volume, it counts from each reading, whenever it was set.
 - **A measured use** takes the place of the fish's if it's greater, and the reading was taken at most
   12 hours before sunrise. That's how algae and mud count.
-- Nothing else adds oxygen: not algae, wind or currents.
+- Nothing else adds oxygen: not algae or wind.
 
 Each probe is measured on its own, by whole minutes. Its last reading from each quarter hour on the UTC clock
 is kept, if it's since sunrise and at most 120 minutes before its latest. With each new latest reading, every
@@ -116,8 +119,10 @@ crew gets a "no readings" mail, and another every 12 hours while that silence la
 - Probes have to post at least hourly, day and night. A daytime reading is projected to the next sunrise
   as if it were dark throughout, which errs low, and so can bring a warning in the morning.
 - A measured use lags the water by about an hour.
-- A measured use never counts in a pen's favor, so a cage that the current keeps fresh is projected by its
-  fish's use, as if the water were still.
+- A measured use never counts in a pen's favor, so a cage that the current keeps fresh needs an `inflow`.
+  Without one it's projected by its fish's use, as if the water were still.
+- A pen's first evening doesn't measure the readings before it. Each probe's next reading does.
+- The inflow is taken to be the same all night, so a tidal site should give its weakest flow.
 - Each probe in a pen needs its own name. Gateways that leave out `probe` share `main`, and replace each
   other's readings.
 - An evening doesn't lapse, so an aerator that's stopped has to be recorded as off. One on a timer is to

@@ -1,7 +1,7 @@
 // Pens that water flows through, on the real server. The pen has 1,000 m³, a line of 5 and a paddle
 // of 3,000 g/h. Its fish use 3 mg/L an hour, and the sun rises at 06:00.
-import server/scenarios { Reply, TestClient, power_loss, start }
-import ./scenes { record_evening, switch }
+import server/scenarios { Checkpoint, Reply, TestClient, checkpoint, power_loss, start }
+import ./scenes { hour, north, read_at, record_evening, set_clock, switch }
 
 with scenarios
 
@@ -75,5 +75,95 @@ test "an inflow that's incomplete or out of range is refused, and null removes o
 
     expect set_up(mara, "null").status() == 200
     expect mara.get("/pens/north").json_at("inflow") == "null"
+  })
+}
+
+// The crossing, or else the status, and then the minimum.
+fn summary(staff: TestClient) -> Text {
+  forecast = north(staff)
+  status = forecast.text_at("status")
+  headline = if status == "warning" { hour(forecast, "crossing") } else { status }
+  "{headline}, down to {forecast.json_at("minimum_mg_l")}"
+}
+
+fn levels(staff: TestClient) -> List<Text> {
+  forecast = north(staff)
+  List.filled_by(forecast.int_at("hours.size"), i => forecast.json_at("hours.{i}.oxygen_mg_l"))
+}
+
+fn mails(since: Checkpoint) -> Int { scenes.count_mails(since, "Pen north") }
+
+test "an inflow counts from the reading, whenever it was set, and until it's removed" {
+  with_pen(none, (mara, gateway) => {
+    read_at("20:00", gateway, "main", 8.4)
+    expect summary(mara) == "21:00 to 22:00 at 2.40, down to 0.00"
+
+    set_clock("20:05")
+    _ = set_up(mara, flow(1800, "8.8"))
+    expect summary(mara) == "ok, down to 7.08" and levels(mara)[0] == "7.30"
+    start([])
+    expect summary(mara) == "ok, down to 7.08" and levels(mara)[0] == "7.30"
+
+    _ = set_up(mara, none)
+    expect summary(mara) == "21:00 to 22:00 at 2.40, down to 0.00"
+  })
+}
+
+test "a weak inflow still brings a warning, which an aerator clears" {
+  with_pen(flow(700, "8.8"), (mara, gateway) => {
+    since = checkpoint()
+    read_at("20:00", gateway, "main", 8.4)
+    expect summary(mara) == "22:00 to 23:00 at 4.95, down to 4.46" and mails(since) == 1
+    _ = switch(mara, "north", "paddle", true)
+    expect summary(mara) == "ok, down to 5.94"
+  })
+}
+
+test "poor water lowers a pen that has no fish" {
+  with_pen(flow(400, "2"), (mara, gateway) => {
+    _ = record_evening(mara, "north", 0)
+    read_at("20:00", gateway, "main", 8.4)
+    expect summary(mara) == "21:00 to 22:00 at 4.88, down to 2.11"
+  })
+}
+
+test "a reading below the line is warned about, however fast the inflow brings it up" {
+  with_pen(flow(1800, "8.8"), (mara, gateway) => {
+    read_at("20:00", gateway, "main", 4.5)
+    expect summary(mara) == "20:00 to 21:00 at 4.50, down to 4.50" and levels(mara)[1] == "6.64"
+  })
+}
+
+test "the largest flow holds the pen at its own level, less a minute of the fish's use" {
+  with_pen(flow(100_000_000, "7"), (mara, gateway) => {
+    _ = record_evening(mara, "north", 1000)
+    read_at("20:00", gateway, "main", 8.4)
+    expect summary(mara) == "ok, down to 6.99" and levels(mara) == List.filled(10, Text("6.99"))
+    _ = set_up(mara, flow(100_000_000, "0"))
+    expect levels(mara) == List.filled(10, Text("0.00"))
+  })
+}
+
+// Its fish use 2.87 mg/L an hour, which the current makes up for.
+fn with_cage(scene: fn(TestClient, TestClient)) {
+  with_pen(none, (mara, gateway) => {
+    _ = mara.put(
+      "/pens/north",
+      `{"volume_m3":30000,"stress_line_mg_l":6,"inflow":{"m3_h":90000,"oxygen_mg_l":9.4}}`,
+    )
+    _ = mara.put("/pens/north/evening", `{"biomass_kg":500000,"temperature_c":12,"aerators_on":[]}`)
+    scene(mara, gateway)
+  })
+}
+
+test "a cage that the current keeps fresh is ok all night, and the crew gets no mail" {
+  with_cage((mara, gateway) => {
+    since = checkpoint()
+    for i in 20..=29 {
+      read_at("{(i % 24).zero_pad(2)}:00", gateway, "main", 8.4)
+      expect summary(mara) == "ok, down to 8.39"
+    }
+
+    expect mails(since) == 0
   })
 }

@@ -334,6 +334,7 @@ pub fn Pen.night(self, day: Day) -> Night? {
     night.dawn == day.dawn
       and night.stress_line == @stress_line
       and night.aerators == @aerators
+      and night.inflow == @inflow
       and night.volume == @volume
       and night.respiration == @respiration
       and @evening is some(evening)
@@ -363,6 +364,7 @@ pub fn Pen.night(self, day: Day) -> Night? {
     volume: @volume,
     stress_line: @stress_line,
     aerators: @aerators,
+    inflow: @inflow,
   }
 }
 

@@ -4,8 +4,8 @@ part projection_proofs
 import json { Json }
 import ./minutes { Minute }
 import ./water {
-  Celsius, CubicMeters, GramsPerHour, Inertia, Kilograms, MgPerLiter, NgPerLiter, RespirationRate,
-  UsePerHour, UsePerMinute, ng_per_hundredth,
+  Celsius, CubicMeters, GramsPerHour, Inertia, Inflow, Kilograms, MgPerLiter, NgPerLiter,
+  RespirationRate, UsePerHour, UsePerMinute, ng_per_hundredth,
 }
 
 pub type Measured = MgPerLiter where 0 <= it <= 50
@@ -31,6 +31,7 @@ pub data Night {
   volume: CubicMeters,
   stress_line: StressLine,
   aerators: Aerators,
+  inflow: Inflow? = none,
 } where samples.size > 0 and every sample in samples { sample.at < dawn }
 
 pub fn Night.start(self) -> Minute {
@@ -200,8 +201,14 @@ fn course_from(night: Night, sample: Sample) -> List<MgPerLiter> {
 }
 
 // A night's inputs in the projection's own units.
-data Rates { first: NgPerLiter, saturation: NgPerLiter, used: UsePerMinute, inertia: Inertia }
-  where first <= saturation
+data Rates {
+  first: NgPerLiter,
+  saturation: NgPerLiter,
+  used: UsePerMinute,
+  inertia: Inertia,
+  volume: CubicMeters,
+  inflow: Inflow?,
+} where first <= saturation
 
 fn rates_of(night: Night, sample: Sample) -> Rates {
   claim result.saturation == water.saturation(night.temperature).units * ng_per_hundredth
@@ -215,6 +222,7 @@ fn rates_of(night: Night, sample: Sample) -> Rates {
   )
   claim result.inertia == water.inertia(night.volume, night.temperature)
   claim result.first == min(sample.oxygen.units * ng_per_hundredth, result.saturation)
+  claim result.volume == night.volume and result.inflow == night.inflow
 
   saturation = water.saturation(night.temperature).units * ng_per_hundredth
   Rates {
@@ -224,6 +232,8 @@ fn rates_of(night: Night, sample: Sample) -> Rates {
     used: night.overriding_use(sample).map(measured => water.per_minute(measured))
       else water.use_per_minute(night.biomass, night.respiration, night.volume, night.temperature),
     inertia: water.inertia(night.volume, night.temperature),
+    volume: night.volume,
+    inflow: night.inflow,
   }
 }
 
@@ -271,11 +281,20 @@ fn Aerator.output(self, minute: Minute) -> Int {
   if @on_since is some(since) and since <= minute { @rating } else { 0 }
 }
 
-// The aerators close a share of the gap to saturation, and then the pen uses what it can get.
+// The aerators close a share of the gap to saturation, any inflow mixes in, and then the pen uses
+// what it can get.
 fn after_a_minute(rates: Rates, level: NgPerLiter, grams_per_hour: Int) -> NgPerLiter {
   require level <= rates.saturation, 0 <= grams_per_hour <= max_aerators * 1_000_000
   claim result == next_level(rates, level, grams_per_hour)
 
   gap = (rates.saturation - level) * rates.inertia / (rates.inertia + grams_per_hour)
-  max(rates.saturation - gap - rates.used, 0)
+  aerated = rates.saturation - gap
+  inflow = rates.inflow else return max(aerated - rates.used, 0)
+
+  // Both amounts of water are in sixtieths of a cubic meter, so that a minute's flow is whole.
+  (held, added) = (rates.volume * 60, inflow.m3_h)
+  mixed = (aerated * held + inflow.oxygen_mg_l.units * ng_per_hundredth * added) / (held + added)
+
+  // An inflow may be above saturation, but a projection never is.
+  (mixed - rates.used).clamp(0, rates.saturation)
 }

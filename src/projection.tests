@@ -83,6 +83,12 @@ test "three times the water, with three times the respiration and aeration, give
   expect levels(Night { ..small, volume: 3000, respiration: 900, aerators }) == levels(small)
 }
 
+test "an inflow above saturation mixes in at its full value, but no hour is above saturation" {
+  rich = Night { ..calm, samples: one(6), inflow: Inflow { m3_h: 100, oxygen_mg_l: 20 } }
+  expect levels(rich)[..5] == [6, 7.04, 7.99, 8.84, 9.09]
+  expect levels(rich)[5..].all(level => level == 9.09)
+}
+
 // The model's equation, dC/dt = k (saturation - C) - r, has an exact solution to compare with.
 type Small = Int where 1 <= it <= 4000
 
@@ -128,6 +134,7 @@ test "the largest night doesn't overflow" {
     respiration: 5_000,
     volume: each(1, 10_000_000),
     aerators,
+    inflow: each<Inflow?>(none, Inflow { m3_h: 100_000_000, oxygen_mg_l: 20 }),
   }
 
   expect project(night).hours.size == 11

@@ -160,7 +160,20 @@ spec fn aeration_at(aerators: [Aerator], minute: Int) -> Int {
 
 spec fn next_level(rates: Rates, level: Int, aeration: Int) -> Int {
   gap = (rates.saturation - level) * rates.inertia / (rates.inertia + max(aeration, 0))
-  max(rates.saturation - gap - rates.used, 0)
+  if rates.inflow is some(inflow) {
+    min(
+      max(mixed_with(inflow, rates.volume, rates.saturation - gap) - rates.used, 0),
+      rates.saturation,
+    )
+  } else {
+    max(rates.saturation - gap - rates.used, 0)
+  }
+}
+
+// (level × volume + oxygen × q) ÷ (volume + q), where q is a sixtieth of an hour's flow.
+spec fn mixed_with(inflow: Inflow, volume: CubicMeters, level: Int) -> Int {
+  (level * volume * 60 + inflow.oxygen_mg_l.units * 10_000 * inflow.m3_h)
+    / (volume * 60 + inflow.m3_h)
 }
 
 spec fn level_at(rates: Rates, aerators: [Aerator], start: Int, minute: Int) -> Int {
