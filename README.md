@@ -77,6 +77,9 @@ moves a minute at a time:
   water lowers it. Like the volume, it counts from each reading, whenever it was set.
 - **A measured use** takes the place of the fish's if it's greater, and the reading was taken at most
   12 hours before sunrise. That's how algae and mud count.
+- **An inflow doesn't offset a measured use**, which has the flow's effect in it already. So in a pen with an
+  inflow, a reading from those 12 hours whose measured use is above 0.00 is projected a second time, by that
+  use and the aerators alone. Each hour is the lower of the two.
 - Nothing else adds oxygen: not algae or wind.
 
 Each probe is measured on its own, by whole minutes. Its last reading from each quarter hour on the UTC clock

@@ -6,7 +6,7 @@ import ./projection { Measured }
 import ./state as stored { State }
 import ./sun { Day }
 import ./trend_model { History, Pond, Seen }
-import ./water { MgPerLiter }
+import ./water { Inflow, MgPerLiter }
 
 type Probe = top | bottom
 type Few = Int where 0 <= it <= 3
@@ -156,6 +156,7 @@ test "whatever is sent, each probe's measured use is the model's" (
 // a mg/L for each step, so that no reading is rounded.
 type Gap = Int where 1 <= it <= 12
 type Fall = Int where 0 <= it <= 15
+type RealFall = Int where 1 <= it <= 15
 
 fn with_level(pen: Pen, at: Minute, oxygen: Measured) -> Pen {
   reading = Reading { probe: "top", taken_at: moment_of(at), oxygen }
@@ -168,8 +169,38 @@ test "readings that have fallen steadily for two hours are projected to go on fa
   usual_gap: Gap,
   fall: Fall,
 ) {
-  var pen = Pen(Setup { volume_m3: 1000, stress_line_mg_l: 3 }), at = 600
-  pen = pen.with_evening(Evening { biomass: 100, temperature: 20, recorded_at: moment_of(0) }, [])
+  expect_fall_to_go_on(
+    Setup { volume_m3: 1000, stress_line_mg_l: 3 },
+    100,
+    before,
+    gaps,
+    usual_gap,
+    fall,
+  )
+}
+
+test "so are such readings in a pen with any inflow, whether its fish use more or less than that" (
+  inflow: Inflow,
+  biomass: u16,
+  before: List<(Gap, Measured)>,
+  gaps: List<Gap>,
+  usual_gap: Gap,
+  fall: RealFall,
+) {
+  setup = Setup { volume_m3: 1000, stress_line_mg_l: 3, inflow }
+  expect_fall_to_go_on(setup, biomass, before, gaps, usual_gap, fall)
+}
+
+fn expect_fall_to_go_on(
+  setup: Setup,
+  biomass: u16,
+  before: [(Gap, Measured)],
+  gaps: List<Gap>,
+  usual_gap: Gap,
+  fall: Fall,
+) {
+  var pen = Pen(setup), at = 600
+  pen = pen.with_evening(Evening { biomass, temperature: 20, recorded_at: moment_of(0) }, [])
   for (gap, oxygen) in before.first_items(6) {
     pen = with_level(pen, at, oxygen)
     at += gap * 5

@@ -167,3 +167,30 @@ test "a cage that the current keeps fresh is ok all night, and the crew gets no 
     expect mails(since) == 0
   })
 }
+
+fn read_falling(gateway: TestClient) {
+  for (clock_time, oxygen) in [("20:00", 8.4), ("21:00", 7.8), ("22:00", 7.2)] {
+    read_at(clock_time, gateway, "main", oxygen)
+  }
+}
+
+test "a cage whose readings fall is warned about, though its inflow should have held it up" {
+  with_cage((mara, gateway) => {
+    since = checkpoint()
+    read_falling(gateway)
+    expect summary(mara) == "00:00 to 01:00 at 5.40, down to 2.40" and mails(since) == 1
+  })
+}
+
+test "a new inflow changes no measured use, and an aerator acts on the fall without hiding it" {
+  with_pen(none, (mara, gateway) => {
+    read_falling(gateway)
+    _ = set_up(mara, flow(1800, "8.8"))
+    expect north(mara).json_at("probes.0.measured_use_mg_l_h") == "0.60"
+    expect summary(mara) == "01:00 to 02:00 at 4.80, down to 2.40"
+
+    set_clock("00:00")
+    _ = switch(mara, "north", "paddle", true)
+    expect summary(mara) == "ok, down to 6.00"
+  })
+}

@@ -48,15 +48,16 @@ pub fn Night.lowest_reading(self) -> Measured {
 
 const measured_use_lead = 12 * 60
 
-// Returns the sample's measured use, if it's projected by that and not by the fish's.
+// Returns the sample's measured use, if it was taken near enough to dawn for that to count.
+fn Night.timely_use(self, sample: Sample) -> UsePerHour? {
+  if @dawn - sample.at <= measured_use_lead { sample.measured_use } else { none }
+}
+
+// Returns the sample's measured use, if that takes the place of the fish's.
 pub fn Night.overriding_use(self, sample: Sample) -> UsePerHour? {
-  measured = try sample.measured_use
+  measured = try @timely_use(sample)
   fish = water.use_per_minute(@biomass, @respiration, @volume, @temperature)
-  if @dawn - sample.at <= measured_use_lead and water.per_minute(measured) > fish {
-    measured
-  } else {
-    none
-  }
+  if water.per_minute(measured) > fish { measured } else { none }
 }
 
 // An hour on the clock, or the part of one that's after the first reading and before dawn.
@@ -101,8 +102,7 @@ pub fn project(night: Night) -> Forecast {
   // minute up to dawn, there's a warning, and its crossing is no later than that minute.
   claim every sample in night.samples {
     every minute in sample.at..=night.dawn {
-      if level_at(rates_of(night, sample), night.aerators, sample.at, minute)
-          < night.stress_line.units * ng_per_hundredth {
+      if own_level_at(night, sample, minute) < night.stress_line.units * ng_per_hundredth {
         result.crossing is some(crossing) and crossing.from <= minute
       }
     }
@@ -125,8 +125,7 @@ pub fn project(night: Night) -> Forecast {
     every minute in sample.at..=night.dawn {
       hours.get(hour_with(minute, night.start(), night.dawn)) is some(hour)
         and hour.from <= minute <= hour.until
-        and hour.oxygen.units * ng_per_hundredth
-          <= level_at(rates_of(night, sample), night.aerators, sample.at, minute)
+        and hour.oxygen.units * ng_per_hundredth <= own_level_at(night, sample, minute)
     }
   }
 
@@ -196,8 +195,10 @@ fn course_from(night: Night, sample: Sample) -> List<MgPerLiter> {
   require sample.at < night.dawn
   claim is_course(result, night, sample)
 
-  project_hours(rates_of(night, sample), night.aerators, sample.at, night.dawn)
-    .map(hour => hour.oxygen)
+  hours = project_hours(rates_of(night, sample), night.aerators, sample.at, night.dawn)
+  rates = measured_rates(night, sample) else return hours.map(hour => hour.oxygen)
+  measured = project_hours(rates, night.aerators, sample.at, night.dawn)
+  List.filled_by(hours.size, i => min(hours[i].oxygen, measured[i].oxygen))
 }
 
 // A night's inputs in the projection's own units.
@@ -235,6 +236,24 @@ fn rates_of(night: Night, sample: Sample) -> Rates {
     volume: night.volume,
     inflow: night.inflow,
   }
+}
+
+// A measured use has the inflow's effect in it already, so mixing that in again would level off a
+// fall that's still going on. These are the rates of a second projection, which leaves it out.
+fn measured_rates(night: Night, sample: Sample) -> Rates? {
+  claim result
+    == if night.inflow is not none
+        and night.dawn - sample.at <= 720
+        and sample.measured_use is some(use)
+        and use > 0 {
+          Rates { ..rates_of(night, sample), used: use.units * ng_per_hundredth / 60, inflow: none }
+        } else {
+          none
+        }
+
+  measured = try night.timely_use(sample)
+  if night.inflow is none or measured == 0 { return none }
+  Rates { ..rates_of(night, sample), used: water.per_minute(measured), inflow: none }
 }
 
 fn project_hours(rates: Rates, aerators: Aerators, start: Minute, dawn: Minute) -> List<Hour> {

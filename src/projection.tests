@@ -89,6 +89,33 @@ test "an inflow above saturation mixes in at its full value, but no hour is abov
   expect levels(rich)[5..].all(level => level == 9.09)
 }
 
+// By the fish's 3 mg/L an hour and its inflow, this goes from 8 down to 7.08 and stays there.
+const flushed = Night { ..calm, biomass: 10_000, inflow: Inflow { m3_h: 1800, oxygen_mg_l: 8.8 } }
+
+test "with an inflow, each hour is the lower of the fish's projection and the measured fall" {
+  expect levels(flushed)[..4] == [7.23, 7.1, 7.08, 7.08]
+  expect levels(Night { ..flushed, samples: [measuring(0.3)] })[..5] == [7.23, 7.1, 7.08, 6.8, 6.5]
+  expect levels(Night { ..flushed, samples: [measuring(0.05)] }) == levels(flushed)
+  expect levels(Night { ..flushed, samples: [measuring(3.6)] })[..3] == [4.4, 0.8, 0]
+}
+
+test "a measured fall only counts against an inflow in the last 12 hours before dawn" {
+  night = Night { ..flushed, samples: [measuring(0.3)] }
+  expect project(Night { ..night, dawn: at_20_00 + 720 }).minimum() == 4.4
+  expect project(Night { ..night, dawn: at_20_00 + 721 }).minimum() == 7.08
+}
+
+test "a probe that has measured no fall doesn't keep the inflow from raising it" {
+  risen = Sample { ..measuring(0), oxygen: 4.5 }
+  expect levels(Night { ..flushed, samples: [risen] })[..2] == [4.5, 6.64]
+}
+
+test "poor water lowers a projection by a measured use that's greater than the fish's" {
+  well = Night { ..calm, inflow: Inflow { m3_h: 400, oxygen_mg_l: 2 } }
+  expect levels(Night { ..well, samples: [measuring(0.6)] })[..3]
+    == levels(Night { ..well, biomass: 2000 })[..3]
+}
+
 // The model's equation, dC/dt = k (saturation - C) - r, has an exact solution to compare with.
 type Small = Int where 1 <= it <= 4000
 

@@ -211,7 +211,16 @@ spec fn has_lowest_level(hour: Hour, rates: Rates, aerators: [Aerator], start: I
 // The lowest level that one sample's projection has in an hour on the clock, in hundredths.
 spec fn own_level(night: Night, sample: Sample, clock_hour: Int) -> Int {
   (from, until) = (max(clock_hour * 60, sample.at), min(clock_hour * 60 + 60, night.dawn))
-  lowest_between(rates_of(night, sample), night.aerators, sample.at, from, until) / ng_per_hundredth
+  lowest = lowest_between(rates_of(night, sample), night.aerators, sample.at, from, until)
+  rates = measured_rates(night, sample) else return lowest / ng_per_hundredth
+  min(lowest, lowest_between(rates, night.aerators, sample.at, from, until)) / ng_per_hundredth
+}
+
+// The level of one sample's projection at a minute, or the lower if it has two.
+spec fn own_level_at(night: Night, sample: Sample, minute: Int) -> Int {
+  level = level_at(rates_of(night, sample), night.aerators, sample.at, minute)
+  rates = measured_rates(night, sample) else return level
+  min(level, level_at(rates, night.aerators, sample.at, minute))
 }
 
 spec fn is_course(levels: [MgPerLiter], night: Night, sample: Sample) -> Bool {
