@@ -91,7 +91,8 @@ of a middle two), to the nearest 0.01 mg/L an hour and at least 0. With no rate 
 was, and no setting changes it. It's forgotten, with the kept readings, at sunrise or when the probe is removed.
 
 `probes` has each reading that's projected, in order of name: `probe`, `oxygen_mg_l`, `taken_at`,
-`measured_use_mg_l_h` (null until there is one) and `projected_by`, which is `measured` or `fish`.
+`measured_use_mg_l_h` (null until there is one) and `projected_by`, which is `measured` or `fish`. It's
+`measured` if that use takes the place of the fish's, or if the second projection is the lower in some hour.
 `fish_use_mg_l_h` is null with no evening.
 
 Each of `hours` is an hour on the UTC clock, cut short by the earliest reading or by sunrise, with the

@@ -110,7 +110,7 @@ fn describe(projected: Projected, status: Status) -> Html {
   }
 
   readings: List<Html> =
-    night.samples.map(each => "<p>{forecasts.describe_sample(night, each)}</p>")
+    night.samples.map(each => "<p>{forecasts.describe_sample(night, forecast, each)}</p>")
   """
     <p class="headline">{headline}</p>
     {readings}

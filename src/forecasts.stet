@@ -112,9 +112,9 @@ pub fn all_outlooks() -> List<Outlook> {
 }
 
 // A reading, as the board and a warning's mail give it.
-pub fn describe_sample(night: Night, sample: Sample) -> Text {
+pub fn describe_sample(night: Night, forecast: Forecast, sample: Sample) -> Text {
   reading = "{sample.oxygen} mg/L from {sample.probe} at {farm.clock_time(sample.at)}"
-  measured = night.overriding_use(sample) else return reading
+  measured = forecast.projected_use(night, sample) else return reading
   fish = water.use_per_hour(night.biomass, night.respiration, night.volume, night.temperature)
   "{reading}, projected by its measured use of {measured} mg/L an hour (the fish alone use {fish})"
 }
@@ -186,13 +186,17 @@ fn view(outlook: Outlook) -> ForecastView {
 }
 
 fn probe_views(outlook: Outlook) -> List<ProbeView> {
-  night = outlook.projected?.night else return []
+  Projected { night, forecast } = outlook.projected else return []
   outlook.pen.readings_in(outlook.day).sorted_by(each => each.probe[..]).map(each => ProbeView {
     probe: each.probe,
     oxygen_mg_l: each.oxygen,
     taken_at: each.taken_at,
     measured_use_mg_l_h: each.trend.measured_use,
-    projected_by: if night.overriding_use(each.sample()) is none { :fish } else { :measured },
+    projected_by: if forecast.projected_use(night, each.sample()) is none {
+      :fish
+    } else {
+      :measured
+    },
   })
 }
 

@@ -1,6 +1,8 @@
 // Pens that water flows through, on the real server. The pen has 1,000 m³, a line of 5 and a paddle
 // of 3,000 g/h. Its fish use 3 mg/L an hour, and the sun rises at 06:00.
-import server/scenarios { Checkpoint, Reply, TestClient, checkpoint, power_loss, start }
+import server/scenarios {
+  Checkpoint, Reply, TestClient, checkpoint, last_as_reply, power_loss, start,
+}
 import ./scenes { hour, north, read_at, record_evening, set_clock, switch }
 
 with scenarios
@@ -192,5 +194,20 @@ test "a new inflow changes no measured use, and an aerator acts on the fall with
     set_clock("00:00")
     _ = switch(mara, "north", "paddle", true)
     expect summary(mara) == "ok, down to 6.00"
+  })
+}
+
+test "a reading is said to be projected by its measured use only where that makes it lower" {
+  with_pen(flow(1800, "8.8"), (mara, gateway) => {
+    since = checkpoint()
+    for probe in ["fast", "slow"] { read_at("20:00", gateway, probe, 8.4) }
+    read_at("21:00", gateway, "slow", 8.35)
+    read_at("21:00", gateway, "fast", 7.8)
+    expect north(mara).text_at("probes.0.projected_by") == "measured"
+    expect north(mara).text_at("probes.1.projected_by") == "fish"
+    for shown in [last_as_reply(since.outgoing_calls("MAIL")), mara.get("/board")] {
+      expect shown.contains("from fast at 21:00 UTC, projected by its measured use of 0.60 mg/L")
+      expect shown.body.count("measured use") == 1
+    }
   })
 }

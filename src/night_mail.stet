@@ -200,7 +200,8 @@ fn describe(id: Str, night: Night, forecast: Forecast, crossing: Hour) -> Text {
     "Aerators that are off: {idle.join(", ")}"
   }
 
-  readings = night.samples.map(each => "Reading: {forecasts.describe_sample(night, each)}")
+  readings =
+    night.samples.map(each => "Reading: {forecasts.describe_sample(night, forecast, each)}")
 
   """
     Pen {id} is projected to be below its stress line of {night.stress_line} mg/L

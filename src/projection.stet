@@ -54,7 +54,7 @@ fn Night.timely_use(self, sample: Sample) -> UsePerHour? {
 }
 
 // Returns the sample's measured use, if that takes the place of the fish's.
-pub fn Night.overriding_use(self, sample: Sample) -> UsePerHour? {
+fn Night.overriding_use(self, sample: Sample) -> UsePerHour? {
   measured = try @timely_use(sample)
   fish = water.use_per_minute(@biomass, @respiration, @volume, @temperature)
   if water.per_minute(measured) > fish { measured } else { none }
@@ -64,7 +64,14 @@ pub fn Night.overriding_use(self, sample: Sample) -> UsePerHour? {
 // `oxygen` is the lowest level in it, rounded down.
 pub data Hour { from: Minute, until: Minute, oxygen: MgPerLiter }
 
-pub data Forecast { hours: List<Hour>, crossing: Hour? }
+// `falling` names each probe whose measured fall is lower, in some hour, than its projection with
+// the inflow.
+pub data Forecast { hours: List<Hour>, crossing: Hour?, falling: List<Text> = [] }
+
+// Returns the sample's measured use, if it's projected by that and not just by the fish's.
+pub fn Forecast.projected_use(self, night: Night, sample: Sample) -> UsePerHour? {
+  if @falling.has(sample.probe) { sample.measured_use } else { night.overriding_use(sample) }
+}
 
 pub fn Forecast.minimum(self) -> MgPerLiter {
   claim @hours.any(hour => hour.oxygen == result) and @hours.all(hour => hour.oxygen >= result)
@@ -120,7 +127,8 @@ pub fn project(night: Night) -> Forecast {
     is_lowest_of_all(hour.oxygen, night, night.start() / 60 + i)
   }
 
-  hours = lowest_hours(night)
+  courses = night.samples.map(sample => course_from(night, sample))
+  hours = lowest_hours(night, courses)
   prove every sample in night.samples {
     every minute in sample.at..=night.dawn {
       hours.get(hour_with(minute, night.start(), night.dawn)) is some(hour)
@@ -138,10 +146,16 @@ pub fn project(night: Night) -> Forecast {
   }
 
   crossing = hours.first_where(hour => hour.oxygen < night.stress_line)
-  Forecast { crossing, hours }
+  falling = courses.filter(each => each.is_falling).map(each => each.probe)
+  Forecast { crossing, hours, falling }
 }
 
-fn lowest_hours(night: Night) -> List<Hour> {
+// The lowest level in each hour of one sample's own projection.
+data Course { probe: Text, levels: List<MgPerLiter>, is_falling: Bool = false }
+
+fn lowest_hours(night: Night, courses: [Course]) -> List<Hour> {
+  proved require courses.size == night.samples.size
+  proved require every i, sample in night.samples { is_course(courses[i].levels, night, sample) }
   claim result.size == night.dawn.ceil_div(60) - night.start() / 60
   claim every i, hour in result {
     is_hour(hour, night.start() / 60 + i, night.start(), night.dawn)
@@ -149,7 +163,6 @@ fn lowest_hours(night: Night) -> List<Hour> {
   }
 
   start = night.start()
-  courses = night.samples.map(sample => course_from(night, sample))
   List.filled_by(night.dawn.ceil_div(60) - start / 60, i => {
     clock_hour = start / 60 + i
     Hour {
@@ -160,11 +173,10 @@ fn lowest_hours(night: Night) -> List<Hour> {
   })
 }
 
-// `courses` has each sample's levels. One that begins after this hour on the clock has no say in
-// it.
-fn lowest_in(night: Night, courses: [List<MgPerLiter>], clock_hour: Int) -> MgPerLiter {
+// A course that begins after this hour on the clock has no say in it.
+fn lowest_in(night: Night, courses: [Course], clock_hour: Int) -> MgPerLiter {
   proved require courses.size == night.samples.size
-  proved require every i, sample in night.samples { is_course(courses[i], night, sample) }
+  proved require every i, sample in night.samples { is_course(courses[i].levels, night, sample) }
   proved require night.start() / 60 <= clock_hour < night.dawn.ceil_div(60)
   claim is_lowest_of_all(result, night, clock_hour)
 
@@ -183,22 +195,23 @@ fn lowest_in(night: Night, courses: [List<MgPerLiter>], clock_hour: Int) -> MgPe
     }
 
     if sample.at / 60 > clock_hour { continue }
-    own = courses[i][clock_hour - sample.at / 60]
+    own = courses[i].levels[clock_hour - sample.at / 60]
     lowest = min(lowest else own, own)
   }
 
   lowest else panic("the earliest sample's course has every hour")
 }
 
-// Returns the lowest level in each hour of one sample's own projection.
-fn course_from(night: Night, sample: Sample) -> List<MgPerLiter> {
+fn course_from(night: Night, sample: Sample) -> Course {
   require sample.at < night.dawn
-  claim is_course(result, night, sample)
+  claim is_course(result.levels, night, sample)
 
   hours = project_hours(rates_of(night, sample), night.aerators, sample.at, night.dawn)
-  rates = measured_rates(night, sample) else return hours.map(hour => hour.oxygen)
+  levels = hours.map(hour => hour.oxygen)
+  rates = measured_rates(night, sample) else return Course { probe: sample.probe, levels }
   measured = project_hours(rates, night.aerators, sample.at, night.dawn)
-  List.filled_by(hours.size, i => min(hours[i].oxygen, measured[i].oxygen))
+  lower = List.filled_by(levels.size, i => min(levels[i], measured[i].oxygen))
+  Course { probe: sample.probe, is_falling: lower != levels, levels: lower }
 }
 
 // A night's inputs in the projection's own units.
