@@ -98,7 +98,7 @@ was, and no setting changes it. It's forgotten, with the kept readings, at sunri
 Each of `hours` is an hour on the UTC clock, cut short by the earliest reading or by sunrise, with the
 lowest level that any projection has in it. `crossing` is the first that's below the stress line, so
 start aerators before its `from`. The board and a warning's mail give each reading that counts, with
-both uses beside one that's projected by its measured use.
+both uses beside one that's projected by its measured use. They also give any inflow's two numbers.
 
 The crew is mailed as soon as a pen has a warning, and again:
 

@@ -82,6 +82,12 @@ fn card(outlook: Outlook) -> Html {
     each => "{each.name} {if each.on_since is none { "off" } else { "on" }}"
   )
   aerators = if states.is_empty() { "none" } else { states.join(", ") }
+  inflow: Html = if outlook.pen.inflow is some(found) {
+    "<p>{forecasts.describe_inflow(found)}</p>"
+  } else {
+    ""
+  }
+
   evening: Html = if outlook.pen.evening is some(found) {
     "<p class='detail'>{found.biomass.with_commas()} kg at {found.temperature} °C, recorded {farm.date_and_time(found.recorded_at)}</p>"
   } else {
@@ -93,7 +99,7 @@ fn card(outlook: Outlook) -> Html {
       <h2>{outlook.id}</h2>
       {forecast}
       {silence}
-      <p>Aerators: {aerators}</p>
+      <p>Aerators: {aerators}</p>{inflow}
       {evening}
     </article>
     """

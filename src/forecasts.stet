@@ -11,7 +11,7 @@ import ./pen { Name, Pen }
 import ./projection { Forecast, Hour, Night, Sample }
 import ./state { State, database }
 import ./sun { Day }
-import ./water { MgPerLiter }
+import ./water { Inflow, MgPerLiter }
 
 pub fn add_routes(edit router: http.Router<Text>) {
   router.read("GET /pens/:id/forecast", show)
@@ -117,6 +117,12 @@ pub fn describe_sample(night: Night, forecast: Forecast, sample: Sample) -> Text
   measured = forecast.projected_use(night, sample) else return reading
   fish = water.use_per_hour(night.biomass, night.respiration, night.volume, night.temperature)
   "{reading}, projected by its measured use of {measured} mg/L an hour (the fish alone use {fish})"
+}
+
+// An inflow, as the board and a warning's mail give it.
+pub fn describe_inflow(inflow: Inflow) -> Text {
+  amount = "{inflow.m3_h.with_commas()} cubic {if inflow.m3_h == 1 { "meter" } else { "meters" }}"
+  "Inflow: {amount} an hour, with {inflow.oxygen_mg_l} mg/L of oxygen"
 }
 
 data ForecastView {

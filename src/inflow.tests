@@ -211,3 +211,34 @@ test "a reading is said to be projected by its measured use only where that make
     }
   })
 }
+
+test "the board gives a pen's inflow, with or without a forecast, and across a restart" {
+  with_pen(flow(1800, "8.8"), (mara, gateway) => {
+    shown = "<p>Inflow: 1,800 cubic meters an hour, with 8.80 mg/L of oxygen</p>"
+    expect mara.get("/board").contains(shown)
+    read_at("20:00", gateway, "main", 8.4)
+    start([])
+    expect mara.get("/board").contains(shown) and mara.get("/board").contains("Safe until sunrise")
+
+    _ = set_up(mara, flow(1, "0"))
+    expect mara.get("/board").contains("Inflow: 1 cubic meter an hour, with 0.00 mg/L of oxygen")
+    _ = set_up(mara, none)
+    expect not mara.get("/board").contains("Inflow")
+  })
+}
+
+test "a warning's mail has a line for the inflow, if there is one" {
+  has_inflow = each(true, false)
+  with_pen(if has_inflow { `{"m3_h":700,"oxygen_mg_l":8.8}` } else { none }, (_, gateway) => {
+    since = checkpoint()
+    read_at("20:00", gateway, "main", 8.4)
+    lines = last_as_reply(since.outgoing_calls("MAIL")).body.lines()
+    reading = lines.find("Reading: 8.40 mg/L from main at 20:00 UTC") else panic("it's given")
+    if has_inflow {
+      expect lines[reading + 1] == "Inflow: 700 cubic meters an hour, with 8.80 mg/L of oxygen"
+      expect lines[reading + 2] == "Lowest before sunrise: 4.46 mg/L"
+    } else {
+      expect lines[reading + 1] == "Lowest before sunrise: 0.00 mg/L"
+    }
+  })
+}

@@ -202,12 +202,13 @@ fn describe(id: Str, night: Night, forecast: Forecast, crossing: Hour) -> Text {
 
   readings =
     night.samples.map(each => "Reading: {forecasts.describe_sample(night, forecast, each)}")
+  inflow = night.inflow.map(found => "\n{forecasts.describe_inflow(found)}") else ""
 
   """
     Pen {id} is projected to be below its stress line of {night.stress_line} mg/L
     between {farm.clock_time(crossing.from)} and {farm.clock_time(crossing.until)}.
 
-    {readings.join("\n")}
+    {readings.join("\n")}{inflow}
     Lowest before sunrise: {forecast.minimum()} mg/L
     Sunrise: {farm.clock_time(night.dawn)}
 
