@@ -9,7 +9,7 @@ import ./projection { Aerator, Forecast, Hour, Night, Sample }
 import ./scenes
 import ./sun { Day, Place }
 import ./trend_model { History, Pond, Seen }
-import ./water { MgPerLiter }
+import ./water { Inflow, MgPerLiter }
 
 with scenarios
 
@@ -19,12 +19,14 @@ type Probe = top | bottom
 type Person = ann | bo | cy
 type Level = Int where 0 <= it <= 5
 
+data Flow { amount: Level, oxygen: Level }
+
 type Action =
   | reading(Probe, Level, is_late: Bool)
   | evening(biomass: Level, warmth: Level, is_paddle_on: Bool)
   | remove(Probe)
   | switch(on: Bool)
-  | setup(volume: Level, stress_line: Level, respiration: Level)
+  | setup(volume: Level, stress_line: Level, respiration: Level, inflow: Flow?)
 
 table Pause | minutes: Int {
   moment    | 1
@@ -65,6 +67,7 @@ data Model {
   volume: Int = 1000,
   stress_line: MgPerLiter = 5,
   respiration: Int = 300,
+  inflow: Inflow? = none,
   biomass: Int = 0,
   temperature: Int = 20,
   paddle_on_since: Minute? = none,
@@ -117,15 +120,23 @@ fn Model.send(edit self, staff: TestClient, action: Action) -> Reply {
       @set_paddle(on)
       scenes.switch(staff, @id, "paddle", on)
     }
-    :setup(volume, stress_line, respiration) => {
+    :setup(volume, stress_line, respiration, inflow) => {
       @volume = 700 + volume * 200
       @stress_line = MgPerLiter.units(375 + stress_line * 50)
       @respiration = 220 + respiration * 70
+      @inflow = inflow.map(flow => Inflow {
+        m3_h: 50 + flow.amount * 150,
+        oxygen_mg_l: MgPerLiter.units(1200 - flow.oxygen * 200),
+      })
+
+      sent = @inflow.map(
+        it => json.object().put("m3_h", it.m3_h).put("oxygen_mg_l", it.oxygen_mg_l).finish()
+      )
       staff.put(
         "/pens/{@id}",
         """
           \{"volume_m3":{@volume},"stress_line_mg_l":{@stress_line},"respiration_mg_kg_h":{@respiration},
-            "aerators":[\{"name":"paddle","oxygen_g_h":2000}]}
+            "aerators":[\{"name":"paddle","oxygen_g_h":2000}],"inflow":{sent else "null"}}
           """,
       )
     }
@@ -203,6 +214,7 @@ fn Model.project_alone(self, reading: Sent) -> Forecast {
     volume: @volume,
     stress_line: @stress_line,
     aerators: [Aerator { name: "paddle", rating: 2000, on_since: @paddle_on_since }],
+    inflow: @inflow,
   })
 }
 
@@ -391,5 +403,25 @@ test "a night with a measured use that comes and goes, across failures and a mov
     Step { ..step, action: :reading(:top, 4, false), pause: :long },
     Step { ..step, action: :remove(:top) },
     step,
+  ])
+}
+
+test "a night with an inflow that comes, sours and goes while the readings fall" {
+  step = Step {
+    pen: :north,
+    action: :setup(1, 3, 5, Flow { amount: 5, oxygen: 1 }),
+    trouble: each(:calm, :power_failure, :mail_outage),
+    restart: none,
+    pause: :hour,
+  }
+
+  play([
+    step,
+    Step { ..step, action: :reading(:top, 2, false), pause: :quarter },
+    Step { ..step, action: :switch(true), pause: :quarter },
+    Step { ..step, action: :setup(1, 3, 5, Flow { amount: 5, oxygen: 5 }) },
+    Step { ..step, action: :reading(:top, 0, false) },
+    step,
+    Step { ..step, action: :setup(1, 3, 5, none) },
   ])
 }

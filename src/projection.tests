@@ -151,6 +151,67 @@ test "the projection follows the exact solution" (
   }
 }
 
+// A plain model of one reading's level at each minute, in floats, from README.md's words.
+fn modeled(night: Night, use_per_hour: F64, inflow: Inflow?) -> List<F64> {
+  (saturation, volume) = (F64(water.saturation(night.temperature)), F64(night.volume))
+  rating = F64(night.aerators.sum(each => each.rating))
+  transfer = rating / volume / 9.09 * 1.024.pow(F64(night.temperature) - 20.0) / 60.0
+  var level = min(F64(night.samples[0].oxygen), saturation), all: List<F64> = [level]
+  for _ in at_20_00..night.dawn {
+    level = saturation - (saturation - level) / (1.0 + transfer)
+    if inflow is some(water_in) {
+      q = F64(water_in.m3_h) / 60.0
+      level = (level * volume + F64(water_in.oxygen_mg_l) * q) / (volume + q)
+    }
+
+    level = (level - use_per_hour / 60.0).clamp(0.0, saturation)
+    all.push(level)
+  }
+
+  all
+}
+
+type Hundredths = Int where 0 <= it <= 200
+
+test "a projection with an inflow follows the plain model" (
+  biomass: Small,
+  rating: Small?,
+  temperature: Celsius,
+  reading: Measured,
+  use: Hundredths?,
+  m3_h: Small,
+  oxygen_mg_l: water.InflowOxygen,
+) {
+  inflow = Inflow { m3_h: m3_h * each(1, 25_000), oxygen_mg_l }
+  measured_use = use.map(units => MgPerLiter.units(units))
+  night = Night {
+    ..calm,
+    samples: [Sample { ..one(reading)[0], measured_use }],
+    biomass,
+    temperature,
+    aerators: if rating is some(found) {
+      [Aerator { name: "a", rating: found, on_since: 0 }]
+    } else {
+      []
+    },
+    inflow,
+  }
+
+  fish = F64(biomass) * 300.0 * 2.0.pow((F64(temperature) - 20.0) / 10.0) / 1e6
+  measured = F64(use else 0) / 100.0
+  var courses = List.filled(1, modeled(night, max(fish, measured), inflow))
+  if measured > 0.0 { courses.push(modeled(night, measured, none)) }
+  for hour in project(night).hours {
+    var exact = F64.infinity()
+    for course in courses {
+      for minute in hour.from..=hour.until { exact = min(exact, course[minute - at_20_00]) }
+    }
+
+    // An hour is rounded down, and each minute is off by at most a few millionths.
+    expect exact - 0.012 <= F64(hour.oxygen) <= exact + 0.002
+  }
+}
+
 test "the largest night doesn't overflow" {
   aerators = List.filled(max_aerators, Aerator { name: "a", rating: 1_000_000, on_since: 0 })
   night = Night {

@@ -61,6 +61,9 @@ def fill(number, manager):
     names = [name(i) for i in range(AERATORS)]
     aerators = [{"name": each, "oxygen_g_h": 1_000_000} for each in names]
     setup = {"volume_m3": 10_000_000, "stress_line_mg_l": 5, "aerators": aerators}
+    if number > 0:
+        # Rich water mustn't hide a measured fall, and poor water keeps the others' warnings.
+        setup["inflow"] = {"m3_h": 100_000_000, "oxygen_mg_l": 20 if IS_MEASURED else 4}
     send("PUT", pen, manager, setup, 201)
     if IS_MEASURED:
         evening = {"biomass_kg": 1000, "temperature_c": 20, "aerators_on": []}
