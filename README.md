@@ -156,10 +156,14 @@ Proved, for every input on which the code returns, and trusting Stet's store and
   pen has one that's no later.
 - **A measured use.** A reading is projected by the greater of its measured use and the fish's in the last
   12 hours before sunrise, and otherwise by the fish's. No hour is higher than by the fish's use alone, and
-  no warning is later or lost. In those hours, with no aerator running, the projection falls at least as fast
-  as the measured use, to a millionth of a mg/L a minute. If the kept readings are below saturation and give
-  any rate, the use is at least the slowest fall among those rates, to the nearest 0.01. Which readings are
-  kept, the median, what the aerators added and when a use is forgotten are only tested.
+  no warning is later or lost. In those hours, with no aerator running, each hour is at least as low as a
+  measured use above 0.00 would bring the reading, to a millionth of a mg/L a minute, whatever flows in. If the
+  kept readings are below saturation and give any rate, the use is at least the slowest fall among those rates,
+  to the nearest 0.01. Which readings are kept, the median, what the aerators added and when a use is forgotten
+  are only tested.
+- **An inflow.** It's mixed in by the formula above, rounded down to a millionth of a mg/L each minute. Raising
+  its oxygen never lowers any hour. A pen with none has one projection for each reading, which only its
+  aerators and its use move. That such a pen's mail is worded as before is only tested.
 - **Silence.** A pen whose readings are all over two hours old, by the whole minute, is never `ok`, and
   only a silent pen is `stale`. The rule for its mail holds one back only if the same crew was mailed
   in the last 12 hours, and saving a pen that isn't silent forgets that mail. Finding the silent pens
@@ -191,9 +195,9 @@ Proved, for every input on which the code returns, and trusting Stet's store and
 
 Also only tested:
 
-- That the projection follows the model's exact solution.
+- That the projection follows the model's exact solution, and with an inflow, a plain model.
 - Measured uses against a plain model, and that two hours of steady fall are projected to go on, whatever
-  came before them.
+  came before them and whatever flows in.
 - Drawn nights of readings and settings on two pens, with power failures, relay outages, and restarts
   with another place or crew. Each forecast has to be that of what was sent, and each warning that's
   shown has to be mailed to each of the crew in time.

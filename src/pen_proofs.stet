@@ -1,4 +1,5 @@
-// What can't make a pen's forecast wrongly better or worse: another probe, or more aeration.
+// What can't make a pen's forecast wrongly better or worse: another probe, more aeration or a
+// richer inflow.
 part of pen
 
 // If a reading would give a warning by itself, the pen has one that's no later.
@@ -97,5 +98,22 @@ pub proof fn a_longer_list_never_lowers_an_hour(
     if pen.with_evening(evening, more) returns listed {
       projection.aeration_never_lowers_an_hour(without, listed.aerators)
     }
+  }
+}
+
+pub proof fn raising_the_inflows_oxygen_never_lowers_an_hour(pen: Pen, richer: Inflow, day: Day) {
+  require pen.inflow is some(poorer) and projection.is_as_rich(richer, poorer)
+
+  claim if pen.night(day) returns some(poor) {
+    if Pen { ..pen, inflow: richer }.night(day) returns found {
+      found is some(rich)
+        and if projection.project(poor) returns before {
+          if projection.project(rich) returns after { projection.is_no_lower(after, before) }
+        }
+    }
+  }
+
+  if pen.night(day) returns some(poor) {
+    projection.richer_inflow_never_lowers_an_hour(poor, richer)
   }
 }

@@ -320,12 +320,12 @@ fn after_a_minute(rates: Rates, level: NgPerLiter, grams_per_hour: Int) -> NgPer
   claim result == next_level(rates, level, grams_per_hour)
 
   gap = (rates.saturation - level) * rates.inertia / (rates.inertia + grams_per_hour)
-  aerated = rates.saturation - gap
-  inflow = rates.inflow else return max(aerated - rates.used, 0)
+  aired = rates.saturation - gap
+  inflow = rates.inflow else return max(aired - rates.used, 0)
 
   // Both amounts of water are in sixtieths of a cubic meter, so that a minute's flow is whole.
   (held, added) = (rates.volume * 60, inflow.m3_h)
-  mixed = (aerated * held + inflow.oxygen_mg_l.units * ng_per_hundredth * added) / (held + added)
+  mixed = (aired * held + inflow.oxygen_mg_l.units * ng_per_hundredth * added) / (held + added)
 
   // An inflow may be above saturation, but a projection never is.
   (mixed - rates.used).clamp(0, rates.saturation)

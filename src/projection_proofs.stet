@@ -33,6 +33,62 @@ pub spec fn is_no_lower(after: Forecast, before: Forecast) -> Bool {
   }
 }
 
+pub proof fn richer_inflow_never_lowers_an_hour(night: Night, richer: Inflow) {
+  require night.inflow is some(poorer) and is_as_rich(richer, poorer)
+
+  claim if project(night) returns before {
+    if project(Night { ..night, inflow: richer }) returns after { is_no_lower(after, before) }
+  }
+
+  prove every mild: Rates, harsh: Rates, start: Int, from: Int, until: Int {
+    if is_as_mild(mild, harsh) {
+      lowest_between(mild, night.aerators, start, from, until)
+        >= lowest_between(harsh, night.aerators, start, from, until)
+    }
+  } by {
+    lowest_is_no_lower(mild, harsh, night.aerators, night.aerators, start, from, until)
+  }
+
+  spec enriched = Night { ..night, inflow: richer }
+  if project(night) returns before {
+    if project(enriched) returns after {
+      prove night.start() == enriched.start()
+      prove every i, hour in before.hours { after.hours[i].oxygen >= hour.oxygen } by {
+        spec clock_hour = night.start() / 60 + i
+        prove is_lowest_of_all(hour.oxygen, night, clock_hour)
+        prove is_lowest_of_all(after.hours[i].oxygen, enriched, clock_hour)
+        prove every sample in night.samples {
+          own_level(enriched, sample, clock_hour) >= own_level(night, sample, clock_hour)
+        }
+      }
+    }
+  }
+}
+
+// Whether it's the same flow, with no less oxygen.
+pub spec fn is_as_rich(inflow: Inflow, other: Inflow) -> Bool {
+  inflow.m3_h == other.m3_h and inflow.oxygen_mg_l >= other.oxygen_mg_l
+}
+
+// With no inflow there's one projection, which only the aerators and the use move.
+pub proof fn no_inflow_changes_nothing(night: Night, sample: Sample, minute: Int) {
+  require night.inflow is none, sample.at <= minute
+
+  claim if rates_of(night, sample) returns rates {
+    if measured_rates(night, sample) returns second {
+      second is none
+        and own_level_at(night, sample, minute + 1) == max(
+          rates.saturation
+            - (rates.saturation - own_level_at(night, sample, minute)) * rates.inertia / (
+              rates.inertia + aeration_at(night.aerators, minute)
+            )
+            - rates.used,
+          0,
+        )
+    }
+  }
+}
+
 pub proof fn measuring_never_raises_an_hour(night: Night, unmeasured: Night) {
   require unmeasured == Night { ..night, samples: unmeasured.samples }
   require unmeasured.samples.size == night.samples.size
@@ -47,7 +103,7 @@ pub proof fn measuring_never_raises_an_hour(night: Night, unmeasured: Night) {
   }
 
   prove every mild: Rates, harsh: Rates, start: Int, from: Int, until: Int {
-    if uses_no_more(mild, harsh) {
+    if is_as_mild(mild, harsh) {
       lowest_between(mild, night.aerators, start, from, until)
         >= lowest_between(harsh, night.aerators, start, from, until)
     }
@@ -72,10 +128,12 @@ pub proof fn measuring_never_raises_an_hour(night: Night, unmeasured: Night) {
 }
 
 // With no aerator running, each hour is as low as the measured use would bring the reading by its
-// end. The use is rounded down to a millionth of a mg/L a minute.
+// end, whatever flows in. The use is rounded down to a millionth of a mg/L a minute. A use of 0 is
+// no fall, so an inflow may raise that reading.
 pub proof fn a_measured_fall_goes_on(night: Night, sample: Sample, use: UsePerHour) {
   require night.samples.has(sample), sample.measured_use == use, night.dawn - sample.at <= 720
   require every aerator in night.aerators { aerator.on_since is none }
+  require use > 0 or night.inflow is none
 
   claim if project(night) returns forecast {
     every hour in forecast.hours {
@@ -100,7 +158,7 @@ pub proof fn a_measured_fall_goes_on(night: Night, sample: Sample, use: UsePerHo
       prove is_lowest_of_all(hour.oxygen, night, night.start() / 60 + i)
       prove hour.oxygen.units <= own_level(night, sample, night.start() / 60 + i)
       still_water_falls(
-        rates_of(night, sample),
+        measured_rates(night, sample) else rates_of(night, sample),
         night.aerators,
         use.units * 10_000 / 60,
         sample.at,
@@ -111,7 +169,7 @@ pub proof fn a_measured_fall_goes_on(night: Night, sample: Sample, use: UsePerHo
 }
 
 proof fn still_water_falls(rates: Rates, aerators: [Aerator], fall: Int, start: Int, minute: Int) {
-  require 0 <= fall <= rates.used, start <= minute
+  require 0 <= fall <= rates.used, start <= minute, rates.inflow is none
   require every aerator in aerators { aerator.on_since is none }
   claim level_at(rates, aerators, start, minute) <= max(rates.first - fall * (minute - start), 0)
   decreases minute - start
@@ -159,15 +217,14 @@ spec fn aeration_at(aerators: [Aerator], minute: Int) -> Int {
 }
 
 spec fn next_level(rates: Rates, level: Int, aeration: Int) -> Int {
+  aired = aerated(rates, level, aeration)
+  inflow = rates.inflow else return max(aired - rates.used, 0)
+  min(max(mixed_with(inflow, rates.volume, aired) - rates.used, 0), rates.saturation)
+}
+
+spec fn aerated(rates: Rates, level: Int, aeration: Int) -> Int {
   gap = (rates.saturation - level) * rates.inertia / (rates.inertia + max(aeration, 0))
-  if rates.inflow is some(inflow) {
-    min(
-      max(mixed_with(inflow, rates.volume, rates.saturation - gap) - rates.used, 0),
-      rates.saturation,
-    )
-  } else {
-    max(rates.saturation - gap - rates.used, 0)
-  }
+  rates.saturation - gap
 }
 
 // (level × volume + oxygen × q) ÷ (volume + q), where q is a sixtieth of an hour's flow.
@@ -252,8 +309,15 @@ proof fn aeration_is_no_lower(more: [Aerator], fewer: [Aerator], minute: Int) {
   }
 }
 
-spec fn uses_no_more(mild: Rates, harsh: Rates) -> Bool {
-  mild == Rates { ..harsh, used: mild.used } and mild.used <= harsh.used
+// Whether they're the same, except that `mild` may use less and have a richer inflow.
+spec fn is_as_mild(mild: Rates, harsh: Rates) -> Bool {
+  mild == Rates { ..harsh, used: mild.used, inflow: mild.inflow }
+    and mild.used <= harsh.used
+    and if harsh.inflow is some(poorer) {
+      mild.inflow is some(richer) and is_as_rich(richer, poorer)
+    } else {
+      mild.inflow is none
+    }
 }
 
 proof fn next_level_is_no_lower(
@@ -264,8 +328,26 @@ proof fn next_level_is_no_lower(
   more: Int,
   less: Int,
 ) {
-  require uses_no_more(mild, harsh), low <= high <= mild.saturation, 0 <= less <= more
+  require is_as_mild(mild, harsh), low <= high <= mild.saturation, 0 <= less <= more
   claim next_level(mild, high, more) >= next_level(harsh, low, less)
+
+  spec from_high = aerated(mild, high, more)
+  spec from_low = aerated(harsh, low, less)
+  prove from_high >= from_low
+  if mild.inflow is some(richer) and harsh.inflow is some(poorer) {
+    mixing_is_no_lower(richer, poorer, mild.volume, from_high, from_low)
+  }
+}
+
+proof fn mixing_is_no_lower(
+  richer: Inflow,
+  poorer: Inflow,
+  volume: CubicMeters,
+  high: Int,
+  low: Int,
+) {
+  require is_as_rich(richer, poorer), low <= high
+  claim mixed_with(richer, volume, high) >= mixed_with(poorer, volume, low)
 }
 
 proof fn level_is_no_lower(
@@ -276,7 +358,7 @@ proof fn level_is_no_lower(
   start: Int,
   minute: Int,
 ) {
-  require uses_no_more(mild, harsh), runs_at_least(more, fewer)
+  require is_as_mild(mild, harsh), runs_at_least(more, fewer)
   claim level_at(mild, more, start, minute) >= level_at(harsh, fewer, start, minute)
   decreases max(minute - start, 0)
 
@@ -286,8 +368,8 @@ proof fn level_is_no_lower(
     // Each aerator that's running in `fewer` is running in `more`, so there's no less air.
     aeration_is_no_lower(more, fewer, minute - 1)
 
-    // The heart of it: water that starts no lower, gets no less air and uses no more ends the
-    // minute no lower.
+    // The heart of it: water that starts no lower, gets no less air, takes in no poorer water and
+    // uses no more ends the minute no lower.
     next_level_is_no_lower(
       mild,
       harsh,
@@ -308,7 +390,7 @@ proof fn lowest_is_no_lower(
   from: Int,
   until: Int,
 ) {
-  require uses_no_more(mild, harsh), runs_at_least(more, fewer)
+  require is_as_mild(mild, harsh), runs_at_least(more, fewer)
   claim lowest_between(mild, more, start, from, until)
     >= lowest_between(harsh, fewer, start, from, until)
   decreases max(until - from, 0)
