@@ -155,7 +155,6 @@ pub proof fn a_measured_fall_goes_on(night: Night, sample: Sample, use: UsePerHo
         )
       }
     } by {
-      prove is_lowest_of_all(hour.oxygen, night, night.start() / 60 + i)
       prove hour.oxygen.units <= own_level(night, sample, night.start() / 60 + i)
       still_water_falls(
         measured_rates(night, sample) else rates_of(night, sample),
@@ -333,7 +332,6 @@ proof fn next_level_is_no_lower(
 
   spec from_high = aerated(mild, high, more)
   spec from_low = aerated(harsh, low, less)
-  prove from_high >= from_low
   if mild.inflow is some(richer) and harsh.inflow is some(poorer) {
     mixing_is_no_lower(richer, poorer, mild.volume, from_high, from_low)
   }
