@@ -284,12 +284,17 @@ fn project_hours(rates: Rates, aerators: Aerators, start: Minute, dawn: Minute) 
     invariant level == level_at(rates, aerators, start, min(max(clock_hour * 60, start), dawn))
 
     (from, until) = (max(clock_hour * 60, start), min(clock_hour * 60 + 60, dawn))
+
+    // Adding up the aerators is most of a minute's work, and in most hours none of them starts.
+    at_first = aeration(aerators, from)
+    is_steady = not aerators.any(each => each.on_since is some(since) and from < since < until)
     var lowest = level
     for minute in from..until {
       invariant level == level_at(rates, aerators, start, minute)
       invariant lowest == lowest_between(rates, aerators, start, from, minute)
 
-      level = after_a_minute(rates, level, aeration(aerators, minute))
+      grams_per_hour = if is_steady { at_first } else { aeration(aerators, minute) }
+      level = after_a_minute(rates, level, grams_per_hour)
       lowest = min(lowest, level)
     }
 
