@@ -161,9 +161,10 @@ Proved, for every input on which the code returns, and trusting Stet's store and
   kept readings are below saturation and give any rate, the use is at least the slowest fall among those rates,
   to the nearest 0.01. Which readings are kept, the median, what the aerators added and when a use is forgotten
   are only tested.
-- **An inflow.** It's mixed in by the formula above, rounded down to a millionth of a mg/L each minute. Raising
-  its oxygen never lowers any hour. A pen with none has one projection for each reading, which only its
-  aerators and its use move. That such a pen's mail is worded as before is only tested.
+- **An inflow.** It's mixed in by the formula above, rounded down to a millionth of a mg/L, except that no
+  minute ends above saturation. Raising its oxygen never lowers any hour. A pen with none has one projection
+  for each reading, which only its aerators and its use move. That such a pen's mail says nothing of an inflow
+  is only tested.
 - **Silence.** A pen whose readings are all over two hours old, by the whole minute, is never `ok`, and
   only a silent pen is `stale`. The rule for its mail holds one back only if the same crew was mailed
   in the last 12 hours, and saving a pen that isn't silent forgets that mail. Finding the silent pens
