@@ -134,65 +134,68 @@ crew gets a "no readings" mail, and another every 12 hours while that silence la
 
 ## What's proved, and what's only tested
 
-Proved, for every input on which the code returns, and trusting Stet's store and server libraries:
+Proved, for every input on which the code returns, and trusting Stet's store and server libraries. A reading
+*counts* if it's its probe's latest since sunrise, in a pen that has an evening. What's said of starting an
+aerator or changing an inflow holds for the readings so far, and not for what later ones will measure.
 
 - **What's saved.** The routes for a setup, an evening, a switch, a reading and a probe's removal save
-  only the values that they were given, in the pen that was named, and leave its other settings alone.
-  Besides those, they save what a reading's probe has measured, and when the running aerators changed. A
-  reading which is dated after the coming sunrise is brought back to now. A probe's reading doesn't
-  replace its later one, unless the clock has been set back to before that, and never drops another
-  probe's reading since sunrise. A pen with a reading from before sunrise has room for a new probe.
-  Reading the values from JSON, and that a valid request is saved at all, are only tested.
-- **The projection's inputs.** It's given the pen's own settings, and each of the readings that the pen
-  has as a probe's latest since sunrise, with its measured use. The time of sunrise, and which side of it
-  a reading falls on, are only tested.
+  the values that they were given, in the pen that was named, and leave its other settings alone. A reading
+  doesn't replace a later one from its probe, unless the clock has been set back to before that one. It never
+  drops another probe's reading since sunrise. A pen with a reading from before sunrise has room for a new
+  probe. Reading the values from JSON, and that a valid request is saved at all, are only tested.
+- **The projection's inputs.** It's given the pen's own settings, and each reading that counts, with its
+  probe's measured use. The time of sunrise, and which side of it a reading falls on, are only tested.
 - **Its range.** Projected oxygen is never negative, and never above saturation for the pen's
-  temperature. The value of saturation is only tested, against the published table, and so are the
-  rates of respiration and aeration.
-- **Warnings.** The hours run from the earliest reading to dawn with no gap, and each has the lowest
-  level of any reading's projection. There's a warning exactly when one is below the stress line, and
-  the crossing is the first. A dip at any projected minute is warned about, with a crossing no later
-  than the dip, and so is a reading below the line. If one reading would give a warning by itself, the
-  pen has one that's no later.
-- **A measured use.** A reading is projected by the greater of its measured use and the fish's in the last
-  12 hours before sunrise, and otherwise by the fish's. No hour is higher than by the fish's use alone, and
-  no warning is later or lost. In those hours, with no aerator running, each hour is at least as low as a
-  measured use above 0.00 would bring the reading, to a millionth of a mg/L a minute, whatever flows in. If the
-  kept readings are below saturation and give any rate, the use is at least the slowest fall among those rates,
-  to the nearest 0.01. Which readings are kept, the median, what the aerators added and when a use is forgotten
-  are only tested.
+  temperature. The value of saturation is only tested, against the published table. The rates of
+  respiration and aeration are only tested too.
+- **Warnings.** The hours run from the earliest reading that counts to dawn with no gap, and each has the
+  lowest level of any projection. There's a warning exactly when an hour is below the stress line, and the
+  crossing is the first such hour. If a reading that counts is below the line, or is projected to be at any
+  minute, the crossing begins no later than that. Other probes' readings never hide or delay a warning.
+- **A measured use.** A reading from the last 12 hours before sunrise is projected by the greater of its
+  measured use and the fish's. An earlier one is projected by the fish's, however fast the pen is falling.
+  Measuring never raises an hour, and never hides or delays a warning. With no aerator running, a reading from
+  those 12 hours is projected to fall at least as fast as a measured use above 0.00, whatever flows in, to
+  within a millionth of a mg/L a minute.
+- **Measuring.** A use that's worked out from readings below saturation is at least the slowest fall among
+  their rates, to the nearest 0.01. The rest is only tested: which readings are kept and give rates, the median,
+  what the aerators added, that the result becomes the probe's measured use, and when that's forgotten.
 - **An inflow.** It's mixed in by the formula above, rounded down to a millionth of a mg/L, except that no
   minute ends above saturation. Raising its oxygen never lowers any hour. A pen with none has one projection
   for each reading, which only its aerators and its use move. That such a pen's mail says nothing of an inflow
   is only tested.
-- **Silence.** A pen whose readings are all over two hours old, by the whole minute, is never `ok`, and
-  only a silent pen is `stale`. The rule for its mail holds one back only if the same crew was mailed
-  in the last 12 hours, and saving a pen that isn't silent forgets that mail. Finding the silent pens
-  that have fish, and mailing about them, are only tested.
+- **Silence.** A pen whose readings are all over two hours old is never `ok`, and only a silent pen is
+  `stale`. That goes by whole minutes on the server's clock, so setting the clock back can delay it. The rule
+  for a "no readings" mail holds one back only if the same crew had one in the last 12 hours, and saving a pen
+  that isn't silent forgets that mail. Finding the silent pens that have fish, and mailing about them, are
+  only tested.
 - **Aerators.** Switching one on never lowers any hour. Nor does adding one to the evening's list,
   though a new biomass or temperature that's sent with the list may.
 - **What's served.** A forecast is for the pen as it was saved when the request read it. The reply has
-  its hours and crossing unchanged, and `minimum_mg_l` is the lowest hour. Every change to a pen, by any
-  route, gives it a new revision. The cache is asked by that and by all of the projection's inputs, and
-  its JSON loses nothing. That the cache returns the answer for the key it's given is only tested, and so
-  are `probes` and `fish_use_mg_l_h`.
-- **A warning's mail.** Every change to a pen makes it due for a review. After a review that finds a
-  warning, the pen's last mail is to the present crew, about that night, with a crossing that's no later,
-  and no reading below the line is 1.00 or more under that mail's lowest. Unless it went in the hour
-  before the crossing or since, another review is due an hour before it or within 15 minutes. A review
-  only records a mail once it has queued a letter for each of the crew, and sending a letter only succeeds
-  if the relay took it. The rule for when to mail calls for one when the crossing has passed and a reading
-  is over an hour newer than the last. It keeps a night's mails 15 minutes apart, and two hours apart
-  while the running aerators are the same and the crossing is over an hour off, unless the crossing comes
-  nearer, the oxygen falls as above, the crew changes or the clock is set back. It holds a warning that
-  has come back for at most two hours after the last mail, or 15 minutes once a change to the running
-  aerators has been saved. That each mail starts that comparison afresh, that reviews run when they're due
-  and at each start, that a queued letter is tried until it goes, and what it says and who gets it, are
-  only tested.
+  the projection's hours and crossing, and `minimum_mg_l` is the lowest hour. After any change to a pen, the
+  cache is asked for a different entry. That it returns the entry that's asked for is only tested, and so are
+  `probes` and `fish_use_mg_l_h`.
+- **A warning's mail.** Every change to a pen makes it due for a *review*, which decides whether to mail. A mail
+  is only recorded once a letter is queued for each of the crew, and a letter is only done once the relay has
+  taken it. That reviews run when they're due and at each start, that a letter is tried until it goes, and what
+  it says and who gets it, are only tested. After a review that finds a warning:
+  - The pen's last mail is to the present crew, about that night, and gives a crossing that's no later.
+  - No reading that counts is both below the line and 1.00 or more under that mail's lowest.
+  - If that mail went over an hour before the crossing, another review is due by an hour before it, or
+    within 15 minutes.
+- **Repeating a warning's mail.** The rule for when to mail again is proved to do the following. That reviews
+  follow it, and keep track of whether the warning has cleared or the aerators have changed since the last
+  mail, is only tested.
+  - Once the crossing has passed, it mails for any reading that's taken over an hour after the last mail.
+  - It holds a warning that has come back for at most two hours after the last mail, or 15 minutes if the
+    running aerators have changed.
+  - It keeps a night's mails 15 minutes apart, or two hours while the running aerators are the same and the
+    crossing is over an hour off. The exceptions are a nearer crossing, a fall of 1.00 as above, another crew
+    and a clock that's set back.
 - **Access.** Every route needs a session or a key, except `/`, `/board`, `/board.js`, `/login` and
-  `/healthz`. A stranger who gets `/board` always gets the same login form. A reading is only saved
-  with its own pen's key, and with another pen's the change is refused in the same way whatever is
-  stored. Which other routes take a key, staff or just the manager is only tested.
+  `/healthz`. A stranger who asks for `/board` always gets the same login form. A reading is only saved
+  with its own pen's key, and another pen's key gets the same refusal whatever is stored. Which other routes
+  take a key, staff or just the manager is only tested.
 
 Also only tested:
 
