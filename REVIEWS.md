@@ -68,3 +68,68 @@ A safe pen is warned about, which teaches the crew to ignore the mail. Both belo
     the crew was mailed.
 12. **Stopping an aerator in a pen with an inflow brings a warning.** The flowing pen read 7.40 for two hours with
     3,000 g/h running. Switching that off at 22:00 gave a minimum of 2.92 and a mail, though its inflow alone holds 7.08.
+
+## 7 January 2027, a second review, at 527b42e
+
+Two more bugs were found. The code hasn't changed since the review above, so its findings stand and aren't repeated.
+
+### What was tried
+
+- The built program, against a relay written for the review that speaks SMTP with STARTTLS and a login. It refused,
+  deferred or was slow with one address in 15 ways, with up to 100 warned pens.
+- Data from three earlier releases, with mail still queued: an upgrade, a rollback, and the upgrade again. Nothing was
+  lost, each letter went once, and each rollback refused to start.
+- 200 random pens with no inflow, beside the release before inflows. Each forecast was the same, and so were the pens
+  that were mailed about.
+- Sunrise at 12 places, which was within four minutes of a separate formula, and both nights when Oslo's clocks change.
+- A change of manager, odd names and passwords, the board's login form and headers, a proxy's headers, and bad settings.
+- 288,000 readings with eight boards loading. None was refused, and a low one was then mailed at once.
+- In scenes that weren't committed: an aerator that fails, one on a timer, a morning's warning that stands all day,
+  and a restart with a new crew on a full disk.
+
+No real browser was used. Two scenes with a disk that hangs gave no usable answer, so that's still untried.
+
+### Bugs
+
+**1. One address that's refused with 530 holds up everyone's warnings.** The crew is Ann and Bo. The relay answers
+Ann's `RCPT` with `530 5.7.0 Authentication required`, as one may that only needs a login for outside addresses, and it
+takes Bo's mail at once. Give 20 pens a warning. After 400 s, post 2.00 in another pen, whose line is 5.
+
+- Right answer: Bo has each mail within seconds, as he does when Ann is refused with 450, 550 or 554. NOTES.md says
+  that the crew is mailed in time to act, and that a mail is tried about once a minute "even if the relay refuses the
+  address".
+- What it did: Bo's 20 mails took 6 minutes, and the one about 2.00 took over 4 more. Each of Ann's was tried about
+  every five minutes. With 60 pens, Bo's took 20 minutes, and the one about 2.00 hadn't come after 15. With four pens,
+  the delay was at most a minute. The board did say that mail was failing.
+
+**2. A manager who has left can't be removed.** Start with `MANAGER_NAME=mara`, and then again with `MANAGER_NAME=nils`.
+As Nils, send `DELETE /staff/:id` with Mara's id.
+
+- Right answer: 204, and Mara is shut out. README.md gives the manager that route, with no exception, and NOTES.md says
+  that only staff can see or change the farm.
+- What it did: 403 `outranked`. Mara could still log in and set up pens. She also got 403 for removing herself. No route
+  or setting ends her access, unless she hands over her password.
+
+### For the owner to decide
+
+Each of these follows from README.md or NOTES.md, and each was seen. Unless it says otherwise, the pen has 1,000 m³,
+a line of 5 and water at 20 °C, and sunrise is at 06:00.
+
+1. **If a strong aerator fails, there's no warning until the pen is below its line.** A pen with 5,000 kg and
+   10,000 g/h recorded as on read 7.73 for two hours. From 23:00 it fell by its fish's 1.50 an hour, as after a tripped
+   fuse, and was read every ten minutes. At 00:40, after 100 minutes of steady fall, it read 5.23 and was `ok` with a
+   minimum of 5.23. The first mail was at 00:50, at 4.98. The forecast still credits the aerator, and rule 10 only
+   covers pens with none running. With 3,000 kg and 3,000 g/h, the mail came about 40 minutes before the line.
+2. **Eight mails that the relay doesn't confirm stop all warnings for ten minutes.** The relay took Ann's mails without
+   confirming them, and confirmed Bo's at once. Of 20 warned pens, Bo had heard of 3 before the tenth minute, and of 12
+   after 21 minutes. A later mail about 2.00 hadn't come after 15. Nearly seven minutes in, the board showed no trouble.
+3. **An aerator that's switched every half hour stops all measuring.** A pond with 500 kg fell from 9.00 at 20:00 by 1.00
+   an hour. Left alone, it was mailed about at 20:45. With a 100 g/h aerator on a timer, recorded as README.md says,
+   it never had a measured use. The first mail was at 23:00, and it was `ok` at 23:15, 45 minutes before the line.
+4. **The morning's mail stands in for the evening's.** A pen with 2,000 kg and a line of 4.75 read 8.40 all day, and fell
+   by its fish's use from 18:05. The mail at 06:05 said "from 12:00", which didn't happen. From 18:05 the forecast gave
+   a crossing from 00:00, but the night crew's next mail was at 23:05.
+5. **A gateway whose clock steps back has its readings dropped.** After 8.40, a reading of 2.00 that was dated
+   55 minutes earlier got 204, and the pen stayed `ok`. Nothing shows that a probe's readings are being dropped.
+6. **An impossible reading counts as good water.** With 500 kg, a reading of 45.00, as from a broken probe or one that
+   sends percent of saturation, was projected from saturation and made the pen `ok`.
