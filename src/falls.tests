@@ -1,0 +1,94 @@
+// Pens that fall though their settings say they shouldn't, on the real server. The pen has 1,000 m³
+// and a line of 5, and the sun rises at 06:00.
+import server/scenarios { Checkpoint, TestClient, checkpoint, last_as_reply, start }
+import ./scenes { hour, north, read_at, record_evening, set_clock, switch }
+
+with scenarios
+
+// `extra` is the rest of the setup's JSON.
+fn with_pen(biomass_kg: Int, extra: Str, scene: fn(TestClient, TestClient)) {
+  scenes.with_evening_of(biomass_kg, (mara, gateway) => {
+    expect mara.put("/pens/north", "\{\"volume_m3\":1000,\"stress_line_mg_l\":5{extra}}").status()
+      == 200
+    scene(mara, gateway)
+  })
+}
+
+// The crossing, or else the status, then the minimum and what the first probe is projected by.
+fn summary(staff: TestClient) -> Text {
+  forecast = north(staff)
+  status = forecast.text_at("status")
+  headline = if status == "warning" { hour(forecast, "crossing") } else { status }
+  basis = forecast.text_at("probes.0.projected_by")
+  "{headline}, down to {forecast.json_at("minimum_mg_l")} by {basis}"
+}
+
+fn mails(since: Checkpoint) -> Int { scenes.count_mails(since, "Pen north: oxygen below") }
+
+// The paddle fails at 23:00, and stays recorded as on. This ends with a reading of 5.98 at 00:10.
+fn with_failed_paddle(scene: fn(TestClient, TestClient)) {
+  aerators = `[{"name":"paddle","oxygen_g_h":10000},{"name":"spare","oxygen_g_h":10000}]`
+  with_pen(5000, ",\"aerators\":{aerators}", (mara, gateway) => {
+    since = checkpoint()
+    _ = record_evening(mara, "north", 5000, ["paddle"])
+    for i in 0..20 {
+      clock_time = "{((21 + i / 6) % 24).zero_pad(2)}:{i % 6}0"
+      read_at(clock_time, gateway, "main", 7.73 - 0.25 * F64(max(i - 12, 0)))
+      expect north(mara).text_at("status") == "ok"
+    }
+
+    expect mails(since) == 0
+    scene(mara, gateway)
+  })
+}
+
+test "a pen whose aerator has failed is warned about before it's below its line" {
+  with_failed_paddle((mara, gateway) => {
+    since = checkpoint()
+    read_at("00:20", gateway, "main", 5.73)
+    expect summary(mara) == "00:20 to 01:00 at 4.93, down to 0.00 by fall" and mails(since) == 1
+    expect north(mara).json_at("probes.0.measured_use_mg_l_h") == "3.60"
+
+    before = north(mara).body
+    start([])
+    expect north(mara).body == before and mails(since) == 1
+  })
+}
+
+test "an aerator that's started after the reading acts on its fall, and the next has none" {
+  with_failed_paddle((mara, gateway) => {
+    read_at("00:20", gateway, "main", 5.73)
+    set_clock("00:25")
+    _ = switch(mara, "north", "spare", true)
+    expect summary(mara) == "ok, down to 5.63 by fall"
+    read_at("00:30", gateway, "main", 5.9)
+    expect summary(mara) == "ok, down to 5.90 by measured"
+  })
+}
+
+test "a pen whose inflow fails over 12 hours before sunrise is warned about" {
+  with_pen(10_000, `,"inflow":{"m3_h":1800,"oxygen_mg_l":8.8}`, (mara, gateway) => {
+    since = checkpoint()
+    for (clock_time, oxygen) in [("15:00", 8.4), ("15:30", 7.6), ("16:00", 6.8)] {
+      read_at(clock_time, gateway, "main", oxygen)
+    }
+
+    expect summary(mara) == "ok, down to 6.80 by fish" and mails(since) == 0
+    read_at("16:30", gateway, "main", 6.0)
+    expect summary(mara) == "17:00 to 18:00 at 3.60, down to 0.00 by fall" and mails(since) == 1
+  })
+}
+
+test "a fall is only projected if an hour of it ends below the line, and not just on it" {
+  with_pen(100, "", (mara, gateway) => {
+    is_below = each(false, true)
+    read_at("15:00", gateway, "main", if is_below { 6.99 } else { 7.0 })
+    read_at("16:00", gateway, "main", if is_below { 5.99 } else { 6.0 })
+    expect summary(mara)
+      == if is_below {
+        "16:00 to 17:00 at 4.99, down to 0.00 by fall"
+      } else {
+        "ok, down to 5.58 by fish"
+      }
+  })
+}
