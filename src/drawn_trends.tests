@@ -1,12 +1,13 @@
 // Drawn readings and settings, saved as the routes save them but with no server, so that there can
 // be enough of them to fill two hours.
 import ./minutes { Minute, moment_of }
-import ./pen { AeratorSetup, Evening, Name, Pen, Reading, Setup }
-import ./projection { Measured }
+import ./pen { AeratorSetup, AeratorSetups, Evening, Name, Pen, Reading, Setup }
+import ./projection { Forecast, Measured }
 import ./state as stored { State }
 import ./sun { Day }
 import ./trend_model { History, Pond, Seen }
-import ./water { Inflow, MgPerLiter }
+import ./trend
+import ./water { GramsPerHour, Inflow, MgPerLiter }
 
 type Probe = top | bottom
 type Few = Int where 0 <= it <= 3
@@ -199,8 +200,29 @@ fn expect_fall_to_go_on(
   usual_gap: Gap,
   fall: Fall,
 ) {
-  var pen = Pen(setup), at = 600
-  pen = pen.with_evening(Evening { biomass, temperature: 20, recorded_at: moment_of(0) }, [])
+  evening = Evening { biomass, temperature: 20, recorded_at: moment_of(0) }
+  (pen, last) =
+    after_steady_fall(Pen(setup).with_evening(evening, []), 600, before, gaps, usual_gap, fall)
+  for hour in forecast_at(last.at, pen).hours {
+    expect hour.oxygen.units <= max(last.oxygen.units - fall * (hour.until - last.at) / 5, 0)
+  }
+}
+
+fn forecast_at(now: Minute, pen: Pen) -> Forecast {
+  projection.project(pen.night(day_around(now)) else panic("it has a reading"))
+}
+
+// Has the pen read whatever is in `before`, and then fall from 9.00 for two hours or a little more.
+// Returns it with its last reading.
+fn after_steady_fall(
+  take pen: Pen,
+  start: Minute,
+  before: [(Gap, Measured)],
+  gaps: List<Gap>,
+  usual_gap: Gap,
+  fall: Fall,
+) -> (Pen, trend.Level) {
+  var at = start
   for (gap, oxygen) in before.first_items(6) {
     pen = with_level(pen, at, oxygen)
     at += gap * 5
@@ -216,7 +238,36 @@ fn expect_fall_to_go_on(
     pen = with_level(pen, at, MgPerLiter.units(level))
   }
 
-  for hour in projection.project(pen.night(day_around(at)) else panic("it has a reading")).hours {
-    expect hour.oxygen.units <= max(level - fall * (hour.until - at) / 5, 0)
+  (pen, trend.Level { at, oxygen: MgPerLiter.units(level) })
+}
+
+// From this long after sunrise, the readings end at least an hour before the next.
+type Start = Int where 0 <= it <= 840
+type WithinHour = Int where 0 <= it <= 59
+
+test "whatever its settings say, a pen that's falling to its line within the hour is warned about" (
+  rating: GramsPerHour?,
+  inflow: Inflow?,
+  biomass: u16,
+  start: Start,
+  before: List<(Gap, Measured)>,
+  gaps: List<Gap>,
+  usual_gap: Gap,
+  fall: RealFall,
+  minutes_left: WithinHour,
+) {
+  aerators: AeratorSetups = if rating is some(oxygen_g_h) {
+    [AeratorSetup { name: "a", oxygen_g_h }]
+  } else {
+    []
   }
+
+  setup = Setup { volume_m3: 1000, stress_line_mg_l: 3, aerators, inflow }
+  evening = Evening { biomass, temperature: 20, recorded_at: moment_of(0) }
+  (pen, last) =
+    after_steady_fall(Pen(setup).with_evening(evening, ["a"]), start, before, gaps, usual_gap, fall)
+
+  stress_line = MgPerLiter.units(last.oxygen.units - fall * minutes_left / 5)
+  expect forecast_at(last.at, Pen { ..pen, stress_line }).crossing is some(crossing)
+    and crossing.from <= last.at + minutes_left + 1
 }
