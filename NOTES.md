@@ -1,11 +1,10 @@
 # Notes
 
 ## Open question
-- Should an inflow offset a measured use? The ticket only speaks of the fish's. What a probe measures has the
-  inflow in it already, and mixing that in again would level off a fall that rule 10 says goes on. So for now a
-  measured use above 0.00 is also projected with no inflow, even if it's less than the fish's or an aerator is
-  running, and the lower projection counts. The cost is that a fall which the flow would have stopped can bring
-  a warning, and that poor water may count twice where the measured use is greater than the fish's.
+- Should a fall be warned about if it would only reach the line after sunrise? Rule 13 speaks of the next hour,
+  but a projection ends at sunrise, and by rule 2 only an hour before dawn brings a warning. So for now it isn't:
+  at 05:30, with sunrise at 06:00 and a line of 5, a reading of 5.80 with a fall of 1.20 is `ok`. The probe's
+  readings are then forgotten at sunrise, and it has no fall for 45 minutes.
 
 ## Rules that must always hold
 1. Projected oxygen is never negative, and never above saturation for the pen's temperature.
@@ -22,8 +21,11 @@
 10. In the last 12 hours before sunrise, readings that have fallen steadily for two hours, all below
     saturation and with no aerator running, are projected to go on falling at least that fast, to within
     0.01 mg/L an hour. Readings from before a pen's first evening wait for their probe's next.
-11. A pen with no inflow is forecast and mailed about exactly as it was before pens had inflows.
+11. Unless a reading's fall is projected, a pen with no inflow is forecast and mailed about exactly as it was
+    before pens had inflows.
 12. Raising the oxygen of a pen's inflow never lowers any hour.
+13. A reading whose fall would take it below the line within an hour, and by sunrise, brings a warning,
+    unless an aerator has been started since.
 
 ## Other rules
 - Setting a pen up again keeps its evening and readings, and each aerator that keeps its name stays
@@ -36,6 +38,11 @@
 - Setting, changing or removing an inflow changes no measured use, and is no change to the running aerators.
 - A use that's halfway between two hundredths is rounded up. A measured use is compared with the fish's
   before that's rounded, so `projected_by` can be `measured` where the two are shown as equal.
+- Whether an aerator was started since a reading goes by which was saved first, even within a minute or after
+  the clock is set back. Stopping one and starting it again counts, and giving it another rating doesn't.
+- Whether a fall is projected goes by the pen's present line, and by the reading as it was sent, even if that's
+  above saturation.
+- A reading that was saved by a release without falls has none.
 - Adding, removing, reordering or rating an aerator that's off is no change to the running aerators.
 - Whether the running aerators have changed since a mail goes by which came first, even within a minute.
   Starting one and stopping it again is a change.

@@ -80,6 +80,9 @@ moves a minute at a time:
 - **An inflow doesn't offset a measured use**, which has the flow's effect in it already. So in a pen with an
   inflow, a reading from those 12 hours whose measured use is above 0.00 is projected a second time, by that
   use and the aerators alone. Each hour is the lower of the two.
+- **A fall** counts at any time of day, since an aerator or an inflow may have failed. If it's above 0.00, and
+  the reading less one hour's fall is below the line, the reading is also projected by that fall alone: with no
+  fish, no inflow, and only the aerators that were started since. Each hour is the lowest of all the projections.
 - Nothing else adds oxygen: not algae or wind.
 
 Each probe is measured on its own, by whole minutes. Its last reading from each quarter hour on the UTC clock
@@ -89,16 +92,20 @@ A level above saturation counts as saturation. A reading gives no rate if a runn
 stopped, removed or given another rating in a later minute. The measured use is the median rate (the higher
 of a middle two), to the nearest 0.01 mg/L an hour and at least 0. With no rate or no evening it stays as it
 was, and no setting changes it. It's forgotten, with the kept readings, at sunrise or when the probe is removed.
+A reading's fall is worked out in the same way, but with nothing added for aerators. With no rate or no evening,
+that reading has no fall. No setting changes it.
 
 `probes` has each reading that's projected, in order of name: `probe`, `oxygen_mg_l`, `taken_at`,
-`measured_use_mg_l_h` (null until there is one) and `projected_by`, which is `measured` or `fish`. It's
-`measured` if that use takes the place of the fish's, or if the second projection is the lower in some hour.
+`measured_use_mg_l_h` (null until there is one) and `projected_by`, which is `fall`, `measured` or `fish`. It's
+`fall` if that projection is lower than the reading's others in some hour. Otherwise it's `measured` if that use
+takes the place of the fish's, or if the second projection is the lower in some hour.
 `fish_use_mg_l_h` is null with no evening.
 
 Each of `hours` is an hour on the UTC clock, cut short by the earliest reading or by sunrise, with the
 lowest level that any projection has in it. `crossing` is the first that's below the stress line, so
 start aerators before its `from`. The board and a warning's mail give each reading that counts, with
-both uses beside one that's projected by its measured use. They also give any inflow's two numbers.
+both uses beside one that's projected by its measured use. Beside one that's projected by its fall, they give
+that, and say to check the aerators and any inflow. They also give any inflow's two numbers.
 
 The crew is mailed as soon as a pen has a warning, and again:
 
@@ -125,6 +132,12 @@ crew gets a "no readings" mail, and another every 12 hours while that silence la
 - A measured use lags the water by about an hour.
 - A measured use never counts in a pen's favor, so a cage that the current keeps fresh needs an `inflow`.
   Without one it's projected by its fish's use, as if the water were still.
+- Since an inflow doesn't offset a measured use, a fall that the flow would have stopped can bring a warning.
+  Poor water may also count twice, where the measured use is greater than the fish's.
+- A fall takes 45 minutes of unchanged aerators to show, and as long after sunrise.
+- A sudden failure gives little notice, since a fall lags the water as a measured use does. A pen that falls
+  fast may be below its line first.
+- A pen that levels off near its line may be warned about, by the fall that brought it there.
 - A pen's first evening doesn't measure the readings before it. Each probe's next reading does.
 - The inflow is taken to be the same all night, so a tidal site should give its weakest flow.
 - Each probe in a pen needs its own name. Gateways that leave out `probe` share `main`, and replace each

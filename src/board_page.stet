@@ -115,8 +115,7 @@ fn describe(projected: Projected, status: Status) -> Html {
     "Forecast out of date: check the pen"
   }
 
-  readings: List<Html> =
-    night.samples.map(each => "<p>{forecasts.describe_sample(night, forecast, each)}</p>")
+  readings: List<Html> = forecasts.describe_samples(night, forecast).map(each => "<p>{each}</p>")
   """
     <p class="headline">{headline}</p>
     {readings}

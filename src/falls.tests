@@ -49,6 +49,13 @@ test "a pen whose aerator has failed is warned about before it's below its line"
     expect summary(mara) == "00:20 to 01:00 at 4.93, down to 0.00 by fall" and mails(since) == 1
     expect north(mara).json_at("probes.0.measured_use_mg_l_h") == "3.60"
 
+    for shown in [last_as_reply(since.outgoing_calls("MAIL")), mara.get("/board")] {
+      expect shown.contains(
+        "5.73 mg/L from main at 00:20 UTC, projected by its fall of 1.20 mg/L an hour."
+          + " Check the aerators and any inflow."
+      )
+    }
+
     before = north(mara).body
     start([])
     expect north(mara).body == before and mails(since) == 1

@@ -8,7 +8,7 @@ import server/verbs { Verbs }
 import ./farm
 import ./minutes { moment_of }
 import ./pen { Name, Pen }
-import ./projection { Forecast, Hour, Night, Sample }
+import ./projection { Basis, Forecast, Hour, Night, Sample }
 import ./state { State, database }
 import ./sun { Day }
 import ./water { Inflow, MgPerLiter }
@@ -111,12 +111,28 @@ pub fn all_outlooks() -> List<Outlook> {
   pens.map(((id, pen)) => outlook(id, pen, day, now))
 }
 
-// A reading, as the board and a warning's mail give it.
-pub fn describe_sample(night: Night, forecast: Forecast, sample: Sample) -> Text {
+// The readings that count, as the board and a warning's mail give them.
+pub fn describe_samples(night: Night, forecast: Forecast) -> List<Text> {
+  List.filled_by(
+    night.samples.size,
+    i => describe_sample(night, night.samples[i], forecast.bases[i]),
+  )
+}
+
+fn describe_sample(night: Night, sample: Sample, basis: Basis) -> Text {
   reading = "{sample.oxygen} mg/L from {sample.probe} at {farm.clock_time(sample.at)}"
-  measured = forecast.projected_use(night, sample) else return reading
-  fish = water.use_per_hour(night.biomass, night.respiration, night.volume, night.temperature)
-  "{reading}, projected by its measured use of {measured} mg/L an hour (the fish alone use {fish})"
+  match basis {
+    :fish => reading
+    :measured => {
+      measured = sample.measured_use else panic("it's projected by that")
+      fish = water.use_per_hour(night.biomass, night.respiration, night.volume, night.temperature)
+      "{reading}, projected by its measured use of {measured} mg/L an hour (the fish alone use {fish})"
+    }
+    :fall => {
+      fall = sample.fall else panic("it's projected by that")
+      "{reading}, projected by its fall of {fall.per_hour} mg/L an hour. Check the aerators and any inflow."
+    }
+  }
 }
 
 // An inflow, as the board and a warning's mail give it.
@@ -152,8 +168,6 @@ data ProbeView {
 }
 
 ProbeView is Json { writes_null = true }
-
-type Basis = measured | fish
 
 fn view(outlook: Outlook) -> ForecastView {
   claim result.pen == outlook.id and result.status == outlook.status()
@@ -192,18 +206,17 @@ fn view(outlook: Outlook) -> ForecastView {
 }
 
 fn probe_views(outlook: Outlook) -> List<ProbeView> {
-  Projected { night, forecast } = outlook.projected else return []
-  outlook.pen.readings_in(outlook.day).sorted_by(each => each.probe[..]).map(each => ProbeView {
-    probe: each.probe,
-    oxygen_mg_l: each.oxygen,
-    taken_at: each.taken_at,
-    measured_use_mg_l_h: each.trend.measured_use,
-    projected_by: if forecast.projected_use(night, each.sample()) is none {
-      :fish
-    } else {
-      :measured
-    },
+  bases = outlook.projected?.forecast.bases else return []
+  readings = outlook.pen.readings_in(outlook.day)  // in the order of the night's samples
+  views = List.filled_by(readings.size, i => ProbeView {
+    probe: readings[i].probe,
+    oxygen_mg_l: readings[i].oxygen,
+    taken_at: readings[i].taken_at,
+    measured_use_mg_l_h: readings[i].trend.measured_use,
+    projected_by: bases[i],
   })
+
+  views.sorted_by(each => each.probe[..])
 }
 
 spec fn shows_hour(shown: HourView, hour: Hour) -> Bool {

@@ -200,8 +200,7 @@ fn describe(id: Str, night: Night, forecast: Forecast, crossing: Hour) -> Text {
     "Aerators that are off: {idle.join(", ")}"
   }
 
-  readings =
-    night.samples.map(each => "Reading: {forecasts.describe_sample(night, forecast, each)}")
+  readings = forecasts.describe_samples(night, forecast).map(each => "Reading: {each}")
   inflow = night.inflow.map(found => "\n{forecasts.describe_inflow(found)}") else ""
 
   """

@@ -97,13 +97,17 @@ pub fn Pen.set_up(edit self, setup: Setup) {
   claim @has_setup(setup) and @evening == old @evening and @readings == old @readings
   claim @posted_at == old @posted_at and @aeration_changed_at == old @aeration_changed_at
   claim every aerator in @aerators {
-    aerator.on_since == (old @aerators).first_where(each => each.name == aerator.name)?.on_since
+    if (old @aerators).first_where(each => each.name == aerator.name) is some(before) {
+      aerator == Aerator { ..before, rating: aerator.rating }
+    } else {
+      aerator.on_since is none
+    }
   }
 
   new = Pen(setup)
   aerators = new.aerators.map(aerator => Aerator {
-    ..aerator,
-    on_since: @aerators.first_where(each => each.name == aerator.name)?.on_since,
+    ..(@aerators.first_where(each => each.name == aerator.name) else aerator),
+    rating: aerator.rating,
   })
 
   self = Pen {
@@ -160,10 +164,15 @@ pub fn Pen.switched(self, name: Str, on: Bool, now: Minute) -> Pen {
       } else {
         none
       },
+      revision: if before.name == name and on and before.on_since is none {
+        @revision
+      } else {
+        before.revision
+      },
     }
   }
 
-  aerators = @aerators.map(each => if each.name == name { switch(each, on, now) } else { each })
+  aerators = @aerators.map(each => if each.name == name { @switch(each, on, now) } else { each })
   Pen { ..self, aerators }
 }
 
@@ -178,16 +187,23 @@ pub fn Pen.with_evening(self, evening: Evening, running: [Name]) -> Pen {
       } else {
         none
       },
+      revision: if running.any(name => name == before.name) and before.on_since is none {
+        @revision
+      } else {
+        before.revision
+      },
     }
   }
 
   now = minutes.minute_of(evening.recorded_at)
-  aerators = @aerators.map(each => switch(each, running.any(name => name == each.name), now))
+  aerators = @aerators.map(each => @switch(each, running.any(name => name == each.name), now))
   Pen { ..self, evening, aerators }
 }
 
-fn switch(aerator: Aerator, on: Bool, now: Minute) -> Aerator {
-  Aerator { ..aerator, on_since: if on { aerator.on_since else now } else { none } }
+fn Pen.switch(self, aerator: Aerator, on: Bool, now: Minute) -> Aerator {
+  if not on { return Aerator { ..aerator, on_since: none } }
+  if aerator.on_since is not none { return aerator }
+  Aerator { ..aerator, on_since: now, revision: @revision }
 }
 
 pub const max_probes = 32
@@ -241,6 +257,7 @@ fn Pen.trend_after(self, reading: Reading, day: Day) -> Trend {
     temperature: evening.temperature,
     aeration: @aerators.sum(each => if each.on_since is none { 0 } else { each.rating }),
     steady_since: @steady_since(),
+    revision: @revision,
   })
 
   last.trend.after(last.level(), reading.level(), day.began, conditions)
@@ -368,12 +385,13 @@ pub fn Pen.night(self, day: Day) -> Night? {
   }
 }
 
-pub fn Reading.sample(self) -> Sample {
+fn Reading.sample(self) -> Sample {
   Sample {
     probe: @probe,
     at: minutes.minute_of(@taken_at),
     oxygen: @oxygen,
     measured_use: @trend.measured_use,
+    fall: @trend.fall,
   }
 }
 
@@ -381,6 +399,7 @@ spec fn is_sample_of(sample: Sample, reading: Reading) -> Bool {
   sample.probe == reading.probe
     and sample.oxygen == reading.oxygen
     and sample.measured_use == reading.trend.measured_use
+    and sample.fall == reading.trend.fall
     and sample.at == reading.taken_at.seconds() / 60
 }
 

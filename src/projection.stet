@@ -12,14 +12,25 @@ pub type Measured = MgPerLiter where 0 <= it <= 50
 pub type StressLine = MgPerLiter where 0 < it <= 20
 
 // An aerator only counts from when it was switched on. Otherwise one that was started late would
-// seem to undo the hours before.
-pub data Aerator { name: Text, rating: GramsPerHour, on_since: Minute? }
+// seem to undo the hours before. `revision` is the pen's when that was done.
+pub data Aerator { name: Text, rating: GramsPerHour, on_since: Minute?, revision: Int = 0 }
 
 pub const max_aerators = 32
 pub type Aerators = List<Aerator> where it.size <= max_aerators
 
+// How fast a probe's readings were falling, with nothing added for aerators. `revision` is the
+// pen's when that was worked out. It tells which aerators were started later, even within a minute
+// or after the clock is set back.
+pub data Fall { per_hour: UsePerHour, revision: Int }
+
 // A reading that counts, the minute that it's projected from, and what its probe has measured.
-pub data Sample { probe: Text, at: Minute, oxygen: Measured, measured_use: UsePerHour? = none }
+pub data Sample {
+  probe: Text,
+  at: Minute,
+  oxygen: Measured,
+  measured_use: UsePerHour? = none,
+  fall: Fall? = none,
+}
 
 // All that a forecast depends on.
 pub data Night {
@@ -64,14 +75,11 @@ fn Night.overriding_use(self, sample: Sample) -> UsePerHour? {
 // `oxygen` is the lowest level in it, rounded down.
 pub data Hour { from: Minute, until: Minute, oxygen: MgPerLiter }
 
-// `falling` names each probe whose measured fall is lower, in some hour, than its projection with
-// the inflow.
-pub data Forecast { hours: List<Hour>, crossing: Hour?, falling: List<Text> = [] }
+// What a reading is projected by.
+pub type Basis = fish | measured | fall
 
-// Returns the sample's measured use, if it's projected by that and not just by the fish's.
-pub fn Forecast.projected_use(self, night: Night, sample: Sample) -> UsePerHour? {
-  if @falling.has(sample.probe) { sample.measured_use } else { night.overriding_use(sample) }
-}
+// `bases` has one for each of the night's samples, in their order.
+pub data Forecast { hours: List<Hour>, crossing: Hour?, bases: List<Basis> = [] }
 
 pub fn Forecast.minimum(self) -> MgPerLiter {
   claim @hours.any(hour => hour.oxygen == result) and @hours.all(hour => hour.oxygen >= result)
@@ -146,12 +154,11 @@ pub fn project(night: Night) -> Forecast {
   }
 
   crossing = hours.first_where(hour => hour.oxygen < night.stress_line)
-  falling = courses.filter(each => each.is_falling).map(each => each.probe)
-  Forecast { crossing, hours, falling }
+  Forecast { crossing, hours, bases: courses.map(each => each.basis) }
 }
 
 // The lowest level in each hour of one sample's own projection.
-data Course { probe: Text, levels: List<MgPerLiter>, is_falling: Bool = false }
+data Course { levels: List<MgPerLiter>, basis: Basis }
 
 fn lowest_hours(night: Night, courses: [Course]) -> List<Hour> {
   proved require courses.size == night.samples.size
@@ -207,11 +214,30 @@ fn course_from(night: Night, sample: Sample) -> Course {
   claim is_course(result.levels, night, sample)
 
   hours = project_hours(rates_of(night, sample), night.aerators, sample.at, night.dawn)
-  levels = hours.map(hour => hour.oxygen)
-  rates = measured_rates(night, sample) else return Course { probe: sample.probe, levels }
-  measured = project_hours(rates, night.aerators, sample.at, night.dawn)
-  lower = List.filled_by(levels.size, i => min(levels[i], measured[i].oxygen))
-  Course { probe: sample.probe, is_falling: lower != levels, levels: lower }
+  var course = Course {
+    levels: hours.map(hour => hour.oxygen),
+    basis: if night.overriding_use(sample) is none { :fish } else { :measured },
+  }
+
+  if measured_rates(night, sample) is some(rates) {
+    course =
+      course.lowered_to(project_hours(rates, night.aerators, sample.at, night.dawn), :measured)
+  }
+
+  if fall_rates(night, sample) is some(rates) {
+    started = started_since(night.aerators, sample)
+    course = course.lowered_to(project_hours(rates, started, sample.at, night.dawn), :fall)
+  }
+
+  course
+}
+
+// Takes in another projection of the same sample, and its basis too if it's lower in some hour.
+fn Course.lowered_to(self, hours: [Hour], basis: Basis) -> Course {
+  require hours.size == @levels.size
+
+  levels = List.filled_by(@levels.size, i => min(@levels[i], hours[i].oxygen))
+  Course { basis: if levels == @levels { @basis } else { basis }, levels }
 }
 
 // A night's inputs in the projection's own units.
@@ -267,6 +293,35 @@ fn measured_rates(night: Night, sample: Sample) -> Rates? {
   measured = try night.timely_use(sample)
   if night.inflow is none or measured == 0 { return none }
   Rates { ..rates_of(night, sample), used: water.per_minute(measured), inflow: none }
+}
+
+// The other projections trust the settings, and readings can't say whether an aerator or an inflow
+// has failed. So a reading that's within an hour of the line is also projected by its fall alone.
+fn fall_rates(night: Night, sample: Sample) -> Rates? {
+  claim result
+    == if sample.fall is some(fall)
+        and fall.per_hour > 0
+        and sample.oxygen.units - fall.per_hour.units < night.stress_line.units {
+          Rates {
+            ..rates_of(night, sample),
+            used: fall.per_hour.units * ng_per_hundredth / 60,
+            inflow: none,
+          }
+        } else {
+          none
+        }
+
+  per_hour = try sample.fall?.per_hour
+  if per_hour == 0 or sample.oxygen - per_hour >= night.stress_line { return none }
+  Rates { ..rates_of(night, sample), used: water.per_minute(per_hour), inflow: none }
+}
+
+// A fall has the effect of the aerators that were running in it already, so those count as off.
+fn started_since(aerators: Aerators, sample: Sample) -> Aerators {
+  aerators.map(each => {
+    is_new = sample.fall is some(fall) and each.revision > fall.revision
+    Aerator { ..each, on_since: if is_new { each.on_since } else { none } }
+  })
 }
 
 fn project_hours(rates: Rates, aerators: Aerators, start: Minute, dawn: Minute) -> List<Hour> {

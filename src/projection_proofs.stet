@@ -267,16 +267,38 @@ spec fn has_lowest_level(hour: Hour, rates: Rates, aerators: [Aerator], start: I
 // The lowest level that one sample's projection has in an hour on the clock, in hundredths.
 spec fn own_level(night: Night, sample: Sample, clock_hour: Int) -> Int {
   (from, until) = (max(clock_hour * 60, sample.at), min(clock_hour * 60 + 60, night.dawn))
-  lowest = lowest_between(rates_of(night, sample), night.aerators, sample.at, from, until)
-  rates = measured_rates(night, sample) else return lowest / ng_per_hundredth
-  min(lowest, lowest_between(rates, night.aerators, sample.at, from, until)) / ng_per_hundredth
+  first = lowest_between(rates_of(night, sample), night.aerators, sample.at, from, until)
+  by_use = if measured_rates(night, sample) is some(rates) {
+    lowest_between(rates, night.aerators, sample.at, from, until)
+  } else {
+    first
+  }
+
+  by_fall = if fall_rates(night, sample) is some(rates) {
+    lowest_between(rates, started_since(night.aerators, sample), sample.at, from, until)
+  } else {
+    first
+  }
+
+  min(first, min(by_use, by_fall)) / ng_per_hundredth
 }
 
-// The level of one sample's projection at a minute, or the lower if it has two.
+// The level of one sample's projection at a minute, or the lowest if it has several.
 spec fn own_level_at(night: Night, sample: Sample, minute: Int) -> Int {
-  level = level_at(rates_of(night, sample), night.aerators, sample.at, minute)
-  rates = measured_rates(night, sample) else return level
-  min(level, level_at(rates, night.aerators, sample.at, minute))
+  first = level_at(rates_of(night, sample), night.aerators, sample.at, minute)
+  by_use = if measured_rates(night, sample) is some(rates) {
+    level_at(rates, night.aerators, sample.at, minute)
+  } else {
+    first
+  }
+
+  by_fall = if fall_rates(night, sample) is some(rates) {
+    level_at(rates, started_since(night.aerators, sample), sample.at, minute)
+  } else {
+    first
+  }
+
+  min(first, min(by_use, by_fall))
 }
 
 spec fn is_course(levels: [MgPerLiter], night: Night, sample: Sample) -> Bool {

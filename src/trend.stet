@@ -1,20 +1,23 @@
 // Measures how fast oxygen is being used around one probe, from its last two hours of readings.
 import ./minutes { Minute }
-import ./projection { Measured }
+import ./projection { Fall, Measured }
 import ./water { Celsius, CubicMeters, MgPerLiter, UsePerHour, ng_per_hundredth }
 
 // A reading, as it's kept for measuring.
 pub data Level { at: Minute, oxygen: Measured }
 
 // What a probe's readings have shown so far. `earlier` is those that are kept besides its latest.
-pub data Trend { earlier: List<Level> = [], measured_use: UsePerHour? = none }
+// A measured use stands until there's another, but a fall is the latest reading's alone.
+pub data Trend { earlier: List<Level> = [], measured_use: UsePerHour? = none, fall: Fall? = none }
 
 // `aeration` is the running aerators' total rating, which has stood since `steady_since`.
+// `revision` is the pen's.
 pub data Conditions {
   volume: CubicMeters,
   temperature: Celsius,
   aeration: Int,
   steady_since: Minute,
+  revision: Int,
 }
 
 const longest_span = 120
@@ -33,8 +36,14 @@ pub fn Trend.after(
     each.at / 15 < latest.at / 15 and each.at >= max(sunrise, latest.at - longest_span)
   })
 
-  found = if conditions is some(known) { measure(earlier + [latest], known) } else { none }
-  Trend { earlier, measured_use: found else @measured_use }
+  known = conditions else return Trend { earlier, measured_use: @measured_use, fall: none }
+  kept = earlier + [latest]
+  fall = measure(kept, Conditions { ..known, aeration: 0 })
+  Trend {
+    earlier,
+    measured_use: measure(kept, known) else @measured_use,
+    fall: fall.map(per_hour => Fall { per_hour, revision: known.revision }),
+  }
 }
 
 // The median rate, so that one stray reading can't move it far.

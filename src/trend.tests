@@ -1,4 +1,10 @@
-const still = Conditions { volume: 1000, temperature: 20, aeration: 0, steady_since: 0 }
+const still = Conditions {
+  volume: 1000,
+  temperature: 20,
+  aeration: 0,
+  steady_since: 0,
+  revision: 0,
+}
 
 fn use_of(levels: [(Minute, Measured)], conditions: Conditions = still) -> UsePerHour? {
   measure(levels.map(((at, oxygen)) => Level { at, oxygen }), conditions)
