@@ -5,7 +5,7 @@ import ./pen { AeratorSetup, AeratorSetups, Evening, Name, Pen, Reading, Setup }
 import ./projection { Forecast, Measured }
 import ./state as stored { State }
 import ./sun { Day }
-import ./trend_model { History, Pond, Seen }
+import ./trend_model { History, Pond, Seen, rounds_to }
 import ./trend
 import ./water { GramsPerHour, Inflow, MgPerLiter }
 
@@ -130,11 +130,12 @@ fn Model.change(edit self, edit state: State, setting: Setting) {
 fn Model.check(self, pen: Pen) {
   for reading in pen.readings_in(day_around(@now)) {
     history = @histories.get(Probe.from_name(reading.probe) else panic("it was drawn"))
-    expect history?.rounds_to(reading.trend.measured_use) == true
+    expect rounds_to(history?.use, reading.trend.measured_use)
+    expect rounds_to(history?.fall, reading.trend.fall?.per_hour)
   }
 }
 
-test "whatever is sent, each probe's measured use is the model's" (
+test "whatever is sent, each probe's measured use and fall are the model's" (
   steps: List<Step>,
   has_evening: Bool,
 ) {

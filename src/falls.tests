@@ -6,10 +6,14 @@ import ./scenes { hour, north, read_at, record_evening, set_clock, switch }
 with scenarios
 
 // `extra` is the rest of the setup's JSON.
+fn set_up(manager: TestClient, extra: Str) {
+  body = "\{\"volume_m3\":1000,\"stress_line_mg_l\":5{extra}}"
+  expect manager.put("/pens/north", body).status() == 200
+}
+
 fn with_pen(biomass_kg: Int, extra: Str, scene: fn(TestClient, TestClient)) {
   scenes.with_evening_of(biomass_kg, (mara, gateway) => {
-    expect mara.put("/pens/north", "\{\"volume_m3\":1000,\"stress_line_mg_l\":5{extra}}").status()
-      == 200
+    set_up(mara, extra)
     scene(mara, gateway)
   })
 }
@@ -25,10 +29,12 @@ fn summary(staff: TestClient) -> Text {
 
 fn mails(since: Checkpoint) -> Int { scenes.count_mails(since, "Pen north: oxygen below") }
 
+const two_aerators =
+  `,"aerators":[{"name":"paddle","oxygen_g_h":10000},{"name":"spare","oxygen_g_h":10000}]`
+
 // The paddle fails at 23:00, and stays recorded as on. This ends with a reading of 5.98 at 00:10.
 fn with_failed_paddle(scene: fn(TestClient, TestClient)) {
-  aerators = `[{"name":"paddle","oxygen_g_h":10000},{"name":"spare","oxygen_g_h":10000}]`
-  with_pen(5000, ",\"aerators\":{aerators}", (mara, gateway) => {
+  with_pen(5000, two_aerators, (mara, gateway) => {
     since = checkpoint()
     _ = record_evening(mara, "north", 5000, ["paddle"])
     for i in 0..20 {
@@ -97,5 +103,50 @@ test "a fall is only projected if an hour of it ends below the line, and not jus
       } else {
         "ok, down to 5.58 by fish"
       }
+  })
+}
+
+test "a start counts in the reading's own minute, after the clock is set back, and as a restart" {
+  with_failed_paddle((mara, gateway) => {
+    read_at("00:20", gateway, "main", 5.73)
+    if each(false, true) { set_clock("00:10") }
+    aerator = each("spare", "paddle")
+    _ = switch(mara, "north", aerator, false)
+    _ = if each(false, true) {
+      switch(mara, "north", aerator, true)
+    } else {
+      record_evening(mara, "north", 5000, ["paddle", aerator])
+    }
+
+    expect summary(mara).starts_with("ok")
+    set_up(mara, two_aerators)
+    expect summary(mara).starts_with("ok")
+    _ = switch(mara, "north", aerator, false)
+    expect north(mara).text_at("status") == "warning"
+  })
+}
+
+test "no setting that starts no aerator clears a fall's warning, and nor does another probe" {
+  with_failed_paddle((mara, gateway) => {
+    read_at("00:20", gateway, "main", 5.73)
+    _ = switch(mara, "north", "paddle", true)
+    _ = record_evening(mara, "north", 0, ["paddle"])
+    setup = `{"volume_m3":10,"stress_line_mg_l":5,"inflow":{"m3_h":9000,"oxygen_mg_l":9},`
+      + `"aerators":[{"name":"paddle","oxygen_g_h":90000}]}`
+    expect mara.put("/pens/north", setup).status() == 200
+    read_at("00:21", gateway, "another", 9.0)
+    expect summary(mara) == "00:20 to 01:00 at 4.93, down to 0.00 by fish"
+    expect north(mara).text_at("probes.1.projected_by") == "fall"
+  })
+}
+
+test "a fall goes by the pen's present line, and isn't kept for a reading with no rate" {
+  with_pen(100, "", (mara, gateway) => {
+    read_at("10:00", gateway, "main", 7.0)
+    read_at("11:00", gateway, "main", 6.0)
+    _ = mara.put("/pens/north", `{"volume_m3":1000,"stress_line_mg_l":5.01}`)
+    expect summary(mara) == "11:00 to 12:00 at 5.00, down to 0.00 by fall"
+    read_at("13:01", gateway, "main", 5.9)
+    expect summary(mara) == "ok, down to 5.39 by fish"
   })
 }

@@ -5,10 +5,10 @@ import server/scenarios {
   Checkpoint, Reply, TestClient, checkpoint, move_clock, power_loss, set_peer, start, wait,
 }
 import ./minutes { Minute, moment_of }
-import ./projection { Aerator, Forecast, Hour, Night, Sample }
+import ./projection { Aerator, Fall, Forecast, Hour, Night, Sample }
 import ./scenes
 import ./sun { Day, Place }
-import ./trend_model { History, Pond, Seen }
+import ./trend_model { History, Pond, Seen, rounds_to }
 import ./water { Inflow, MgPerLiter }
 
 with scenarios
@@ -73,6 +73,7 @@ data Model {
   paddle_on_since: Minute? = none,
   switched_at: Minute = 0,
   readings: List<Sent> = [],
+  read_before_start: Set<Probe> = Set(),  // those with no new reading since the paddle was started
   histories: Map<Probe, History> = Map(),
   // as shown, once they've been checked against the histories
   uses: Map<Probe, MgPerLiter> = Map(),
@@ -148,12 +149,14 @@ fn Model.set_paddle(edit self, on: Bool) {
   @heard = @heard.map(heard => Heard { ..heard, was_switched: true })
   @paddle_on_since = if on { now() } else { none }
   @switched_at = now()
+  @read_before_start = Set.of(Probe.all)
 }
 
 fn Model.measure(edit self, sent: Sent) {
   own = @readings.filter(each => each.probe == sent.probe)
   if own.any(each => (each.at, -each.oxygen) >= (sent.at, -sent.oxygen)) { return }
 
+  _ = @read_before_start.swap_remove(sent.probe)
   aeration = if @paddle_on_since is none { 0 } else { 2000 }
   pond = Pond { volume: @volume, temperature: @temperature, aeration, changed_at: @switched_at }
   sunrise = @today().began
@@ -167,7 +170,7 @@ fn Model.check_uses(edit self, shown: Reply) {
   @uses.clear()
   for i, reading in counted {
     use = MgPerLiter.read(shown.json_at("probes.{i}.measured_use_mg_l_h"))
-    expect @histories.get(reading.probe)?.rounds_to(use) == true
+    expect rounds_to(@histories.get(reading.probe)?.use, use)
     if use is some(found) { @uses[reading.probe] = found }
   }
 }
@@ -198,6 +201,12 @@ fn Model.forecast(self) -> Forecast? {
 }
 
 fn Model.project_alone(self, reading: Sent) -> Forecast {
+  // No reply gives a fall, so this rounds the model's. Halfway goes up, however its float came out.
+  fall = @histories.get(reading.probe)?.fall.map(exact => Fall {
+    per_hour: MgPerLiter.from_float(exact + 1e-9, :half_even) else panic("it's a few mg/L"),
+    revision: if @read_before_start.has(reading.probe) { 0 } else { 2 },
+  })
+
   projection.project(Night {
     samples: [
       Sample {
@@ -205,6 +214,7 @@ fn Model.project_alone(self, reading: Sent) -> Forecast {
         at: reading.at,
         oxygen: reading.oxygen,
         measured_use: @uses.get(reading.probe),
+        fall,
       },
     ],
     dawn: @today().dawn,
@@ -213,7 +223,7 @@ fn Model.project_alone(self, reading: Sent) -> Forecast {
     respiration: @respiration,
     volume: @volume,
     stress_line: @stress_line,
-    aerators: [Aerator { name: "paddle", rating: 2000, on_since: @paddle_on_since }],
+    aerators: [Aerator { name: "paddle", rating: 2000, on_since: @paddle_on_since, revision: 1 }],
     inflow: @inflow,
   })
 }
@@ -423,5 +433,26 @@ test "a night with an inflow that comes, sours and goes while the readings fall"
     Step { ..step, action: :reading(:top, 0, false) },
     step,
     Step { ..step, action: :setup(1, 3, 5, none) },
+  ])
+}
+
+test "a night when the paddle fails, and is stopped and started again" {
+  step = Step {
+    pen: :north,
+    action: :switch(true),
+    trouble: each(:calm, :power_failure, :mail_outage),
+    restart: none,
+    pause: :hour,
+  }
+
+  play([
+    Step { ..step, action: :setup(0, 5, 0, Flow { amount: 5, oxygen: 0 }) },
+    step,
+    Step { ..step, action: :reading(:top, 1, false) },
+    Step { ..step, action: :reading(:top, 3, false), pause: :short },
+    Step { ..step, action: :switch(false), pause: :moment },
+    Step { ..step, pause: :short },
+    Step { ..step, action: :reading(:top, 3, false) },
+    Step { ..step, action: :reading(:top, 4, false) },
   ])
 }

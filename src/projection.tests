@@ -212,11 +212,67 @@ test "a projection with an inflow follows the plain model" (
   }
 }
 
+test "each hour is the lower of a reading's other projections and the plain model of its fall" (
+  biomass: Small,
+  running: Small,
+  started: Small?,
+  reading: Hundredths,
+  use: Hundredths?,
+  fall: Hundredths,
+  inflow: Inflow?,
+  is_daytime: Bool,
+) {
+  sample = Sample {
+    ..one(MgPerLiter.units(480 + reading))[0],
+    measured_use: use.map(units => MgPerLiter.units(units)),
+  }
+
+  new: Aerators = if started is some(rating) {
+    [Aerator { name: "new", rating, on_since: at_20_00, revision: 3 }]
+  } else {
+    []
+  }
+
+  without = Night {
+    ..calm,
+    samples: [sample],
+    dawn: at_06_30 + if is_daytime { 600 } else { 0 },
+    biomass,
+    aerators: new + [Aerator { name: "old", rating: running * 5, on_since: 0, revision: 1 }],
+    inflow,
+  }
+
+  falling = Sample { ..sample, fall: Fall { per_hour: MgPerLiter.units(fall), revision: 2 } }
+  (before, after) = (project(without), project(Night { ..without, samples: [falling] }))
+  if fall == 0 or 480 + reading - fall >= 500 {
+    expect after == before
+    return
+  }
+
+  course = modeled(Night { ..without, aerators: new }, F64(fall) / 100.0, none)
+  for i, hour in after.hours {
+    var exact = F64(before.hours[i].oxygen)
+    for minute in hour.from..=hour.until { exact = min(exact, course[minute - at_20_00]) }
+    expect exact - 0.012 <= F64(hour.oxygen) <= exact + 0.002
+  }
+
+  expect after.bases == if after.hours == before.hours { before.bases } else { [:fall] }
+}
+
+test "a fall that would only reach the line after dawn brings no warning" {
+  sample = Sample { ..one(5.8)[0], fall: Fall { per_hour: 1.2, revision: 0 } }
+  night = Night { ..calm, samples: [sample] }
+  expect project(Night { ..night, dawn: at_20_00 + 40 }).crossing is none
+  expect project(Night { ..night, dawn: at_20_00 + 41 }).crossing is not none
+}
+
 test "the largest night doesn't overflow" {
-  aerators = List.filled(max_aerators, Aerator { name: "a", rating: 1_000_000, on_since: 0 })
+  aerators =
+    List.filled(max_aerators, Aerator { name: "a", rating: 1_000_000, on_since: 0, revision: 1 })
+  fall = each<Fall?>(none, Fall { per_hour: 2_400_000_000, revision: 0 })
   night = Night {
     ..calm,
-    samples: [Sample { ..one(0)[0], measured_use: each<UsePerHour?>(none, 2_400_000_000) }],
+    samples: [Sample { ..one(0)[0], measured_use: each<UsePerHour?>(none, 2_400_000_000), fall }],
     temperature: each(-2, 40),
     biomass: each(0, 100_000_000),
     respiration: 5_000,

@@ -6,18 +6,20 @@ pub data Seen { at: Int, oxygen: F64 }
 // `aeration` is the running aerators' total, and `changed_at` the minute when they last changed.
 pub data Pond { volume: Int, temperature: Int, aeration: Int, changed_at: Int }
 
-// `seen` is each reading that has been a probe's latest, in order, and `use` isn't rounded.
-pub data History { seen: List<Seen> = [], use: F64? = none }
+// `seen` is each reading that has been a probe's latest, in order, and `use` and `fall` aren't
+// rounded.
+pub data History { seen: List<Seen> = [], use: F64? = none, fall: F64? = none }
 
 // Takes a new latest reading. `pond` is none if there's no evening.
 pub fn History.add(edit self, latest: Seen, sunrise: Int, pond: Pond?) {
   @seen.retain(each => each.at >= sunrise)
   if @seen.is_empty() { @use = none }
   @seen.push(latest)
+  @fall = none
   Pond { volume, temperature, aeration, changed_at } = pond else return
   saturation = F64(water.saturation(water.Degrees(temperature)))
 
-  var usable = List<Seen>(), rates = List<F64>()
+  var usable = List<Seen>(), rates = List<F64>(), falls = List<F64>()
   for i, each in @seen {
     is_last_of_quarter = not @seen[i + 1..].any(later => later.at / 15 == each.at / 15)
     is_kept = is_last_of_quarter and each.at >= sunrise and latest.at - each.at <= 120
@@ -29,18 +31,22 @@ pub fn History.add(edit self, latest: Seen, sunrise: Int, pond: Pond?) {
   for i, first in usable {
     for second in usable[i..].filter(each => each.at - first.at >= 45) {
       fall = (first.oxygen - second.oxygen) / (F64(second.at - first.at) / 60.0)
+      falls.push(fall)
       gap = saturation - (first.oxygen + second.oxygen) / 2.0
       rates.push(fall + F64(aeration) / F64(volume) * gap / 9.09 * 1.024.powi(temperature - 20))
     }
   }
 
-  rates.sort_by(rate => -rate)
-  if not rates.is_empty() { @use = max(rates[(rates.size - 1) / 2], 0.0) }
+  if rates.is_empty() { return }
+  @use = max(median(rates), 0.0)
+  @fall = max(median(falls), 0.0)
 }
 
-// Whether this is the use to the nearest 0.01. One that's halfway may go either way, since the
-// model's floats can't tell.
-pub fn History.rounds_to(self, shown: MgPerLiter?) -> Bool {
-  exact = @use else return shown is none
+fn median(rates: [F64]) -> F64 { rates.sorted_by(rate => -rate)[(rates.size - 1) / 2] }
+
+// Whether `shown` is the modeled rate to the nearest 0.01. One that's halfway may go either way,
+// since the model's floats can't tell.
+pub fn rounds_to(modeled: F64?, shown: MgPerLiter?) -> Bool {
+  exact = modeled else return shown is none
   shown is some(rounded) and (F64(rounded) - exact).abs() <= 0.005_002
 }
