@@ -314,3 +314,34 @@ test "below the line, the crew is mailed just when the oxygen is 1 mg/L worse th
     }
   })
 }
+
+// Gives a new pen 2,000 kg and a reading.
+fn add_warned_pen(manager: TestClient, id: Str, oxygen: F64) {
+  scenes.set_up_pen(manager, id)
+  _ = record_evening(manager, id, 2000)
+  _ = post_reading(scenes.with_key(scenes.new_key(manager, id)), id, oxygen)
+}
+
+fn mails_to(person: Str, since: Checkpoint) -> Int {
+  since.outgoing_calls("MAIL {person}@farm.example").size
+}
+
+test "a relay that wants a login for one address holds up nobody else's warnings" {
+  scenes.with_evening_of(0, (mara, _) => {
+    refuse_ann(530)
+    since = checkpoint()
+    for number in 1..=20 { add_warned_pen(mara, "pen-{number}", 8.0) }
+    wait(10s)
+    expect mails_to("bo", since) == 20
+
+    wait(6m)
+    add_warned_pen(mara, "low", 2.0)
+    wait(10s)
+    expect mails_to("bo", since) == 21 and mails_to("ann", since) == 0
+    expect mara.get("/board").contains("couldn't be mailed")
+
+    set_peer("smtp", :ok)
+    wait(2m)
+    expect mails_to("ann", since) == 21 and mails_to("bo", since) == 21
+  })
+}
