@@ -316,10 +316,12 @@ test "below the line, the crew is mailed just when the oxygen is 1 mg/L worse th
 }
 
 // Gives a new pen 2,000 kg and a reading.
-fn add_warned_pen(manager: TestClient, id: Str, oxygen: F64) {
+fn add_warned_pen(manager: TestClient, id: Str, oxygen: F64, late_by: Duration = 0s) {
   scenes.set_up_pen(manager, id)
   _ = record_evening(manager, id, 2000)
-  _ = post_reading(scenes.with_key(scenes.new_key(manager, id)), id, oxygen)
+  taken_at = Moment.from_ms(checkpoint().at) - late_by
+  body = json.object().put("oxygen_mg_l", oxygen).put("taken_at", taken_at)
+  _ = scenes.with_key(scenes.new_key(manager, id)).post("/pens/{id}/readings", body.finish())
 }
 
 fn mails_to(person: Str, since: Checkpoint) -> Int {
@@ -343,5 +345,24 @@ test "a relay that wants a login for one address holds up nobody else's warnings
     set_peer("smtp", :ok)
     wait(2m)
     expect mails_to("ann", since) == 21 and mails_to("bo", since) == 21
+  })
+}
+
+test "whatever code one address is refused with, the other has both kinds of mail within seconds" {
+  set_time_limit(2m)
+  scenes.with_evening_of(0, (mara, _) => {
+    for code in 400..=599 {
+      refuse_ann(code)
+
+      // The second pen's mail follows Ann's refusals. Each pen is both warned about and silent.
+      for id in ["first", "second"] {
+        since = checkpoint()
+        add_warned_pen(mara, id, 8.0, late_by: 3h)
+        wait(3s)
+        expect "{code}: {mails_to("ann", since)} and {mails_to("bo", since)}" == "{code}: 0 and 2"
+      }
+
+      for id in ["first", "second"] { _ = mara.delete("/pens/{id}") }
+    }
   })
 }
