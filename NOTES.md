@@ -26,6 +26,7 @@
 12. Raising the oxygen of a pen's inflow never lowers any hour.
 13. A reading whose fall would take it below the line within an hour, and by sunrise, brings a warning,
     unless an aerator has been started since.
+14. An address that the relay refuses, with any code, holds up nobody else's mail.
 
 ## Other rules
 - Setting a pen up again keeps its evening and readings, and each aerator that keeps its name stays
@@ -62,6 +63,8 @@
 - A warning's mail that can't be sent is tried about once a minute until sunrise, even if the relay
   refuses the address or the warning clears meanwhile. A newer warning about the pen replaces it. A
   crash can make one arrive twice.
+- If the relay refuses the server itself, before it's given an address, as for a wrong login, the queue pauses
+  for a minute.
 - A relay that takes a mail and doesn't confirm it is given ten minutes for each try, and the board shows
   no trouble until one has failed.
 - After a restart with another `NIGHT_CREW`, all of the new crew are mailed about each standing warning

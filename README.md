@@ -140,6 +140,8 @@ crew gets a "no readings" mail, and another every 12 hours while that silence la
 - A pen that levels off near its line may be warned about, by the fall that brought it there.
 - A pen's first evening doesn't measure the readings before it. Each probe's next reading does.
 - The inflow is taken to be the same all night, so a tidal site should give its weakest flow.
+- Mail goes at most eight letters at a time, so a relay that takes seconds to answer for one address slows the
+  others' mail when many pens are warned about.
 - Each probe in a pen needs its own name. Gateways that leave out `probe` share `main`, and replace each
   other's readings.
 - An evening doesn't lapse, so an aerator that's stopped has to be recorded as off. One on a timer is to
@@ -220,7 +222,8 @@ Also only tested:
   shown has to be mailed to each of the crew in time.
 - Drawn silences, with late readings, removed probes, power failures, relay outages and a full or failing
   disk. A silent pen is never called safe, and each of the crew gets just the mails that are due.
-- Mail across crashes, a bad disk, and an address that the relay refuses.
+- Mail across crashes and a bad disk, and that an address which the relay refuses, with any code from 400 to
+  599, holds up nobody else's.
 - The replies that show a pen's settings, and the board's HTML, order and events.
 - The board's script, under Node.js with a stand-in for a browser. No test uses a real browser.
   test/board_script.sh is skipped if there's no `nodejs`, and `NODEJS=node` gives it another name.

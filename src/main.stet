@@ -7,7 +7,6 @@ import system
 import server/auth
 import server/config
 import server/http
-import server/mail
 import server/members
 import server/saved_state
 import ./accounts
@@ -59,7 +58,7 @@ fn main() {
       saved_state.Store = database.open(saved_state.Options { members: accounts.options }) {
     members.add_admin_from_env("MANAGER_NAME", "MANAGER_PASSWORD", database, accounts.manager_role)
     cores.each(config.core_count(port), _ => {
-      with mail.Transport = night_mail.relay_from_settings() {
+      with settings.Given = settings.give(night_mail.relay_from_settings()) {
         http.serve(
           host,
           port,

@@ -217,7 +217,7 @@ fn describe(id: Str, night: Night, forecast: Forecast, crossing: Hour) -> Text {
 
 fn send(job: jobs.Job<Letter>) {
   // A letter is only done once the relay has taken it, and only given up at its sunrise.
-  claim if succeeds { mail.try_send returned :done(_) }
+  claim if succeeds { was_taken() }
   claim before jobs.give_up(_) {
     any Clock.now() returned now { now >= minutes.moment_of(job.value.dawn) }
   }
@@ -229,20 +229,41 @@ fn send(job: jobs.Job<Letter>) {
   deliver(job.value, job.idempotency_key)
 }
 
-fn deliver(letter: Letter, key: Str) {
-  claim if succeeds { mail.try_send returned :done(_) }
+spec fn was_taken() -> Bool {
+  any mail.send(_, _, _) returned sent {
+    any mail.verdict(judged) returned :done(_) { identical(judged, sent) }
+  }
+}
+
+// Each try with the same `key` has the same Message-ID, so that a mailbox can hide a second copy.
+fn deliver(letter: Letter, key: Str?) {
+  claim if succeeds { was_taken() }
 
   address = smtp.Address.parse(letter.to) else panic("it was an address when it was written")
+  from = farm.get().mail_from
+  domain = from.as_str().cut('@').1 else panic("an address has a domain")
   message = smtp.Mail {
-    sender: smtp.Mailbox { name: "Oxygen forecast", address: farm.get().mail_from },
+    sender: smtp.Mailbox { name: "Oxygen forecast", address: from },
     to: [smtp.Mailbox { name: "", address }],
     subject: letter.subject,
     text: letter.text,
+    message_id: key.map(id => "{id}@{domain}"),
+  }
+
+  sent = mail.send(settings.Given<mail.Relay>.get(), message, mail.Options { command_timeout: 20s })
+
+  // The library takes a 530 for the relay's own trouble, and would have the whole queue pause. But
+  // once the relay has been given the address, a refusal may be of that alone.
+  if sent is :retry(receipt)
+      and receipt.is_server_fault
+      and receipt.code >= 400
+      and receipt.stage is :recipients | :data | :body | :end_of_data {
+    fail error.other("the mail was refused ({receipt.code}), perhaps for want of SMTP_LOGIN")
   }
 
   // `require_sent` would give up at a refusal, but a relay that's over its sending limit may answer
   // as it does for an unknown address.
-  verdict = mail.try_send(key, message)
+  verdict = mail.verdict(sent)
   if verdict is :give_up(refusal, _) { fail refusal }
   jobs.require_sent(verdict)
 }

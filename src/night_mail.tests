@@ -366,3 +366,30 @@ test "whatever code one address is refused with, the other has both kinds of mai
     }
   })
 }
+
+// Trying each letter every minute could get the farm's account at the relay locked.
+test "a relay that refuses the server itself is left alone for a minute" {
+  scenes.with_evening_of(0, (mara, _) => {
+    scenarios.listen_at("relay", 2525)
+    start(["SMTP=127.0.0.1:2525", "NIGHT_CREW=ann@farm.example"])
+    add_warned_pen(mara, "first", 8.0)
+    _ = scenarios.write("relay", "554 5.7.1 Access denied\r\n", 2s)
+
+    scenarios.listen_at("relay", 2525)
+    add_warned_pen(mara, "second", 8.0)
+    expect scenarios.write("relay", "220 ready\r\n", 50s)[0].end is :refused
+    expect scenarios.write("relay", "220 ready\r\n", 20s)[0].contains("EHLO")
+  })
+}
+
+test "each letter has a Message-ID of its own" {
+  with_gateway((mara, gateway) => {
+    since = checkpoint()
+    warn(mara, gateway)
+    wait(5s)
+    _ = post_reading(gateway, "north", 5.3)
+    wait(5s)
+    ids = since.outgoing_calls("MAIL").map(letter => letter.header("message-id"))
+    expect Set.of(ids).size == 4 and ids.all(id => id.ends_with("@farm.example>"))
+  })
+}
