@@ -29,6 +29,30 @@ test "staff record evenings and switch aerators until they're removed, and manag
   })
 }
 
+fn start_with_manager(name: Str) {
+  start(["MANAGER_NAME={name}", "MANAGER_PASSWORD={name} password"])
+}
+
+fn try_login(name: Str) -> Reply {
+  anonymous().post("/login", "name={name}&password={name}+password", :form)
+}
+
+test "a new manager removes the one who has left, whose gateway keys go on working" {
+  scenes.with_gateway((mara, gateway) => {
+    start_with_manager("nils")
+    nils = scenes.log_in("nils")
+    (maras_id, nils_id) = (try_login("mara").text_at("id"), try_login("nils").text_at("id"))
+    expect mara.delete("/staff/{nils_id}").status() == 403
+    expect nils.delete("/staff/{nils_id}").status() == 403
+    expect nils.delete("/staff/{maras_id}").status() == 204
+    expect mara.get("/pens").status() == 401 and try_login("mara").status() == 401
+
+    start_with_manager(each("nils", "mara"))
+    expect mara.get("/pens").status() == 401 and try_login("mara").status() == 401
+    expect scenes.post_reading(gateway, "north", 8.0).status() == 204
+  })
+}
+
 test "a new password replaces the old one" {
   with_server(() => {
     change = `{"old_password":"mara password","new_password":"another password"}`
