@@ -1,3 +1,4 @@
+import tasks
 import server/access_test { Customer }
 import server/request_search
 import server/scenarios {
@@ -50,6 +51,58 @@ test "a new manager removes the one who has left, whose gateway keys go on worki
     start_with_manager(each("nils", "mara"))
     expect mara.get("/pens").status() == 401 and try_login("mara").status() == 401
     expect scenes.post_reading(gateway, "north", 8.0).status() == 204
+  })
+}
+
+// Mara, Nils and Olga have each been the manager, in that order. Ann and Bo are staff.
+const everyone: List<Text> = ["mara", "nils", "olga", "ann", "bo"]
+
+test "whoever is named at the start, each removal is allowed or refused by the rule" {
+  set_time_limit(2m)
+  with_server(() => {
+    for name in ["ann", "bo"] { _ = hire(manager(), name) }
+    for name in ["nils", "olga"] { start_with_manager(name) }
+    (named, by) = (each("olga", "mara", "NILS", "ann", ""), each(everyone))
+    start_with_manager(named)
+
+    caller = scenes.log_in(by)
+    is_manager = by is "mara" | "nils" | "olga"
+    for name in everyone {
+      is_allowed = is_manager and name != by and (name is "ann" | "bo" or by == named.lower_ascii())
+      (id, session) = (try_login(name).text_at("id"), scenes.log_in(name))
+      expect caller.delete("/staff/{id}").status() == if is_allowed { 204 } else { 403 }
+      expect session.get("/pens").status() == if is_allowed { 401 } else { 200 }
+    }
+
+    expect caller.delete("/staff/nobody").status() == if is_manager { 404 } else { 403 }
+  })
+}
+
+// A removed manager's name can be given to a member of staff, who mustn't inherit anything by it.
+test "a member of staff who has the manager's name can remove nobody" {
+  with_server(() => {
+    start_with_manager("nils")
+    nils = scenes.log_in("nils")
+    expect nils.delete("/staff/{try_login("mara").text_at("id")}").status() == 204
+    expect hire(nils, "mara").status() == 201
+    start_with_manager("mara")
+    expect manager().delete("/staff/{try_login("nils").text_at("id")}").status() == 403
+  })
+}
+
+test "when two managers remove each other at once, the one who is named remains" {
+  with_server(() => {
+    start_with_manager("nils")
+    (mara, nils) = (manager(), scenes.log_in("nils"))
+    (maras_id, nils_id) = (try_login("mara").text_at("id"), try_login("nils").text_at("id"))
+    _ = simulate(
+      only: [],
+      () => tasks.all(
+        () => mara.delete("/staff/{nils_id}"),
+        () => nils.delete("/staff/{maras_id}"),
+      ),
+    )
+    expect mara.get("/pens").status() == 401 and nils.get("/staff").int_at("staff.size") == 1
   })
 }
 
