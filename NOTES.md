@@ -27,6 +27,7 @@
 13. A reading whose fall would take it below the line within an hour, and by sunrise, brings a warning,
     unless an aerator has been started since.
 14. An address that the relay refuses, with any code, holds up nobody else's mail.
+15. Only the manager whom `MANAGER_NAME` names at this start can remove a manager, and nobody can remove themselves.
 
 ## Other rules
 - Setting a pen up again keeps its evening and readings, and each aerator that keeps its name stays
@@ -84,4 +85,6 @@
 - An aerator that's recorded as off counts as off since the reading. An hour that has passed stays in
   the forecast, and keeps its warning, until the readings behind it are replaced or removed.
 - On a date when the sun doesn't rise, dawn is solar noon. When it doesn't set, it's solar midnight.
+- A removed manager isn't added again by a start with their name. While `MANAGER_NAME` is unset, or names no
+  manager's account, no manager can be removed. Its case is ignored, as at a login.
 - A session lasts a year, or 30 days without use, so that the hut's board stays logged in.

@@ -34,7 +34,7 @@ The board is at http://127.0.0.1:8080/board, and any member of staff can log in 
 | `SMTP` | The relay as HOST:PORT, with TLS, or `log` to print mail instead. Required |
 | `SMTP_LOGIN` | user:password@HOST, if the relay needs a login |
 | `TIME_ZONE` | For the times in mail and on the board. UTC by default, and always in JSON |
-| `MANAGER_NAME`, `MANAGER_PASSWORD` | Adds the manager's account, the first time that the name is seen |
+| `MANAGER_NAME`, `MANAGER_PASSWORD` | Adds the manager's account, the first time that the name is seen. Only the manager named at this start can remove earlier ones |
 | `HOST`, `PORT`, `DATA` | Where it listens and keeps its data: 127.0.0.1, 8080 and data/ |
 | `HOSTS`, `STET_BEHIND_PROXY` | To serve other machines, put it behind a TLS proxy, and set these to its name and `https` |
 
@@ -54,6 +54,9 @@ The board is at http://127.0.0.1:8080/board, and any member of staff can log in 
 | `POST /pens/:id/readings` | that pen's key | `oxygen_mg_l`, and optionally `probe` and `taken_at` |
 | `GET /forecasts`, `GET /pens/:id/forecast` | staff | `status`, `sunrise`, `minimum_mg_l`, `crossing`, `hours`, `fish_use_mg_l_h`, `probes` |
 | `GET /board`, `GET /board/events` | staff | The hut's page, and the `changed` events that refresh it |
+
+To replace a manager, start with a new `MANAGER_NAME`, and have them remove the old one, who is a manager until
+then. Gateway keys that a removed manager made go on working. Nobody can remove themselves.
 
 A forecast's `status` is `ok`, `warning`, `stale`, `no_evening` or `no_reading`. Ids and names are up to
 40 of a-z, 0-9, - and _. A farm has up to 500 pens, each with up to 32 aerators and 32 probes.
@@ -227,6 +230,7 @@ Also only tested:
 - The replies that show a pen's settings, and the board's HTML, order and events.
 - The board's script, under Node.js with a stand-in for a browser. No test uses a real browser.
   test/board_script.sh is skipped if there's no `nodejs`, and `NODEJS=node` gives it another name.
+- Who may remove whom.
 - How long a session lasts, that no reply tells an outsider of a pen, and that no key or password is
   logged, mailed or saved as it is.
 - The largest farm, on the built program.

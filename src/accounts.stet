@@ -4,9 +4,10 @@ import server/account
 import server/http { Anyone, NoLimit, Request, Response, SignedIn, Staff }
 import server/members
 import server/verbs { Verbs }
+import ./farm
 import ./state { database }
 
-// The role of the manager, who is the only one that a route taking `http.Staff` lets in.
+// The role of each manager, who are the only ones that a route taking `http.Staff` lets in.
 pub const manager_role = 1
 
 // Sessions are cookies, so that the hut's browser can hold one. They're long, because a board that
@@ -62,8 +63,17 @@ data StaffList is Json { staff: List<members.Member> }
 fn list_staff(_: Staff<Text>) -> StaffList { StaffList { staff: database.members().list().items } }
 
 fn remove_staff(manager: Staff<Text>, request: Request, id: Str) -> Response {
+  name = farm.get().manager_name
   database.write(request, manager, (_, tx) => {
-    members.remove_account(edit tx, id, members.as_staff(manager), database)
+    // `as_staff` covers no manager, so it refuses the others and the caller's own account.
+    is_named = name is some(named) and tx.members.by_name(named)?.id == manager.id
+    permission = if is_named and id != manager.id {
+      members.allowed_by_app()
+    } else {
+      members.as_staff(manager)
+    }
+
+    members.remove_account(edit tx, id, permission, database)
     http.empty(204)
   })
 }

@@ -11,6 +11,7 @@ pub data Farm {
   time_zone: zone.Zone,
   mail_from: smtp.Address,
   night_crew: List<smtp.Address>,
+  manager_name: Text?,
 }
 
 pub fn from_settings() -> Farm {
@@ -24,6 +25,7 @@ pub fn from_settings() -> Farm {
       else fail unset("MAIL_FROM"),
     night_crew: settings.parsed("NIGHT_CREW", parse_crew, "email addresses, separated by commas")
       else fail unset("NIGHT_CREW"),
+    manager_name: settings.text("MANAGER_NAME").map(name => "{name}"),
   }
 }
 
