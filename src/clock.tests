@@ -1,0 +1,29 @@
+// An aerator that was started before the server's clock was set back. The pen has 1,000 m³, a line
+// of 5 and a paddle of 3,000 g/h. Its fish use 0.6 mg/L an hour, and the sun rises at 06:00.
+import server/scenarios { TestClient, checkpoint }
+import ./scenes { north, read_at, set_clock, switch }
+
+with scenarios
+
+const setup =
+  `{"volume_m3":1000,"stress_line_mg_l":5,"aerators":[{"name":"paddle","oxygen_g_h":3000}]}`
+
+fn with_paddle_on_at_22_00(scene: fn(TestClient, TestClient)) {
+  scenes.with_evening_of(2000, (mara, gateway) => {
+    _ = mara.put("/pens/north", setup)
+    set_clock("22:00")
+    _ = switch(mara, "north", "paddle", true)
+    scene(mara, gateway)
+  })
+}
+
+test "after the clock is set back, a running aerator counts from the next reading" {
+  with_paddle_on_at_22_00((mara, gateway) => {
+    scenarios.wait(5s)
+    since = checkpoint()
+    read_at("20:00", gateway, "main", 5.8)
+    expect north(mara).text_at("status") == "ok" and north(mara).json_at("minimum_mg_l") == "5.80"
+    expect mara.get("/pens/north").text_at("aerators.0.on_since") == "2027-03-01T20:00:00.000Z"
+    expect scenes.count_mails(since, "") == 0
+  })
+}
