@@ -106,6 +106,16 @@ pub State is saved_state.Stored {
     kept_due = tx.keeps_rule("every change to a pen makes its alarm due for review", are_due)
     proved require kept_due
 
+    // After the clock is set back, such a start would leave a running aerator out of the forecast.
+    are_started = pens.all_changes(before.pens, (_, _, pen) => {
+      pen is none
+        or (pen is some(saved)
+          and saved.aerators.all(each => (each.on_since else 0) <= minutes.minute_of(tx.now)))
+    })
+
+    kept_started = tx.keeps_rule("no pen is saved with an aerator's start dated ahead", are_started)
+    proved require kept_started
+
     tx.guard_rule(
       "a farm has at most 500 pens",
       pens.size() <= max_pens,

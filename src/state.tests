@@ -1,6 +1,8 @@
 // These tests break each rule in `State.rules` on purpose. The routes never do, so nothing else
 // would notice if a rule were weakened or removed.
+import ./minutes { Minute }
 import ./pen { Setup }
+import ./projection { Aerator }
 
 const now = Moment.epoch()
 
@@ -37,6 +39,15 @@ test "every change to a pen makes its alarm due for review" {
   expect not is_allowed(state => {
     state.save_pen("north", a_pen(), now)
     state.alarms.put("north", Alarm { told: none })
+  })
+}
+
+test "no pen is saved with an aerator's start dated ahead" {
+  on_since = each<Minute>(0, 1)
+  aerators = [Aerator { name: "paddle", rating: 1, on_since }]
+  expect (on_since == 0) == is_allowed(state => {
+    state.save_pen("north", a_pen(), now)
+    state.pens.put("north", Pen { ..state.pen("north"), aerators })
   })
 }
 
