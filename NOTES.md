@@ -59,7 +59,8 @@
   Other probes' readings keep their dates, but don't put off a silence once a reading has arrived. One
   that's dated after the coming sunrise counts from that arrival.
 - After the clock is set back, a probe keeps its measured use, and its readings from quarter hours before
-  its next. A change of aerators that's dated ahead counts from when the pen is next saved.
+  its next. A change of aerators that's dated ahead counts from when the pen is next saved, and a running
+  aerator is then shown as on since that time.
 - Removing a pen revokes its keys.
 - A warning's mail that can't be sent is tried about once a minute until sunrise, even if the relay
   refuses the address or the warning clears meanwhile. A newer warning about the pen replaces it. A

@@ -27,3 +27,17 @@ test "after the clock is set back, a running aerator counts from the next readin
     expect scenes.count_mails(since, "") == 0
   })
 }
+
+test "any other save has it count too, and its reply says so" {
+  with_paddle_on_at_22_00((mara, _) => {
+    set_clock("20:00")
+    reply = match each(0..3) {
+      0 => mara.put("/pens/north", setup)
+      1 => scenes.record_evening(mara, "north", 2000, ["paddle"])
+      else => switch(mara, "north", "paddle", true)
+    }
+
+    expect reply.text_at("aerators.0.on_since") == "2027-03-01T20:00:00.000Z"
+    expect mara.get("/pens/north").body == reply.body
+  })
+}

@@ -150,3 +150,25 @@ test "a fall goes by the pen's present line, and isn't kept for a reading with n
     expect summary(mara) == "ok, down to 5.39 by fish"
   })
 }
+
+test "a start that's moved to before a reading, as the clock is set back, still acts on its fall" {
+  with_failed_paddle((mara, gateway) => {
+    read_at("00:20", gateway, "main", 5.73)
+    set_clock("00:25")
+    _ = switch(mara, "north", "spare", true)
+    set_clock("00:10")
+    _ = switch(mara, "north", "paddle", true)
+    expect summary(mara).starts_with("ok, down to 5.73")
+  })
+}
+
+test "a failed aerator isn't taken for a new one when its start and a reading are both moved" {
+  with_pen(100, two_aerators, (mara, gateway) => {
+    set_clock("07:00")
+    _ = switch(mara, "north", "paddle", true)
+    read_at("07:00", gateway, "main", 6.8)
+    read_at("08:00", gateway, "main", 5.8)
+    read_at("04:00", gateway, "top", 9.0)
+    expect summary(mara) == "04:00 to 05:00 at 4.80, down to 3.80 by fall"
+  })
+}

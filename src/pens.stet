@@ -90,7 +90,7 @@ fn set_up(manager: Staff<Text>, request: Request, id: Name, setup: Setup) -> Res
     var pen = state.pens.get(id) else Pen(setup)
     pen.set_up(setup)
     state.save_pen(id, pen, tx.now)
-    http.json_of(status, view(id, pen))
+    http.json_of(status, view(id, state.pen(id)))
   })
 }
 
@@ -129,7 +129,7 @@ fn record_evening(caller: SignedIn<Text>, request: Request, id: Name, new: NewEv
 
     pen = before.with_evening(evening, new.aerators_on)
     state.save_pen(id, pen, tx.now)
-    http.json_of(200, view(id, pen))
+    http.json_of(200, view(id, state.pen(id)))
   })
 }
 
@@ -153,7 +153,7 @@ fn switch_aerator(
     if not before.has_aerator(name) { fail error.not_found() }
     pen = before.switched(name, switch.on, minutes.minute_of(tx.now))
     state.save_pen(id, pen, tx.now)
-    http.json_of(200, view(id, pen))
+    http.json_of(200, view(id, state.pen(id)))
   })
 }
 

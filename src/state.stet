@@ -37,7 +37,7 @@ pub fn State.pen(self, id: Str) -> Pen { error.found(@pens.get(id)) }
 pub fn State.save_pen(edit self, id: Str, take pen: Pen, now: Moment) {
   claim @pens.differs_only_at(old @pens, id)
   claim @pens.row(id) == Pen {
-    ..pen,
+    ..pen.with_starts_by(minutes.minute_of(now)),
     revision: @revision,
     aeration_changed_at: if pen.has_aeration_of((old @pens).row(id) else pen) {
       min(pen.steady_since(), minutes.minute_of(now))
@@ -66,7 +66,7 @@ pub fn State.save_pen(edit self, id: Str, take pen: Pen, now: Moment) {
 
   if not pen.is_silent(minute) { @notices.remove(id) }
   @revision += 1
-  @pens.put(id, Pen { ..pen, revision: @revision, aeration_changed_at })
+  @pens.put(id, Pen { ..pen.with_starts_by(minute), revision: @revision, aeration_changed_at })
   @alarms.put(id, Alarm { told, review_at: now })
 }
 
