@@ -10,13 +10,19 @@ from concurrent.futures import ThreadPoolExecutor
 PENS, AERATORS, PROBES = 500, 32, 32
 PASSWORD = "a long password"
 
-# slow/measured_farm.sh sets this, to give every probe all the readings that can be kept.
-IS_MEASURED = "MEASURED" in os.environ
+# slow/measured_farm.sh sets this to "night" or "day", to give every probe all the readings that can
+# be kept, and a fall that's within an hour of the line.
+MEASURED = os.environ.get("MEASURED")
+IS_MEASURED = MEASURED is not None
 EARLIER = range(8, 0, -1) if IS_MEASURED else []
 
-# On the equator the sun rises near 06:00, so this puts the farm where it rose an hour ago, or else
-# where it's late enough for a measured use to count.
-LOCAL_HOUR = 19 if IS_MEASURED else 7
+# On the equator the sun rises near 06:00, so this puts the farm where it rose an hour ago, or early
+# enough for all of those readings, or where it's late enough for a measured use to count.
+LOCAL_HOUR, HOURS, BASIS = {
+    None: (7, 23, "fish"),
+    "day": (9, 21, "fall"),
+    "night": (19, 11, "measured"),
+}[MEASURED]
 longitude = ((LOCAL_HOUR - time.time() / 3600 % 24) * 15 + 180) % 360 - 180
 settings = {
     **os.environ,
@@ -60,7 +66,8 @@ def fill(number, manager):
     pen = f"/pens/{name(number)}"
     names = [name(i) for i in range(AERATORS)]
     aerators = [{"name": each, "oxygen_g_h": 1_000_000} for each in names]
-    setup = {"volume_m3": 10_000_000, "stress_line_mg_l": 5, "aerators": aerators}
+    line = 7.9 if IS_MEASURED else 5
+    setup = {"volume_m3": 10_000_000, "stress_line_mg_l": line, "aerators": aerators}
     if number > 0:
         # Rich water mustn't hide a measured fall, and poor water keeps the others' warnings.
         setup["inflow"] = {"m3_h": 100_000_000, "oxygen_mg_l": 20 if IS_MEASURED else 4}
@@ -126,10 +133,9 @@ try:
     assert timed("/forecasts", manager) == before
     forecasts = json.loads(before)["forecasts"]
     assert len(forecasts) == PENS
-    hours, basis = (11, "measured") if IS_MEASURED else (23, "fish")
     for each in forecasts:
-        assert each["status"] == "warning" and len(each["hours"]) >= hours
-        assert [probe["projected_by"] for probe in each["probes"]] == [basis] * PROBES
+        assert each["status"] == "warning" and len(each["hours"]) >= HOURS
+        assert [probe["projected_by"] for probe in each["probes"]] == [BASIS] * PROBES
 
     server.kill()
     server.wait()
