@@ -156,13 +156,14 @@ Proved, for every input on which the code returns, and trusting Stet's store and
 *counts* if it's its probe's latest since sunrise, in a pen that has an evening. What's said of starting an
 aerator or changing an inflow holds for the readings so far, and not for what later ones will measure.
 
-- **What's saved.** The routes for a setup, an evening, a switch, a reading and a probe's removal save
-  the values that they were given, in the pen that was named, and leave its other settings alone. A reading
-  doesn't replace a later one from its probe, unless the clock has been set back to before that one. It never
-  drops another probe's reading since sunrise. A pen with a reading from before sunrise has room for a new
-  probe. Reading the values from JSON, and that a valid request is saved at all, are only tested.
-- **The projection's inputs.** It's given the pen's own settings, and each reading that counts, with its
-  probe's measured use. The time of sunrise, and which side of it a reading falls on, are only tested.
+- **What's saved.** The routes for a setup, an evening, a switch, a reading and a probe's removal save the
+  values that they were given, in the pen that was named, and leave its other settings alone, except that an
+  aerator's start that's dated ahead becomes the time of the save. A reading doesn't replace a later one from
+  its probe, unless the clock has been set back to before that one. It never drops another probe's reading since
+  sunrise. A pen with a reading from before sunrise has room for a new probe. Reading the values from JSON, and
+  that a valid request is saved at all, are only tested.
+- **The projection's inputs.** It's given the pen's own settings, and each reading that counts, with its probe's
+  measured use and its fall. The time of sunrise, and which side of it a reading falls on, are only tested.
 - **Its range.** Projected oxygen is never negative, and never above saturation for the pen's
   temperature. The value of saturation is only tested, against the published table. The rates of
   respiration and aeration are only tested too.
@@ -171,24 +172,30 @@ aerator or changing an inflow holds for the readings so far, and not for what la
   crossing is the first such hour. If a reading that counts is below the line, or is projected to be at any
   minute, the crossing begins no later than that. Other probes' readings never hide or delay a warning.
 - **A measured use.** A reading from the last 12 hours before sunrise is projected by the greater of its
-  measured use and the fish's. An earlier one is projected by the fish's, however fast the pen is falling.
-  Measuring never raises an hour, and never hides or delays a warning. With no aerator running, a reading from
-  those 12 hours is projected to fall at least as fast as a measured use above 0.00, whatever flows in, to
-  within a millionth of a mg/L a minute.
-- **Measuring.** A use that's worked out from readings below saturation is at least the slowest fall among
-  their rates, to the nearest 0.01. The rest is only tested: which readings are kept and give rates, the median,
-  what the aerators added, that the result becomes the probe's measured use, and when that's forgotten.
+  measured use and the fish's. An earlier one's measured use doesn't count. Measuring, whether of a use or of a
+  fall, never raises an hour, and never hides or delays a warning. With no aerator running, a reading from those
+  12 hours is projected to fall at least as fast as a measured use above 0.00, whatever flows in, to within a
+  millionth of a mg/L a minute.
+- **A fall.** If a reading's fall would take it below the line within an hour, and by sunrise, there's a warning
+  whose crossing begins no later than that, unless a running aerator was started since. That holds at any time of
+  day, whatever the fish, the inflow and the other aerators. A fall that's further from the line isn't projected.
+  That an aerator is told apart as started since, by the order of the pen's saves, is only tested.
+- **Measuring.** A use or a fall that's worked out from readings below saturation is at least the slowest fall
+  among their rates, to the nearest 0.01. The rest is only tested: which readings are kept and give rates, the
+  median, what the aerators added, that the results become the probe's measured use and the reading's fall, and
+  when that's forgotten.
 - **An inflow.** It's mixed in by the formula above, rounded down to a millionth of a mg/L, except that no
-  minute ends above saturation. Raising its oxygen never lowers any hour. A pen with none has one projection
-  for each reading, which only its aerators and its use move. That such a pen's mail says nothing of an inflow
-  is only tested.
+  minute ends above saturation. Raising its oxygen never lowers any hour. A pen with none has one projection for
+  each reading whose fall isn't projected, which only its aerators and its use move. That such a pen's mail says
+  nothing of an inflow is only tested.
 - **Silence.** A pen whose readings are all over two hours old is never `ok`, and only a silent pen is
   `stale`. That goes by whole minutes on the server's clock, so setting the clock back can delay it. The rule
   for a "no readings" mail holds one back only if the same crew had one in the last 12 hours, and saving a pen
   that isn't silent forgets that mail. Finding the silent pens that have fish, and mailing about them, are
   only tested.
 - **Aerators.** Switching one on never lowers any hour. Nor does adding one to the evening's list,
-  though a new biomass or temperature that's sent with the list may.
+  though a new biomass or temperature that's sent with the list may. No pen is saved with a start that's dated
+  ahead, and moving one back lowers no hour.
 - **What's served.** A forecast is for the pen as it was saved when the request read it. The reply has
   the projection's hours and crossing, and `minimum_mg_l` is the lowest hour. After any change to a pen, the
   cache is asked for a different entry. That it returns the entry that's asked for is only tested, and so are
@@ -217,9 +224,10 @@ aerator or changing an inflow holds for the readings so far, and not for what la
 
 Also only tested:
 
-- That the projection follows the model's exact solution, and with an inflow, a plain model.
-- Measured uses against a plain model, and that two hours of steady fall are projected to go on, whatever
-  came before them and whatever flows in.
+- That the projection follows the model's exact solution, and with an inflow or a fall, a plain model.
+- Measured uses and falls against a plain model, and that two hours of steady fall are projected to go on,
+  whatever came before them and whatever flows in. Within an hour of the line, they bring a warning under any
+  settings and at any time of day.
 - Drawn nights of readings and settings on two pens, with power failures, relay outages, and restarts
   with another place or crew. Each forecast has to be that of what was sent, and each warning that's
   shown has to be mailed to each of the crew in time.

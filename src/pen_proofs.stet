@@ -47,6 +47,22 @@ pub proof fn switching_on_never_lowers_an_hour(pen: Pen, name: Str, now: Minute,
   }
 }
 
+// Nor does the save that follows, though it may move starts that are dated ahead.
+pub proof fn moving_starts_never_lowers_an_hour(pen: Pen, now: Minute, day: Day) {
+  claim if pen.night(day) returns some(ahead) {
+    if pen.with_starts_by(now).night(day) returns found {
+      found is some(moved)
+        and if projection.project(ahead) returns before {
+          if projection.project(moved) returns after { projection.is_no_lower(after, before) }
+        }
+    }
+  }
+
+  if pen.night(day) returns some(ahead) {
+    projection.aeration_never_lowers_an_hour(ahead, pen.with_starts_by(now).aerators)
+  }
+}
+
 // Recording the same biomass and temperature again, with a list that leaves no running aerator out.
 pub proof fn listing_an_aerator_never_lowers_an_hour(
   pen: Pen,

@@ -299,17 +299,15 @@ fn measured_rates(night: Night, sample: Sample) -> Rates? {
 // has failed. So a reading that's within an hour of the line is also projected by its fall alone.
 fn fall_rates(night: Night, sample: Sample) -> Rates? {
   claim result
-    == if sample.fall is some(fall)
-        and fall.per_hour > 0
-        and sample.oxygen.units - fall.per_hour.units < night.stress_line.units {
-          Rates {
-            ..rates_of(night, sample),
-            used: fall.per_hour.units * ng_per_hundredth / 60,
-            inflow: none,
-          }
-        } else {
-          none
-        }
+    == if sample.fall is some(fall) and is_near_line(sample, night.stress_line) {
+      Rates {
+        ..rates_of(night, sample),
+        used: fall.per_hour.units * ng_per_hundredth / 60,
+        inflow: none,
+      }
+    } else {
+      none
+    }
 
   per_hour = try sample.fall?.per_hour
   if per_hour == 0 or sample.oxygen - per_hour >= night.stress_line { return none }

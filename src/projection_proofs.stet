@@ -1,12 +1,15 @@
 // The level at each minute, as the claims speak of it, and the proofs of what moves it which way.
 part of projection
 
-// Whether the same aerators are listed, and each is on in `more` whenever it's on in `fewer`.
+// Whether the same aerators are listed, and each is on in `more` whenever it's on in `fewer`, and
+// was started since any reading that it was started since there.
 pub spec fn runs_at_least(more: [Aerator], fewer: [Aerator]) -> Bool {
   more.size == fewer.size and every i in 0..fewer.size {
     more[i].rating == fewer[i].rating
       and if fewer[i].on_since is some(since) {
-        more[i].on_since is some(sooner) and sooner <= since
+        more[i].on_since is some(sooner)
+          and sooner <= since
+          and more[i].revision >= fewer[i].revision
       }
   }
 }
@@ -24,6 +27,22 @@ pub proof fn aeration_never_lowers_an_hour(night: Night, more: Aerators) {
   } by {
     lowest_is_no_lower(rates, rates, more, night.aerators, start, from, until)
   }
+
+  // The same goes for those that act on a fall.
+  prove every sample: Sample, rates: Rates, from: Int, until: Int {
+    lowest_between(rates, started_since(more, sample), sample.at, from, until)
+      >= lowest_between(rates, started_since(night.aerators, sample), sample.at, from, until)
+  } by {
+    lowest_is_no_lower(
+      rates,
+      rates,
+      started_since(more, sample),
+      started_since(night.aerators, sample),
+      sample.at,
+      from,
+      until,
+    )
+  }
 }
 
 // Whether the forecasts have the same hours, and none is lower `after` than `before`.
@@ -40,13 +59,13 @@ pub proof fn richer_inflow_never_lowers_an_hour(night: Night, richer: Inflow) {
     if project(Night { ..night, inflow: richer }) returns after { is_no_lower(after, before) }
   }
 
-  prove every mild: Rates, harsh: Rates, start: Int, from: Int, until: Int {
+  prove every mild: Rates, harsh: Rates, aerators: Aerators, start: Int, from: Int, until: Int {
     if is_as_mild(mild, harsh) {
-      lowest_between(mild, night.aerators, start, from, until)
-        >= lowest_between(harsh, night.aerators, start, from, until)
+      lowest_between(mild, aerators, start, from, until)
+        >= lowest_between(harsh, aerators, start, from, until)
     }
   } by {
-    lowest_is_no_lower(mild, harsh, night.aerators, night.aerators, start, from, until)
+    lowest_is_no_lower(mild, harsh, aerators, aerators, start, from, until)
   }
 
   spec enriched = Night { ..night, inflow: richer }
@@ -70,9 +89,10 @@ pub spec fn is_as_rich(inflow: Inflow, other: Inflow) -> Bool {
   inflow.m3_h == other.m3_h and inflow.oxygen_mg_l >= other.oxygen_mg_l
 }
 
-// With no inflow there's one projection, which only the aerators and the use move.
+// With no inflow there's one projection, which only the aerators and the use move, unless a fall is
+// within an hour of the line.
 pub proof fn no_inflow_changes_nothing(night: Night, sample: Sample, minute: Int) {
-  require night.inflow is none, sample.at <= minute
+  require night.inflow is none, sample.at <= minute, not is_near_line(sample, night.stress_line)
 
   claim if rates_of(night, sample) returns rates {
     if measured_rates(night, sample) returns second {
@@ -93,7 +113,7 @@ pub proof fn measuring_never_raises_an_hour(night: Night, unmeasured: Night) {
   require unmeasured == Night { ..night, samples: unmeasured.samples }
   require unmeasured.samples.size == night.samples.size
   require every i, sample in night.samples {
-    unmeasured.samples[i] == Sample { ..sample, measured_use: none }
+    unmeasured.samples[i] == Sample { ..sample, measured_use: none, fall: none }
   }
 
   claim if project(night) returns ours {
@@ -164,6 +184,44 @@ pub proof fn a_measured_fall_goes_on(night: Night, sample: Sample, use: UsePerHo
         hour.until,
       )
     }
+  }
+}
+
+// Whether the sample has a fall, and an hour of that would leave it below the line.
+spec fn is_near_line(sample: Sample, line: StressLine) -> Bool {
+  sample.fall is some(fall)
+    and fall.per_hour > 0
+    and sample.oxygen.units - fall.per_hour.units < line.units
+}
+
+// If a fall would take its reading below the line in some number of minutes, up to an hour and by
+// dawn, the crossing begins no later. No setting matters, except an aerator that was started since.
+pub proof fn a_fall_to_the_line_is_warned_about(
+  night: Night,
+  sample: Sample,
+  fall: Fall,
+  minutes: Int,
+) {
+  require night.samples.has(sample), sample.fall == fall
+  require 0 <= minutes <= 60, sample.at + minutes <= night.dawn
+  require sample.oxygen.units * 60 - fall.per_hour.units * minutes < night.stress_line.units * 60
+  require every aerator in night.aerators {
+    aerator.on_since is none or aerator.revision <= fall.revision
+  }
+
+  claim if project(night) returns forecast {
+    forecast.crossing is some(crossing) and crossing.from <= sample.at + minutes
+  }
+
+  if fall_rates(night, sample) returns some(rates) {
+    still_water_falls(
+      rates,
+      started_since(night.aerators, sample),
+      rates.used,
+      sample.at,
+      sample.at + minutes,
+    )
+    prove own_level_at(night, sample, sample.at + minutes) < night.stress_line.units * 10_000
   }
 }
 
