@@ -59,15 +59,6 @@ pub proof fn richer_inflow_never_lowers_an_hour(night: Night, richer: Inflow) {
     if project(Night { ..night, inflow: richer }) returns after { is_no_lower(after, before) }
   }
 
-  prove every mild: Rates, harsh: Rates, aerators: Aerators, start: Int, from: Int, until: Int {
-    if is_as_mild(mild, harsh) {
-      lowest_between(mild, aerators, start, from, until)
-        >= lowest_between(harsh, aerators, start, from, until)
-    }
-  } by {
-    lowest_is_no_lower(mild, harsh, aerators, aerators, start, from, until)
-  }
-
   spec enriched = Night { ..night, inflow: richer }
   if project(night) returns before {
     if project(enriched) returns after {
@@ -78,6 +69,16 @@ pub proof fn richer_inflow_never_lowers_an_hour(night: Night, richer: Inflow) {
         prove is_lowest_of_all(after.hours[i].oxygen, enriched, clock_hour)
         prove every sample in night.samples {
           own_level(enriched, sample, clock_hour) >= own_level(night, sample, clock_hour)
+        } by {
+          lowest_is_no_lower(
+            rates_of(enriched, sample),
+            rates_of(night, sample),
+            night.aerators,
+            night.aerators,
+            sample.at,
+            max(clock_hour * 60, sample.at),
+            min(clock_hour * 60 + 60, night.dawn),
+          )
         }
       }
     }
@@ -122,15 +123,6 @@ pub proof fn measuring_never_raises_an_hour(night: Night, unmeasured: Night) {
     }
   }
 
-  prove every mild: Rates, harsh: Rates, start: Int, from: Int, until: Int {
-    if is_as_mild(mild, harsh) {
-      lowest_between(mild, night.aerators, start, from, until)
-        >= lowest_between(harsh, night.aerators, start, from, until)
-    }
-  } by {
-    lowest_is_no_lower(mild, harsh, night.aerators, night.aerators, start, from, until)
-  }
-
   if project(night) returns ours {
     if project(unmeasured) returns by_fish {
       prove night.start() == unmeasured.start()
@@ -141,6 +133,16 @@ pub proof fn measuring_never_raises_an_hour(night: Night, unmeasured: Night) {
         prove every j, sample in night.samples {
           own_level(unmeasured, unmeasured.samples[j], clock_hour)
             >= own_level(night, sample, clock_hour)
+        } by {
+          lowest_is_no_lower(
+            rates_of(unmeasured, unmeasured.samples[j]),
+            rates_of(night, sample),
+            night.aerators,
+            night.aerators,
+            sample.at,
+            max(clock_hour * 60, sample.at),
+            min(clock_hour * 60 + 60, night.dawn),
+          )
         }
       }
     }
