@@ -393,3 +393,13 @@ test "each letter has a Message-ID of its own" {
     expect Set.of(ids).size == 4 and ids.all(id => id.ends_with("@farm.example>"))
   })
 }
+
+test "a relay that takes minutes to confirm a mail isn't sent it again" {
+  with_gateway((mara, gateway) => {
+    set_peer("smtp", :slow(5m))
+    since = checkpoint()
+    warn(mara, gateway)
+    wait(20m)
+    expect mails(since) == 1 and not mara.get("/board").contains("couldn't be mailed")
+  })
+}
