@@ -27,7 +27,8 @@
 13. A reading whose fall would take it below the line within an hour, and by sunrise, brings a warning,
     unless an aerator has been started since.
 14. An address that the relay refuses, with any code, holds up nobody else's mail.
-15. Only the manager whom `MANAGER_NAME` names at this start can remove a manager, and nobody can remove themselves.
+15. Only the manager whom `MANAGER_NAME` names at this start can remove a manager, and nobody can remove
+    themselves.
 
 ## Other rules
 - Setting a pen up again keeps its evening and readings, and each aerator that keeps its name stays
