@@ -138,13 +138,17 @@ crew gets a "no readings" mail, and another every 12 hours while that silence la
 - Since an inflow doesn't offset a measured use, a fall that the flow would have stopped can bring a warning.
   Poor water may also count twice, where the measured use is greater than the fish's.
 - A fall takes 45 minutes of unchanged aerators to show, and as long after sunrise.
+- A fall that would only reach the line after sunrise brings no warning, since the forecast ends there. At 05:30,
+  with sunrise at 06:00 and a line of 5, a reading of 5.80 with a fall of 1.20 is `ok`.
 - A sudden failure gives little notice, since a fall lags the water as a measured use does. A pen that falls
   fast may be below its line first.
 - A pen that levels off near its line may be warned about, by the fall that brought it there.
 - A pen's first evening doesn't measure the readings before it. Each probe's next reading does.
 - The inflow is taken to be the same all night, so a tidal site should give its weakest flow.
 - Mail goes at most eight letters at a time, so a relay that takes seconds to answer for one address slows the
-  others' mail when many pens are warned about.
+  others' mail when many pens are warned about. One that takes a mail and doesn't confirm it is given ten minutes
+  for each try, and the board shows no trouble until a try has failed.
+- A reading that's dated before its probe's latest gets 204 and changes nothing.
 - Each probe in a pen needs its own name. Gateways that leave out `probe` share `main`, and replace each
   other's readings.
 - An evening doesn't lapse, so an aerator that's stopped has to be recorded as off. One on a timer is to
