@@ -21,26 +21,21 @@ test "a pen has no forecast until it has an evening and a reading since the last
   })
 }
 
-fn post_low_reading(gateway: TestClient, taken_at: Str) {
-  body = json.object().put("oxygen_mg_l", 4).put("taken_at", taken_at)
-  expect gateway.post("/pens/north/readings", body.finish()).status() == 204
-}
-
 test "a reading just before sunrise is for the night that's ending, and one at sunrise for the next" {
   with_gateway((mara, gateway) => {
     _ = record_evening(mara, "north", 0)
     move_clock(10h + 50m + 58s)
-    post_low_reading(gateway, "2027-03-01T19:50:58Z")
+    expect post_reading(gateway, "north", 4.0, taken_at: "2027-03-01T19:50:58Z").status() == 204
     expect north(mara).json_at("hours")
       == `[{"from":"2027-03-01T19:50:00.000Z","until":"2027-03-01T19:51:00.000Z","oxygen_mg_l":4.00}]`
     expect north(mara).text_at("status") == "warning"
 
     move_clock(2s)
     expect north(mara).text_at("status") == "no_reading"
-    post_low_reading(gateway, "2027-03-01T19:50:59.999Z")
+    expect post_reading(gateway, "north", 4.0, taken_at: "2027-03-01T19:50:59.999Z").status() == 204
     expect north(mara).text_at("status") == "no_reading"
 
-    post_low_reading(gateway, "2027-03-01T19:51:00Z")
+    expect post_reading(gateway, "north", 4.0, taken_at: "2027-03-01T19:51:00Z").status() == 204
     expect north(mara).text_at("crossing.from") == "2027-03-01T19:51:00.000Z"
     expect north(mara).text_at("sunrise") == "2027-03-02T19:52:00.000Z"
   })

@@ -1,16 +1,8 @@
 import tasks
 import server/scenarios { Reply, TestClient, anonymous, checkpoint, move_clock, power_loss, start }
-import ./scenes { new_key, post_reading, set_up_pen, with_gateway, with_key }
+import ./scenes { new_key, post_reading, server_time, set_up_pen, with_gateway, with_key }
 
 with scenarios
-
-fn post(gateway: TestClient, body: Str) -> Int {
-  gateway.post("/pens/north/readings", body).status()
-}
-
-fn post_at(gateway: TestClient, time: Str) -> Int {
-  post(gateway, json.object().put("oxygen_mg_l", 7).put("taken_at", time).finish())
-}
 
 test "a key posts its own pen's readings, and does nothing else" {
   with_gateway((mara, gateway) => {
@@ -52,32 +44,26 @@ test "an impossible reading is refused, and one from a clock that's a little fas
     }
 
     for time in ["2027-03-01T09:06:00Z", "9999-01-01T00:00:00Z", "1969-01-01T00:00:00Z"] {
-      expect post_at(gateway, time) == 400
+      expect post_reading(gateway, "north", 7.0, taken_at: time).status() == 400
     }
 
-    expect post_at(gateway, "2027-03-01T09:04:00Z") == 204
+    expect post_reading(gateway, "north", 7.0, taken_at: "2027-03-01T09:04:00Z").status() == 204
     expect mara.get("/pens/north").text_at("readings.0.taken_at").starts_with("2027-03-01T09:00")
   })
 }
 
-// Posts a reading that's dated this far from the server's time, and returns the reply.
-fn post_ahead_by(gateway: TestClient, lead: Duration) -> Reply {
-  taken_at = Moment.from_ms(checkpoint().at) + lead
-  body = json.object().put("oxygen_mg_l", 7).put("taken_at", taken_at)
-  gateway.post("/pens/north/readings", body.finish())
-}
-
 test "a reading may be dated from two days ago to five minutes ahead, and not a second further" {
   with_gateway((mara, gateway) => {
-    too_old = post_ahead_by(gateway, -48h - 1s)
+    too_old = post_reading(gateway, "north", 7.0, taken_at: "{server_time() - 48h - 1s}")
     expect too_old.status() == 400 and too_old.contains("too_old")
-    too_new = post_ahead_by(gateway, 5m + 1s)
+    too_new = post_reading(gateway, "north", 7.0, taken_at: "{server_time() + 5m + 1s}")
     expect too_new.status() == 400 and too_new.contains("in_future")
     expect mara.get("/pens/north").int_at("readings.size") == 0
 
-    expect post_ahead_by(gateway, -48h + 1s).status() == 204
+    expect post_reading(gateway, "north", 7.0, taken_at: "{server_time() - 48h + 1s}").status()
+      == 204
     expect mara.get("/pens/north").text_at("readings.0.taken_at").starts_with("2027-02-27T09:00:01")
-    expect post_ahead_by(gateway, 5m).status() == 204
+    expect post_reading(gateway, "north", 7.0, taken_at: "{server_time() + 5m}").status() == 204
     expect mara.get("/pens/north").text_at("readings.0.taken_at").starts_with("2027-03-01T09:00:00")
   })
 }
@@ -86,16 +72,16 @@ test "an older reading that arrives late is accepted, and changes nothing" {
   with_gateway((mara, gateway) => {
     _ = post_reading(gateway, "north", 8.0)
     before = mara.get("/pens/north").body
-    expect post_ahead_by(gateway, -1s).status() == 204
+    expect post_reading(gateway, "north", 7.0, taken_at: "{server_time() - 1s}").status() == 204
     expect mara.get("/pens/north").body == before
   })
 }
 
 test "an older reading that arrives late changes nothing, even if its gateway's clock is fast" {
   with_gateway((mara, gateway) => {
-    _ = post(gateway, `{"oxygen_mg_l":4,"taken_at":"2027-03-01T09:04:00Z"}`)
+    _ = post_reading(gateway, "north", 4.0, taken_at: "2027-03-01T09:04:00Z")
     move_clock(each(1s, 3m))
-    expect post(gateway, `{"oxygen_mg_l":8,"taken_at":"2027-03-01T09:02:00Z"}`) == 204
+    expect post_reading(gateway, "north", 8.0, taken_at: "2027-03-01T09:02:00Z").status() == 204
     expect mara.get("/pens/north").json_at("readings.0.oxygen_mg_l") == "4.00"
   })
 }
@@ -109,10 +95,10 @@ type Arrivals = List<Arrival> where it.size <= 8
 test "however a probe's readings arrive, the one that it dated last is kept" (arrivals: Arrivals) {
   latest = arrivals.min_by(sent => (-sent.dated, sent.oxygen)) else return
   with_gateway((mara, gateway) => {
-    first = Moment.from_ms(checkpoint().at)
+    first = server_time()
     for sent in arrivals {
-      body = json.object().put("oxygen_mg_l", sent.oxygen).put("taken_at", first + 1m * sent.dated)
-      expect post(gateway, body.finish()) == 204
+      taken_at = "{first + 1m * sent.dated}"
+      expect post_reading(gateway, "north", F64(sent.oxygen), taken_at: taken_at).status() == 204
       move_clock(1m * sent.pause)
     }
 
@@ -131,7 +117,7 @@ test "readings still count after the server's clock is set back" {
 }
 
 fn post_from(gateway: TestClient, probe: Int) -> Int {
-  post(gateway, json.object().put("oxygen_mg_l", 7).put("probe", "p{probe}").finish())
+  post_reading(gateway, "north", 7.0, probe: "p{probe}").status()
 }
 
 test "probes that post at once are all saved, up to the limit" {

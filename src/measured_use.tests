@@ -1,10 +1,9 @@
 // What the probes measure, on the real server. The pen has 1,000 m³, a line of 3 and a paddle of
 // 1,818 g/h. Its fish use 0.3 mg/L an hour, and the sun rises at 06:00.
-import json
 import server/scenarios {
   Checkpoint, TestClient, checkpoint, last_as_reply, move_clock, power_loss, start,
 }
-import ./scenes { north, read_at, record_evening, set_clock, switch }
+import ./scenes { north, post_reading, read_at, record_evening, set_clock, switch }
 
 with scenarios
 
@@ -24,11 +23,6 @@ fn set_up_pond(manager: TestClient, rating: Int) {
 
 fn read_all(gateway: TestClient, readings: [(Str, F64)]) {
   for (clock_time, oxygen) in readings { read_at(clock_time, gateway, "main", oxygen) }
-}
-
-fn post_late(gateway: TestClient, taken_at: Str, oxygen: F64) {
-  body = json.object().put("oxygen_mg_l", oxygen).put("taken_at", taken_at)
-  expect gateway.post("/pens/north/readings", body.finish()).status() == 204
 }
 
 fn measured(staff: TestClient) -> Text { north(staff).json_at("probes.0.measured_use_mg_l_h") }
@@ -139,9 +133,9 @@ test "a measured use is projected from 12 hours before sunrise, and forgotten at
     // These are at 16:59 and 17:59, which `set_clock` would put on the next day.
     set_clock("18:00")
     move_clock(-61m)
-    _ = scenes.post_reading(gateway, "north", 8.9)
+    _ = post_reading(gateway, "north", 8.9)
     move_clock(1h)
-    _ = scenes.post_reading(gateway, "north", 8.0)
+    _ = post_reading(gateway, "north", 8.0)
     expect summary(mara) == "0.90 by fish: ok, down to 4.39"
 
     read_at("18:00", gateway, "main", 7.99)
@@ -219,7 +213,7 @@ test "only a quarter hour's last reading is kept, and the higher of two middle r
 test "an older reading that arrives late isn't kept" {
   with_pond((mara, gateway) => {
     read_at("21:00", gateway, "main", 7.5)
-    post_late(gateway, "2027-03-01T20:00:00Z", 8.4)
+    expect post_reading(gateway, "north", 8.4, taken_at: "2027-03-01T20:00:00Z").status() == 204
     read_at("21:15", gateway, "main", 7.3)
     expect measured(mara) == "null"
   })
@@ -230,7 +224,8 @@ test "a reading that arrives after an aerator has started is from before the cha
     set_clock("20:01")
     _ = switch(mara, "north", "paddle", true)
     is_same_minute = each(true, false)
-    post_late(gateway, "2027-03-01T20:{if is_same_minute { "01:00" } else { "00:59" }}Z", 6.09)
+    taken_at = if is_same_minute { "2027-03-01T20:01:00Z" } else { "2027-03-01T20:00:59Z" }
+    expect post_reading(gateway, "north", 6.09, taken_at: taken_at).status() == 204
     read_at("21:00", gateway, "main", 6.09)
     expect measured(mara) == if is_same_minute { "0.60" } else { "null" }
   })

@@ -319,9 +319,8 @@ test "below the line, the crew is mailed just when the oxygen is 1 mg/L worse th
 fn add_warned_pen(manager: TestClient, id: Str, oxygen: F64, late_by: Duration = 0s) {
   scenes.set_up_pen(manager, id)
   _ = record_evening(manager, id, 2000)
-  taken_at = Moment.from_ms(checkpoint().at) - late_by
-  body = json.object().put("oxygen_mg_l", oxygen).put("taken_at", taken_at)
-  _ = scenes.with_key(scenes.new_key(manager, id)).post("/pens/{id}/readings", body.finish())
+  gateway = scenes.with_key(scenes.new_key(manager, id))
+  _ = post_reading(gateway, id, oxygen, taken_at: "{scenes.server_time() - late_by}")
 }
 
 fn mails_to(person: Str, since: Checkpoint) -> Int {

@@ -80,7 +80,7 @@ data Model {
   heard: Heard? = none,
 }
 
-fn now() -> Minute { minutes.minute_of(Moment.from_ms(checkpoint().at)) }
+fn now() -> Minute { minutes.minute_of(scenes.server_time()) }
 
 fn Model.today(self) -> Day { @place.day_around(now()) }
 
@@ -95,11 +95,7 @@ fn Model.send(edit self, staff: TestClient, action: Action) -> Reply {
 
       @measure(sent)
       @readings.push(sent)
-      body = json.object()
-        .put("probe", probe.name)
-        .put("oxygen_mg_l", sent.oxygen)
-        .put("taken_at", moment_of(sent.at))
-      @gateway.post("/pens/{@id}/readings", body.finish())
+      scenes.post_reading(@gateway, @id, F64(sent.oxygen), probe.name, "{moment_of(sent.at)}")
     }
     :evening(biomass, warmth, is_paddle_on) => {
       @biomass = 500 + biomass * 700

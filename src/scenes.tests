@@ -44,18 +44,19 @@ pub fn with_evening_of(biomass_kg: Int, scene: fn(TestClient, TestClient)) {
   })
 }
 
+pub fn server_time() -> Moment { Moment.from_ms(checkpoint().at) }
+
 // Sets the clock to a time in UTC, from 18:00 on the scene's first day to 17:59 on its second.
 pub fn set_clock(clock_time: Str) {
   date = if clock_time >= "18:00" { "2027-03-01" } else { "2027-03-02" }
   wanted = time.parse("{date}T{clock_time}:00Z") else panic("it's written as HH:MM")
-  move_clock(wanted - Moment.from_ms(checkpoint().at))
+  move_clock(wanted - server_time())
 }
 
 // Has one of north's probes take a reading at that time, and lets the server act on it.
 pub fn read_at(clock_time: Str, gateway: TestClient, probe: Str, oxygen: F64) {
   set_clock(clock_time)
-  body = json.object().put("probe", probe).put("oxygen_mg_l", oxygen)
-  expect gateway.post("/pens/north/readings", body.finish()).status() == 204
+  expect post_reading(gateway, "north", oxygen, probe).status() == 204
   wait(5s)
 }
 
@@ -117,6 +118,16 @@ pub fn with_key(key: Reply) -> TestClient {
   as_user("gateway").with_header("authorization", "Bearer {key.text_at("key")}")
 }
 
-pub fn post_reading(gateway: TestClient, id: Str, oxygen: F64) -> Reply {
-  gateway.post("/pens/{id}/readings", json.object().put("oxygen_mg_l", oxygen).finish())
+// `probe` and `taken_at` are left out of the request if they're none.
+pub fn post_reading(
+  gateway: TestClient,
+  id: Str,
+  oxygen: F64,
+  probe: Str? = none,
+  taken_at: Str? = none,
+) -> Reply {
+  var body = json.object().put("oxygen_mg_l", oxygen)
+  if probe is some(name) { body = body.put("probe", name) }
+  if taken_at is some(date) { body = body.put("taken_at", date) }
+  gateway.post("/pens/{id}/readings", body.finish())
 }

@@ -1,11 +1,12 @@
 // A pen whose probes have stopped reporting, on the real server.
-import json
 import server/scenarios {
   Behavior, becomes_true, set_peer_behavior, Checkpoint, TestClient, checkpoint, kill,
   last_as_reply, move_clock, power_loss, set_disk_fault, set_peer, start, wait,
 }
 import ./minutes { Minute, moment_of }
-import ./scenes { count_mails, north, read_at, record_evening, set_clock, with_evening_of }
+import ./scenes {
+  count_mails, north, post_reading, read_at, record_evening, set_clock, with_evening_of,
+}
 
 with scenarios
 
@@ -81,7 +82,7 @@ test "a disk that refuses readings doesn't stop the mail about silence" {
     since = checkpoint()
     read_at("20:00", gateway, "main", 8.0)
     set_disk_fault(:full)
-    expect scenes.post_reading(gateway, "north", 8.0).status() == 507
+    expect post_reading(gateway, "north", 8.0).status() == 507
 
     set_clock("22:01")
     wait(3m)
@@ -195,7 +196,7 @@ data Model {
   notices: Int = 0,
 }
 
-fn now() -> Minute { minutes.minute_of(Moment.from_ms(checkpoint().at)) }
+fn now() -> Minute { minutes.minute_of(scenes.server_time()) }
 
 fn Model.send(edit self, staff: TestClient, gateway: TestClient, action: Action) {
   match action {
@@ -203,9 +204,7 @@ fn Model.send(edit self, staff: TestClient, gateway: TestClient, action: Action)
     :reading(probe, late_by) => {
       at = now() - (late_by?.minutes else 0)
       @taken.push((probe, at))
-      body =
-        json.object().put("probe", probe.name).put("oxygen_mg_l", 8).put("taken_at", moment_of(at))
-      expect gateway.post("/pens/north/readings", body.finish()).status() == 204
+      expect post_reading(gateway, "north", 8.0, probe.name, "{moment_of(at)}").status() == 204
     }
     :remove(probe) => {
       _ = staff.delete("/pens/north/probes/{probe.name}")
@@ -249,7 +248,7 @@ fn pass_time(pause: Span, trouble: Trouble) {
     :failing_disk => set_disk_fault(:error, optional: true)
   }
 
-  move_clock(moment_of(now() + pause.minutes) - Moment.from_ms(checkpoint().at))
+  move_clock(moment_of(now() + pause.minutes) - scenes.server_time())
   if trouble is :power_failure {
     power_loss()
     start([])
