@@ -1,16 +1,14 @@
 // An aerator that was started before the server's clock was set back. The pen has 1,000 m³, a line
 // of 5 and a paddle of 3,000 g/h. Its fish use 0.6 mg/L an hour, and the sun rises at 06:00.
 import server/scenarios { TestClient, checkpoint }
-import ./scenes { north, read_at, set_clock, switch }
+import ./scenes { North, north, read_at, set_clock, set_up_north, switch, with_north }
 
 with scenarios
 
-const setup =
-  `{"volume_m3":1000,"stress_line_mg_l":5,"aerators":[{"name":"paddle","oxygen_g_h":3000}]}`
+const one_paddle = North { aerators: [("paddle", 3000)] }
 
 fn with_paddle_on_at_22_00(scene: fn(TestClient, TestClient)) {
-  scenes.with_evening_of(2000, (mara, gateway) => {
-    _ = mara.put("/pens/north", setup)
+  with_north(one_paddle, 2000, (mara, gateway) => {
     set_clock("22:00")
     _ = switch(mara, "north", "paddle", true)
     scene(mara, gateway)
@@ -32,7 +30,7 @@ test "any other save has it count too, and its reply says so" {
   with_paddle_on_at_22_00((mara, _) => {
     set_clock("20:00")
     reply = match each(0..3) {
-      0 => mara.put("/pens/north", setup)
+      0 => set_up_north(mara, one_paddle)
       1 => scenes.record_evening(mara, "north", 2000, ["paddle"])
       else => switch(mara, "north", "paddle", true)
     }

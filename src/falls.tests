@@ -1,40 +1,18 @@
 // Pens that fall though their settings say they shouldn't, on the real server. The pen has 1,000 m³
 // and a line of 5, and the sun rises at 06:00.
-import server/scenarios { Checkpoint, TestClient, checkpoint, last_as_reply, start }
-import ./scenes { hour, north, read_at, record_evening, set_clock, switch }
+import server/scenarios { TestClient, checkpoint, last_as_reply, start }
+import ./scenes {
+  North, count_warnings, north, read_at, record_evening, set_clock, set_up_north, summary, switch,
+  with_north,
+}
 
 with scenarios
 
-// `extra` is the rest of the setup's JSON.
-fn set_up(manager: TestClient, extra: Str) {
-  body = "\{\"volume_m3\":1000,\"stress_line_mg_l\":5{extra}}"
-  expect manager.put("/pens/north", body).status() == 200
-}
-
-fn with_pen(biomass_kg: Int, extra: Str, scene: fn(TestClient, TestClient)) {
-  scenes.with_evening_of(biomass_kg, (mara, gateway) => {
-    set_up(mara, extra)
-    scene(mara, gateway)
-  })
-}
-
-// The crossing, or else the status, then the minimum and what the first probe is projected by.
-fn summary(staff: TestClient) -> Text {
-  forecast = north(staff)
-  status = forecast.text_at("status")
-  headline = if status == "warning" { hour(forecast, "crossing") } else { status }
-  basis = forecast.text_at("probes.0.projected_by")
-  "{headline}, down to {forecast.json_at("minimum_mg_l")} by {basis}"
-}
-
-fn mails(since: Checkpoint) -> Int { scenes.count_mails(since, "Pen north: oxygen below") }
-
-const two_aerators =
-  `,"aerators":[{"name":"paddle","oxygen_g_h":10000},{"name":"spare","oxygen_g_h":10000}]`
+const two_aerators = North { aerators: [("paddle", 10_000), ("spare", 10_000)] }
 
 // The paddle fails at 23:00, and stays recorded as on. This ends with a reading of 5.98 at 00:10.
 fn with_failed_paddle(scene: fn(TestClient, TestClient)) {
-  with_pen(5000, two_aerators, (mara, gateway) => {
+  with_north(two_aerators, 5000, (mara, gateway) => {
     since = checkpoint()
     _ = record_evening(mara, "north", 5000, ["paddle"])
     for i in 0..20 {
@@ -43,7 +21,7 @@ fn with_failed_paddle(scene: fn(TestClient, TestClient)) {
       expect north(mara).text_at("status") == "ok"
     }
 
-    expect mails(since) == 0
+    expect count_warnings(since) == 0
     scene(mara, gateway)
   })
 }
@@ -52,7 +30,8 @@ test "a pen whose aerator has failed is warned about before it's below its line"
   with_failed_paddle((mara, gateway) => {
     since = checkpoint()
     read_at("00:20", gateway, "main", 5.73)
-    expect summary(mara) == "00:20 to 01:00 at 4.93, down to 0.00 by fall" and mails(since) == 1
+    expect summary(mara) == "00:20 to 01:00 at 4.93, down to 0.00 by fall"
+      and count_warnings(since) == 1
     expect north(mara).json_at("probes.0.measured_use_mg_l_h") == "3.60"
 
     for shown in [last_as_reply(since.outgoing_calls("MAIL")), mara.get("/board")] {
@@ -64,7 +43,7 @@ test "a pen whose aerator has failed is warned about before it's below its line"
 
     before = north(mara).body
     start([])
-    expect north(mara).body == before and mails(since) == 1
+    expect north(mara).body == before and count_warnings(since) == 1
   })
 }
 
@@ -80,20 +59,21 @@ test "an aerator that's started after the reading acts on its fall, and the next
 }
 
 test "a pen whose inflow fails over 12 hours before sunrise is warned about" {
-  with_pen(10_000, `,"inflow":{"m3_h":1800,"oxygen_mg_l":8.8}`, (mara, gateway) => {
+  with_north(North { inflow: `{"m3_h":1800,"oxygen_mg_l":8.8}` }, 10_000, (mara, gateway) => {
     since = checkpoint()
     for (clock_time, oxygen) in [("15:00", 8.4), ("15:30", 7.6), ("16:00", 6.8)] {
       read_at(clock_time, gateway, "main", oxygen)
     }
 
-    expect summary(mara) == "ok, down to 6.80 by fish" and mails(since) == 0
+    expect summary(mara) == "ok, down to 6.80 by fish" and count_warnings(since) == 0
     read_at("16:30", gateway, "main", 6.0)
-    expect summary(mara) == "17:00 to 18:00 at 3.60, down to 0.00 by fall" and mails(since) == 1
+    expect summary(mara) == "17:00 to 18:00 at 3.60, down to 0.00 by fall"
+      and count_warnings(since) == 1
   })
 }
 
 test "a fall is only projected if an hour of it ends below the line, and not just on it" {
-  with_pen(100, "", (mara, gateway) => {
+  with_north(North {}, 100, (mara, gateway) => {
     is_below = each(false, true)
     read_at("15:00", gateway, "main", if is_below { 6.99 } else { 7.0 })
     read_at("16:00", gateway, "main", if is_below { 5.99 } else { 6.0 })
@@ -119,7 +99,7 @@ test "a start counts in the reading's own minute, after the clock is set back, a
     }
 
     expect summary(mara).starts_with("ok")
-    set_up(mara, two_aerators)
+    expect set_up_north(mara, two_aerators).status() == 200
     expect summary(mara).starts_with("ok")
     _ = switch(mara, "north", aerator, false)
     expect north(mara).text_at("status") == "warning"
@@ -141,10 +121,10 @@ test "no setting that starts no aerator clears a fall's warning, and nor does an
 }
 
 test "a fall goes by the pen's present line, and isn't kept for a reading with no rate" {
-  with_pen(100, "", (mara, gateway) => {
+  with_north(North {}, 100, (mara, gateway) => {
     read_at("10:00", gateway, "main", 7.0)
     read_at("11:00", gateway, "main", 6.0)
-    _ = mara.put("/pens/north", `{"volume_m3":1000,"stress_line_mg_l":5.01}`)
+    _ = set_up_north(mara, North { line: 5.01 })
     expect summary(mara) == "11:00 to 12:00 at 5.00, down to 0.00 by fall"
     read_at("13:01", gateway, "main", 5.9)
     expect summary(mara) == "ok, down to 5.39 by fish"
@@ -163,7 +143,7 @@ test "a start that's moved to before a reading, as the clock is set back, still 
 }
 
 test "a failed aerator isn't taken for a new one when its start and a reading are both moved" {
-  with_pen(100, two_aerators, (mara, gateway) => {
+  with_north(two_aerators, 100, (mara, gateway) => {
     set_clock("07:00")
     _ = switch(mara, "north", "paddle", true)
     read_at("07:00", gateway, "main", 6.8)

@@ -1,38 +1,22 @@
 // Pens that water flows through, on the real server. The pen has 1,000 m³, a line of 5 and a paddle
 // of 3,000 g/h. Its fish use 3 mg/L an hour, and the sun rises at 06:00.
-import server/scenarios {
-  Checkpoint, Reply, TestClient, checkpoint, last_as_reply, power_loss, start,
+import server/scenarios { TestClient, checkpoint, last_as_reply, power_loss, start }
+import ./scenes {
+  North, count_mails, north, read_at, record_evening, set_clock, set_up_north, summary, switch,
+  with_north,
 }
-import ./scenes { hour, north, read_at, record_evening, set_clock, switch }
 
 with scenarios
 
 fn flow(m3_h: Int, oxygen: Str) -> Text { "\{\"m3_h\":{m3_h},\"oxygen_mg_l\":{oxygen}}" }
 
-// `inflow` is JSON, and is left out if it's none.
-fn set_up(manager: TestClient, inflow: Str?) -> Reply {
-  field = inflow.map(value => ",\"inflow\":{value}") else ""
-  manager.put(
-    "/pens/north",
-    """
-      \{"volume_m3":1000,"stress_line_mg_l":5,
-        "aerators":[\{"name":"paddle","oxygen_g_h":3000}]{field}}
-      """,
-  )
-}
-
-fn with_pen(inflow: Str?, scene: fn(TestClient, TestClient)) {
-  scenes.with_evening_of(10_000, (mara, gateway) => {
-    expect set_up(mara, inflow).status() == 200
-    scene(mara, gateway)
-  })
-}
+fn fed_by(inflow: Str?) -> North { North { aerators: [("paddle", 3000)], inflow } }
 
 test "each reply with a pen's settings gives its inflow, which stands until a setup has none" {
-  with_pen(none, (mara, _) => {
+  with_north(fed_by(none), 10_000, (mara, _) => {
     expect mara.get("/pens/north").json_at("inflow") == "null"
     inflow = each(flow(1, "0.00"), flow(100_000_000, "20.00"))
-    expect set_up(mara, inflow).json_at("inflow") == inflow
+    expect set_up_north(mara, fed_by(inflow)).json_at("inflow") == inflow
     expect record_evening(mara, "north", 5).json_at("inflow") == inflow
     expect switch(mara, "north", "paddle", true).json_at("inflow") == inflow
 
@@ -40,18 +24,19 @@ test "each reply with a pen's settings gives its inflow, which stands until a se
     start([])
     expect mara.get("/pens/north").json_at("inflow") == inflow
     expect mara.get("/pens").json_at("pens.0.inflow") == inflow
-    expect set_up(mara, none).json_at("inflow") == "null"
+    expect set_up_north(mara, fed_by(none)).json_at("inflow") == "null"
   })
 }
 
 test "an inflow's oxygen is read as the stress line is, with or without quotes and a last zero" {
-  with_pen(none, (mara, _) => {
-    expect set_up(mara, flow(700, each(`"8.8"`, "8.800"))).json_at("inflow") == flow(700, "8.80")
+  with_north(fed_by(none), 10_000, (mara, _) => {
+    expect set_up_north(mara, fed_by(flow(700, each(`"8.8"`, "8.800")))).json_at("inflow")
+      == flow(700, "8.80")
   })
 }
 
 test "an inflow that's incomplete or out of range is refused, and null removes one" {
-  with_pen(flow(700, "8.8"), (mara, _) => {
+  with_north(fed_by(flow(700, "8.8")), 10_000, (mara, _) => {
     before = mara.get("/pens/north").body
     refused: List<Text> = [
       `{}`,
@@ -71,21 +56,13 @@ test "an inflow that's incomplete or out of range is refused, and null removes o
       `700`,
     ]
     for inflow in refused {
-      expect set_up(mara, inflow).status() == 400
+      expect set_up_north(mara, fed_by(inflow)).status() == 400
       expect mara.get("/pens/north").body == before
     }
 
-    expect set_up(mara, "null").status() == 200
+    expect set_up_north(mara, fed_by("null")).status() == 200
     expect mara.get("/pens/north").json_at("inflow") == "null"
   })
-}
-
-// The crossing, or else the status, and then the minimum.
-fn summary(staff: TestClient) -> Text {
-  forecast = north(staff)
-  status = forecast.text_at("status")
-  headline = if status == "warning" { hour(forecast, "crossing") } else { status }
-  "{headline}, down to {forecast.json_at("minimum_mg_l")}"
 }
 
 fn levels(staff: TestClient) -> List<Text> {
@@ -93,62 +70,63 @@ fn levels(staff: TestClient) -> List<Text> {
   List.filled_by(forecast.int_at("hours.size"), i => forecast.json_at("hours.{i}.oxygen_mg_l"))
 }
 
-fn mails(since: Checkpoint) -> Int { scenes.count_mails(since, "Pen north") }
-
 test "an inflow counts from the reading, whenever it was set, and until it's removed" {
-  with_pen(none, (mara, gateway) => {
+  with_north(fed_by(none), 10_000, (mara, gateway) => {
     read_at("20:00", gateway, "main", 8.4)
-    expect summary(mara) == "21:00 to 22:00 at 2.40, down to 0.00"
+    expect summary(mara) == "21:00 to 22:00 at 2.40, down to 0.00 by fish"
 
     set_clock("20:05")
-    _ = set_up(mara, flow(1800, "8.8"))
-    expect summary(mara) == "ok, down to 7.08" and levels(mara)[0] == "7.30"
+    _ = set_up_north(mara, fed_by(flow(1800, "8.8")))
+    expect summary(mara) == "ok, down to 7.08 by fish" and levels(mara)[0] == "7.30"
     start([])
-    expect summary(mara) == "ok, down to 7.08" and levels(mara)[0] == "7.30"
+    expect summary(mara) == "ok, down to 7.08 by fish" and levels(mara)[0] == "7.30"
 
-    _ = set_up(mara, none)
-    expect summary(mara) == "21:00 to 22:00 at 2.40, down to 0.00"
+    _ = set_up_north(mara, fed_by(none))
+    expect summary(mara) == "21:00 to 22:00 at 2.40, down to 0.00 by fish"
   })
 }
 
 test "a weak inflow still brings a warning, which an aerator clears" {
-  with_pen(flow(700, "8.8"), (mara, gateway) => {
+  with_north(fed_by(flow(700, "8.8")), 10_000, (mara, gateway) => {
     since = checkpoint()
     read_at("20:00", gateway, "main", 8.4)
-    expect summary(mara) == "22:00 to 23:00 at 4.95, down to 4.46" and mails(since) == 1
+    expect summary(mara) == "22:00 to 23:00 at 4.95, down to 4.46 by fish"
+      and count_mails(since, "Pen north") == 1
     _ = switch(mara, "north", "paddle", true)
-    expect summary(mara) == "ok, down to 5.94"
+    expect summary(mara) == "ok, down to 5.94 by fish"
   })
 }
 
 test "poor water lowers a pen that has no fish" {
-  with_pen(flow(400, "2"), (mara, gateway) => {
+  with_north(fed_by(flow(400, "2")), 10_000, (mara, gateway) => {
     _ = record_evening(mara, "north", 0)
     read_at("20:00", gateway, "main", 8.4)
-    expect summary(mara) == "21:00 to 22:00 at 4.88, down to 2.11"
+    expect summary(mara) == "21:00 to 22:00 at 4.88, down to 2.11 by fish"
   })
 }
 
 test "a reading below the line is warned about, however fast the inflow brings it up" {
-  with_pen(flow(1800, "8.8"), (mara, gateway) => {
+  with_north(fed_by(flow(1800, "8.8")), 10_000, (mara, gateway) => {
     read_at("20:00", gateway, "main", 4.5)
-    expect summary(mara) == "20:00 to 21:00 at 4.50, down to 4.50" and levels(mara)[1] == "6.64"
+    expect summary(mara) == "20:00 to 21:00 at 4.50, down to 4.50 by fish"
+      and levels(mara)[1] == "6.64"
   })
 }
 
 test "the largest flow holds the pen at its own level, less a minute of the fish's use" {
-  with_pen(flow(100_000_000, "7"), (mara, gateway) => {
+  with_north(fed_by(flow(100_000_000, "7")), 10_000, (mara, gateway) => {
     _ = record_evening(mara, "north", 1000)
     read_at("20:00", gateway, "main", 8.4)
-    expect summary(mara) == "ok, down to 6.99" and levels(mara) == List.filled(10, Text("6.99"))
-    _ = set_up(mara, flow(100_000_000, "0"))
+    expect summary(mara) == "ok, down to 6.99 by fish"
+      and levels(mara) == List.filled(10, Text("6.99"))
+    _ = set_up_north(mara, fed_by(flow(100_000_000, "0")))
     expect levels(mara) == List.filled(10, Text("0.00"))
   })
 }
 
 // Its fish use 2.87 mg/L an hour, which the current makes up for.
 fn with_cage(scene: fn(TestClient, TestClient)) {
-  with_pen(none, (mara, gateway) => {
+  with_north(fed_by(none), 10_000, (mara, gateway) => {
     _ = mara.put(
       "/pens/north",
       `{"volume_m3":30000,"stress_line_mg_l":6,"inflow":{"m3_h":90000,"oxygen_mg_l":9.4}}`,
@@ -163,10 +141,10 @@ test "a cage that the current keeps fresh is ok all night, and the crew gets no 
     since = checkpoint()
     for i in 20..=29 {
       read_at("{(i % 24).zero_pad(2)}:00", gateway, "main", 8.4)
-      expect summary(mara) == "ok, down to 8.39"
+      expect summary(mara) == "ok, down to 8.39 by fish"
     }
 
-    expect mails(since) == 0
+    expect count_mails(since, "Pen north") == 0
   })
 }
 
@@ -180,25 +158,26 @@ test "a cage whose readings fall is warned about, though its inflow should have 
   with_cage((mara, gateway) => {
     since = checkpoint()
     read_falling(gateway)
-    expect summary(mara) == "00:00 to 01:00 at 5.40, down to 2.40" and mails(since) == 1
+    expect summary(mara) == "00:00 to 01:00 at 5.40, down to 2.40 by measured"
+      and count_mails(since, "Pen north") == 1
   })
 }
 
 test "a new inflow changes no measured use, and an aerator acts on the fall without hiding it" {
-  with_pen(none, (mara, gateway) => {
+  with_north(fed_by(none), 10_000, (mara, gateway) => {
     read_falling(gateway)
-    _ = set_up(mara, flow(1800, "8.8"))
+    _ = set_up_north(mara, fed_by(flow(1800, "8.8")))
     expect north(mara).json_at("probes.0.measured_use_mg_l_h") == "0.60"
-    expect summary(mara) == "01:00 to 02:00 at 4.80, down to 2.40"
+    expect summary(mara) == "01:00 to 02:00 at 4.80, down to 2.40 by measured"
 
     set_clock("00:00")
     _ = switch(mara, "north", "paddle", true)
-    expect summary(mara) == "ok, down to 6.00"
+    expect summary(mara) == "ok, down to 6.00 by measured"
   })
 }
 
 test "a reading is said to be projected by its measured use only where that makes it lower" {
-  with_pen(flow(1800, "8.8"), (mara, gateway) => {
+  with_north(fed_by(flow(1800, "8.8")), 10_000, (mara, gateway) => {
     since = checkpoint()
     for probe in ["fast", "slow"] { read_at("20:00", gateway, probe, 8.4) }
     read_at("21:00", gateway, "slow", 8.35)
@@ -213,23 +192,24 @@ test "a reading is said to be projected by its measured use only where that make
 }
 
 test "the board gives a pen's inflow, with or without a forecast, and across a restart" {
-  with_pen(flow(1800, "8.8"), (mara, gateway) => {
+  with_north(fed_by(flow(1800, "8.8")), 10_000, (mara, gateway) => {
     shown = "<p>Inflow: 1,800 cubic meters an hour, with 8.80 mg/L of oxygen</p>"
     expect mara.get("/board").contains(shown)
     read_at("20:00", gateway, "main", 8.4)
     start([])
     expect mara.get("/board").contains(shown) and mara.get("/board").contains("Safe until sunrise")
 
-    _ = set_up(mara, flow(1, "0"))
+    _ = set_up_north(mara, fed_by(flow(1, "0")))
     expect mara.get("/board").contains("Inflow: 1 cubic meter an hour, with 0.00 mg/L of oxygen")
-    _ = set_up(mara, none)
+    _ = set_up_north(mara, fed_by(none))
     expect not mara.get("/board").contains("Inflow")
   })
 }
 
 test "a warning's mail has a line for the inflow, if there is one" {
   has_inflow = each(true, false)
-  with_pen(if has_inflow { `{"m3_h":700,"oxygen_mg_l":8.8}` } else { none }, (_, gateway) => {
+  setup = if has_inflow { fed_by(flow(700, "8.8")) } else { fed_by(none) }
+  with_north(setup, 10_000, (_, gateway) => {
     since = checkpoint()
     read_at("20:00", gateway, "main", 8.4)
     lines = last_as_reply(since.outgoing_calls("MAIL")).body.lines()

@@ -7,7 +7,7 @@ import ./scenes { post_reading, record_evening, switch, with_gateway }
 with scenarios
 
 // Counts the warnings that have reached Ann, once the server has had time to send them.
-fn mails(since: Checkpoint) -> Int {
+fn warnings_to_ann(since: Checkpoint) -> Int {
   wait(5s)
   since.outgoing_calls("MAIL ann@farm.example")
     .count(letter => not letter.header("subject").contains("no readings"))
@@ -22,10 +22,10 @@ test "each of the crew is mailed when the forecast crosses the line, and reminde
     since = checkpoint()
     _ = record_evening(mara, "north", 500)
     _ = post_reading(gateway, "north", 8.0)
-    expect mails(since) == 0
+    expect warnings_to_ann(since) == 0
 
     _ = record_evening(mara, "north", 2000)
-    expect mails(since) == 1 and since.outgoing_calls("MAIL bo@farm.example").size == 1
+    expect warnings_to_ann(since) == 1 and since.outgoing_calls("MAIL bo@farm.example").size == 1
     expect last_subject(since) == "Pen north: oxygen below the stress line from 01:00 AEDT"
     letter = last_as_reply(since.outgoing_calls("MAIL"))
     expect letter.contains("Lowest before sunrise: 1.49 mg/L")
@@ -33,16 +33,16 @@ test "each of the crew is mailed when the forecast crosses the line, and reminde
 
     // Neither a reading that says the same nor a restart repeats it.
     _ = post_reading(gateway, "north", 8.1)
-    expect mails(since) == 1
+    expect warnings_to_ann(since) == 1
     move_clock(3h + 58m)
     kill()
     start([])
-    expect mails(since) == 1
+    expect warnings_to_ann(since) == 1
 
     move_clock(2m)
-    expect mails(since) == 2
+    expect warnings_to_ann(since) == 2
     move_clock(5h)
-    expect mails(since) == 2
+    expect warnings_to_ann(since) == 2
   })
 }
 
@@ -58,7 +58,7 @@ test "mail goes through a relay that needs a login" {
     start(["SMTP_LOGIN=farm:secret@{scenarios.mail_relay_address("smtp").cut(':').0}"])
     since = checkpoint()
     warn(mara, gateway)
-    expect mails(since) == 1
+    expect warnings_to_ann(since) == 1
   })
 }
 
@@ -66,14 +66,14 @@ test "an earlier crossing is mailed at once, and so is the next night's" {
   with_gateway((mara, gateway) => {
     since = checkpoint()
     warn(mara, gateway)
-    expect mails(since) == 1
+    expect warnings_to_ann(since) == 1
     _ = post_reading(gateway, "north", 5.3)
-    expect mails(since) == 2 and last_subject(since).ends_with("20:00 AEDT")
+    expect warnings_to_ann(since) == 2 and last_subject(since).ends_with("20:00 AEDT")
 
     move_clock(24h)
-    expect mails(since) == 2
+    expect warnings_to_ann(since) == 2
     _ = post_reading(gateway, "north", 8.0)
-    expect mails(since) == 3
+    expect warnings_to_ann(since) == 3
   })
 }
 
@@ -82,11 +82,11 @@ test "a warning that's caused by correcting the farm's longitude is mailed" {
     since = checkpoint()
     _ = record_evening(mara, "north", 850)
     _ = post_reading(gateway, "north", 8.0)
-    expect mails(since) == 0
+    expect warnings_to_ann(since) == 0
 
     start(["LONGITUDE=117.33"])  // where the sun rises two hours later
     expect mara.get("/pens/north/forecast").text_at("status") == "warning"
-    expect mails(since) == 1
+    expect warnings_to_ann(since) == 1
   })
 }
 
@@ -94,14 +94,14 @@ test "an aerator calls off the reminder, and stopping it brings the warning back
   with_gateway((mara, gateway) => {
     since = checkpoint()
     warn(mara, gateway)
-    expect mails(since) == 1
+    expect warnings_to_ann(since) == 1
     _ = switch(mara, "north", "paddle", true)
     wait(1s)
     move_clock(4h + 30m)
-    expect mails(since) == 1
+    expect warnings_to_ann(since) == 1
 
     _ = switch(mara, "north", "paddle", false)
-    expect mails(since) == 2
+    expect warnings_to_ann(since) == 2
   })
 }
 
@@ -111,13 +111,13 @@ test "a forecast that hovers at the line doesn't flood the crew" {
     _ = record_evening(mara, "north", 100)
     for oxygen in [5.3, 5.4, 5.3, 5.4, 5.3] {
       _ = post_reading(gateway, "north", oxygen)
-      expect mails(since) == 1
+      expect warnings_to_ann(since) == 1
     }
 
     move_clock(119m)
-    expect mails(since) == 1
+    expect warnings_to_ann(since) == 1
     move_clock(1m)
-    expect mails(since) == 2
+    expect warnings_to_ann(since) == 2
   })
 }
 
@@ -129,21 +129,21 @@ test "a warning that comes back only waits 15 minutes if the aerators changed af
 
     // All of this is within the mail's own minute, as is the change that brings the mail.
     _ = switch(mara, "north", "paddle", false)
-    expect mails(since) == 1
+    expect warnings_to_ann(since) == 1
     is_started = each(true, false)
     _ = switch(mara, "north", "spare", is_started)
     _ = switch(mara, "north", "spare", false)
     for oxygen in [5.4, 5.3] {
       _ = post_reading(gateway, "north", oxygen)
-      expect mails(since) == 1
+      expect warnings_to_ann(since) == 1
     }
 
     power_loss()
     start([])
     move_clock(14m)
-    expect mails(since) == 1
+    expect warnings_to_ann(since) == 1
     move_clock(1m)
-    expect mails(since) == if is_started { 2 } else { 1 }
+    expect warnings_to_ann(since) == if is_started { 2 } else { 1 }
   })
 }
 
@@ -160,7 +160,7 @@ test "after an outage and a power failure, just the latest warning arrives" {
     since = checkpoint()
     set_peer("smtp", :ok)
     wait(3m)
-    expect mails(since) == 1 and last_subject(since).ends_with("20:01 AEDT")
+    expect warnings_to_ann(since) == 1 and last_subject(since).ends_with("20:01 AEDT")
   })
 }
 
@@ -185,7 +185,7 @@ test "an address that the relay refuses holds up nobody else's mail, and the boa
     }
 
     wait(3m)
-    expect mails(since) == 0 and since.outgoing_calls("MAIL bo@farm.example").size == 12
+    expect warnings_to_ann(since) == 0 and since.outgoing_calls("MAIL bo@farm.example").size == 12
     expect mara.get("/board").contains("couldn't be mailed")
   })
 }
@@ -216,7 +216,7 @@ test "a mail that was refused is tried about once a minute, even if its warning 
     refuse_ann(each(450, 550))
     since = checkpoint()
     warn(mara, gateway)
-    expect mails(since) == 0
+    expect warnings_to_ann(since) == 0
     _ = switch(mara, "north", "paddle", true)
     wait(2m)
 
@@ -226,7 +226,7 @@ test "a mail that was refused is tried about once a minute, even if its warning 
 
     set_peer("smtp", :ok)
     wait(90s)
-    expect mails(since) == 1 and since.outgoing_calls("MAIL bo@farm.example").size == 1
+    expect warnings_to_ann(since) == 1 and since.outgoing_calls("MAIL bo@farm.example").size == 1
     expect not mara.get("/board").contains("couldn't be mailed")
   })
 }
@@ -241,7 +241,7 @@ test "no mail goes out after its sunrise, or for a pen that has been removed" {
     since = checkpoint()
     set_peer("smtp", :ok)
     wait(2m)
-    expect mails(since) == 0
+    expect warnings_to_ann(since) == 0
   })
 }
 
@@ -280,7 +280,7 @@ test "a fall of 1 mg/L below the last mail's reading is mailed at once" {
     ]
     for (clock_time, oxygen, mailed) in readings {
       scenes.read_at(clock_time, gateway, "main", oxygen)
-      expect scenes.count_mails(since, "Pen north: oxygen below") == mailed
+      expect scenes.count_warnings(since) == mailed
     }
   })
 }
@@ -310,7 +310,7 @@ test "below the line, the crew is mailed just when the oxygen is 1 mg/L worse th
         mailed += 1
       }
 
-      expect scenes.count_mails(since, "Pen north: oxygen below") == mailed
+      expect scenes.count_warnings(since) == mailed
     }
   })
 }
@@ -399,6 +399,6 @@ test "a relay that takes minutes to confirm a mail isn't sent it again" {
     since = checkpoint()
     warn(mara, gateway)
     wait(20m)
-    expect mails(since) == 1 and not mara.get("/board").contains("couldn't be mailed")
+    expect warnings_to_ann(since) == 1 and not mara.get("/board").contains("couldn't be mailed")
   })
 }

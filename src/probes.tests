@@ -1,7 +1,7 @@
 // A pen with several probes, on the real server. Its fish use 0.3 mg/L an hour.
 import tasks
 import server/scenarios { checkpoint, last_as_reply }
-import ./scenes { count_mails, hour, north, read_at, with_evening_of }
+import ./scenes { count_mails, count_warnings, hour, north, read_at, with_evening_of }
 
 with scenarios
 
@@ -68,12 +68,12 @@ test "a low probe that has died counts until staff remove it, and the crew is to
   with_evening_of(1000, (mara, gateway) => {
     since = checkpoint()
     read_at("20:00", gateway, "bottom", 3.0)
-    expect count_mails(since, "Pen north: oxygen below") == 1
+    expect count_warnings(since) == 1
     read_at("21:01", gateway, "top", 8.0)
     forecast = north(mara)
     expect forecast.text_at("status") == "warning" and forecast.json_at("minimum_mg_l") == "0.00"
     expect hour(forecast, "crossing") == "20:00 to 21:00 at 2.70"
-    expect count_mails(since, "Pen north: oxygen below") == 2
+    expect count_warnings(since) == 2
 
     expect gateway.delete("/pens/north/probes/bottom").status() == 401
     expect mara.delete("/pens/south/probes/bottom").status() == 404
@@ -84,7 +84,7 @@ test "a low probe that has died counts until staff remove it, and the crew is to
 
     read_at("21:30", gateway, "bottom", 3.0)
     expect north(mara).text_at("status") == "warning"
-    expect count_mails(since, "Pen north: oxygen below") == 3
+    expect count_warnings(since) == 3
   })
 }
 

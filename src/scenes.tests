@@ -31,17 +31,41 @@ pub fn with_gateway(scene: fn(TestClient, TestClient)) {
   })
 }
 
+// A setup for north, which has 1,000 m³. Each aerator is a name and a rating in g/h. `inflow` is
+// JSON, so that a test can send a bad one, and is left out if it's none.
+pub data North { line: F64 = 5.0, aerators: List<(Text, Int)> = [], inflow: Text? = none }
+
+pub fn set_up_north(manager: TestClient, setup: North) -> Reply {
+  manager.put("/pens/north", setup.body())
+}
+
+fn North.body(self) -> Text {
+  aerators = @aerators.map(((name, rating)) => {
+    json.object().put("name", name).put("oxygen_g_h", rating).finish()
+  })
+
+  inflow = @inflow.map(value => ",\"inflow\":{value}") else ""
+  """
+    \{"volume_m3":1000,"stress_line_mg_l":{@line},"aerators":[{aerators.join(",")}]{inflow}}
+    """
+}
+
 // Runs a scene from 19:00, at a farm on UTC where the sun next rises at 06:00. Its pen, north, has
-// 1,000 m³, a line of 4.75 mg/L, no aerators, and an evening that has just been recorded.
-pub fn with_evening_of(biomass_kg: Int, scene: fn(TestClient, TestClient)) {
+// this setup, and an evening at 20 °C that has just been recorded, with every aerator off.
+pub fn with_north(setup: North, biomass_kg: Int, scene: fn(TestClient, TestClient)) {
   with_gateway((mara, gateway) => {
     start(["LATITUDE=0", "LONGITUDE=2.25", "TIME_ZONE=UTC"])
     set_clock("19:00")
-    _ = mara.put("/pens/north", `{"volume_m3":1000,"stress_line_mg_l":4.75}`)
+    expect set_up_north(mara, setup).status() == 200
     _ = record_evening(mara, "north", biomass_kg)
     expect north(mara).text_at("sunrise") == "2027-03-02T06:00:00.000Z"
     scene(mara, gateway)
   })
+}
+
+// The same, with a line of 4.75 mg/L and no aerators.
+pub fn with_evening_of(biomass_kg: Int, scene: fn(TestClient, TestClient)) {
+  with_north(North { line: 4.75 }, biomass_kg, scene)
 }
 
 pub fn server_time() -> Moment { Moment.from_ms(checkpoint().at) }
@@ -68,6 +92,15 @@ pub fn hour(forecast: Reply, path: Str) -> Text {
   "{from[11..16]} to {until[11..16]} at {forecast.json_at("{path}.oxygen_mg_l")}"
 }
 
+// North's crossing, or else its status, then its minimum and what its first probe is projected by.
+pub fn summary(staff: TestClient) -> Text {
+  forecast = north(staff)
+  status = forecast.text_at("status")
+  headline = if status == "warning" { hour(forecast, "crossing") } else { status }
+  basis = forecast.text_at("probes.0.projected_by")
+  "{headline}, down to {forecast.json_at("minimum_mg_l")} by {basis}"
+}
+
 // Counts the mails whose subject begins this way, once the server has had time to send them. Each
 // of the crew has to have had as many.
 pub fn count_mails(since: Checkpoint, subject: Str) -> Int {
@@ -80,6 +113,8 @@ pub fn count_mails(since: Checkpoint, subject: Str) -> Int {
   expect counts[0] == counts[1]
   counts[0]
 }
+
+pub fn count_warnings(since: Checkpoint) -> Int { count_mails(since, "Pen north: oxygen below") }
 
 pub fn log_in(name: Str) -> TestClient {
   as_user(name)
