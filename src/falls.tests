@@ -8,10 +8,10 @@ import ./scenes {
 
 with scenarios
 
-const two_aerators = North { aerators: [("paddle", 10_000), ("spare", 10_000)] }
+pub const two_aerators = North { aerators: [("paddle", 10_000), ("spare", 10_000)] }
 
 // The paddle fails at 23:00, and stays recorded as on. This ends with a reading of 5.98 at 00:10.
-fn with_failed_paddle(scene: fn(TestClient, TestClient)) {
+pub fn with_failed_paddle(scene: fn(TestClient, TestClient)) {
   with_north(two_aerators, 5000, (mara, gateway) => {
     since = checkpoint()
     _ = record_evening(mara, "north", 5000, ["paddle"])
@@ -86,26 +86,6 @@ test "a fall is only projected if an hour of it ends below the line, and not jus
   })
 }
 
-test "a start counts in the reading's own minute, after the clock is set back, and as a restart" {
-  with_failed_paddle((mara, gateway) => {
-    read_at("00:20", gateway, "main", 5.73)
-    if each(false, true) { set_clock("00:10") }
-    aerator = each("spare", "paddle")
-    _ = switch(mara, "north", aerator, false)
-    _ = if each(false, true) {
-      switch(mara, "north", aerator, true)
-    } else {
-      record_evening(mara, "north", 5000, ["paddle", aerator])
-    }
-
-    expect summary(mara).starts_with("ok")
-    expect set_up_north(mara, two_aerators).status() == 200
-    expect summary(mara).starts_with("ok")
-    _ = switch(mara, "north", aerator, false)
-    expect north(mara).text_at("status") == "warning"
-  })
-}
-
 test "no setting that starts no aerator clears a fall's warning, and nor does another probe" {
   with_failed_paddle((mara, gateway) => {
     read_at("00:20", gateway, "main", 5.73)
@@ -128,27 +108,5 @@ test "a fall goes by the pen's present line, and isn't kept for a reading with n
     expect summary(mara) == "11:00 to 12:00 at 5.00, down to 0.00 by fall"
     read_at("13:01", gateway, "main", 5.9)
     expect summary(mara) == "ok, down to 5.39 by fish"
-  })
-}
-
-test "a start that's moved to before a reading, as the clock is set back, still acts on its fall" {
-  with_failed_paddle((mara, gateway) => {
-    read_at("00:20", gateway, "main", 5.73)
-    set_clock("00:25")
-    _ = switch(mara, "north", "spare", true)
-    set_clock("00:10")
-    _ = switch(mara, "north", "paddle", true)
-    expect summary(mara).starts_with("ok, down to 5.73")
-  })
-}
-
-test "a failed aerator isn't taken for a new one when its start and a reading are both moved" {
-  with_north(two_aerators, 100, (mara, gateway) => {
-    set_clock("07:00")
-    _ = switch(mara, "north", "paddle", true)
-    read_at("07:00", gateway, "main", 6.8)
-    read_at("08:00", gateway, "main", 5.8)
-    read_at("04:00", gateway, "top", 9.0)
-    expect summary(mara) == "04:00 to 05:00 at 4.80, down to 3.80 by fall"
   })
 }

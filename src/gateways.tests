@@ -106,16 +106,6 @@ test "however a probe's readings arrive, the one that it dated last is kept" (ar
   })
 }
 
-test "readings still count after the server's clock is set back" {
-  with_gateway((mara, gateway) => {
-    move_clock(3h)
-    _ = post_reading(gateway, "north", 8.0)
-    move_clock(-3h)
-    _ = post_reading(gateway, "north", 4.0)
-    expect mara.get("/pens/north").json_at("readings.0.oxygen_mg_l") == "4.00"
-  })
-}
-
 fn post_from(gateway: TestClient, probe: Int) -> Int {
   post_reading(gateway, "north", 7.0, probe: "p{probe}").status()
 }

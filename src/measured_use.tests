@@ -8,13 +8,13 @@ import ./scenes {
 
 with scenarios
 
-const pond = North { line: 3.0, aerators: [("paddle", 1818)] }
+pub const pond = North { line: 3.0, aerators: [("paddle", 1818)] }
 
 fn read_all(gateway: TestClient, readings: [(Str, F64)]) {
   for (clock_time, oxygen) in readings { read_at(clock_time, gateway, "main", oxygen) }
 }
 
-fn measured(staff: TestClient) -> Text { north(staff).json_at("probes.0.measured_use_mg_l_h") }
+pub fn measured(staff: TestClient) -> Text { north(staff).json_at("probes.0.measured_use_mg_l_h") }
 
 fn crossing(staff: TestClient) -> Text { scenes.hour(north(staff), "crossing") }
 
@@ -254,16 +254,5 @@ test "no setting changes a measured use, and nor does a power failure" {
     power_loss()
     start([])
     expect measured(mara) == "0.90"
-  })
-}
-
-test "measuring goes on after the clock is set back to before an aerator was started" {
-  with_north(pond, 1000, (mara, gateway) => {
-    set_clock("02:00")
-    _ = switch(mara, "north", "paddle", true)
-    read_all(gateway, [("02:00", 7.09), ("03:00", 7.09), ("20:00", 6.09)])
-    expect measured(mara) == "0.40"
-    read_at("21:00", gateway, "main", 6.09)
-    expect measured(mara) == "0.60"
   })
 }

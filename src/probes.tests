@@ -1,7 +1,7 @@
 // A pen with several probes, on the real server. Its fish use 0.3 mg/L an hour.
 import tasks
 import server/scenarios { checkpoint, last_as_reply }
-import ./scenes { count_mails, count_warnings, hour, north, read_at, with_evening_of }
+import ./scenes { count_warnings, hour, north, read_at, with_evening_of }
 
 with scenarios
 
@@ -85,41 +85,6 @@ test "a low probe that has died counts until staff remove it, and the crew is to
     read_at("21:30", gateway, "bottom", 3.0)
     expect north(mara).text_at("status") == "warning"
     expect count_warnings(since) == 3
-  })
-}
-
-test "a low probe still counts after the server's clock is set back" {
-  with_evening_of(1000, (mara, gateway) => {
-    read_at("21:00", gateway, "bottom", 3.0)
-    read_at("20:30", gateway, "top", 8.0)
-    forecast = north(mara)
-    expect forecast.text_at("status") == "warning"
-    expect hour(forecast, "hours.0") == "20:30 to 21:00 at 7.85"
-    expect hour(forecast, "crossing") == "21:00 to 22:00 at 2.70"
-  })
-}
-
-test "a low probe still counts after the clock is set back across sunrise" {
-  with_evening_of(1000, (mara, gateway) => {
-    read_at("07:00", gateway, "bottom", 3.0)
-    read_at("04:00", gateway, "top", 8.0)
-    expect hour(north(mara), "crossing") == "04:00 to 05:00 at 2.70"
-  })
-}
-
-test "a reading from before the clock was set back doesn't hide a silence" {
-  with_evening_of(100, (mara, gateway) => {
-    read_at("23:00", gateway, "bottom", 8.0)
-    read_at("20:00", gateway, "top", 8.0)
-    _ = mara.put("/pens/north", `{"volume_m3":1000,"stress_line_mg_l":4}`)
-    since = checkpoint()
-    scenes.set_clock("22:00")
-    expect north(mara).text_at("status") == "ok"
-    for clock_time in ["22:01", "23:30"] {
-      scenes.set_clock(clock_time)
-      expect north(mara).text_at("status") == "stale"
-      expect count_mails(since, "Pen north: no readings") == 1
-    }
   })
 }
 
