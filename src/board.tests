@@ -79,6 +79,21 @@ test "the board shows when any silent pen's last reading was, whatever its statu
   })
 }
 
+test "a card gives the aerators and the evening, and says when there has been no reading at all" {
+  setup = scenes.North { aerators: [("paddle", 2000), ("spare", 500)] }
+  scenes.with_north(setup, 2500, (mara, _) => {
+    _ = scenes.switch(mara, "north", "paddle", true)
+    scenes.set_clock("21:00")
+    board = mara.get("/board")
+    expect board.contains("Aerators: paddle on, spare off")
+    expect board.contains("2,500 kg at 20.00 °C, recorded 1 Mar 19:00")
+    expect not board.contains("Silent")
+
+    scenes.set_clock("21:01")
+    expect mara.get("/board").contains("Silent: no reading at all")
+  })
+}
+
 // Each card's class, pen and headline, from the top of the board.
 fn cards(staff: TestClient) -> List<Text> {
   board = staff.get("/board").body

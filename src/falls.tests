@@ -1,6 +1,7 @@
 // Pens that fall though their settings say they shouldn't, on the real server. The pen has 1,000 m³
 // and a line of 5, and the sun rises at 06:00.
 import server/scenarios { TestClient, checkpoint, last_as_reply, start }
+import ./measured_use { measured }
 import ./scenes {
   North, count_warnings, north, read_at, record_evening, set_clock, set_up_north, summary, switch,
   with_north,
@@ -32,7 +33,7 @@ test "a pen whose aerator has failed is warned about before it's below its line"
     read_at("00:20", gateway, "main", 5.73)
     expect summary(mara) == "00:20 to 01:00 at 4.93, down to 0.00 by fall"
       and count_warnings(since) == 1
-    expect north(mara).json_at("probes.0.measured_use_mg_l_h") == "3.60"
+    expect measured(mara) == "3.60"
 
     for shown in [last_as_reply(since.outgoing_calls("MAIL")), mara.get("/board")] {
       expect shown.contains(
@@ -108,5 +109,30 @@ test "a fall goes by the pen's present line, and isn't kept for a reading with n
     expect summary(mara) == "11:00 to 12:00 at 5.00, down to 0.00 by fall"
     read_at("13:01", gateway, "main", 5.9)
     expect summary(mara) == "ok, down to 5.39 by fish"
+  })
+}
+
+test "a fall that would reach the line after sunrise brings no mail, and is then forgotten" {
+  with_north(North {}, 0, (mara, gateway) => {
+    read_at("04:30", gateway, "main", 7.0)
+    since = checkpoint()
+    read_at("05:30", gateway, "main", 5.8)
+    expect summary(mara) == "ok, down to 5.20 by measured" and measured(mara) == "1.20"
+    read_at("06:05", gateway, "main", 5.1)
+    expect summary(mara) == "ok, down to 5.10 by fish" and measured(mara) == "null"
+    expect scenes.count_mails(since, "") == 0
+  })
+}
+
+test "whether a fall is projected goes by the reading as it was sent, even above saturation" {
+  with_north(North { line: 8.5 }, 0, (mara, gateway) => {
+    for i in 0..=6 {
+      read_at("{10 + i / 4}:{(i % 4 * 15).zero_pad(2)}", gateway, "main", 9.0 - 0.25 * F64(i))
+    }
+
+    read_at("11:45", gateway, "main", 9.5)
+    expect summary(mara) == "ok, down to 9.09 by fish" and measured(mara) == "1.00"
+    read_at("11:46", gateway, "main", 9.49)
+    expect summary(mara) == "12:00 to 13:00 at 7.85, down to 0.00 by fall"
   })
 }

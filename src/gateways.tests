@@ -10,7 +10,8 @@ test "a key posts its own pen's readings, and does nothing else" {
     expect post_reading(gateway, "north", 7.8349999).status() == 204
     expect mara.get("/pens/north").json_at("readings.0.oxygen_mg_l") == "7.83"
 
-    expect post_reading(gateway, "south", 7.0).status() == 403
+    refusal = post_reading(gateway, "south", 7.0)
+    expect refusal.status() == 403 and refusal.text_at("error") == "wrong_pen"
     expect gateway.get("/pens/north").status() == 401
     expect scenes.switch(gateway, "north", "paddle", true).status() == 401
     expect post_reading(mara, "north", 7.0).status() == 401

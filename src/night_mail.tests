@@ -90,6 +90,22 @@ test "a warning that's caused by correcting the farm's longitude is mailed" {
   })
 }
 
+test "a low reading in a pen with no evening is mailed as soon as one is recorded" {
+  scenes.with_evening_of(0, (mara, _) => {
+    _ = mara.delete("/pens/north")
+    _ = scenes.set_up_north(mara, scenes.North {})
+    since = checkpoint()
+    scenes.read_at("22:00", scenes.with_key(scenes.new_key(mara, "north")), "main", 1.5)
+    expect scenes.north(mara).text_at("status") == "no_evening"
+    expect scenes.count_mails(since, "") == 0
+
+    scenes.set_clock("22:10")
+    _ = record_evening(mara, "north", 1000)
+    expect scenes.hour(scenes.north(mara), "crossing") == "22:00 to 23:00 at 1.20"
+    expect scenes.count_mails(since, "") == 1
+  })
+}
+
 test "an aerator calls off the reminder, and stopping it brings the warning back" {
   with_gateway((mara, gateway) => {
     since = checkpoint()

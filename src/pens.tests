@@ -35,7 +35,8 @@ test "an evening turns on just the aerators that it names" {
     mara = manager()
     expect scenes.record_evening(mara, "north", 1000).status() == 404
     set_up_pen(mara, "north")
-    expect scenes.record_evening(mara, "north", 1000, ["padle"]).status() == 400
+    misspelled = scenes.record_evening(mara, "north", 1000, ["padle"])
+    expect misspelled.status() == 400 and misspelled.text_at("error") == "unknown_aerator"
     expect scenes.record_evening(mara, "north", -1).status() == 400
     expect mara.get("/pens/north").json_at("evening") == "null"
 

@@ -1,7 +1,9 @@
 // A pen with several probes, on the real server. Its fish use 0.3 mg/L an hour.
 import tasks
-import server/scenarios { checkpoint, last_as_reply }
-import ./scenes { count_warnings, hour, north, read_at, with_evening_of }
+import server/scenarios { TestClient, checkpoint, last_as_reply }
+import ./scenes {
+  North, count_mails, count_warnings, hour, north, read_at, summary, with_evening_of, with_north,
+}
 
 with scenarios
 
@@ -61,6 +63,49 @@ test "each hour has the lowest of the probes' projections, however far apart the
     letter = last_as_reply(since.outgoing_calls("MAIL"))
     expect letter.contains("7.60 mg/L from bottom at 20:05 UTC")
     expect letter.contains("4.00 mg/L from top at 21:30 UTC")
+  })
+}
+
+// Each probe's name, what it's projected by, and its measured use.
+fn probes(staff: TestClient) -> List<Text> {
+  forecast = north(staff)
+  List.filled_by(forecast.int_at("probes.size"), i => {
+    probe = forecast.text_at("probes.{i}.probe")
+    basis = forecast.text_at("probes.{i}.projected_by")
+    "{probe} by {basis}, {forecast.json_at("probes.{i}.measured_use_mg_l_h")}"
+  })
+}
+
+test "each reading is shown with its own basis, whatever order the probes are listed in" {
+  with_north(North { aerators: [("paddle", 10_000)] }, 1000, (mara, gateway) => {
+    _ = scenes.switch(mara, "north", "paddle", true)
+    since = checkpoint()
+    read_at("20:00", gateway, "top", 8.0)
+    read_at("20:00", gateway, "deep", 7.0)
+    read_at("21:00", gateway, "top", 8.0)
+    read_at("21:00", gateway, "mid", 8.5)
+    read_at("21:00", gateway, "deep", 5.9)
+    expect hour(north(mara), "crossing") == "21:00 to 22:00 at 4.80"
+    expect probes(mara) == ["deep by fall, 4.00", "mid by fish, null", "top by measured, 1.20"]
+
+    text = """
+      Pen north is projected to be below its stress line of 5.00 mg/L
+      between 21:00 UTC and 22:00 UTC.
+
+      Reading: 8.00 mg/L from top at 21:00 UTC, projected by its measured use of 1.20 mg/L an hour (the fish alone use 0.30)
+      Reading: 8.50 mg/L from mid at 21:00 UTC
+      Reading: 5.90 mg/L from deep at 21:00 UTC, projected by its fall of 1.10 mg/L an hour. Check the aerators and any inflow.
+      Lowest before sunrise: 0.00 mg/L
+      Sunrise: 06:00 UTC
+
+      The pen has no more aerators to start.
+      """
+    expect count_mails(since, "") == 1
+    for letter in since.outgoing_calls("MAIL") { expect letter.body.lines() == text.lines() }
+
+    _ = mara.delete("/pens/north/probes/deep")
+    expect summary(mara) == "ok, down to 7.97 by fish"
+    expect probes(mara) == ["mid by fish, null", "top by measured, 1.20"]
   })
 }
 

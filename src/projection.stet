@@ -57,6 +57,120 @@ pub fn Night.lowest_reading(self) -> Measured {
   @samples.map(each => each.oxygen).min() else panic("a night has at least one sample")
 }
 
+// What a reading is projected by.
+pub type Basis = fish | measured | fall
+
+// One way of projecting a reading, in the units that it's worked out in. `first` is the level that
+// it starts at. With `started_after`, only the aerators that were started after that revision
+// count.
+data Projection {
+  basis: Basis,
+  used: UsePerMinute,
+  inflow: Inflow?,
+  started_after: Int?,
+  first: NgPerLiter,
+  saturation: NgPerLiter,
+  inertia: Inertia,
+  volume: CubicMeters,
+} where first <= saturation
+
+// Returns the reading's one to three projections. Each of its hours is the lowest of them, and its
+// basis is that of the last one that's lower in some hour than those before it.
+fn projections_of(night: Night, sample: Sample) -> List<Projection> {
+  var all: List<Projection> = [usual_projection(night, sample)]
+  if projection_without_inflow(night, sample) is some(found) { all.push(found) }
+  if projection_by_fall(night, sample) is some(found) { all.push(found) }
+  all
+}
+
+// Every reading gets this one, by all of the pen's settings and the greater of the two uses.
+fn usual_projection(night: Night, sample: Sample) -> Projection {
+  claim result.saturation == water.saturation(night.temperature).units * ng_per_hundredth
+  claim result.used == max(
+    water.use_per_minute(night.biomass, night.respiration, night.volume, night.temperature),
+    if night.dawn - sample.at <= 720 and sample.measured_use is some(measured) {
+      measured.units * ng_per_hundredth / 60
+    } else {
+      0
+    },
+  )
+  claim result.inertia == water.inertia(night.volume, night.temperature)
+  claim result.first == min(sample.oxygen.units * ng_per_hundredth, result.saturation)
+  claim result.volume == night.volume and result.inflow == night.inflow
+  claim result.started_after is none
+
+  saturation = water.saturation(night.temperature).units * ng_per_hundredth
+  fish = water.use_per_minute(night.biomass, night.respiration, night.volume, night.temperature)
+  measured = night.timely_use(sample).map(use => water.per_minute(use)) else 0
+  Projection {
+    basis: if measured > fish { :measured } else { :fish },
+    used: max(fish, measured),
+    inflow: night.inflow,
+    started_after: none,
+    // Algae can leave the water above saturation by day, but that isn't counted on.
+    first: min(sample.oxygen.units * ng_per_hundredth, saturation),
+    saturation,
+    inertia: water.inertia(night.volume, night.temperature),
+    volume: night.volume,
+  }
+}
+
+// A measured use has the inflow's effect in it already, so mixing that in again would level off a
+// fall that's still going on. So a pen with an inflow is also projected by that use without it.
+fn projection_without_inflow(night: Night, sample: Sample) -> Projection? {
+  claim result
+    == if night.inflow is not none
+        and night.dawn - sample.at <= 720
+        and sample.measured_use is some(use)
+        and use > 0 {
+          Projection {
+            ..usual_projection(night, sample),
+            basis: :measured,
+            used: use.units * ng_per_hundredth / 60,
+            inflow: none,
+          }
+        } else {
+          none
+        }
+
+  measured = try night.timely_use(sample)
+  if night.inflow is none or measured == 0 { return none }
+  Projection {
+    ..usual_projection(night, sample),
+    basis: :measured,
+    used: water.per_minute(measured),
+    inflow: none,
+  }
+}
+
+// The others trust the settings, but an aerator or an inflow may have failed. So a reading that's
+// within an hour of the line is also projected by its fall, which has their effect in it already.
+// Only an aerator that was started since adds anything.
+fn projection_by_fall(night: Night, sample: Sample) -> Projection? {
+  claim result
+    == if sample.fall is some(found) and is_near_line(sample, night.stress_line) {
+      Projection {
+        ..usual_projection(night, sample),
+        basis: :fall,
+        used: found.per_hour.units * ng_per_hundredth / 60,
+        inflow: none,
+        started_after: found.revision,
+      }
+    } else {
+      none
+    }
+
+  fall = try sample.fall
+  if fall.per_hour == 0 or sample.oxygen - fall.per_hour >= night.stress_line { return none }
+  Projection {
+    ..usual_projection(night, sample),
+    basis: :fall,
+    used: water.per_minute(fall.per_hour),
+    inflow: none,
+    started_after: fall.revision,
+  }
+}
+
 const measured_use_lead = 12 * 60
 
 // Returns the sample's measured use, if it was taken near enough to dawn for that to count.
@@ -64,19 +178,9 @@ fn Night.timely_use(self, sample: Sample) -> UsePerHour? {
   if @dawn - sample.at <= measured_use_lead { sample.measured_use } else { none }
 }
 
-// Returns the sample's measured use, if that takes the place of the fish's.
-fn Night.overriding_use(self, sample: Sample) -> UsePerHour? {
-  measured = try @timely_use(sample)
-  fish = water.use_per_minute(@biomass, @respiration, @volume, @temperature)
-  if water.per_minute(measured) > fish { measured } else { none }
-}
-
 // An hour on the clock, or the part of one that's after the first reading and before dawn.
 // `oxygen` is the lowest level in it, rounded down.
 pub data Hour { from: Minute, until: Minute, oxygen: MgPerLiter }
-
-// What a reading is projected by.
-pub type Basis = fish | measured | fall
 
 // `bases` has one for each of the night's samples, in their order.
 pub data Forecast { hours: List<Hour>, crossing: Hour?, bases: List<Basis> = [] }
@@ -135,6 +239,8 @@ pub fn project(night: Night) -> Forecast {
     is_lowest_of_all(hour.oxygen, night, night.start() / 60 + i)
   }
 
+  claim every sample in night.samples { can_be_projected(night, sample) }
+
   courses = night.samples.map(sample => course_from(night, sample))
   hours = lowest_hours(night, courses)
   prove every sample in night.samples {
@@ -157,7 +263,7 @@ pub fn project(night: Night) -> Forecast {
   Forecast { crossing, hours, bases: courses.map(each => each.basis) }
 }
 
-// The lowest level in each hour of one sample's own projection.
+// The lowest level that any of one sample's projections has in each hour.
 data Course { levels: List<MgPerLiter>, basis: Basis }
 
 fn lowest_hours(night: Night, courses: [Course]) -> List<Hour> {
@@ -212,21 +318,19 @@ fn lowest_in(night: Night, courses: [Course], clock_hour: Int) -> MgPerLiter {
 fn course_from(night: Night, sample: Sample) -> Course {
   require sample.at < night.dawn
   claim is_course(result.levels, night, sample)
+  claim can_be_projected(night, sample)
 
-  hours = project_hours(rates_of(night, sample), night.aerators, sample.at, night.dawn)
-  var course = Course {
-    levels: hours.map(hour => hour.oxygen),
-    basis: if night.overriding_use(sample) is none { :fish } else { :measured },
-  }
+  projections = projections_of(night, sample)
+  hours = project_hours(projections[0], night.aerators, sample.at, night.dawn)
+  var course = Course { levels: hours.map(hour => hour.oxygen), basis: projections[0].basis }
+  for i in 1..projections.size {
+    invariant course.levels.size == hours.size
+    invariant every j, level in course.levels {
+      level.units == lowest_of(projections[..i], night, sample, sample.at / 60 + j)
+    }
 
-  if measured_rates(night, sample) is some(rates) {
-    course =
-      course.lowered_to(project_hours(rates, night.aerators, sample.at, night.dawn), :measured)
-  }
-
-  if fall_rates(night, sample) is some(rates) {
-    started = started_since(night.aerators, sample)
-    course = course.lowered_to(project_hours(rates, started, sample.at, night.dawn), :fall)
+    other = project_hours(projections[i], night.aerators, sample.at, night.dawn)
+    course = course.lowered_to(other, projections[i].basis)
   }
 
   course
@@ -240,114 +344,40 @@ fn Course.lowered_to(self, hours: [Hour], basis: Basis) -> Course {
   Course { basis: if levels == @levels { @basis } else { basis }, levels }
 }
 
-// A night's inputs in the projection's own units.
-data Rates {
-  first: NgPerLiter,
-  saturation: NgPerLiter,
-  used: UsePerMinute,
-  inertia: Inertia,
-  volume: CubicMeters,
-  inflow: Inflow?,
-} where first <= saturation
-
-fn rates_of(night: Night, sample: Sample) -> Rates {
-  claim result.saturation == water.saturation(night.temperature).units * ng_per_hundredth
-  claim result.used == max(
-    water.use_per_minute(night.biomass, night.respiration, night.volume, night.temperature),
-    if night.dawn - sample.at <= 720 and sample.measured_use is some(measured) {
-      measured.units * ng_per_hundredth / 60
-    } else {
-      0
-    },
-  )
-  claim result.inertia == water.inertia(night.volume, night.temperature)
-  claim result.first == min(sample.oxygen.units * ng_per_hundredth, result.saturation)
-  claim result.volume == night.volume and result.inflow == night.inflow
-
-  saturation = water.saturation(night.temperature).units * ng_per_hundredth
-  Rates {
-    // Algae can leave the water above saturation by day, but that isn't counted on.
-    first: min(sample.oxygen.units * ng_per_hundredth, saturation),
-    saturation,
-    used: night.overriding_use(sample).map(measured => water.per_minute(measured))
-      else water.use_per_minute(night.biomass, night.respiration, night.volume, night.temperature),
-    inertia: water.inertia(night.volume, night.temperature),
-    volume: night.volume,
-    inflow: night.inflow,
-  }
-}
-
-// A measured use has the inflow's effect in it already, so mixing that in again would level off a
-// fall that's still going on. These are the rates of a second projection, which leaves it out.
-fn measured_rates(night: Night, sample: Sample) -> Rates? {
-  claim result
-    == if night.inflow is not none
-        and night.dawn - sample.at <= 720
-        and sample.measured_use is some(use)
-        and use > 0 {
-          Rates { ..rates_of(night, sample), used: use.units * ng_per_hundredth / 60, inflow: none }
-        } else {
-          none
-        }
-
-  measured = try night.timely_use(sample)
-  if night.inflow is none or measured == 0 { return none }
-  Rates { ..rates_of(night, sample), used: water.per_minute(measured), inflow: none }
-}
-
-// The other projections trust the settings, and readings can't say whether an aerator or an inflow
-// has failed. So a reading that's within an hour of the line is also projected by its fall alone.
-fn fall_rates(night: Night, sample: Sample) -> Rates? {
-  claim result
-    == if sample.fall is some(fall) and is_near_line(sample, night.stress_line) {
-      Rates {
-        ..rates_of(night, sample),
-        used: fall.per_hour.units * ng_per_hundredth / 60,
-        inflow: none,
-      }
-    } else {
-      none
-    }
-
-  per_hour = try sample.fall?.per_hour
-  if per_hour == 0 or sample.oxygen - per_hour >= night.stress_line { return none }
-  Rates { ..rates_of(night, sample), used: water.per_minute(per_hour), inflow: none }
-}
-
-// A fall has the effect of the aerators that were running in it already, so those count as off.
-fn started_since(aerators: Aerators, sample: Sample) -> Aerators {
-  aerators.map(each => {
-    is_new = sample.fall is some(fall) and each.revision > fall.revision
-    Aerator { ..each, on_since: if is_new { each.on_since } else { none } }
-  })
-}
-
-fn project_hours(rates: Rates, aerators: Aerators, start: Minute, dawn: Minute) -> List<Hour> {
+fn project_hours(
+  projection: Projection,
+  aerators: Aerators,
+  start: Minute,
+  dawn: Minute,
+) -> List<Hour> {
   require start < dawn
   claim result.size == dawn.ceil_div(60) - start / 60
   claim every i, hour in result { is_hour(hour, start / 60 + i, start, dawn) }
   claim every hour in result {
-    0 <= hour.oxygen.units * ng_per_hundredth <= rates.saturation
+    0 <= hour.oxygen.units * ng_per_hundredth <= projection.saturation
   }
 
-  claim every hour in result { has_lowest_level(hour, rates, aerators, start) }
+  claim every hour in result { has_lowest_level(hour, projection, aerators, start) }
 
-  var hours = List<Hour>(), level = rates.first
+  started_after = projection.started_after
+  var hours = List<Hour>(), level = projection.first
   for clock_hour in start / 60..dawn.ceil_div(60) {
-    invariant level == level_at(rates, aerators, start, min(max(clock_hour * 60, start), dawn))
+    invariant level == level_at(projection, aerators, start, min(max(clock_hour * 60, start), dawn))
 
     (from, until) = (max(clock_hour * 60, start), min(clock_hour * 60 + 60, dawn))
 
     // Adding up the aerators is most of a minute's work, and in most hours none of them starts.
-    at_first = aeration(aerators, from)
-    is_steady = not aerators.any(each => each.on_since is some(since) and from < since < until)
+    at_first = aeration(aerators, started_after, from)
+    is_steady = not aerators.any(
+      each => each.counts_from(started_after) is some(since) and from < since < until
+    )
     var lowest = level
     for minute in from..until {
-      invariant level == level_at(rates, aerators, start, minute)
-      invariant lowest == lowest_between(rates, aerators, start, from, minute)
+      invariant level == level_at(projection, aerators, start, minute)
+      invariant lowest == lowest_between(projection, aerators, start, from, minute)
 
-      grams_per_hour = if is_steady { at_first } else { aeration(aerators, minute) }
-      level = after_a_minute(rates, level, grams_per_hour)
+      grams_per_hour = if is_steady { at_first } else { aeration(aerators, started_after, minute) }
+      level = after_a_minute(projection, level, grams_per_hour)
       lowest = min(lowest, level)
     }
 
@@ -361,30 +391,34 @@ spec fn is_hour(hour: Hour, clock_hour: Int, start: Int, dawn: Int) -> Bool {
   hour.from == max(clock_hour * 60, start) and hour.until == min(clock_hour * 60 + 60, dawn)
 }
 
-fn aeration(aerators: Aerators, minute: Minute) -> Int {
-  claim result == aeration_at(aerators, minute)
+fn aeration(aerators: Aerators, started_after: Int?, minute: Minute) -> Int {
+  claim result == aeration_at(aerators, started_after, minute)
 
-  aerators.sum(aerator => aerator.output(minute))
+  aerators.sum(aerator => aerator.output(started_after, minute))
 }
 
-fn Aerator.output(self, minute: Minute) -> Int {
-  if @on_since is some(since) and since <= minute { @rating } else { 0 }
+fn Aerator.output(self, started_after: Int?, minute: Minute) -> Int {
+  if @counts_from(started_after) is some(since) and since <= minute { @rating } else { 0 }
+}
+
+fn Aerator.counts_from(self, started_after: Int?) -> Minute? {
+  if started_after is some(revision) and @revision <= revision { none } else { @on_since }
 }
 
 // The aerators close a share of the gap to saturation, any inflow mixes in, and then the pen uses
 // what it can get.
-fn after_a_minute(rates: Rates, level: NgPerLiter, grams_per_hour: Int) -> NgPerLiter {
-  require level <= rates.saturation, 0 <= grams_per_hour <= max_aerators * 1_000_000
-  claim result == next_level(rates, level, grams_per_hour)
+fn after_a_minute(projection: Projection, level: NgPerLiter, grams_per_hour: Int) -> NgPerLiter {
+  require level <= projection.saturation, 0 <= grams_per_hour <= max_aerators * 1_000_000
+  claim result == next_level(projection, level, grams_per_hour)
 
-  gap = (rates.saturation - level) * rates.inertia / (rates.inertia + grams_per_hour)
-  aired = rates.saturation - gap
-  inflow = rates.inflow else return max(aired - rates.used, 0)
+  gap = (projection.saturation - level) * projection.inertia / (projection.inertia + grams_per_hour)
+  aired = projection.saturation - gap
+  inflow = projection.inflow else return max(aired - projection.used, 0)
 
   // Both amounts of water are in sixtieths of a cubic meter, so that a minute's flow is whole.
-  (held, added) = (rates.volume * 60, inflow.m3_h)
+  (held, added) = (projection.volume * 60, inflow.m3_h)
   mixed = (aired * held + inflow.oxygen_mg_l.units * ng_per_hundredth * added) / (held + added)
 
   // An inflow may be above saturation, but a projection never is.
-  (mixed - rates.used).clamp(0, rates.saturation)
+  (mixed - projection.used).clamp(0, projection.saturation)
 }

@@ -35,8 +35,8 @@ test "a measured use falls by just that much each hour" {
 test "a measured use only overrides the fish's if it's greater" {
   for hundredths in 0..100 {
     night = Night { ..calm, biomass: hundredths * 100, respiration: 100 }
-    expect night.overriding_use(measuring(MgPerLiter.units(hundredths))) is none
-    expect night.overriding_use(measuring(MgPerLiter.units(hundredths + 1))) is not none
+    expect projections_of(night, measuring(MgPerLiter.units(hundredths)))[0].basis is :fish
+    expect projections_of(night, measuring(MgPerLiter.units(hundredths + 1)))[0].basis is :measured
   }
 }
 

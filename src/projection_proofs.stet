@@ -21,27 +21,11 @@ pub proof fn aeration_never_lowers_an_hour(night: Night, more: Aerators) {
     if project(Night { ..night, aerators: more }) returns after { is_no_lower(after, before) }
   }
 
-  prove every rates: Rates, start: Int, from: Int, until: Int {
-    lowest_between(rates, more, start, from, until)
-      >= lowest_between(rates, night.aerators, start, from, until)
+  prove every projection: Projection, start: Int, from: Int, until: Int {
+    lowest_between(projection, more, start, from, until)
+      >= lowest_between(projection, night.aerators, start, from, until)
   } by {
-    lowest_is_no_lower(rates, rates, more, night.aerators, start, from, until)
-  }
-
-  // The same goes for those that act on a fall.
-  prove every sample: Sample, rates: Rates, from: Int, until: Int {
-    lowest_between(rates, started_since(more, sample), sample.at, from, until)
-      >= lowest_between(rates, started_since(night.aerators, sample), sample.at, from, until)
-  } by {
-    lowest_is_no_lower(
-      rates,
-      rates,
-      started_since(more, sample),
-      started_since(night.aerators, sample),
-      sample.at,
-      from,
-      until,
-    )
+    lowest_is_no_lower(projection, projection, more, night.aerators, start, from, until)
   }
 }
 
@@ -71,8 +55,8 @@ pub proof fn richer_inflow_never_lowers_an_hour(night: Night, richer: Inflow) {
           own_level(enriched, sample, clock_hour) >= own_level(night, sample, clock_hour)
         } by {
           lowest_is_no_lower(
-            rates_of(enriched, sample),
-            rates_of(night, sample),
+            usual_projection(enriched, sample),
+            usual_projection(night, sample),
             night.aerators,
             night.aerators,
             sample.at,
@@ -95,18 +79,16 @@ pub spec fn is_as_rich(inflow: Inflow, other: Inflow) -> Bool {
 pub proof fn no_inflow_changes_nothing(night: Night, sample: Sample, minute: Int) {
   require night.inflow is none, sample.at <= minute, not is_near_line(sample, night.stress_line)
 
-  claim if rates_of(night, sample) returns rates {
-    if measured_rates(night, sample) returns second {
-      second is none
-        and own_level_at(night, sample, minute + 1) == max(
-          rates.saturation
-            - (rates.saturation - own_level_at(night, sample, minute)) * rates.inertia / (
-              rates.inertia + aeration_at(night.aerators, minute)
-            )
-            - rates.used,
-          0,
-        )
-    }
+  claim if projections_of(night, sample) returns projections {
+    projections is [only]
+      and own_level_at(night, sample, minute + 1) == max(
+        only.saturation
+          - (only.saturation - own_level_at(night, sample, minute)) * only.inertia / (
+            only.inertia + aeration_at(night.aerators, none, minute)
+          )
+          - only.used,
+        0,
+      )
   }
 }
 
@@ -135,8 +117,8 @@ pub proof fn measuring_never_raises_an_hour(night: Night, unmeasured: Night) {
             >= own_level(night, sample, clock_hour)
         } by {
           lowest_is_no_lower(
-            rates_of(unmeasured, unmeasured.samples[j]),
-            rates_of(night, sample),
+            usual_projection(unmeasured, unmeasured.samples[j]),
+            usual_projection(night, sample),
             night.aerators,
             night.aerators,
             sample.at,
@@ -179,7 +161,7 @@ pub proof fn a_measured_fall_goes_on(night: Night, sample: Sample, use: UsePerHo
     } by {
       prove hour.oxygen.units <= own_level(night, sample, night.start() / 60 + i)
       still_water_falls(
-        measured_rates(night, sample) else rates_of(night, sample),
+        projection_without_inflow(night, sample) else usual_projection(night, sample),
         night.aerators,
         use.units * 10_000 / 60,
         sample.at,
@@ -215,25 +197,31 @@ pub proof fn a_fall_to_the_line_is_warned_about(
     forecast.crossing is some(crossing) and crossing.from <= sample.at + minutes
   }
 
-  if fall_rates(night, sample) returns some(rates) {
-    still_water_falls(
-      rates,
-      started_since(night.aerators, sample),
-      rates.used,
-      sample.at,
-      sample.at + minutes,
-    )
+  if projection_by_fall(night, sample) returns some(projection) {
+    still_water_falls(projection, night.aerators, projection.used, sample.at, sample.at + minutes)
     prove own_level_at(night, sample, sample.at + minutes) < night.stress_line.units * 10_000
   }
 }
 
-proof fn still_water_falls(rates: Rates, aerators: [Aerator], fall: Int, start: Int, minute: Int) {
-  require 0 <= fall <= rates.used, start <= minute, rates.inflow is none
-  require every aerator in aerators { aerator.on_since is none }
-  claim level_at(rates, aerators, start, minute) <= max(rates.first - fall * (minute - start), 0)
+proof fn still_water_falls(
+  projection: Projection,
+  aerators: [Aerator],
+  fall: Int,
+  start: Int,
+  minute: Int,
+) {
+  require 0 <= fall <= projection.used, start <= minute, projection.inflow is none
+  require every aerator in aerators {
+    aerator.on_since is none or not is_counted(aerator, projection.started_after)
+  }
+
+  claim level_at(projection, aerators, start, minute)
+    <= max(projection.first - fall * (minute - start), 0)
   decreases minute - start
 
-  if minute > start { still_water_falls(rates, aerators, fall, start, minute - 1) }
+  if minute > start {
+    still_water_falls(projection, aerators, fall, start, minute - 1)
+  }
 }
 
 pub proof fn more_samples_never_hide_a_warning(fewer: Night, more: Night) {
@@ -265,25 +253,34 @@ pub spec fn warns_no_later(forecast: Forecast, other: Forecast) -> Bool {
   if other.crossing is some(theirs) { forecast.crossing is some(ours) and ours.from <= theirs.from }
 }
 
-spec fn output_at(aerator: Aerator, minute: Int) -> Int {
-  if aerator.on_since is some(since) and since <= minute { aerator.rating } else { 0 }
+spec fn is_counted(aerator: Aerator, started_after: Int?) -> Bool {
+  if started_after is some(revision) { aerator.revision > revision }
 }
 
-spec fn aeration_at(aerators: [Aerator], minute: Int) -> Int {
+spec fn output_at(aerator: Aerator, started_after: Int?, minute: Int) -> Int {
+  if is_counted(aerator, started_after) and aerator.on_since is some(since) and since <= minute {
+    aerator.rating
+  } else {
+    0
+  }
+}
+
+spec fn aeration_at(aerators: [Aerator], started_after: Int?, minute: Int) -> Int {
   claim result >= 0
 
-  aerators.sum(aerator => output_at(aerator, minute))
+  aerators.sum(aerator => output_at(aerator, started_after, minute))
 }
 
-spec fn next_level(rates: Rates, level: Int, aeration: Int) -> Int {
-  aired = aerated(rates, level, aeration)
-  inflow = rates.inflow else return max(aired - rates.used, 0)
-  min(max(mixed_with(inflow, rates.volume, aired) - rates.used, 0), rates.saturation)
+spec fn next_level(projection: Projection, level: Int, aeration: Int) -> Int {
+  aired = aerated(projection, level, aeration)
+  inflow = projection.inflow else return max(aired - projection.used, 0)
+  min(max(mixed_with(inflow, projection.volume, aired) - projection.used, 0), projection.saturation)
 }
 
-spec fn aerated(rates: Rates, level: Int, aeration: Int) -> Int {
-  gap = (rates.saturation - level) * rates.inertia / (rates.inertia + max(aeration, 0))
-  rates.saturation - gap
+spec fn aerated(projection: Projection, level: Int, aeration: Int) -> Int {
+  gap = (projection.saturation - level) * projection.inertia
+    / (projection.inertia + max(aeration, 0))
+  projection.saturation - gap
 }
 
 // (level × volume + oxygen × q) ÷ (volume + q), where q is a sixtieth of an hour's flow.
@@ -292,50 +289,59 @@ spec fn mixed_with(inflow: Inflow, volume: CubicMeters, level: Int) -> Int {
     / (volume * 60 + inflow.m3_h)
 }
 
-spec fn level_at(rates: Rates, aerators: [Aerator], start: Int, minute: Int) -> Int {
-  claim 0 <= result <= rates.saturation
+spec fn level_at(projection: Projection, aerators: [Aerator], start: Int, minute: Int) -> Int {
+  claim 0 <= result <= projection.saturation
   decreases max(minute - start, 0)
 
-  if minute <= start { return rates.first }
-  next_level(rates, level_at(rates, aerators, start, minute - 1), aeration_at(aerators, minute - 1))
+  if minute <= start { return projection.first }
+  next_level(
+    projection,
+    level_at(projection, aerators, start, minute - 1),
+    aeration_at(aerators, projection.started_after, minute - 1),
+  )
 }
 
 spec fn lowest_between(
-  rates: Rates,
+  projection: Projection,
   aerators: [Aerator],
   start: Int,
   from: Int,
   until: Int,
 ) -> Int {
   claim result >= 0
-  claim every minute in from..=until { result <= level_at(rates, aerators, start, minute) }
+  claim every minute in from..=until { result <= level_at(projection, aerators, start, minute) }
   decreases max(until - from, 0)
 
-  level = level_at(rates, aerators, start, until)
+  level = level_at(projection, aerators, start, until)
   if until <= from {
     level
   } else {
-    min(lowest_between(rates, aerators, start, from, until - 1), level)
+    min(lowest_between(projection, aerators, start, from, until - 1), level)
   }
 }
 
-spec fn has_lowest_level(hour: Hour, rates: Rates, aerators: [Aerator], start: Int) -> Bool {
+spec fn has_lowest_level(
+  hour: Hour,
+  projection: Projection,
+  aerators: [Aerator],
+  start: Int,
+) -> Bool {
   hour.oxygen.units
-    == lowest_between(rates, aerators, start, hour.from, hour.until) / ng_per_hundredth
+    == lowest_between(projection, aerators, start, hour.from, hour.until) / ng_per_hundredth
 }
 
 // The lowest level that one sample's projection has in an hour on the clock, in hundredths.
 spec fn own_level(night: Night, sample: Sample, clock_hour: Int) -> Int {
   (from, until) = (max(clock_hour * 60, sample.at), min(clock_hour * 60 + 60, night.dawn))
-  first = lowest_between(rates_of(night, sample), night.aerators, sample.at, from, until)
-  by_use = if measured_rates(night, sample) is some(rates) {
-    lowest_between(rates, night.aerators, sample.at, from, until)
+  first = lowest_between(usual_projection(night, sample), night.aerators, sample.at, from, until)
+  by_use = if projection_without_inflow(night, sample) is some(projection) {
+    lowest_between(projection, night.aerators, sample.at, from, until)
   } else {
     first
   }
 
-  by_fall = if fall_rates(night, sample) is some(rates) {
-    lowest_between(rates, started_since(night.aerators, sample), sample.at, from, until)
+  by_fall = if projection_by_fall(night, sample) is some(projection) {
+    lowest_between(projection, night.aerators, sample.at, from, until)
   } else {
     first
   }
@@ -343,22 +349,45 @@ spec fn own_level(night: Night, sample: Sample, clock_hour: Int) -> Int {
   min(first, min(by_use, by_fall)) / ng_per_hundredth
 }
 
+// The same for just these projections, as `course_from` takes them in.
+spec fn lowest_of(projections: [Projection], night: Night, sample: Sample, clock_hour: Int) -> Int {
+  require projections.size > 0
+
+  (from, until) = (max(clock_hour * 60, sample.at), min(clock_hour * 60 + 60, night.dawn))
+  last = projections.size - 1
+  level =
+    lowest_between(projections[last], night.aerators, sample.at, from, until) / ng_per_hundredth
+  if last == 0 {
+    level
+  } else {
+    min(lowest_of(projections[..last], night, sample, clock_hour), level)
+  }
+}
+
 // The level of one sample's projection at a minute, or the lowest if it has several.
 spec fn own_level_at(night: Night, sample: Sample, minute: Int) -> Int {
-  first = level_at(rates_of(night, sample), night.aerators, sample.at, minute)
-  by_use = if measured_rates(night, sample) is some(rates) {
-    level_at(rates, night.aerators, sample.at, minute)
+  first = level_at(usual_projection(night, sample), night.aerators, sample.at, minute)
+  by_use = if projection_without_inflow(night, sample) is some(projection) {
+    level_at(projection, night.aerators, sample.at, minute)
   } else {
     first
   }
 
-  by_fall = if fall_rates(night, sample) is some(rates) {
-    level_at(rates, started_since(night.aerators, sample), sample.at, minute)
+  by_fall = if projection_by_fall(night, sample) is some(projection) {
+    level_at(projection, night.aerators, sample.at, minute)
   } else {
     first
   }
 
   min(first, min(by_use, by_fall))
+}
+
+// Whether working out the sample's projections ends without a panic. A proof has to know that
+// before it can use their claims.
+spec fn can_be_projected(night: Night, sample: Sample) -> Bool {
+  usual_projection(night, sample) returns _
+    and projection_without_inflow(night, sample) returns _
+    and projection_by_fall(night, sample) returns _
 }
 
 spec fn is_course(levels: [MgPerLiter], night: Night, sample: Sample) -> Bool {
@@ -381,18 +410,18 @@ spec fn hour_with(minute: Int, start: Int, dawn: Int) -> Int {
   min(minute, dawn - 1) / 60 - start / 60
 }
 
-proof fn aeration_is_no_lower(more: [Aerator], fewer: [Aerator], minute: Int) {
+proof fn aeration_is_no_lower(more: [Aerator], fewer: [Aerator], started_after: Int?, minute: Int) {
   require runs_at_least(more, fewer)
-  claim aeration_at(more, minute) >= aeration_at(fewer, minute)
+  claim aeration_at(more, started_after, minute) >= aeration_at(fewer, started_after, minute)
 
   if more.size > 0 {
-    aeration_is_no_lower(more[..more.size - 1], fewer[..fewer.size - 1], minute)
+    aeration_is_no_lower(more[..more.size - 1], fewer[..fewer.size - 1], started_after, minute)
   }
 }
 
 // Whether they're the same, except that `mild` may use less and have a richer inflow.
-spec fn is_as_mild(mild: Rates, harsh: Rates) -> Bool {
-  mild == Rates { ..harsh, used: mild.used, inflow: mild.inflow }
+spec fn is_as_mild(mild: Projection, harsh: Projection) -> Bool {
+  mild == Projection { ..harsh, basis: mild.basis, used: mild.used, inflow: mild.inflow }
     and mild.used <= harsh.used
     and if harsh.inflow is some(poorer) {
       mild.inflow is some(richer) and is_as_rich(richer, poorer)
@@ -402,8 +431,8 @@ spec fn is_as_mild(mild: Rates, harsh: Rates) -> Bool {
 }
 
 proof fn next_level_is_no_lower(
-  mild: Rates,
-  harsh: Rates,
+  mild: Projection,
+  harsh: Projection,
   high: Int,
   low: Int,
   more: Int,
@@ -431,8 +460,8 @@ proof fn mixing_is_no_lower(
 }
 
 proof fn level_is_no_lower(
-  mild: Rates,
-  harsh: Rates,
+  mild: Projection,
+  harsh: Projection,
   more: [Aerator],
   fewer: [Aerator],
   start: Int,
@@ -446,7 +475,7 @@ proof fn level_is_no_lower(
     level_is_no_lower(mild, harsh, more, fewer, start, minute - 1)
 
     // Each aerator that's running in `fewer` is running in `more`, so there's no less air.
-    aeration_is_no_lower(more, fewer, minute - 1)
+    aeration_is_no_lower(more, fewer, mild.started_after, minute - 1)
 
     // The heart of it: water that starts no lower, gets no less air, takes in no poorer water and
     // uses no more ends the minute no lower.
@@ -455,15 +484,15 @@ proof fn level_is_no_lower(
       harsh,
       level_at(mild, more, start, minute - 1),
       level_at(harsh, fewer, start, minute - 1),
-      aeration_at(more, minute - 1),
-      aeration_at(fewer, minute - 1),
+      aeration_at(more, mild.started_after, minute - 1),
+      aeration_at(fewer, harsh.started_after, minute - 1),
     )
   }
 }
 
 proof fn lowest_is_no_lower(
-  mild: Rates,
-  harsh: Rates,
+  mild: Projection,
+  harsh: Projection,
   more: [Aerator],
   fewer: [Aerator],
   start: Int,
