@@ -39,7 +39,7 @@ pub fn login_form(was_refused: Bool) -> Html {
 }
 
 // The pens that need someone come first, with the nearest crossing at the top.
-pub fn board(outlooks: [Outlook], is_mail_failing: Bool, now: Moment) -> Html {
+pub fn board(take outlooks: List<Outlook>, is_mail_failing: Bool, now: Moment) -> Html {
   ordered =
     outlooks.sorted_by(each => (Int(each.status()), each.projected?.forecast.crossing?.from else 0))
   cards = ordered.map(each => card(each))
@@ -115,7 +115,7 @@ fn describe(projected: Projected, status: Status) -> Html {
     "Forecast out of date: check the pen"
   }
 
-  readings: List<Html> = forecasts.describe_samples(night, forecast).map(each => "<p>{each}</p>")
+  readings: List<Html> = forecasts.describe_readings(night, forecast).map(each => "<p>{each}</p>")
   """
     <p class="headline">{headline}</p>
     {readings}

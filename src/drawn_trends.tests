@@ -128,7 +128,7 @@ fn Model.change(edit self, edit state: State, setting: Setting) {
 }
 
 fn Model.check(self, pen: Pen) {
-  for reading in pen.readings_in(day_around(@now)) {
+  for reading in pen.readings.filter(each => each.is_in(day_around(@now))) {
     history = @histories.get(Probe.from_name(reading.probe) else panic("it was drawn"))
     expect rounds_to(history?.use, reading.trend.measured_use)
     expect rounds_to(history?.fall, reading.trend.fall?.per_hour)

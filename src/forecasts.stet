@@ -8,7 +8,7 @@ import server/verbs { Verbs }
 import ./farm
 import ./minutes { moment_of }
 import ./pen { Name, Pen }
-import ./projection { Basis, Forecast, Hour, Night, Sample }
+import ./projection { Basis, Forecast, Hour, Night, ProjectedReading }
 import ./state { State, database }
 import ./sun { Day }
 import ./water { Inflow, MgPerLiter }
@@ -67,7 +67,7 @@ pub proof fn the_cache_loses_nothing(key: CacheKey, other: CacheKey, forecast: F
 
 pub fn new_cache() -> cached.Cache<Projector> { cached.new(Projector {}) }
 
-fn outlook(id: Str, pen: Pen, day: Day, now: Moment) -> Outlook {
+fn outlook(id: Str, take pen: Pen, day: Day, now: Moment) -> Outlook {
   claim if succeeds {
     result.id == id
       and result.pen == pen
@@ -108,30 +108,24 @@ pub fn all_outlooks() -> List<Outlook> {
   pens = database.state().pens.all().to_list()
   now = Clock.now()
   day = farm.day_around(now)
-  pens.map(((id, pen)) => outlook(id, pen, day, now))
+  var outlooks = List<Outlook>()
+  for (id, pen) in take pens { outlooks.push(outlook(id, pen, day, now)) }
+  outlooks
 }
 
 // The readings that count, as the board and a warning's mail give them.
-pub fn describe_samples(night: Night, forecast: Forecast) -> List<Text> {
-  List.filled_by(
-    night.samples.size,
-    i => describe_sample(night, night.samples[i], forecast.bases[i]),
-  )
+pub fn describe_readings(night: Night, forecast: Forecast) -> List<Text> {
+  forecast.readings.map(each => describe_reading(night, each))
 }
 
-fn describe_sample(night: Night, sample: Sample, basis: Basis) -> Text {
-  reading = "{sample.oxygen} mg/L from {sample.probe} at {farm.clock_time(sample.at)}"
-  match basis {
-    :fish => reading
-    :measured => {
-      measured = sample.measured_use else panic("it's projected by that")
-      fish = water.use_per_hour(night.biomass, night.respiration, night.volume, night.temperature)
-      "{reading}, projected by its measured use of {measured} mg/L an hour (the fish alone use {fish})"
-    }
-    :fall => {
-      fall = sample.fall else panic("it's projected by that")
-      "{reading}, projected by its fall of {fall.per_hour} mg/L an hour. Check the aerators and any inflow."
-    }
+fn describe_reading(night: Night, reading: ProjectedReading) -> Text {
+  text = "{reading.oxygen} mg/L from {reading.probe} at {farm.clock_time(reading.at)}"
+  rate = reading.rate else return text
+  if reading.basis is :fall {
+    "{text}, projected by its fall of {rate} mg/L an hour. Check the aerators and any inflow."
+  } else {
+    fish = water.use_per_hour(night.biomass, night.respiration, night.volume, night.temperature)
+    "{text}, projected by its measured use of {rate} mg/L an hour (the fish alone use {fish})"
   }
 }
 
@@ -190,7 +184,6 @@ fn view(outlook: Outlook) -> ForecastView {
     result.crossing is none
   }
 
-  forecast = outlook.projected?.forecast
   ForecastView {
     pen: outlook.id,
     status: outlook.status(),
@@ -198,25 +191,30 @@ fn view(outlook: Outlook) -> ForecastView {
     stress_line_mg_l: outlook.pen.stress_line,
     saturation_mg_l: outlook.pen.evening.map(evening => water.saturation(evening.temperature)),
     fish_use_mg_l_h: outlook.pen.fish_use(),
-    minimum_mg_l: forecast.map(found => found.minimum()),
-    crossing: forecast?.crossing.map(hour => hour_view(hour)),
-    hours: forecast.map(found => found.hours.map(hour => hour_view(hour))) else [],
+    minimum_mg_l: outlook.projected.map(found => found.forecast.minimum()),
+    crossing: outlook.projected?.forecast.crossing.map(hour => hour_view(hour)),
+    hours: outlook.projected.map(found => found.forecast.hours.map(hour => hour_view(hour)))
+      else [],
     probes: probe_views(outlook),
   }
 }
 
 fn probe_views(outlook: Outlook) -> List<ProbeView> {
-  bases = outlook.projected?.forecast.bases else return []
-  readings = outlook.pen.readings_in(outlook.day)  // in the order of the night's samples
-  views = List.filled_by(readings.size, i => ProbeView {
-    probe: readings[i].probe,
-    oxygen_mg_l: readings[i].oxygen,
-    taken_at: readings[i].taken_at,
-    measured_use_mg_l_h: readings[i].trend.measured_use,
-    projected_by: bases[i],
-  })
+  readings = outlook.projected?.forecast.readings else return []
+  readings.map(each => probe_view(outlook.pen, each)).sorted_by(each => each.probe[..])
+}
 
-  views.sorted_by(each => each.probe[..])
+fn probe_view(pen: Pen, projected: ProjectedReading) -> ProbeView {
+  // The reply gives more than a forecast keeps, such as the reading's exact time.
+  reading = pen.readings.first_where(each => each.probe == projected.probe)
+    else panic("a forecast only has its pen's readings")
+  ProbeView {
+    probe: reading.probe,
+    oxygen_mg_l: reading.oxygen,
+    taken_at: reading.taken_at,
+    measured_use_mg_l_h: reading.trend.measured_use,
+    projected_by: projected.basis,
+  }
 }
 
 spec fn shows_hour(shown: HourView, hour: Hour) -> Bool {

@@ -200,7 +200,7 @@ fn describe(id: Str, night: Night, forecast: Forecast, crossing: Hour) -> Text {
     "Aerators that are off: {idle.join(", ")}"
   }
 
-  readings = forecasts.describe_samples(night, forecast).map(each => "Reading: {each}")
+  readings = forecasts.describe_readings(night, forecast).map(each => "Reading: {each}")
   inflow = night.inflow.map(found => "\n{forecasts.describe_inflow(found)}") else ""
 
   """

@@ -357,10 +357,6 @@ pub fn Pen.fish_use(self) -> UsePerHour? {
   water.use_per_hour(evening.biomass, @respiration, @volume, evening.temperature)
 }
 
-pub fn Pen.readings_in(self, day: Day) -> List<Reading> {
-  @readings.filter(each => each.is_in(day))
-}
-
 // Returns what the forecast for the end of `day` depends on. That takes an evening, and a reading
 // since the last sunrise.
 pub fn Pen.night(self, day: Day) -> Night? {
@@ -388,7 +384,7 @@ pub fn Pen.night(self, day: Day) -> Night? {
   }
 
   evening = try @evening
-  samples = @readings_in(day).map(each => each.sample())
+  samples = @readings.filter_map(each => if each.is_in(day) { each.sample() } else { none })
   if samples.is_empty() { return none }
   Night {
     samples,
@@ -421,7 +417,7 @@ spec fn is_sample_of(sample: Sample, reading: Reading) -> Bool {
     and sample.at == reading.taken_at.seconds() / 60
 }
 
-fn Reading.is_in(self, day: Day) -> Bool {
+pub fn Reading.is_in(self, day: Day) -> Bool {
   minutes.moment_of(day.began) <= @taken_at < minutes.moment_of(day.dawn)
 }
 

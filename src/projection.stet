@@ -182,8 +182,17 @@ fn Night.timely_use(self, sample: Sample) -> UsePerHour? {
 // `oxygen` is the lowest level in it, rounded down.
 pub data Hour { from: Minute, until: Minute, oxygen: MgPerLiter }
 
-// `bases` has one for each of the night's samples, in their order.
-pub data Forecast { hours: List<Hour>, crossing: Hour?, bases: List<Basis> = [] }
+// A reading, and what it's projected by. `rate` is that measured use or fall, and none for the
+// fish.
+pub data ProjectedReading {
+  probe: Text,
+  at: Minute,
+  oxygen: Measured,
+  basis: Basis,
+  rate: UsePerHour?,
+}
+
+pub data Forecast { hours: List<Hour>, crossing: Hour?, readings: List<ProjectedReading> = [] }
 
 pub fn Forecast.minimum(self) -> MgPerLiter {
   claim @hours.any(hour => hour.oxygen == result) and @hours.all(hour => hour.oxygen >= result)
@@ -260,7 +269,18 @@ pub fn project(night: Night) -> Forecast {
   }
 
   crossing = hours.first_where(hour => hour.oxygen < night.stress_line)
-  Forecast { crossing, hours, bases: courses.map(each => each.basis) }
+  readings = List.filled_by(courses.size, i => night.samples[i].projected_by(courses[i].basis))
+  Forecast { crossing, hours, readings }
+}
+
+fn Sample.projected_by(self, basis: Basis) -> ProjectedReading {
+  rate = match basis {
+    :fish => none
+    :measured => @measured_use
+    :fall => @fall?.per_hour
+  }
+
+  ProjectedReading { probe: @probe, at: @at, oxygen: @oxygen, basis, rate }
 }
 
 // The lowest level that any of one sample's projections has in each hour.

@@ -256,7 +256,8 @@ test "each hour is the lower of a reading's other projections and the plain mode
     expect exact - 0.012 <= F64(hour.oxygen) <= exact + 0.002
   }
 
-  expect after.bases == if after.hours == before.hours { before.bases } else { [:fall] }
+  by_fall = ProjectedReading { ..before.readings[0], basis: :fall, rate: MgPerLiter.units(fall) }
+  expect after.readings == if after.hours == before.hours { before.readings } else { [by_fall] }
 }
 
 test "a fall that would only reach the line after dawn brings no warning" {
