@@ -1,0 +1,106 @@
+// Which of a pen's aerators are running, and switching them.
+part of pen
+
+pub fn Pen.has_aerator(self, name: Str) -> Bool { @aerators.any(each => each.name == name) }
+
+// Whether the same aerators are running in both, with the same ratings, in whatever order.
+pub fn Pen.has_aeration_of(self, other: Pen) -> Bool {
+  claim result == (runs_all_of(self, other) and runs_all_of(other, self))
+
+  @aerators.all(each => each.on_since is none or other.runs(each))
+    and other.aerators.all(each => each.on_since is none or @runs(each))
+}
+
+spec fn runs_all_of(pen: Pen, other: Pen) -> Bool {
+  every theirs in other.aerators {
+    theirs.on_since is none or any ours in pen.aerators {
+      ours.on_since is not none and ours.name == theirs.name and ours.rating == theirs.rating
+    }
+  }
+}
+
+fn Pen.runs(self, aerator: Aerator) -> Bool {
+  @aerators.any(each => {
+    each.on_since is not none and each.name == aerator.name and each.rating == aerator.rating
+  })
+}
+
+// When the running aerators last changed. Earlier releases only saved when each was started.
+pub fn Pen.steady_since(self) -> Minute {
+  @aeration_changed_at else @aerators.filter_map(each => each.on_since).max() else 0
+}
+
+// Returns the pen with this aerator on or off. One that's on already keeps the time that it
+// started.
+pub fn Pen.switched(self, name: Str, on: Bool, now: Minute) -> Pen {
+  claim result == Pen { ..self, aerators: result.aerators }
+  claim if on { projection.runs_at_least(result.aerators, @aerators) }
+  claim result.aerators.size == @aerators.size and every i, before in @aerators {
+    result.aerators[i] == Aerator {
+      ..before,
+      on_since: if before.name != name {
+        before.on_since
+      } else if on {
+        before.on_since else now
+      } else {
+        none
+      },
+      revision: if before.name == name and on and before.on_since is none {
+        @revision
+      } else {
+        before.revision
+      },
+    }
+  }
+
+  aerators = @aerators.map(each => if each.name == name { @switch(each, on, now) } else { each })
+  Pen { ..self, aerators }
+}
+
+// Returns the pen with this evening, and with just the aerators in `running` on.
+pub fn Pen.with_evening(self, evening: Evening, running: [Name]) -> Pen {
+  claim result == Pen { ..self, evening, aerators: result.aerators }
+  claim result.aerators.size == @aerators.size and every i, before in @aerators {
+    result.aerators[i] == Aerator {
+      ..before,
+      on_since: if running.any(name => name == before.name) {
+        before.on_since else minutes.minute_of(evening.recorded_at)
+      } else {
+        none
+      },
+      revision: if running.any(name => name == before.name) and before.on_since is none {
+        @revision
+      } else {
+        before.revision
+      },
+    }
+  }
+
+  now = minutes.minute_of(evening.recorded_at)
+  aerators = @aerators.map(each => @switch(each, running.any(name => name == each.name), now))
+  Pen { ..self, evening, aerators }
+}
+
+fn Pen.switch(self, aerator: Aerator, on: Bool, now: Minute) -> Aerator {
+  if not on { return Aerator { ..aerator, on_since: none } }
+  if aerator.on_since is not none { return aerator }
+  Aerator { ..aerator, on_since: now, revision: @revision }
+}
+
+// After the clock is set back, a running aerator's start may be dated after `now`. It's running
+// already, so it counts from now.
+pub fn Pen.with_starts_by(self, now: Minute) -> Pen {
+  claim result == Pen { ..self, aerators: result.aerators }
+  claim result.aerators.size == @aerators.size and every i, before in @aerators {
+    result.aerators[i]
+      == if before.on_since is some(since) and since > now {
+        Aerator { ..before, on_since: now }
+      } else {
+        before
+      }
+  }
+
+  aerators =
+    @aerators.map(each => Aerator { ..each, on_since: each.on_since.map(since => min(since, now)) })
+  Pen { ..self, aerators }
+}
