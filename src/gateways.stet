@@ -94,18 +94,18 @@ fn add_reading(gateway: SignedIn<Text>, request: Request, id: Name, new: NewRead
 }
 
 spec fn is_with_reading(saved: Pen, before: Pen, new: NewReading, now: Moment, day: Day) -> Bool {
-  MgPerLiter.from_float(new.oxygen_mg_l, :half_even) is some(rounded)
-    and saved
-      == before.with_reading(
-        Reading {
-          probe: new.probe,
-          taken_at: min(new.taken_at else now, now),
-          oxygen: rounded,
-          lead: max((new.taken_at else now) - now, 0s),
-        },
-        now,
-        day,
-      ).posted(now, day)
+  rounded = MgPerLiter.from_float(new.oxygen_mg_l, :half_even) else return false
+  reading = Reading {
+    probe: new.probe,
+    taken_at: min(new.taken_at else now, now),
+    oxygen: rounded,
+    lead: max((new.taken_at else now) - now, 0s),
+  }
+
+  saved == Pen {
+    ..before.with_reading(reading, now, day).with_readings_redated(now, day),
+    posted_at: now,
+  }
 }
 
 spec fn is_key_for(gateway: SignedIn<Text>, id: Str) -> Bool {
@@ -134,7 +134,7 @@ fn save_reading(edit state: State, id: Str, key_for: Text?, new: NewReading, now
   lead = max(taken_at - now, 0s)
   reading = Reading { probe: new.probe, taken_at: min(taken_at, now), oxygen, lead }
   day = farm.day_around(now)
-  state.save_pen(id, state.pen(id).with_reading(reading, now, day).posted(now, day), now)
+  state.save_pen(id, state.pen(id).after_arrival(reading, now, day), now)
 }
 
 fn wrong_pen() -> error.Error {

@@ -1,5 +1,5 @@
 // What is saved about one pen, and its setup. Each part has one more side of it.
-part pen_aerators, pen_night, pen_proofs, pen_readings, pen_silence
+part pen_aerators, pen_clock, pen_night, pen_proofs, pen_readings, pen_silence
 
 import json { Json }
 import ./minutes { Minute }

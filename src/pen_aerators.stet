@@ -86,21 +86,3 @@ fn Pen.switch(self, aerator: Aerator, on: Bool, now: Minute) -> Aerator {
   if aerator.on_since is not none { return aerator }
   Aerator { ..aerator, on_since: now, revision: @revision }
 }
-
-// After the clock is set back, a running aerator's start may be dated after `now`. It's running
-// already, so it counts from now.
-pub fn Pen.with_starts_by(self, now: Minute) -> Pen {
-  claim result == Pen { ..self, aerators: result.aerators }
-  claim result.aerators.size == @aerators.size and every i, before in @aerators {
-    result.aerators[i]
-      == if before.on_since is some(since) and since > now {
-        Aerator { ..before, on_since: now }
-      } else {
-        before
-      }
-  }
-
-  aerators =
-    @aerators.map(each => Aerator { ..each, on_since: each.on_since.map(since => min(since, now)) })
-  Pen { ..self, aerators }
-}

@@ -26,9 +26,7 @@ pub proof fn no_probe_hides_another(pen: Pen, reading: Reading, day: Day) {
 pub proof fn no_probe_drops_another(pen: Pen, kept: Reading, new: Reading, now: Moment, day: Day) {
   require pen.readings.has(kept), kept.is_in(day), new.probe != kept.probe
 
-  claim if pen.with_reading(new, now, day).posted(now, day) returns after {
-    after.readings.has(kept)
-  }
+  claim if pen.after_arrival(new, now, day) returns after { after.readings.has(kept) }
 }
 
 // Staff have two ways to turn an aerator on, and neither lowers any hour of the forecast.
@@ -50,7 +48,7 @@ pub proof fn switching_on_never_lowers_an_hour(pen: Pen, name: Str, now: Minute,
 // Nor does the save that follows, though it may move starts that are dated ahead.
 pub proof fn moving_starts_never_lowers_an_hour(pen: Pen, now: Minute, day: Day) {
   claim if pen.night(day) returns some(ahead) {
-    if pen.with_starts_by(now).night(day) returns found {
+    if pen.with_aerators_redated(now).night(day) returns found {
       found is some(moved)
         and if projection.project(ahead) returns before {
           if projection.project(moved) returns after { projection.is_no_lower(after, before) }
@@ -59,7 +57,7 @@ pub proof fn moving_starts_never_lowers_an_hour(pen: Pen, now: Minute, day: Day)
   }
 
   if pen.night(day) returns some(ahead) {
-    projection.aeration_never_lowers_an_hour(ahead, pen.with_starts_by(now).aerators)
+    projection.aeration_never_lowers_an_hour(ahead, pen.with_aerators_redated(now).aerators)
   }
 }
 

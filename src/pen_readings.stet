@@ -3,8 +3,12 @@ part of pen
 
 pub const max_probes = 32
 
+// Returns the pen once this reading has arrived. `day` is the one that `now` is in.
+pub fn Pen.after_arrival(self, reading: Reading, now: Moment, day: Day) -> Pen {
+  Pen { ..@with_reading(reading, now, day).with_readings_redated(now, day), posted_at: now }
+}
+
 // Readings may arrive twice or out of order. Of two that a probe took at once, the lower is kept.
-// `day` is the one that `now` is in.
 pub fn Pen.with_reading(self, reading: Reading, now: Moment, day: Day) -> Pen {
   claim result == Pen { ..self, readings: result.readings }
   spec new = Reading { ..reading, trend: @trend_after(reading, day) }
@@ -29,8 +33,7 @@ pub fn Pen.with_reading(self, reading: Reading, now: Moment, day: Day) -> Pen {
     result.readings.size <= 32
   }
 
-  // After the clock is set back, a probe's reading from the future mustn't hide its new ones.
-  if @readings.any(each => each.taken_at <= now and each.supersedes(reading)) { return self }
+  if @readings.any(each => not each.is_ahead_of(now) and each.supersedes(reading)) { return self }
 
   var readings = @readings.filter(each => each.probe != reading.probe)
   if readings.size >= max_probes
@@ -73,21 +76,6 @@ fn Reading.supersedes(self, other: Reading) -> Bool {
 
 // The time by the gateway's own clock, which puts one probe's readings in order.
 fn Reading.dated(self) -> Moment { @taken_at + @lead }
-
-// Notes that a reading has arrived. If the clock has been set back, others may be dated after
-// `now`. One that's dated after the coming sunrise couldn't be projected, so it counts as taken
-// now.
-pub fn Pen.posted(self, now: Moment, day: Day) -> Pen {
-  claim result == Pen { ..self, readings: result.readings, posted_at: now }
-  claim result.readings.size == @readings.size and every i, before in @readings {
-    result.readings[i]
-      == if before.is_after(day) { Reading { ..before, taken_at: now } } else { before }
-  }
-
-  readings =
-    @readings.map(each => if each.is_after(day) { Reading { ..each, taken_at: now } } else { each })
-  Pen { ..self, readings, posted_at: now }
-}
 
 pub fn Pen.has_probe(self, name: Str) -> Bool { @readings.any(each => each.probe == name) }
 

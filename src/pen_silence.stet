@@ -5,12 +5,6 @@ pub fn Pen.newest_reading(self) -> Reading? {
   @readings.max_by(each => (not @is_misdated(each), each.taken_at))
 }
 
-// A reading that's dated after the last arrival is from before the clock was set back. It's older
-// than it looks, so it mustn't hide a silence.
-fn Pen.is_misdated(self, reading: Reading) -> Bool {
-  @posted_at is some(posted_at) and reading.taken_at > posted_at
-}
-
 // The time that a silence is counted from.
 pub fn Pen.last_heard(self) -> Moment? { @newest_reading()?.taken_at else @evening?.recorded_at }
 

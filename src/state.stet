@@ -37,7 +37,7 @@ pub fn State.pen(self, id: Str) -> Pen { error.found(@pens.get(id)) }
 pub fn State.save_pen(edit self, id: Str, take pen: Pen, now: Moment) {
   claim @pens.differs_only_at(old @pens, id)
   claim @pens.row(id) == Pen {
-    ..pen.with_starts_by(minutes.minute_of(now)),
+    ..pen.with_aerators_redated(minutes.minute_of(now)),
     revision: @revision,
     aeration_changed_at: if pen.has_aeration_of((old @pens).row(id) else pen) {
       min(pen.steady_since(), minutes.minute_of(now))
@@ -60,13 +60,13 @@ pub fn State.save_pen(edit self, id: Str, take pen: Pen, now: Moment) {
   told = @alarms.get(id)?.told
     .map(last => Told { ..last, has_same_aeration: last.has_same_aeration and is_aeration_kept })
 
-  // After the clock is set back, a change that's dated ahead mustn't stop the probes measuring.
   minute = minutes.minute_of(now)
-  aeration_changed_at = if is_aeration_kept { min(pen.steady_since(), minute) } else { minute }
+  redated = pen.with_aerators_redated(minute)
+  aeration_changed_at = if is_aeration_kept { redated.steady_since() } else { minute }
 
   if not pen.is_silent(minute) { @notices.remove(id) }
   @revision += 1
-  @pens.put(id, Pen { ..pen.with_starts_by(minute), revision: @revision, aeration_changed_at })
+  @pens.put(id, Pen { ..redated, revision: @revision, aeration_changed_at })
   @alarms.put(id, Alarm { told, review_at: now })
 }
 
