@@ -30,6 +30,14 @@ pub fn Pen.steady_since(self) -> Minute {
   @aeration_changed_at else @aerators.filter_map(each => each.on_since).max() else 0
 }
 
+// Returns the pen with the aerators' dates that it's saved with. `is_kept` is whether the running
+// aerators are as they were at its last save.
+pub fn Pen.with_aeration_dated(self, is_kept: Bool, now: Minute) -> Pen {
+  var pen = @with_aerators_redated(now)
+  if not is_kept { pen.aeration_changed_at = now }
+  pen
+}
+
 // Returns the pen with this aerator on or off. One that's on already keeps the time that it
 // started.
 pub fn Pen.switched(self, name: Str, on: Bool, now: Minute) -> Pen {
@@ -53,7 +61,10 @@ pub fn Pen.switched(self, name: Str, on: Bool, now: Minute) -> Pen {
     }
   }
 
-  aerators = @aerators.map(each => if each.name == name { @switch(each, on, now) } else { each })
+  aerators = @aerators.map(each => {
+    if each.name == name { start_or_stop(each, on, now, @revision) } else { each }
+  })
+
   Pen { ..self, aerators }
 }
 
@@ -77,12 +88,16 @@ pub fn Pen.with_evening(self, evening: Evening, running: [Name]) -> Pen {
   }
 
   now = minutes.minute_of(evening.recorded_at)
-  aerators = @aerators.map(each => @switch(each, running.any(name => name == each.name), now))
+  aerators = @aerators.map(each => {
+    start_or_stop(each, running.any(name => name == each.name), now, @revision)
+  })
+
   Pen { ..self, evening, aerators }
 }
 
-fn Pen.switch(self, aerator: Aerator, on: Bool, now: Minute) -> Aerator {
+// A start notes the pen's revision, which tells what readings it came after.
+fn start_or_stop(aerator: Aerator, on: Bool, now: Minute, revision: Int) -> Aerator {
   if not on { return Aerator { ..aerator, on_since: none } }
   if aerator.on_since is not none { return aerator }
-  Aerator { ..aerator, on_since: now, revision: @revision }
+  Aerator { ..aerator, on_since: now, revision }
 }

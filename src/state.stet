@@ -34,6 +34,7 @@ pub const database = saved_state.Database<State>.new()
 // Fails with 404 if there's no such pen.
 pub fn State.pen(self, id: Str) -> Pen { error.found(@pens.get(id)) }
 
+// Every route saves a pen through this, which is how they all keep to `rules`.
 pub fn State.save_pen(edit self, id: Str, take pen: Pen, now: Moment) {
   claim @pens.differs_only_at(old @pens, id)
   claim @pens.row(id) == Pen {
@@ -56,18 +57,22 @@ pub fn State.save_pen(edit self, id: Str, take pen: Pen, now: Moment) {
   claim @notices.row(id)
     == if pen.is_silent(minutes.minute_of(now)) { (old @notices).row(id) } else { none }
 
-  is_aeration_kept = pen.has_aeration_of(@pens.get(id) else pen)
-  told = @alarms.get(id)?.told
-    .map(last => Told { ..last, has_same_aeration: last.has_same_aeration and is_aeration_kept })
-
   minute = minutes.minute_of(now)
-  redated = pen.with_aerators_redated(minute)
-  aeration_changed_at = if is_aeration_kept { redated.steady_since() } else { minute }
-
-  if not pen.is_silent(minute) { @notices.remove(id) }
+  is_aeration_kept = pen.has_aeration_of(@pens.get(id) else pen)
   @revision += 1
-  @pens.put(id, Pen { ..redated, revision: @revision, aeration_changed_at })
-  @alarms.put(id, Alarm { told, review_at: now })
+  @pens.put(id, Pen { ..pen.with_aeration_dated(is_aeration_kept, minute), revision: @revision })
+  @update_mail_records(id, is_aeration_kept, pen.is_silent(minute))
+  @make_due(id, now)
+}
+
+// Notes what has changed since the last mails about a pen, which decides how soon another may go.
+// This can't wait for a review, since the change may be undone before that runs.
+fn State.update_mail_records(edit self, id: Str, is_aeration_kept: Bool, is_silent: Bool) {
+  if not is_silent { @notices.remove(id) }
+  if not is_aeration_kept and @alarms.get(id) is some(found) {
+    told = found.told.map(last => Told { ..last, has_same_aeration: false })
+    @alarms.put(id, Alarm { ..found, told })
+  }
 }
 
 // Has the pen's alarm reviewed as soon as possible.
