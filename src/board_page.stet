@@ -4,6 +4,7 @@ import ./farm { clock_time }
 import ./forecasts { Outlook, Projected, Status }
 import ./minutes
 import ./water
+import ./wording
 
 const style: Html = embed "board_style.html"
 
@@ -83,7 +84,7 @@ fn card(outlook: Outlook) -> Html {
   )
   aerators = if states.is_empty() { "none" } else { states.join(", ") }
   inflow: Html = if outlook.pen.inflow is some(found) {
-    "<p>{forecasts.describe_inflow(found)}</p>"
+    "<p>{wording.describe_inflow(found)}</p>"
   } else {
     ""
   }
@@ -115,7 +116,7 @@ fn describe(projected: Projected, status: Status) -> Html {
     "Forecast out of date: check the pen"
   }
 
-  readings: List<Html> = forecasts.describe_readings(night, forecast).map(each => "<p>{each}</p>")
+  readings: List<Html> = wording.describe_readings(night, forecast).map(each => "<p>{each}</p>")
   """
     <p class="headline">{headline}</p>
     {readings}

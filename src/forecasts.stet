@@ -11,7 +11,7 @@ import ./pen { Name, Pen }
 import ./projection { Basis, Forecast, Hour, Night, ProjectedReading }
 import ./state { State, database }
 import ./sun { Day }
-import ./water { Inflow, MgPerLiter }
+import ./water { MgPerLiter }
 
 pub fn add_routes(edit router: http.Router<Text>) {
   router.read("GET /pens/:id/forecast", show)
@@ -111,28 +111,6 @@ pub fn all_outlooks() -> List<Outlook> {
   var outlooks = List<Outlook>()
   for (id, pen) in take pens { outlooks.push(outlook(id, pen, day, now)) }
   outlooks
-}
-
-// The readings that count, as the board and a warning's mail give them.
-pub fn describe_readings(night: Night, forecast: Forecast) -> List<Text> {
-  forecast.readings.map(each => describe_reading(night, each))
-}
-
-fn describe_reading(night: Night, reading: ProjectedReading) -> Text {
-  text = "{reading.oxygen} mg/L from {reading.probe} at {farm.clock_time(reading.at)}"
-  rate = reading.rate else return text
-  if reading.basis is :fall {
-    "{text}, projected by its fall of {rate} mg/L an hour. Check the aerators and any inflow."
-  } else {
-    fish = water.use_per_hour(night.biomass, night.respiration, night.volume, night.temperature)
-    "{text}, projected by its measured use of {rate} mg/L an hour (the fish alone use {fish})"
-  }
-}
-
-// An inflow, as the board and a warning's mail give it.
-pub fn describe_inflow(inflow: Inflow) -> Text {
-  amount = "{inflow.m3_h.with_commas()} cubic {if inflow.m3_h == 1 { "meter" } else { "meters" }}"
-  "Inflow: {amount} an hour, with {inflow.oxygen_mg_l} mg/L of oxygen"
 }
 
 data ForecastView {

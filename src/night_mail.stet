@@ -15,11 +15,11 @@ import server/rules
 import server/saved_state { Tx }
 import ./alarm { Notice, Told, Warning }
 import ./farm
-import ./forecasts
 import ./minutes { Minute }
 import ./pen { Pen }
 import ./projection { Forecast, Hour, Night }
 import ./state { Alarm, State, database }
+import ./wording
 
 // One mail to one person, so that a bad address holds up nobody else's. Its owner is the pen's id,
 // and it's tried until `dawn`.
@@ -174,8 +174,8 @@ fn mail_crew(edit tx: Tx, id: Str, night: Night, forecast: Forecast, crossing: H
     and every address in here.night_crew { was_queued(id, address, night.dawn) }
 
   cancel_warning(edit tx, id)  // or an older warning could arrive after this one
-  subject = "Pen {id}: oxygen below the stress line from {farm.clock_time(crossing.from)}"
-  text = describe(id, night, forecast, crossing)
+  subject = wording.warning_subject(id, crossing)
+  text = wording.warning_text(id, night, forecast, crossing)
   crew = farm.get().night_crew
   for done, address in crew {
     invariant every i in 0..done { was_queued(id, crew[i], night.dawn) }
@@ -190,29 +190,6 @@ spec fn was_queued(id: Str, address: smtp.Address, dawn: Minute) -> Bool {
   any queue(_, owner, letter) returned _ {
     owner == id and letter.to == address.as_str() and letter.dawn == dawn
   }
-}
-
-fn describe(id: Str, night: Night, forecast: Forecast, crossing: Hour) -> Text {
-  idle = night.aerators.filter(each => each.on_since is none).map(each => each.name)
-  advice = if idle.is_empty() {
-    "The pen has no more aerators to start."
-  } else {
-    "Aerators that are off: {idle.join(", ")}"
-  }
-
-  readings = forecasts.describe_readings(night, forecast).map(each => "Reading: {each}")
-  inflow = night.inflow.map(found => "\n{forecasts.describe_inflow(found)}") else ""
-
-  """
-    Pen {id} is projected to be below its stress line of {night.stress_line} mg/L
-    between {farm.clock_time(crossing.from)} and {farm.clock_time(crossing.until)}.
-
-    {readings.join("\n")}{inflow}
-    Lowest before sunrise: {forecast.minimum()} mg/L
-    Sunrise: {farm.clock_time(night.dawn)}
-
-    {advice}
-    """
 }
 
 fn send(job: jobs.Job<Letter>) {

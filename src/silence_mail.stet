@@ -95,20 +95,7 @@ fn letters_left(id: Str, pen: Pen, round: Round) -> List<Letter> {
     round.reached.has(address) or result.any(letter => letter.to == address)
   }
 
-  subject = "Pen {id}: no readings for over two hours"
-  last = if pen.newest_reading() is some(reading) {
-    "{reading.oxygen} mg/L from {reading.probe}, {farm.date_and_time(reading.taken_at)}"
-  } else {
-    "none"
-  }
-
-  text = """
-    Pen {id} has had no reading for over two hours, so its oxygen isn't known.
-
-    Last reading: {last}
-
-    Check the pen, its probes and their gateway, and that the server's disk isn't full.
-    """
+  (subject, text) = (wording.silence_subject(id), wording.silence_text(id, pen))
 
   // A letter mustn't be given up before the next one is due.
   dawn = farm.day_around(minutes.moment_of(round.notice.at) + 1m * alarm.notice_gap).dawn
