@@ -16,6 +16,7 @@ import ./forecasts
 import ./gateways
 import ./night_mail
 import ./pens
+import ./relay
 import ./state { database }
 
 // GET /board is among these because it shows a stranger the login form.
@@ -58,7 +59,7 @@ fn main() {
       saved_state.Store = database.open(saved_state.Options { members: accounts.options }) {
     members.add_admin_from_env("MANAGER_NAME", "MANAGER_PASSWORD", database, accounts.manager_role)
     cores.each(config.core_count(port), _ => {
-      with settings.Given = settings.give(night_mail.relay_from_settings()) {
+      with settings.Given = settings.give(relay.from_settings()) {
         http.serve(
           host,
           port,

@@ -5,12 +5,10 @@ part silence_mail
 
 import error
 import json { Json }
-import settings
 import smtp
 import tasks
 import server/http
 import server/jobs
-import server/mail
 import server/rules
 import server/saved_state { Tx }
 import ./alarm { Notice, Told, Warning }
@@ -18,6 +16,7 @@ import ./farm
 import ./minutes { Minute }
 import ./pen { Pen }
 import ./projection { Forecast, Hour, Night }
+import ./relay
 import ./state { Alarm, State, database }
 import ./wording
 
@@ -35,11 +34,6 @@ Letters is jobs.Queue {
 
 // A warning goes stale in hours, so tries are never far apart.
 const sending = jobs.Options { waits: [1s, 5s, 15s, 1m], keep_given_up_for: 12h }
-
-pub fn relay_from_settings() -> mail.Relay {
-  relay = mail.relay("SMTP")
-  if settings.has("SMTP_LOGIN") { relay.with_login_from_env("SMTP_LOGIN") } else { relay }
-}
 
 pub fn add_jobs(edit router: http.Router<Text>) {
   router.background(() => make_all_due())
@@ -194,7 +188,7 @@ spec fn was_queued(id: Str, address: smtp.Address, dawn: Minute) -> Bool {
 
 fn send(job: jobs.Job<Letter>) {
   // A letter is only done once the relay has taken it, and only given up at its sunrise.
-  claim if succeeds { was_taken() }
+  claim if succeeds { relay.was_taken() }
   claim before jobs.give_up(_) {
     any Clock.now() returned now { now >= minutes.moment_of(job.value.dawn) }
   }
@@ -203,44 +197,5 @@ fn send(job: jobs.Job<Letter>) {
     fail jobs.give_up(error.other("the sun rose before a warning could be mailed"))
   }
 
-  deliver(job.value, job.idempotency_key)
-}
-
-spec fn was_taken() -> Bool {
-  any mail.send(_, _, _) returned sent {
-    any mail.verdict(judged) returned :done(_) { identical(judged, sent) }
-  }
-}
-
-// Each try with the same `key` has the same Message-ID, so that a mailbox can hide a second copy.
-fn deliver(letter: Letter, key: Str?) {
-  claim if succeeds { was_taken() }
-
-  address = smtp.Address.parse(letter.to) else panic("it was an address when it was written")
-  from = farm.get().mail_from
-  domain = from.as_str().cut('@').1 else panic("an address has a domain")
-  message = smtp.Mail {
-    sender: smtp.Mailbox { name: "Oxygen forecast", address: from },
-    to: [smtp.Mailbox { name: "", address }],
-    subject: letter.subject,
-    text: letter.text,
-    message_id: key.map(id => "{id}@{domain}"),
-  }
-
-  sent = mail.send(settings.Given<mail.Relay>.get(), message, mail.Options { command_timeout: 20s })
-
-  // The library takes a 530 for the relay's own trouble, and would have the whole queue pause. But
-  // once the relay has been given the address, a refusal may be of that alone.
-  if sent is :retry(receipt)
-      and receipt.is_server_fault
-      and receipt.code >= 400
-      and receipt.stage is :recipients | :data | :body | :end_of_data {
-    fail error.other("the mail was refused ({receipt.code}), perhaps for want of SMTP_LOGIN")
-  }
-
-  // `require_sent` would give up at a refusal, but a relay that's over its sending limit may answer
-  // as it does for an unknown address.
-  verdict = mail.verdict(sent)
-  if verdict is :give_up(refusal, _) { fail refusal }
-  jobs.require_sent(verdict)
+  relay.deliver(job.value.to, job.value.subject, job.value.text, job.idempotency_key)
 }

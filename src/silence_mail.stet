@@ -77,7 +77,7 @@ fn send_directly(take rounds: Map<Text, Round>) -> Map<Text, Round> {
     pen = database.state().pens.get(id) else continue
     edit round = rounds.get(id) else panic("it's one of the keys")
     for letter in letters_left(id, pen, round) {
-      deliver(letter, none) catch e {
+      relay.deliver(letter.to, letter.subject, letter.text, none) catch e {
         Log.line("couldn't send a mail about a silent pen: {e}")
         continue
       }
