@@ -8,7 +8,7 @@ import server/verbs { Verbs }
 import ./board_page
 import ./farm
 import ./forecasts
-import ./night_mail
+import ./mail_queue
 import ./state { database }
 
 const script: Literal = embed "board.js"
@@ -31,7 +31,7 @@ fn show(visitor: IfSignedIn<Text>, request: Request) -> Response {
     return page.html(200, board_page.login_form(was_refused: false))
   }
 
-  is_mail_failing = night_mail.is_failing(request)
+  is_mail_failing = mail_queue.is_failing(request)
   page.html(200, board_page.board(forecasts.all_outlooks(), is_mail_failing, Clock.now()))
 }
 

@@ -43,6 +43,8 @@ expect parse_crew(each("", "a@farm.example,", "a@farm.example b@farm.example")) 
 
 pub fn get() -> Frozen<Farm> { settings.Given<Farm>.get() }
 
+pub fn crew_addresses() -> List<Text> { get().night_crew.map(address => Text(address.as_str())) }
+
 pub fn day_around(now: Moment) -> Day { get().place.day_around(minutes.minute_of(now)) }
 
 // The time as the farm's clocks show it, such as "03:00 CET".

@@ -14,10 +14,12 @@ import ./board
 import ./farm
 import ./forecasts
 import ./gateways
-import ./night_mail
+import ./mail_queue
 import ./pens
 import ./relay
+import ./silence_mail
 import ./state { database }
+import ./warning_mail
 
 // GET /board is among these because it shows a stranger the login form.
 spec fn is_for_strangers(route: Str) -> Bool {
@@ -34,7 +36,9 @@ fn add_routes(edit router: http.Router<Text>) {
   gateways.add_routes(edit router)
   forecasts.add_routes(edit router)
   board.add_routes(edit router)
-  night_mail.add_jobs(edit router)
+  warning_mail.add_jobs(edit router)
+  silence_mail.add_jobs(edit router)
+  mail_queue.add_jobs(edit router)
   router.health("/healthz", () => true)
 }
 

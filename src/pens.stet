@@ -4,8 +4,8 @@ import json { Json }
 import server/api_keys
 import server/http { Request, Response, SignedIn, Staff }
 import server/verbs { Verbs }
+import ./mail_queue
 import ./minutes
-import ./night_mail
 import ./pen { Evening, Name, Pen, Setup }
 import ./state { State, database }
 import ./water { Celsius, Inflow, Kilograms, MgPerLiter }
@@ -98,7 +98,7 @@ fn remove(manager: Staff<Text>, request: Request, id: Name) -> Response {
   database.write(request, manager, (state, tx) => {
     _ = state.pen(id)
     state.remove_pen(id)
-    night_mail.cancel(edit tx, id)
+    mail_queue.cancel(edit tx, id)
     api_keys.revoke_team_keys(edit tx, id)  // or they'd work for a new pen with the same id
     http.empty(204)
   })

@@ -1,15 +1,19 @@
 // Mails the night crew about a pen with fish that has fallen silent. A full disk is one cause of
 // that, and stops reviews and queues too. So this watches the pens by itself, and if it can't save
 // its letters, it sends them directly.
-part of night_mail
+import tasks
+import server/http
+import server/rules
+import ./alarm { Notice }
+import ./farm
+import ./mail_queue { Letter }
+import ./minutes
+import ./pen { Pen }
+import ./relay
+import ./state { State, database }
+import ./wording
 
-// A queue of their own, so that they neither replace a warning nor stand in front of one.
-data SilenceLetters {}
-
-SilenceLetters is jobs.Queue {
-  name = "silence_mail"
-  Value = Letter
-}
+pub fn add_jobs(edit router: http.Router<Text>) { router.background(() => watch_for_silence()) }
 
 // A mail about the silence that's counted from `since`, which isn't saved yet. `reached` is the
 // addresses that it has been sent to directly.
@@ -33,7 +37,7 @@ fn watch_for_silence() {
 
 // Returns a round for each pen that the crew is due to be told about, going by what's saved.
 fn due_rounds(state: State, unsaved: Map<Text, Round>, time: Moment) -> Map<Text, Round> {
-  (now, crew) = (minutes.minute_of(time), crew_addresses())
+  (now, crew) = (minutes.minute_of(time), farm.crew_addresses())
   var rounds = Map<Text, Round>()
   for row in state.pens.all() {
     (id, pen) = (row.key(), row.value())
@@ -56,9 +60,9 @@ fn due_rounds(state: State, unsaved: Map<Text, Round>, time: Moment) -> Map<Text
 fn try_to_queue(unsaved: Map<Text, Round>) -> Bool {
   database.change(rules.no_caller(), (state, tx) => {
     for id, round in due_rounds(state, unsaved, tx.now) {
-      SilenceLetters {}.remove_for(edit tx, id)
+      mail_queue.cancel_notice(edit tx, id)
       for letter in letters_left(id, state.pen(id), round) {
-        SilenceLetters {}.add(edit tx, id, letter)
+        mail_queue.add_notice(edit tx, id, letter)
       }
 
       state.notices.put(id, round.notice)

@@ -1,46 +1,23 @@
-// Mails the night crew. Saving a pen makes its alarm due for review, and so does starting the
-// server. The review queues any mail in the change that records it as sent, so a crash can neither
-// lose a warning nor forget one was sent.
-part silence_mail
-
-import error
-import json { Json }
+// Reviews each pen's alarm, and queues a warning's mail when alarm.stet says that one is due.
+// Saving a pen makes its alarm due for review, and so does starting the server. The review queues
+// any mail in the change that records it as sent, so a crash can neither lose a warning nor forget
+// one was sent.
 import smtp
-import tasks
 import server/http
 import server/jobs
 import server/rules
 import server/saved_state { Tx }
-import ./alarm { Notice, Told, Warning }
+import ./alarm { Told, Warning }
 import ./farm
+import ./mail_queue { Letter, add_warning, cancel_warning }
 import ./minutes { Minute }
-import ./pen { Pen }
 import ./projection { Forecast, Hour, Night }
-import ./relay
 import ./state { Alarm, State, database }
 import ./wording
-
-// One mail to one person, so that a bad address holds up nobody else's. Its owner is the pen's id,
-// and it's tried until `dawn`.
-data Letter { to: Text, subject: Text, text: Text, dawn: Minute }
-Letter is Json { is_saved = true }
-
-data Letters {}
-
-Letters is jobs.Queue {
-  name = "night_mail"
-  Value = Letter
-}
-
-// A warning goes stale in hours, so tries are never far apart.
-const sending = jobs.Options { waits: [1s, 5s, 15s, 1m], keep_given_up_for: 12h }
 
 pub fn add_jobs(edit router: http.Router<Text>) {
   router.background(() => make_all_due())
   router.background(() => jobs.when_due(database, s => s.alarms.times(it => it.reviews), review))
-  router.background(() => Letters {}.run_calls(database, :one_peer, send, sending))
-  router.background(() => watch_for_silence())
-  router.background(() => SilenceLetters {}.run_calls(database, :one_peer, send, sending))
 }
 
 // A review also depends on the farm's settings, which may have changed since the last start.
@@ -49,24 +26,6 @@ fn make_all_due() {
     for id in state.pens.all().keys() { state.make_due(id, tx.now) }
   })
 }
-
-// Drops any mail about this pen that hasn't gone yet.
-pub fn cancel(edit tx: Tx, id: Str) {
-  cancel_warning(edit tx, id)
-  SilenceLetters {}.remove_for(edit tx, id)
-}
-
-fn cancel_warning(edit tx: Tx, id: Str) { Letters {}.remove_for(edit tx, id) }
-
-// Whether a mail is being retried, or was given up in the last 12 hours.
-pub fn is_failing(request: http.Request) -> Bool {
-  all = database.jobs()
-  database.read(request, _ => {
-    not all.stuck(Letters {}, 1).is_empty() or not all.stuck(SilenceLetters {}, 1).is_empty()
-  })
-}
-
-fn crew_addresses() -> List<Text> { farm.get().night_crew.map(address => Text(address.as_str())) }
 
 fn review(edit state: State, edit tx: Tx, id: Str) {
   // If the pen as it's saved has a warning, the review leaves the crew told of it.
@@ -147,14 +106,17 @@ fn raise_if_due(edit tx: Tx, id: Str, night: Night, forecast: Forecast, told: To
   crossing = forecast.crossing else return cleared(told)
   (warning, now) =
     (Warning { dawn: night.dawn, crossing: crossing.from }, minutes.minute_of(tx.now))
-  crew = crew_addresses()
-  var last = told
-  if alarm.plan(warning, night, crew, last, now) is :mail_now {
+  crew = farm.crew_addresses()
+  var last = told, plan = alarm.plan(warning, night, crew, told, now)
+  if plan is :mail_now {
     mail_crew(edit tx, id, night, forecast, crossing)
     last = Told { warning, at: now, crew, lowest: night.lowest_reading(), has_same_aeration: true }
+
+    // This mail may need a reminder in its turn, so ask what follows it.
+    plan = alarm.plan(warning, night, crew, last, now)
   }
 
-  if alarm.plan(warning, night, crew, last, now) is :wait_until(due) {
+  if plan is :wait_until(due) {
     Alarm { told: last, review_at: minutes.moment_of(due) }
   } else {
     Alarm { told: last }
@@ -163,7 +125,7 @@ fn raise_if_due(edit tx: Tx, id: Str, night: Night, forecast: Forecast, told: To
 
 fn mail_crew(edit tx: Tx, id: Str, night: Night, forecast: Forecast, crossing: Hour) {
   claim tx.now == old tx.now
-  claim before cancel_warning(_, _) { not queue called }
+  claim before cancel_warning(_, _) { not add_warning called }
   claim last farm.get() returned here
     and every address in here.night_crew { was_queued(id, address, night.dawn) }
 
@@ -174,28 +136,12 @@ fn mail_crew(edit tx: Tx, id: Str, night: Night, forecast: Forecast, crossing: H
   for done, address in crew {
     invariant every i in 0..done { was_queued(id, crew[i], night.dawn) }
 
-    queue(edit tx, id, Letter { to: address.as_str(), subject, text, dawn: night.dawn })
+    add_warning(edit tx, id, Letter { to: address.as_str(), subject, text, dawn: night.dawn })
   }
 }
-
-fn queue(edit tx: Tx, id: Str, letter: Letter) { Letters {}.add(edit tx, id, letter) }
 
 spec fn was_queued(id: Str, address: smtp.Address, dawn: Minute) -> Bool {
-  any queue(_, owner, letter) returned _ {
+  any add_warning(_, owner, letter) returned _ {
     owner == id and letter.to == address.as_str() and letter.dawn == dawn
   }
-}
-
-fn send(job: jobs.Job<Letter>) {
-  // A letter is only done once the relay has taken it, and only given up at its sunrise.
-  claim if succeeds { relay.was_taken() }
-  claim before jobs.give_up(_) {
-    any Clock.now() returned now { now >= minutes.moment_of(job.value.dawn) }
-  }
-
-  if Clock.now() >= minutes.moment_of(job.value.dawn) {
-    fail jobs.give_up(error.other("the sun rose before a warning could be mailed"))
-  }
-
-  relay.deliver(job.value.to, job.value.subject, job.value.text, job.idempotency_key)
 }
