@@ -29,16 +29,23 @@ pub proof fn no_probe_drops_another(pen: Pen, kept: Reading, new: Reading, now: 
   claim if pen.after_arrival(new, now, day) returns after { after.readings.has(kept) }
 }
 
-// Staff have two ways to turn an aerator on, and neither lowers any hour of the forecast.
-pub proof fn switching_on_never_lowers_an_hour(pen: Pen, name: Str, now: Minute, day: Day) {
-  claim if pen.night(day) returns some(without) {
-    if pen.switched(name, true, now).night(day) returns found {
-      found is some(with_it)
-        and if projection.project(without) returns before {
-          if projection.project(with_it) returns after { projection.is_no_lower(after, before) }
+// Whether `changed` has a forecast whenever `pen` has, with the same hours and none of them lower.
+spec fn no_hour_is_lower(changed: Pen, pen: Pen, day: Day) -> Bool {
+  if pen.night(day) returns some(night) {
+    if changed.night(day) returns found {
+      found is some(changed_night)
+        and if projection.project(night) returns before {
+          if projection.project(changed_night) returns after {
+            projection.is_no_lower(after, before)
+          }
         }
     }
   }
+}
+
+// Staff have two ways to turn an aerator on, and neither lowers any hour of the forecast.
+pub proof fn switching_on_never_lowers_an_hour(pen: Pen, name: Str, now: Minute, day: Day) {
+  claim no_hour_is_lower(pen.switched(name, true, now), pen, day)
 
   if pen.night(day) returns some(without) {
     projection.aeration_never_lowers_an_hour(without, pen.switched(name, true, now).aerators)
@@ -47,14 +54,7 @@ pub proof fn switching_on_never_lowers_an_hour(pen: Pen, name: Str, now: Minute,
 
 // Nor does the save that follows, though it may move starts that are dated ahead.
 pub proof fn moving_starts_never_lowers_an_hour(pen: Pen, now: Minute, day: Day) {
-  claim if pen.night(day) returns some(ahead) {
-    if pen.with_aerators_redated(now).night(day) returns found {
-      found is some(moved)
-        and if projection.project(ahead) returns before {
-          if projection.project(moved) returns after { projection.is_no_lower(after, before) }
-        }
-    }
-  }
+  claim no_hour_is_lower(pen.with_aerators_redated(now), pen, day)
 
   if pen.night(day) returns some(ahead) {
     projection.aeration_never_lowers_an_hour(ahead, pen.with_aerators_redated(now).aerators)
@@ -73,14 +73,7 @@ pub proof fn listing_an_aerator_never_lowers_an_hour(
     aerator.on_since is none or running.any(name => name == aerator.name)
   }
 
-  claim if pen.night(day) returns some(without) {
-    if pen.with_evening(evening, running).night(day) returns found {
-      found is some(with_it)
-        and if projection.project(without) returns before {
-          if projection.project(with_it) returns after { projection.is_no_lower(after, before) }
-        }
-    }
-  }
+  claim if pen.with_evening(evening, running) returns listed { no_hour_is_lower(listed, pen, day) }
 
   if pen.night(day) returns some(without) {
     if pen.with_evening(evening, running) returns listed {
@@ -99,13 +92,8 @@ pub proof fn a_longer_list_never_lowers_an_hour(
 ) {
   require every name in fewer { more.has(name) }
 
-  claim if pen.with_evening(evening, fewer).night(day) returns some(without) {
-    if pen.with_evening(evening, more).night(day) returns found {
-      found is some(with_it)
-        and if projection.project(without) returns before {
-          if projection.project(with_it) returns after { projection.is_no_lower(after, before) }
-        }
-    }
+  claim if pen.with_evening(evening, fewer) returns shorter {
+    if pen.with_evening(evening, more) returns longer { no_hour_is_lower(longer, shorter, day) }
   }
 
   if pen.with_evening(evening, fewer).night(day) returns some(without) {
@@ -118,14 +106,7 @@ pub proof fn a_longer_list_never_lowers_an_hour(
 pub proof fn raising_the_inflows_oxygen_never_lowers_an_hour(pen: Pen, richer: Inflow, day: Day) {
   require pen.inflow is some(poorer) and projection.is_as_rich(richer, poorer)
 
-  claim if pen.night(day) returns some(poor) {
-    if Pen { ..pen, inflow: richer }.night(day) returns found {
-      found is some(rich)
-        and if projection.project(poor) returns before {
-          if projection.project(rich) returns after { projection.is_no_lower(after, before) }
-        }
-    }
-  }
+  claim no_hour_is_lower(Pen { ..pen, inflow: richer }, pen, day)
 
   if pen.night(day) returns some(poor) {
     projection.richer_inflow_never_lowers_an_hour(poor, richer)
