@@ -157,8 +157,8 @@ test "whatever is sent, each probe's measured use and fall are the model's" (
 // The probes post at least hourly. Times are in steps of five minutes, and a fall in hundredths of
 // a mg/L for each step, so that no reading is rounded.
 type Gap = Int where 1 <= it <= 12
-type Fall = Int where 0 <= it <= 15
-type RealFall = Int where 1 <= it <= 15
+type StepDrop = Int where 0 <= it <= 15
+type RealStepDrop = Int where 1 <= it <= 15
 
 fn with_level(pen: Pen, at: Minute, oxygen: Measured) -> Pen {
   reading = Reading { probe: "top", taken_at: moment_of(at), oxygen }
@@ -169,7 +169,7 @@ test "readings that have fallen steadily for two hours are projected to go on fa
   before: List<(Gap, Measured)>,
   gaps: List<Gap>,
   usual_gap: Gap,
-  fall: Fall,
+  fall: StepDrop,
 ) {
   expect_fall_to_go_on(
     Setup { volume_m3: 1000, stress_line_mg_l: 3 },
@@ -187,7 +187,7 @@ test "so are such readings in a pen with any inflow, whether its fish use more o
   before: List<(Gap, Measured)>,
   gaps: List<Gap>,
   usual_gap: Gap,
-  fall: RealFall,
+  fall: RealStepDrop,
 ) {
   setup = Setup { volume_m3: 1000, stress_line_mg_l: 3, inflow }
   expect_fall_to_go_on(setup, biomass, before, gaps, usual_gap, fall)
@@ -199,7 +199,7 @@ fn expect_fall_to_go_on(
   before: [(Gap, Measured)],
   gaps: List<Gap>,
   usual_gap: Gap,
-  fall: Fall,
+  fall: StepDrop,
 ) {
   evening = Evening { biomass, temperature: 20, recorded_at: moment_of(0) }
   (pen, last) =
@@ -221,7 +221,7 @@ fn after_steady_fall(
   before: [(Gap, Measured)],
   gaps: List<Gap>,
   usual_gap: Gap,
-  fall: Fall,
+  fall: StepDrop,
 ) -> (Pen, trend.Level) {
   var at = start
   for (gap, oxygen) in before.first_items(6) {
@@ -254,7 +254,7 @@ test "whatever its settings say, a pen that's falling to its line within the hou
   before: List<(Gap, Measured)>,
   gaps: List<Gap>,
   usual_gap: Gap,
-  fall: RealFall,
+  fall: RealStepDrop,
   minutes_left: WithinHour,
 ) {
   aerators: AeratorSetups = if rating is some(oxygen_g_h) {

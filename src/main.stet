@@ -56,7 +56,9 @@ fn main() {
     logged_params: ["id"],
   }
 
-  // Check the settings first, since opening the data may upgrade it, and that can't be undone.
+  // Check the server's and the farm's settings first, since opening the data may upgrade it, and
+  // that can't be undone. The manager's account, SMTP and SMTP_LOGIN are only checked once it's
+  // open.
   http_config.validate(host)
   with settings.Given = settings.give(farm.from_settings()),
       settings.Given = settings.give(forecasts.new_cache()),

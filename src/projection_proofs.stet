@@ -76,7 +76,7 @@ pub spec fn is_as_rich(inflow: Inflow, other: Inflow) -> Bool {
 
 // With no inflow there's one projection, which only the aerators and the use move, unless a fall is
 // within an hour of the line.
-pub proof fn no_inflow_changes_nothing(night: Night, sample: Sample, minute: Int) {
+pub proof fn one_projection_without_inflow_or_fall(night: Night, sample: Sample, minute: Int) {
   require night.inflow is none, sample.at <= minute, not is_near_line(sample, night.stress_line)
 
   claim if projections_of(night, sample) returns projections {

@@ -1,4 +1,5 @@
-// Measures how fast oxygen is being used around one probe, from its last two hours of readings.
+// Measures one probe's use and fall from its last two hours of readings. The fall is how fast they
+// dropped, and the use is that plus what the aerators added.
 import ./minutes { Minute }
 import ./projection { Fall, Measured }
 import ./water { Celsius, CubicMeters, MgPerLiter, UsePerHour, ng_per_hundredth }
