@@ -129,30 +129,53 @@ crew gets a "no readings" mail, and another every 12 hours while that silence la
 
 ## Limits
 
-- The water is fresh, and the model's numbers above stand.
-- Probes have to post at least hourly, day and night. A daytime reading is projected to the next sunrise
-  as if it were dark throughout, which errs low, and so can bring a warning in the morning.
-- A measured use lags the water by about an hour.
-- A measured use never counts in a pen's favor, so a cage that the current keeps fresh needs an `inflow`.
-  Without one it's projected by its fish's use, as if the water were still.
-- Since an inflow doesn't offset a measured use, a fall that the flow would have stopped can bring a warning.
-  Poor water may also count twice, where the measured use is greater than the fish's.
-- A fall takes 45 minutes of unchanged aerators to show, and as long after sunrise.
+### A pen in danger may be called safe, or nobody may be mailed
+
+- Refused readings leave a pen `ok` until it's silent, two hours on. On a full disk they get 507, while /healthz
+  still gives 200. One below 0, as from a probe in water with no oxygen, gets 400.
+- A pen with no evening has no forecast, so even a reading below its line isn't mailed or on the board. Its
+  first evening doesn't measure the readings before it. Each probe's next reading does.
+- Sunrise ends every warning. A low reading that's taken before it and posted after it brings none.
 - A fall that would only reach the line after sunrise brings no warning, since the forecast ends there. At 05:30,
   with sunrise at 06:00 and a line of 5, a reading of 5.80 with a fall of 1.20 is `ok`.
-- A sudden failure gives little notice, since a fall lags the water as a measured use does. A pen that falls
-  fast may be below its line first.
-- A pen that levels off near its line may be warned about, by the fall that brought it there.
-- A pen's first evening doesn't measure the readings before it. Each probe's next reading does.
-- The inflow is taken to be the same all night, so a tidal site should give its weakest flow.
-- Mail goes at most eight letters at a time, so a relay that takes seconds to answer for one address slows the
-  others' mail when many pens are warned about. One that takes a mail and doesn't confirm it is given ten minutes
-  for each try, and the board shows no trouble until a try has failed.
-- A reading that's dated before its probe's latest gets 204 and changes nothing.
+- Nobody is told of one dead probe while another posts. Its last reading is projected until sunrise, and then
+  leaves the board.
 - Each probe in a pen needs its own name. Gateways that leave out `probe` share `main`, and replace each
   other's readings.
+- A reading that's dated before its probe's latest gets 204 and changes nothing. So a gateway whose clock steps
+  back has its readings dropped with no sign, and a backlog that's sent newest first isn't measured.
+- A reading above saturation counts as saturation, even 45.00 from a broken probe. So a fall above saturation
+  isn't measured either.
+- A sudden failure gives little notice, since a measured use and a fall lag the water by about an hour. A pen
+  that falls fast may be below its line first.
+- Measuring takes 45 minutes of unchanged aerators, and as long after sunrise. So an aerator that's switched
+  every half hour stops it altogether.
 - An evening doesn't lapse, so an aerator that's stopped has to be recorded as off. One on a timer is to
   be recorded as on only once it runs.
+- Setting the server's clock back delays a silence by as much, if no reading arrives afterward.
+- A morning's mail stands in for the evening's. If a warning lasts all day while its crossing moves later, the
+  next mail may not go until an hour before that crossing.
+- Mail goes at most eight letters at a time, so a relay that takes seconds to answer for one address slows the
+  others' mail when many pens are warned about. One that takes a mail and doesn't confirm it is given ten minutes
+  for each try. Eight of those stop all warnings for that long, and the board shows no trouble until a try has failed.
+- A data file that's cut short may open with pens missing. The only sign is a line in the log about torn bytes.
+
+### A safe pen may be warned about
+
+- A daytime reading is projected to the next sunrise as if it were dark throughout, which errs low, and so can
+  bring a warning in the morning.
+- A measured use never counts in a pen's favor, so a cage that the current keeps fresh needs an `inflow`.
+  Without one it's projected by its fish's use, as if the water were still.
+- Since an inflow doesn't offset a measured use, a fall that the flow would have stopped can bring a warning, even
+  one that the forecast foretold. So can stopping an aerator that the flow makes needless. Poor water may also
+  count twice, where the measured use is greater than the fish's.
+- A pen that levels off near its line may be warned about, by the fall that brought it there.
+
+### What it assumes
+
+- The water is fresh, and the model's numbers above stand.
+- Probes post at least hourly, day and night.
+- The inflow is the same all night, so a tidal site should give its weakest flow.
 
 ## What's proved, and what's only tested
 
