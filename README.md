@@ -1,8 +1,11 @@
 # Fish pen oxygen forecast
 
-An HTTP service for one fish farm. Staff record each pen's biomass, evening temperature and aerators,
-and probes post oxygen readings. It projects each pen's oxygen hour by hour until sunrise, mails the
-night crew when that crosses the pen's stress line, and keeps a board for the hut up to date.
+Fish use up the oxygen in their pen all night, so the dangerous hour is just before dawn. This is an HTTP
+service that warns one farm's night crew in time to start aerators.
+
+Staff record each pen's biomass, evening temperature and aerators, and probes post oxygen readings. The service
+projects each pen's oxygen hour by hour until sunrise. If that falls below the pen's *stress line*, the lowest
+level that's safe for its fish, it mails the crew. It also keeps a board for the hut up to date.
 
 ## Running it
 
@@ -12,9 +15,10 @@ Build it with `stet build`, and start it:
     SMTP=log MAIL_FROM=oxygen@farm.example NIGHT_CREW=ann@farm.example,bo@farm.example \
     MANAGER_NAME=mara MANAGER_PASSWORD='a long password' tmp/main
 
-Then log in, set up a pen, record its evening, make its gateway a key, and post a reading:
+In a second terminal, in the same folder, log in, set up a pen and record its evening. Then make a key for
+the gateway that posts its probes' readings, post one, and ask for the forecast:
 
-    api() { curl -sS -b tmp/cookies -c tmp/cookies -X "$1" "127.0.0.1:8080$2" ${3:+--json "$3"}; }
+    api() { curl -sS -w '\n' -b tmp/cookies -c tmp/cookies -X "$1" "127.0.0.1:8080$2" ${3:+--json "$3"}; }
     api POST /login '{"name": "mara", "password": "a long password"}'
     api PUT /pens/north '{"volume_m3": 1000, "stress_line_mg_l": 5,
       "aerators": [{"name": "paddle", "oxygen_g_h": 2000}]}'
@@ -23,9 +27,44 @@ Then log in, set up a pen, record its evening, make its gateway a key, and post 
       sed 's/.*"key":"\([^"]*\)".*/\1/')
     curl -sS 127.0.0.1:8080/pens/north/readings -H "Authorization: Bearer $KEY" --json '{"oxygen_mg_l": 5.1}'
     api GET /pens/north/forecast
+
+Each reply is a line of JSON, and the last is the forecast. Its times and levels depend on when you run this.
+Here it is at 20:47 UTC on 7 January, laid out for reading and with ten of its hours left out:
+
+    {"pen": "north", "status": "warning", "sunrise": "2027-01-08T08:39:00.000Z",
+     "stress_line_mg_l": 5.00, "saturation_mg_l": 9.09, "fish_use_mg_l_h": 0.60, "minimum_mg_l": 0.00,
+     "crossing": {"from": "2027-01-07T20:47:00.000Z", "until": "2027-01-07T21:00:00.000Z", "oxygen_mg_l": 4.97},
+     "hours": [
+       {"from": "2027-01-07T20:47:00.000Z", "until": "2027-01-07T21:00:00.000Z", "oxygen_mg_l": 4.97},
+       {"from": "2027-01-07T21:00:00.000Z", "until": "2027-01-07T22:00:00.000Z", "oxygen_mg_l": 4.37},
+       ...
+       {"from": "2027-01-08T08:00:00.000Z", "until": "2027-01-08T08:39:00.000Z", "oxygen_mg_l": 0.00}],
+     "probes": [{"probe": "main", "oxygen_mg_l": 5.10, "taken_at": "2027-01-07T20:47:45.071Z",
+       "measured_use_mg_l_h": null, "projected_by": "fish"}]}
+
+The `crossing` is the first hour that's below the line, so each of the crew gets this mail. With `SMTP=log`, it's
+printed in the first terminal and isn't sent.
+
+    Subject: Pen north: oxygen below the stress line from 21:47 CET
+
+    Pen north is projected to be below its stress line of 5.00 mg/L
+    between 21:47 CET and 22:00 CET.
+
+    Reading: 5.10 mg/L from main at 21:47 CET
+    Lowest before sunrise: 0.00 mg/L
+    Sunrise: 09:39 CET
+
+    Aerators that are off: paddle
+
+Record that the paddle has been started. If you do so within ten minutes, before the pen reaches its line, the
+forecast's `status` becomes `ok`:
+
     api PUT /pens/north/aerators/paddle '{"on": true}'
+    api GET /pens/north/forecast
 
 The board is at http://127.0.0.1:8080/board, and any member of staff can log in to it.
+
+## Settings
 
 | Setting | Meaning |
 |-|-|
@@ -68,8 +107,31 @@ two places. A setup that leaves it out, or gives null, has none.
 ## The forecast
 
 Each probe's latest reading since sunrise is projected on its own, from when it was taken to the next
-sunrise. It counts until its own probe replaces it, the sun rises or staff remove it. A projection
-moves a minute at a time:
+sunrise. It *counts* until its own probe replaces it, the sun rises or staff remove it.
+
+### What the probes measure
+
+A pen's settings don't tell the whole story, since algae and mud use oxygen too, and an aerator can fail. So
+the service works out two rates from each probe's last two hours of readings:
+
+- A reading's *fall* is how fast the probe's readings have been dropping, in mg/L an hour.
+- A probe's *measured use* is that drop plus what the running aerators added, which is how fast the oxygen is
+  really being used.
+
+Each probe is measured on its own, by whole minutes. Its last reading from each quarter hour on the UTC clock
+is kept, if it's since sunrise and at most 120 minutes before its latest. With each new latest reading, every
+two that are at least 45 minutes apart give a rate: the drop per hour, plus what the running aerators added.
+A level above saturation counts as saturation. A reading gives no rate if a running aerator was started,
+stopped, removed or given another rating in a later minute.
+
+The measured use is the median rate (the higher of a middle two), to the nearest 0.01 mg/L an hour and at
+least 0. With no rate or no evening it stays as it was. It's forgotten, with the kept readings, at sunrise or when
+the probe is removed. A reading's fall is worked out in the same way, but with nothing added for aerators. With
+no rate or no evening, that reading has no fall. No setting changes either of them.
+
+### How a reading is projected
+
+A projection moves a minute at a time:
 
 - **Fish** use 300 mg of oxygen per kg per hour at 20 °C, unless the pen gives another rate, and twice
   as much for each 10 °C more.
@@ -88,15 +150,7 @@ moves a minute at a time:
   fish, no inflow, and only the aerators that were started since. Each hour is the lowest of all the projections.
 - Nothing else adds oxygen: not algae or wind.
 
-Each probe is measured on its own, by whole minutes. Its last reading from each quarter hour on the UTC clock
-is kept, if it's since sunrise and at most 120 minutes before its latest. With each new latest reading, every
-two that are at least 45 minutes apart give a rate: the fall per hour, plus what the running aerators added.
-A level above saturation counts as saturation. A reading gives no rate if a running aerator was started,
-stopped, removed or given another rating in a later minute. The measured use is the median rate (the higher
-of a middle two), to the nearest 0.01 mg/L an hour and at least 0. With no rate or no evening it stays as it
-was, and no setting changes it. It's forgotten, with the kept readings, at sunrise or when the probe is removed.
-A reading's fall is worked out in the same way, but with nothing added for aerators. With no rate or no evening,
-that reading has no fall. No setting changes it.
+### What a forecast shows
 
 `probes` has each reading that's projected, in order of name: `probe`, `oxygen_mg_l`, `taken_at`,
 `measured_use_mg_l_h` (null until there is one) and `projected_by`, which is `fall`, `measured` or `fish`. It's
@@ -110,6 +164,8 @@ start aerators before its `from`. The board and a warning's mail give each readi
 both uses beside one that's projected by its measured use. Beside one that's projected by its fall, they give
 that, and say to check the aerators and any inflow. They also give any inflow's two numbers.
 
+## When the crew is mailed
+
 The crew is mailed as soon as a pen has a warning, and again:
 
 - at once, if the crossing is nearer than the last warning mail said, or `NIGHT_CREW` has changed
@@ -120,7 +176,7 @@ The crew is mailed as soon as a pen has a warning, and again:
 - if a cleared warning comes back, but not within 15 minutes of that mail. If the running aerators haven't
   changed since the mail, this waits until two hours after it, or an hour before the crossing if that's sooner
 
-The board says so once a try at sending has failed.
+Once a try at sending has failed, the board says that a warning couldn't be mailed.
 
 A pen is *silent* when its newest reading, from any probe and either side of sunrise, was taken over two
 hours ago. With no reading, that's counted from when its evening was last recorded. The board shows when a
@@ -179,95 +235,140 @@ crew gets a "no readings" mail, and another every 12 hours while that silence la
 
 ## What's proved, and what's only tested
 
-Proved, for every input on which the code returns, and trusting Stet's store and server libraries. A reading
-*counts* if it's its probe's latest since sunrise, in a pen that has an evening. What's said of starting an
-aerator or changing an inflow holds for the readings so far, and not for what later ones will measure.
+`stet prove` checks the proofs, and `stet test --scripts` runs the tests.
 
-- **What's saved.** The routes for a setup, an evening, a switch, a reading and a probe's removal save the
-  values that they were given, in the pen that was named, and leave its other settings alone, except that an
-  aerator's start that's dated ahead becomes the time of the save. A reading doesn't replace a later one from
-  its probe, unless the clock has been set back to before that one. It never drops another probe's reading since
-  sunrise. A pen with a reading from before sunrise has room for a new probe. Reading the values from JSON, and
-  that a valid request is saved at all, are only tested.
-- **The projection's inputs.** It's given the pen's own settings, and each reading that counts, with its probe's
-  measured use and its fall. The time of sunrise, and which side of it a reading falls on, are only tested.
-- **Its range.** Projected oxygen is never negative, and never above saturation for the pen's
-  temperature. The value of saturation is only tested, against the published table. The rates of
-  respiration and aeration are only tested too.
-- **Warnings.** The hours run from the earliest reading that counts to dawn with no gap, and each has the
-  lowest level of any projection. There's a warning exactly when an hour is below the stress line, and the
-  crossing is the first such hour. If a reading that counts is below the line, or is projected to be at any
-  minute, the crossing begins no later than that. Other probes' readings never hide or delay a warning.
-- **A measured use.** A reading from the last 12 hours before sunrise is projected by the greater of its
-  measured use and the fish's. An earlier one's measured use doesn't count. Measuring, whether of a use or of a
-  fall, never raises an hour, and never hides or delays a warning. With no aerator running, a reading from those
-  12 hours is projected to fall at least as fast as a measured use above 0.00, whatever flows in, to within a
-  millionth of a mg/L a minute.
-- **A fall.** If a reading's fall would take it below the line within an hour, and by sunrise, there's a warning
-  whose crossing begins no later than that, unless a running aerator was started since. That holds at any time of
-  day, whatever the fish, the inflow and the other aerators. A fall that's further from the line isn't projected.
-  That an aerator is told apart as started since, by the order of the pen's saves, is only tested.
-- **Measuring.** A use or a fall that's worked out from readings below saturation is at least the slowest fall
-  among their rates, to the nearest 0.01. The rest is only tested: which readings are kept and give rates, the
-  median, what the aerators added, that the results become the probe's measured use and the reading's fall, and
-  when that's forgotten.
-- **An inflow.** It's mixed in by the formula above, rounded down to a millionth of a mg/L, except that no
-  minute ends above saturation. Raising its oxygen never lowers any hour. A pen with none has one projection for
-  each reading whose fall isn't projected, which only its aerators and its use move. That such a pen's mail says
-  nothing of an inflow is only tested.
-- **Silence.** A pen whose readings are all over two hours old is never `ok`, and only a silent pen is
-  `stale`. That goes by whole minutes on the server's clock, so setting the clock back can delay it. The rule
-  for a "no readings" mail holds one back only if the same crew had one in the last 12 hours, and saving a pen
-  that isn't silent forgets that mail. Finding the silent pens that have fish, and mailing about them, are
-  only tested.
-- **Aerators.** Switching one on never lowers any hour. Nor does adding one to the evening's list,
-  though a new biomass or temperature that's sent with the list may. No pen is saved with a start that's dated
-  ahead, and moving one back lowers no hour.
-- **What's served.** A forecast is for the pen as it was saved when the request read it. The reply has
-  the projection's hours and crossing, and `minimum_mg_l` is the lowest hour. After any change to a pen, the
-  cache is asked for a different entry. That it returns the entry that's asked for is only tested, and so are
-  `probes` and `fish_use_mg_l_h`.
-- **A warning's mail.** Every change to a pen makes it due for a *review*, which decides whether to mail. A mail
-  is only recorded once a letter is queued for each of the crew, and a letter is only done once the relay has
-  taken it. That reviews run when they're due and at each start, that a letter is tried until it goes, and what
-  it says and who gets it, are only tested. After a review that finds a warning:
-  - The pen's last mail is to the present crew, about that night, and gives a crossing that's no later.
-  - No reading that counts is both below the line and 1.00 or more under that mail's lowest.
-  - If that mail went over an hour before the crossing, another review is due by an hour before it, or
-    within 15 minutes.
-- **Repeating a warning's mail.** The rule for when to mail again is proved to do the following. That reviews
-  follow it, and keep track of whether the warning has cleared or the aerators have changed since the last
-  mail, is only tested.
-  - Once the crossing has passed, it mails for any reading that's taken over an hour after the last mail.
-  - It holds a warning that has come back for at most two hours after the last mail, or 15 minutes if the
-    running aerators have changed.
-  - It keeps a night's mails 15 minutes apart, or two hours while the running aerators are the same and the
-    crossing is over an hour off. The exceptions are a nearer crossing, a fall of 1.00 as above, another crew
-    and a clock that's set back.
-- **Access.** Every route needs a session or a key, except `/`, `/board`, `/board.js`, `/login` and
-  `/healthz`. A stranger who asks for `/board` always gets the same login form. A reading is only saved
-  with its own pen's key, and another pen's key gets the same refusal whatever is stored. Which other routes
-  take a key, staff or just the manager is only tested.
+Each point that's listed as proved holds for every input on which the code returns, trusting Stet's store and
+server libraries. A reading only counts in a pen that has an evening. What's said of starting an aerator or
+changing an inflow holds for the readings so far, and not for what later ones will measure.
 
-Also only tested:
+### Warnings
 
-- That the projection follows the model's exact solution, and with an inflow or a fall, a plain model.
-- Measured uses and falls against a plain model, and that two hours of steady fall are projected to go on,
-  whatever came before them and whatever flows in. Within an hour of the line, they bring a warning under any
-  settings and at any time of day.
-- Drawn nights of readings and settings on two pens, with power failures, relay outages, and restarts
+It's proved that:
+
+- Projected oxygen is never negative, and never above saturation for the pen's temperature.
+- There's a warning exactly when an hour is below the stress line, and the crossing is the first such hour.
+- If a reading that counts is below the line, or is projected to be at any minute, the crossing begins no later.
+- Other probes' readings never hide or delay a warning.
+- The hours run from the earliest reading that counts to dawn with no gap, and each has the lowest level of any
+  projection.
+- The projection is given the pen's own settings, and each reading that counts, with its measured use and its fall.
+
+Saturation is only tested, against the published table. So are the rates of respiration and aeration, against the
+model's exact solution. The time of sunrise, and which side of it a reading falls on, are only tested too.
+
+### Aerators and inflows
+
+It's proved that:
+
+- Switching an aerator on never lowers any hour. Nor does adding one to the evening's list, though a new biomass
+  or temperature that's sent with the list may.
+- No pen is saved with an aerator's start dated ahead, and moving a start back lowers no hour.
+- Raising an inflow's oxygen never lowers any hour.
+- An inflow is mixed in by the formula above, rounded down to a millionth of a mg/L, except that no minute ends
+  above saturation.
+- With no inflow, a reading whose fall isn't projected has one projection, which only the aerators and its use move.
+
+It's only tested that a pen with no inflow has none in its mail.
+
+### Measured uses and falls
+
+It's proved that:
+
+- Measuring, whether of a use or of a fall, never raises an hour, and never hides or delays a warning.
+- If a reading's fall would take it below the line within an hour, and by sunrise, there's a warning whose crossing
+  begins no later, unless a running aerator was started since. That holds at any time of day, under any settings.
+- A fall that's further from the line isn't projected.
+- A reading from the last 12 hours before sunrise is projected by the greater of its measured use and the fish's.
+  An earlier one's measured use doesn't count.
+- With no aerator running, a reading from those 12 hours is projected to fall at least as fast as a measured use
+  above 0.00, whatever flows in, to within a millionth of a mg/L a minute.
+- A use or a fall that's worked out from readings below saturation is at least the slowest drop among their rates,
+  to the nearest 0.01.
+
+The rest of measuring is only tested, against a plain model. That covers which readings are kept and give rates,
+the median, what the aerators added, that the results become the measured use and the fall, and when they're
+forgotten. It's also only tested that an aerator is told apart as started since, by the order of the pen's saves.
+
+### Silent pens
+
+It's proved that:
+
+- A pen whose readings are all over two hours old is never `ok`, and only a silent pen is `stale`. That goes by
+  whole minutes on the server's clock.
+- The rule for a "no readings" mail holds one back only if the same crew had one in the last 12 hours.
+- Saving a pen that isn't silent forgets that mail.
+
+Finding the silent pens that have fish, and mailing about them, are only tested.
+
+### A warning's mail
+
+A *review* of a pen decides whether to mail about it. It's proved that:
+
+- Every change to a pen makes it due for a review.
+- A mail is only recorded once a letter is queued for each of the crew.
+- A letter is only done once the relay has taken it.
+- After a review that finds a warning, the pen's last mail is to the present crew, about that night, and gives a
+  crossing that's no later.
+- After such a review, no reading that counts is both below the line and 1.00 or more under that mail's lowest.
+- If that mail went over an hour before the crossing, another review is due by an hour before it, or within
+  15 minutes.
+
+The rule for when to mail again is proved to do the following:
+
+- Once the crossing has passed, it mails for any reading that's taken over an hour after the last mail.
+- It holds a warning that has come back for at most two hours after the last mail, or 15 minutes if the
+  running aerators have changed.
+- It keeps a night's mails 15 minutes apart, or two hours while the running aerators are the same and the
+  crossing is over an hour off. The exceptions are a nearer crossing, a drop of 1.00 as above, another crew
+  and a clock that's set back.
+
+It's only tested that reviews run when they're due and at each start, that they follow that rule, and that they
+keep track of whether the warning has cleared or the aerators have changed. What a letter says, who gets it, and
+that it's tried until it goes, are only tested too.
+
+### What's saved and served
+
+It's proved that:
+
+- The routes for a setup, an evening, a switch, a reading and a probe's removal save the values that they were
+  given, in the pen that was named. They leave its other settings alone, except that an aerator's start that's
+  dated ahead becomes the time of the save.
+- A reading doesn't replace a later one from its probe, unless the clock has been set back to before that one.
+- A reading never drops another probe's reading since sunrise.
+- A pen with a reading from before sunrise has room for a new probe.
+- A forecast is for the pen as it was saved when the request read it.
+- Its reply has the projection's hours and crossing, and `minimum_mg_l` is the lowest hour.
+- After any change to a pen, the cache is asked for a different entry.
+
+It's only tested that values are read rightly from JSON, that a valid request is saved at all, and that the cache
+returns the entry that's asked for. So are `probes` and `fish_use_mg_l_h`. The range of every input, and the limits
+on pens and probes, are checked at run time.
+
+### Access
+
+It's proved that:
+
+- Every route needs a session or a key, except `/`, `/board`, `/board.js`, `/login` and `/healthz`.
+- A stranger who asks for `/board` always gets the same login form.
+- A reading is only saved with its own pen's key, and another pen's key gets the same refusal whatever is stored.
+
+It's only tested which other routes take a key, staff or just the manager, who may remove whom, and how long a
+session lasts. It's also only tested that no reply tells an outsider of a pen, and that no key or password is
+logged, mailed or saved as it is.
+
+### What else the tests try
+
+- Projections with an inflow or a fall are compared with a plain model.
+- Two hours of steady fall have to be projected to go on, whatever came before them and whatever flows in. Within
+  an hour of the line, they have to bring a warning under any settings and at any time of day.
+- Random nights of readings and settings are played on two pens, with power failures, relay outages, and restarts
   with another place or crew. Each forecast has to be that of what was sent, and each warning that's
   shown has to be mailed to each of the crew in time.
-- Drawn silences, with late readings, removed probes, power failures, relay outages and a full or failing
-  disk. A silent pen is never called safe, and each of the crew gets just the mails that are due.
-- Mail across crashes and a bad disk, and that an address which the relay refuses, with any code from 400 to
-  599, holds up nobody else's.
-- The replies that show a pen's settings, and the board's HTML, order and events.
-- The board's script, under Node.js with a stand-in for a browser. No test uses a real browser.
+- Random silences are played with late readings, removed probes, power failures, relay outages and a full or failing
+  disk. A silent pen must never be called safe, and each of the crew has to get just the mails that are due.
+- Mail has to survive crashes and a bad disk. An address that the relay promptly refuses, with any code from 400
+  to 599, must hold up nobody else's.
+- The tests read back the replies that show a pen's settings, and the board's HTML, order and events.
+- The board's script is run under Node.js with a stand-in for a browser. No test uses a real browser.
   test/board_script.sh is skipped if there's no `nodejs`, and `NODEJS=node` gives it another name.
-- Who may remove whom.
-- How long a session lasts, that no reply tells an outsider of a pen, and that no key or password is
-  logged, mailed or saved as it is.
-- The largest farm, on the built program.
-
-Checked at run time: the range of every input, and the limits on pens and probes.
+- The built program is run with the largest farm, and without a required setting.
