@@ -243,6 +243,7 @@ pub proof fn more_samples_never_hide_a_warning(fewer: Night, more: Night) {
         spec clock_hour = fewer.start() / 60 + i
         prove is_lowest_of_all(hour.oxygen, fewer, clock_hour)
 
+        // The same hour of `whole` is the lowest among those samples and more, so it's no higher.
         prove is_lowest_of_all(whole.hours[clock_hour - more.start() / 60].oxygen, more, clock_hour)
       }
     }
