@@ -179,20 +179,21 @@ fn view(outlook: Outlook) -> ForecastView {
 
 fn probe_views(outlook: Outlook) -> List<ProbeView> {
   readings = outlook.projected?.forecast.readings else return []
-  readings.map(each => probe_view(outlook.pen, each)).sorted_by(each => each.probe[..])
-}
-
-fn probe_view(pen: Pen, projected: ProjectedReading) -> ProbeView {
-  // The reply gives more than a forecast keeps, such as the reading's exact time.
-  reading = pen.readings.first_where(each => each.probe == projected.probe)
-    else panic("a forecast only has its pen's readings")
-  ProbeView {
-    probe: reading.probe,
-    oxygen_mg_l: reading.oxygen,
-    taken_at: reading.taken_at,
-    measured_use_mg_l_h: reading.trend.measured_use,
-    projected_by: projected.basis,
+  var views = List<ProbeView>()
+  for done, projected in readings {
+    // The reply gives more than a forecast keeps, such as the reading's exact time.
+    reading = outlook.pen.reading_from(projected.probe, look_from: done)
+      else panic("a forecast only has its pen's readings")
+    views.push(ProbeView {
+      probe: reading.probe,
+      oxygen_mg_l: reading.oxygen,
+      taken_at: reading.taken_at,
+      measured_use_mg_l_h: reading.trend.measured_use,
+      projected_by: projected.basis,
+    })
   }
+
+  views.sorted_by(each => each.probe[..])
 }
 
 spec fn shows_hour(shown: HourView, hour: Hour) -> Bool {

@@ -79,6 +79,15 @@ fn Reading.dated(self) -> Moment { @taken_at + @lead }
 
 pub fn Pen.has_probe(self, name: Str) -> Bool { @readings.any(each => each.probe == name) }
 
+// The search starts at `look_from`, since a good guess saves comparing most of the names.
+pub fn Pen.reading_from(self, probe: Str, look_from: Size) -> read Reading? {
+  require look_from <= @readings.size
+  claim if result is some(found) { found.probe == probe } else { not @has_probe(probe) }
+
+  @readings[look_from..].first_where(each => each.probe == probe)
+    else @readings[..look_from].first_where(each => each.probe == probe)
+}
+
 pub fn Pen.without_probe(self, name: Str) -> Pen {
   claim result == Pen { ..self, readings: result.readings }
   claim every kept in result.readings { kept.probe != name and @readings.has(kept) }
